@@ -1,0 +1,15 @@
+# Notes
+
+## Open questions about the spec
+- **How can a deck be known to lack its highest card?** The cards 1 to 51 are either a whole deck or
+  52 with one lost. So `pack` asks that all the decks of a file have one size, which is the first
+  deck's unless `--cards` gives it. `--mixed` allows any sizes. Without `--cards`, a file in which
+  every deck lacks its highest card is taken for a file of smaller decks.
+
+## Rules that must always hold
+1. Every deck comes back in exactly the order that I packed it in.
+2. A deck with a missing or repeated card is refused, and a whole deck is accepted.
+3. A packed file that's cut short or damaged is refused, and never gives me wrong decks or a crash.
+4. A deck that's been riffled k times costs at most about k bits a card.
+5. A run that fails leaves my files as they were.
+6. The work grows in step with the number of cards, and ten million take seconds.

@@ -1,0 +1,27 @@
+// Decks for the tests of other modules.
+import random
+import ./deck { Card, Deck }
+
+pub fn in_order(size: Size) -> List<Card> { List.filled_by(size, i => Card(i + 1)) }
+
+// Enough to generate any deck of up to 256 cards, from sorted to well mixed.
+pub data Recipe { extra_cards: u8, swaps: u8, is_reversed: Bool, seed: u32 }
+
+pub fn Recipe.deck(self) -> Deck {
+  var cards = in_order(Int(@extra_cards) + 1), rng = random.new(@seed)
+  if @is_reversed { cards.reverse() }
+  for _ in 0..@swaps { cards.swap(rng.below(cards.size), rng.below(cards.size)) }
+  Deck.of(cards)
+}
+
+// Every order of the cards from 1 to `size`.
+pub fn all_decks(size: Size) -> List<Deck> {
+  var orders: List<List<Card>> = [[]]
+  for card in in_order(size) {
+    orders = orders.flat_map(order => {
+      List.filled_by(order.size + 1, at => order[..at] + [card] + order[at..])
+    })
+  }
+
+  orders.map(order => Deck.of(order))
+}

@@ -1,0 +1,83 @@
+import random
+
+type Event = choice(value: u32, choices: Choices) | flag(Bool, Chance)
+
+fn encode(events: [Event]) -> List<u8> {
+  var encoder = Encoder.new()
+  for event in events {
+    match event {
+      :choice(value, choices) => encoder.put_choice(Int(value) % choices, choices)
+      :flag(flag, chance) => encoder.put_flag(flag, chance)
+    }
+  }
+
+  encoder.finish()
+}
+
+fn ideal_bits(event: Event) -> F64 {
+  match event {
+    :choice(_, choices) => F64(choices).log2()
+    :flag(true, chance) => (F64(chance.total) / F64(chance.weight)).log2()
+    :flag(false, chance) => (F64(chance.total) / F64(chance.total - chance.weight)).log2()
+  }
+}
+
+fn check_events(events: [Event]) {
+  encoded = encode(events)
+  expect F64(8 * encoded.size) <= events.map(ideal_bits).sum() + 8.01
+
+  var decoder = Decoder.new(encoded)
+  for event in events {
+    match event {
+      :choice(value, choices) => expect decoder.choice(choices) == Int(value) % choices
+      :flag(flag, chance) => expect decoder.flag(chance) == flag
+    }
+  }
+
+  expect decoder.is_at_end()
+}
+
+test "fractions, worked by hand" {
+  expect encode([]) == [0]
+  expect encode([:choice(1, 2)]) == [0x80]
+  expect encode([:choice(2, 3), :choice(0, 2)]) == [0xab]  // The first 256th that's past 2/3.
+  expect encode([:flag(false, Chance { weight: 1, total: 4 })]) == [0x40]
+}
+
+test "events read back, and cost at most a byte more than their information" (events: List<Event>) {
+  check_events(events)
+}
+
+test "so do long streams of very likely and very unlikely events" (seed: u32) {
+  var rng = random.new(seed)
+  check_events(List.filled_by(500, _ => {
+    total = rng.between(2, 1 << rng.between(1, 32))
+    edge = if rng.chance(0.5) { 1 } else { total - 1 }
+    match rng.below(3) {
+      0 => Event.choice(u32(rng.below(total)), total)
+      1 => Event.choice(u32(edge), total)
+      else => Event.flag(rng.chance(0.5), Chance { weight: edge, total })
+    }
+  }))
+}
+
+// The middle third always holds 1/2, so the bytes are 7f ff ff… until the last third passes it.
+test "a carry runs back through many bytes" {
+  middles = List.filled(30, Event.choice(1, 3))
+  expect encode(middles + [Event.choice(0, 3)]).starts_with([0x7f, 0xff, 0xff, 0xff])
+  expect encode(middles + [Event.choice(2, 3)]).starts_with([0x80, 0, 0, 0])
+  check_events(middles + [Event.choice(2, 3)])
+}
+
+test "bytes that no encoder writes are refused" {
+  expect Decoder.new([]) fails Invalid {}
+  expect Decoder.new([0xff; 8]) fails Invalid {}
+  expect not Decoder.new([0, 0]).is_at_end() and not Decoder.new([1]).is_at_end()
+
+  var too_short = Decoder.new([0])
+  expect too_short.choice(1000) fails Invalid {}
+
+  // Rounding leaves a sliver at the top of the interval that no value owns.
+  var in_sliver = Decoder.new([0xff, 0xff, 0xff, 0xff, 0xff, 0xff, 0xff, 0xfe])
+  expect in_sliver.choice(4) fails Invalid {}
+}

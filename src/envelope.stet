@@ -1,0 +1,81 @@
+// The outside of a packed file, which shows whether it arrived whole.
+//
+//   4 bytes   "RIF" and the format's version, 1
+//   8 bytes   the size of the contents
+//   the contents
+//   4 bytes   the CRC-32C of all that comes before
+//
+// Numbers are little-endian. With the size, a file that's cut short is caught for certain, where a
+// checksum alone could match by chance.
+
+must not panic
+
+import crc
+
+const magic: [u8; 4] = ['R', 'I', 'F', 1]
+const header_size = 12
+const checksum_size = 4
+
+pub table Damage | message: LogLine {
+  not_packed     | "it isn't a packed file of decks, or its start is damaged"
+  cut_short      | "the packed file is cut short, or its header is damaged"
+  too_long       | "the packed file has extra bytes, or its header is damaged"
+  bad_checksum   | "the packed file is damaged: its checksum is wrong"
+}
+
+pub fn seal(contents: [u8]) -> List<u8> {
+  claim is_sealed(result) and result[header_size..result.size - checksum_size] == contents
+
+  var file = copy magic[..]
+  file.put_le64(u64(contents.size))
+  file.extend(contents)
+  file.put_le32(crc.crc32c(0, file))
+  file
+}
+
+// Returns the contents.
+pub fn open(file: [u8]) -> [u8] fails Damage {
+  claim succeeds == is_sealed(file)
+  claim if succeeds { result == file[header_size..file.size - checksum_size] }
+
+  if not magic.starts_with(file.first_items(magic.size)) { fail :not_packed }
+  end = file.size - checksum_size
+  if end < header_size { fail :cut_short }
+
+  stated_size = file.load_le64(magic.size)
+  if stated_size > u64(end - header_size) { fail :cut_short }
+  if stated_size < u64(end - header_size) { fail :too_long }
+  if file.load_le32(end) != crc.crc32c(0, file[..end]) { fail :bad_checksum }
+  file[header_size..end]
+}
+
+pub spec fn is_sealed(file: [u8]) -> Bool {
+  end = file.size - checksum_size
+  end >= header_size
+    and file[..magic.size] == magic[..]
+    and file.load_le64(magic.size) == end - header_size
+    and file.load_le32(end) == crc.crc32c_of(0, file[..end])
+}
+
+pub proof fn a_cut_file_is_refused(file: [u8], size: Int) {
+  require is_sealed(file), 0 <= size < file.size
+  claim not is_sealed(file[..size])
+}
+
+pub proof fn a_lengthened_file_is_refused(file: [u8], extra: [u8]) {
+  require is_sealed(file), extra.size > 0
+  claim not is_sealed(file + extra)
+}
+
+pub proof fn a_changed_byte_is_refused(file: [u8], at: Int, byte: u8) {
+  require is_sealed(file), 0 <= at < file.size, byte != file[at]
+  claim not is_sealed(file.with_item_at(at, byte))
+
+  end = file.size - checksum_size
+  if at < end {
+    crc.crc32c_shows_change(0, file[..end], at, byte)
+    prove file.with_item_at(at, byte)[..end] == file[..end].with_item_at(at, byte)
+  } else {
+    prove file.with_item_at(at, byte)[..end] == file[..end]
+  }
+}

@@ -83,7 +83,7 @@ inline fn Encoder.raise_low(edit self, amount: u64) {
 }
 
 // No encoder writes these bytes for the events that were asked for.
-pub type Invalid {}
+pub data Invalid {}
 
 // `offset` is how far into the interval the fraction lies, and `at` is how many bytes are settled.
 pub type Decoder { input: [u8], at: Size, offset: u64, range: u64 }

@@ -1,0 +1,133 @@
+// Packs decks into a file, and unpacks them.
+//
+// The envelope holds the number of cards in all the decks, as a LEB128 varint, and then one
+// range-coded stream. For each deck, that has:
+//
+//   a flag     whether it's the size of the deck before. If not, the size's width in bits follows,
+//              and then its bits below the top one
+//   a choice   the number of rising sequences, r, from 1 to the deck's size
+//   then, unless r is 1:
+//   a choice   the first label, out of r
+//   and for each later position:
+//   a flag     whether its label repeats the one before. If not, a choice of the r - 1 others
+//
+// The chance of a repeat is learned as the deck goes by, so a dealer who drops cards in clumps gets
+// a smaller file. Learning costs at most log2(n) bits in a deck of n cards, so the labels never
+// take more than n log2(r) + log2(n).
+
+import leb128
+import ./deck { Deck, DeckSize }
+import ./envelope
+import ./range_coder { Chance, Decoder, Encoder, Invalid }
+import ./rising { Weave }
+
+const same_size = Chance { weight: 255, total: 256 }
+const max_size_width = 32
+
+// Laplace's rule of succession, for the label at this position.
+inline fn repeat_chance(repeats: Int, position: DeckSize) -> Chance {
+  require 0 <= repeats < position
+
+  Chance { weight: repeats + 1, total: position + 1 }
+}
+
+pub type Packer {
+  encoder: Encoder = Encoder.new(),
+  last_size: DeckSize? = none,
+  pub readonly deck_count: Size = 0,
+  pub readonly card_count: Size = 0,
+}
+
+pub fn Packer.new() -> Packer { Packer {} }
+
+pub fn Packer.add(edit self, deck: Deck) {
+  put_size(edit @encoder, deck.size(), @last_size)
+  put_weave(edit @encoder, rising.split(deck))
+  @last_size = deck.size()
+  @deck_count += 1
+  @card_count += deck.size()
+}
+
+// Returns the packed file.
+pub fn Packer.finish(take self) -> List<u8> {
+  var contents = List<u8>()
+  leb128.put(edit contents, u64(@card_count))
+  contents.append(@encoder.finish())
+  envelope.seal(contents)
+}
+
+fn put_size(edit encoder: Encoder, size: DeckSize, last_size: DeckSize?) {
+  encoder.put_flag(size == last_size, same_size)
+  if size == last_size { return }
+
+  low_width = u64(size).bit_width() - 1
+  encoder.put_choice(low_width, max_size_width)
+  encoder.put_choice(size - (1 << low_width), 1 << low_width)
+}
+
+fn put_weave(edit encoder: Encoder, weave: Weave) {
+  Weave { sequence_count, labels } = weave
+  encoder.put_choice(sequence_count - 1, labels.size)
+  if sequence_count == 1 { return }
+
+  encoder.put_choice(labels[0], sequence_count)
+  var repeats = 0
+  for position in 1..labels.size {
+    (previous, label) = (labels[position - 1], labels[position])
+    encoder.put_flag(label == previous, repeat_chance(repeats, position))
+    if label == previous {
+      repeats += 1
+    } else {
+      encoder.put_choice(Int(label) - Int(label > previous), sequence_count - 1)
+    }
+  }
+}
+
+// Passes each deck to `visit`, in order. The whole file's checksum is tested first, so a damaged
+// file gives no decks at all. It fails with `Invalid` only if that's right and the contents aren't.
+pub fn unpack<E>(file: [u8], visit: fn(Deck) fails E) {
+  contents = envelope.open(file)
+  var at = 0
+  card_count = leb128.read(contents, edit at) else fail Invalid {}
+  var decoder = Decoder.new(contents[at..])
+
+  var cards_left = card_count, last_size: DeckSize? = none
+  while cards_left > 0 {
+    size = read_size(edit decoder, last_size)
+    cards_left = cards_left.checked_sub(u64(size)) else fail Invalid {}
+    weave = read_weave(edit decoder, size)
+    visit(rising.merge(weave))
+    last_size = size
+  }
+
+  if not decoder.is_at_end() { fail Invalid {} }
+}
+
+fn read_size(edit decoder: Decoder, last_size: DeckSize?) -> DeckSize {
+  if decoder.flag(same_size) { return last_size else fail Invalid {} }
+
+  top_bit = 1 << decoder.choice(max_size_width)
+  top_bit + decoder.choice(top_bit)
+}
+
+fn read_weave(edit decoder: Decoder, size: DeckSize) -> Weave {
+  sequence_count = decoder.choice(size) + 1
+  if sequence_count == 1 {
+    return Weave { sequence_count, labels: List.filled(size, u32(0)) }
+  }
+
+  var label = decoder.choice(sequence_count), repeats = 0
+  var labels: List<u32> = [u32(label)]
+  for position in 1..size {
+    if decoder.flag(repeat_chance(repeats, position)) {
+      repeats += 1
+    } else {
+      other = decoder.choice(sequence_count - 1)
+      label = other + Int(other >= label)
+    }
+
+    labels.push(u32(label))
+  }
+
+  Weave { sequence_count, labels }
+}

@@ -17,7 +17,7 @@ const header_size = 12
 const checksum_size = 4
 
 pub table Damage | message: LogLine {
-  not_packed     | "it isn't a packed file of decks, or its start is damaged"
+  not_packed     | "the input isn't a packed file, or its start is damaged"
   cut_short      | "the packed file is cut short, or its header is damaged"
   too_long       | "the packed file has extra bytes, or its header is damaged"
   bad_checksum   | "the packed file is damaged: its checksum is wrong"

@@ -56,6 +56,12 @@ pub fn Packer.finish(take self) -> List<u8> {
   envelope.seal(contents)
 }
 
+pub fn bits_per_card(file_size: Size, card_count: Size) -> F64 {
+  require card_count > 0
+
+  8.0 * F64(file_size) / F64(card_count)
+}
+
 fn put_size(edit encoder: Encoder, size: DeckSize, last_size: DeckSize?) {
   encoder.put_flag(size == last_size, same_size)
   if size == last_size { return }

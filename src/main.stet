@@ -1,16 +1,20 @@
 // The riffle command. Only this module touches files and streams.
 import cli
 import io
+import ./dealers { Dealer }
 import ./deck { DeckSize }
 import ./deck_text
 import ./envelope
 import ./packing
 import ./range_coder
+import ./simulation { Batch, DeckCount, Shuffle }
 
 // Compresses card orders by recording how their rising sequences interleave.
 type Command =
-  | pack(file: cli.FileOrDash?, PackOptions)      // pack a text file that has a deck on each line
+  | pack(file: cli.FileOrDash?, PackOptions)  // pack a text file that has a deck on each line
   | unpack(file: cli.FileOrDash?, UnpackOptions)  // turn a packed file back into text
+  | simulate(SimulateOptions)  // print dealers' file sizes beside that of random decks
+  | deal(DealOptions)  // print one simulated dealer's decks
 
 data PackOptions {
   out: cli.FileOrDash,  // where to write the packed file
@@ -22,9 +26,32 @@ data UnpackOptions {
   out: cli.FileOrDash?,  // where to write the decks, in place of standard output
 }
 
+data SimulateOptions {
+  riffles: Size = 10,    // go up to N riffles
+  cards: DeckSize = 52,  // the cards in each deck
+  decks: DeckCount?,     // the decks in each file (default: enough for 52,000 cards)
+  seed: Int = 1,         // the same seed gives the same decks
+}
+
+data DealOptions {
+  dealer: Dealer?,       // who riffles (default: careful)
+  riffles: Size?,        // how many times each deck is riffled
+  random: Bool,          // deal truly random decks instead
+  cards: DeckSize = 52,  // the cards in each deck
+  decks: DeckCount = 1,  // how many decks to deal
+  seed: Int = 1,         // the same seed gives the same decks
+}
+  where random == (riffles is none), "give either --riffles or --random",
+    dealer is none or not random, "--dealer and --random can't be used together"
+
 Command is cli.Cli
 PackOptions is cli.Cli { out as "-o --out FILE", cards as "--cards N" }
 UnpackOptions is cli.Cli { out as "-o --out FILE" }
+SimulateOptions is cli.Cli
+DealOptions is cli.Cli { dealer as "--dealer" }
+
+// This is enough for steady figures, and it keeps a simulation of huge decks from taking hours.
+const default_simulated_cards = 52_000
 
 type OutputIsInput {}
 
@@ -64,10 +91,28 @@ fn unpack(input: Path?, output: Path?) {
   io.save_or_print(output, add => packing.unpack(file, deck => deck_text.write(deck, add)))
 }
 
+fn simulate_dealers(options: SimulateOptions) {
+  deck_count = options.decks else default_simulated_cards.ceil_div(options.cards)
+  batch = Batch { deck_size: options.cards, deck_count, seed: options.seed }
+  io.write_stdout(batch.report(options.riffles))
+}
+
+fn deal(options: DealOptions) {
+  batch = Batch { deck_size: options.cards, deck_count: options.decks, seed: options.seed }
+  shuffle: Shuffle = match options.riffles {
+    some(riffles) => :riffled(options.dealer else :careful, riffles)
+    none => :random
+  }
+
+  io.with_stdout(add => batch.deal(shuffle, deck => deck_text.write(deck, add)))
+}
+
 fn run(command: Command) {
   match command {
     :pack(file, options) => pack(file?.path(), options.out.path(), options.size_rule())
     :unpack(file, options) => unpack(file?.path(), options.out?.path())
+    :simulate(options) => simulate_dealers(options)
+    :deal(options) => deal(options)
   }
 }
 

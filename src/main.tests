@@ -86,6 +86,41 @@ test "a wrong command line" with scenarios {
   })
 }
 
+// The cell that `simulate` should print, from really dealing and packing 20 decks of 10 cards.
+fn real_cell(shuffle: Str) -> Text {
+  dealt = run_command("deal {shuffle} --cards 10 --decks 20 --seed 7").stdout
+  expect dealt.lines().size == 20
+  expect run_command("pack --cards 10 -o packed", input: dealt).exit_code == 0
+  size = packed_bytes().size
+  "{size} ({(F64(size) / 25.0).to_fixed(2)})"
+}
+
+test "the simulation prints the sizes of real files" with scenarios {
+  with_tool(() => {
+    lines = run_command("simulate --riffles 2 --cards 10 --decks 20 --seed 7").stdout
+      .lines()
+      .map(line => line.words().list().join(" "))
+    expect lines.size == 6
+    expect lines[0] == "File sizes for 20 decks of 10 cards, in bytes (and bits a card)"
+    expect lines[2] == "riffles careful hasty lazy random"
+    for riffles in 0..=2 {
+      cells = Dealer.all.map(dealer => real_cell("--dealer {dealer.name} --riffles {riffles}"))
+      expect lines[3 + riffles] == "{riffles} {cells.join(" ")} {real_cell("--random")}"
+    }
+  })
+}
+
+test "dealing" with scenarios {
+  with_tool(() => {
+    expect run_command("deal --riffles 0 --cards 3") == CommandResult { stdout: "1 2 3\n" }
+    expect run_command("deal --riffles 2") == run_command("deal --riffles 2 --dealer careful")
+    expect run_command("deal --riffles 2") != run_command("deal --riffles 2 --seed 2")
+    for wrong in ["", "--random --riffles 1", "--random --dealer lazy", "--random --cards 0"] {
+      expect run_command("deal {wrong}").exit_code == 2
+    }
+  })
+}
+
 table Writer | arguments: Str {
   pack       | "pack decks -o out"
   unpack     | "unpack packed -o out"

@@ -67,3 +67,11 @@ pub fn Deck.of(take cards: List<Card>) -> Deck fails Flaw {
 }
 
 pub fn Deck.size(self) -> DeckSize { @cards.size }
+
+pub proof fn no_card_is_missing(deck: Deck) {
+  claim every wanted in 1..deck.cards.size + 1 {
+    any card in deck.cards { card == wanted }
+  }
+
+  pigeonhole_in_range(deck.cards, card => card, 1, deck.cards.size + 1)
+}

@@ -15,6 +15,8 @@
 // a smaller file. Learning costs at most log2(n) bits in a deck of n cards, so the labels never
 // take more than n log2(r) + log2(n).
 
+must only panic explicitly
+
 import leb128
 import ./deck { Deck, DeckSize }
 import ./envelope
@@ -45,7 +47,7 @@ pub fn Packer.add(edit self, deck: Deck) {
   put_weave(edit @encoder, rising.split(deck))
   @last_size = deck.size()
   @deck_count += 1
-  @card_count += deck.size()
+  @card_count = Size.of(@card_count + deck.size()) else panic("2^56 cards would take years to read")
 }
 
 // Returns the packed file.

@@ -38,5 +38,8 @@ ln -s decks link
 expect_exit 2 "$PROGRAM" pack decks -o link
 expect_text err 'would replace the input'
 
+expect_exit 0 "$PROGRAM" simulate
+expect_text out '1,000 decks of 52 cards'
+
 expect_exit 0 "$PROGRAM" --help
 expect_text out usage

@@ -13,3 +13,12 @@
 4. A deck that's been riffled k times costs at most about k bits a card.
 5. A run that fails leaves my files as they were.
 6. The work grows in step with the number of cards, and ten million take seconds.
+
+## Other rules
+- A card is written in digits alone. Leading zeros are accepted, and signs and commas aren't.
+- `pack` stops at the first bad line. If that deck has both a repeated card and a missing one, it
+  names the repeated one, unless that number is higher than the deck's size.
+- An output that's the same file as the named input is refused. Any other output is replaced.
+- `deal` and `simulate` use the seed 1 unless they're given another, so their runs repeat.
+- The checksum catches accidents, not forgery. A file that's forged with a right checksum may print
+  some whole decks before it's refused, or ask for a deck that's too large for memory.

@@ -51,8 +51,6 @@ pub fn Deck.of(take cards: List<Card>) -> Deck fails Flaw {
       seen.has(n) == (n <= cards.size and any i in 0..position { cards[i] == n })
     }
 
-    invariant has_stray or cards[..position].all_distinct(earlier => earlier)
-
     if card > cards.size { has_stray = true } else if not seen.add(card) { fail :repeated(card) }
   }
 

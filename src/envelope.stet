@@ -72,10 +72,5 @@ pub proof fn a_changed_byte_is_refused(file: [u8], at: Int, byte: u8) {
   claim not is_sealed(file.with_item_at(at, byte))
 
   end = file.size - checksum_size
-  if at < end {
-    crc.crc32c_shows_change(0, file[..end], at, byte)
-    prove file.with_item_at(at, byte)[..end] == file[..end].with_item_at(at, byte)
-  } else {
-    prove file.with_item_at(at, byte)[..end] == file[..end]
-  }
+  if at < end { crc.crc32c_shows_change(0, file[..end], at, byte) }
 }

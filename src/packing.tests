@@ -1,4 +1,5 @@
 import ./deck { Card }
+import ./plain
 import ./samples { Recipe, all_decks, in_order }
 
 fn pack(decks: [Deck]) -> List<u8> {
@@ -14,7 +15,9 @@ fn unpacked(file: [u8]) -> List<List<Card>> {
 }
 
 fn check_round_trip(decks: [Deck]) {
-  expect unpacked(pack(decks)) == decks.map(deck => deck.cards)
+  (file, orders) = (pack(decks), decks.map(deck => deck.cards))
+  expect file == plain.pack(orders)
+  expect unpacked(file) == orders
 }
 
 fn sample_file() -> List<u8> {
@@ -108,4 +111,21 @@ test "forged labels give whole decks or a refusal" (card_count: u8, size: u8, no
   }
 
   expect cards_seen == card_count
+}
+
+// A changed byte with a right checksum gives other labels, and usually a refusal further on.
+test "a forged file gives what the plain version gives" (recipes: FewRecipes, at: u16, flip: u8) {
+  file = pack(recipes.map(recipe => recipe.deck()))
+  var contents = copy envelope.open(file)
+  contents[contents.size - 1 - Int(at) % (contents.size - 1)] ^= flip
+  forged = envelope.seal(contents)
+
+  var decks = List<List<Card>>(), expected = List<List<Card>>()
+  plain.unpack(forged, edit expected) catch Invalid(_) {
+    expect unpack(forged, deck => decks.push(deck.cards)) fails Invalid {}
+    expect decks == expected
+    return
+  }
+
+  expect unpacked(forged) == expected
 }

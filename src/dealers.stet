@@ -36,7 +36,7 @@ pub fn Dealer.riffle(self, deck: Deck, edit rng: Rng) -> Deck {
 }
 
 // Returns a bit for each position, which is 1 if it draws from the bottom part of the cut.
-fn Dealer.choose_hands(self, size: DeckSize, edit rng: Rng) -> List<u64> {
+pub fn Dealer.choose_hands(self, size: DeckSize, edit rng: Rng) -> List<u64> {
   var hands = List<u64>(), last_hand = rng.next() & 1
   for first in 0..size by 64 {
     var changes = u64.max_value()

@@ -15,6 +15,7 @@ import crc
 const magic: [u8; 4] = ['R', 'I', 'F', 1]
 const header_size = 12
 const checksum_size = 4
+pub const overhead = header_size + checksum_size
 
 pub table Damage | message: LogLine {
   not_packed     | "the input isn't a packed file, or its start is damaged"

@@ -4,6 +4,7 @@ import leb128
 import cursor/bits
 import ./deck { Card }
 import ./envelope
+import ./file_size { Counts }
 import ./range_coder { Invalid }
 
 const min_range: u64 = 1 << 56
@@ -17,6 +18,13 @@ pub fn split(cards: [Card]) -> (Int, List<Int>) {
   }
 
   (label_of[cards.size] + 1, cards.map(card => label_of[card]))
+}
+
+pub fn counts(cards: [Card]) -> Counts {
+  (sequence_count, labels) = split(cards)
+  var repeats = 0
+  for at in 1..labels.size { repeats += Int(labels[at] == labels[at - 1]) }
+  Counts { sequence_count, repeats }
 }
 
 // The lowest cards go to the positions that are labeled 0, in order, the next to 1, and so on.

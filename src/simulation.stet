@@ -5,7 +5,9 @@ import random
 import unicode
 import ./dealers { Dealer }
 import ./deck { Deck, DeckSize }
+import ./file_size { BitTotal, Prices }
 import ./packing { Packer }
+import ./positions { Positions }
 
 pub type DeckCount = Int where it >= 1
 
@@ -29,27 +31,82 @@ pub fn Batch.deal<E>(self, shuffle: Shuffle, visit: fn(Deck) fails E) {
   }
 }
 
+// The decks are shared among the cores in this many parts.
+const part_count = 64
+
+// Returns the sizes of `file_count` files. `add_decks` adds what some of the decks cost to each
+// file's total. A size is none if the counts leave it in doubt.
+inline fn Batch.sizes_from_counts(
+  self,
+  file_count: Size,
+  add_decks: pure fn(Prices, Int, Int, edit [BitTotal]),
+) -> List<Size?> {
+  prices = Prices.new(@deck_size)
+  part_size = @deck_count.ceil_div(part_count)
+  totals = parallel.fold(
+    @deck_count.ceil_div(part_size),
+    part_count,
+    List.filled(file_count, BitTotal.new()),
+    (edit totals, part) => {
+      first = part * part_size
+      add_decks(prices, first, first + min(part_size, @deck_count - first), edit totals)
+    },
+    (edit totals, take later) => for file, total in later { totals[file].add_total(total) },
+  )
+
+  totals.map(total => prices.file_size(total, @deck_count))
+}
+
 fn Batch.random_file_size(self) -> Size {
+  sizes = @sizes_from_counts(1, (prices, first, end, edit totals) => {
+    var positions = Positions.new(@deck_size)
+    for index in first..end {
+      var rng = random.stream(@seed, index)
+      positions.randomize(edit rng)
+      totals[0].add(prices.bits(positions.counts()))
+    }
+  })
+
+  if sizes[0] is some(size) { return size }
   var packer = Packer.new()
   @deal(:random, deck => packer.add(deck))
   packer.finish().size
 }
 
-// Returns the file's size after 0 riffles, 1 riffle and so on. Each deck is packed on its way to
+// Returns the file's size after 0 riffles, 1 riffle and so on. Each deck is counted on its way to
 // the next riffle, since dealing afresh for each file would repeat the earlier ones.
 fn Batch.file_sizes(self, dealer: Dealer, max_riffles: Size) -> List<Size> {
-  var packers = List.filled(max_riffles + 1, Packer.new())
-  for index in 0..@deck_count {
-    var rng = random.stream(@seed, index), deck = dealers.new_deck(@deck_size)
-    for riffles in 0..=max_riffles {
-      if riffles > 0 { deck = dealer.riffle(deck, edit rng) }
-      packers[riffles].add(deck)
+  sizes = @sizes_from_counts(max_riffles + 1, (prices, first, end, edit totals) => {
+    var positions = Positions.new(@deck_size)
+    for index in first..end {
+      var rng = random.stream(@seed, index)
+      positions.put_in_order()
+      for riffles, edit total in totals {
+        if riffles > 0 { positions.riffle(dealer, edit rng) }
+        total.add(prices.bits(positions.counts()))
+      }
+    }
+  })
+
+  @pack_missing(dealer, sizes)
+}
+
+// Fills in each size that's none, by really packing that file.
+fn Batch.pack_missing(self, dealer: Dealer, sizes: [Size?]) -> List<Size> {
+  var packers = sizes.map(_ => Packer.new())
+  if sizes.find_last_where(size => size is none) is some(last) {
+    for index in 0..@deck_count {
+      var rng = random.stream(@seed, index), deck = dealers.new_deck(@deck_size)
+      for riffles in 0..=last {
+        if riffles > 0 { deck = dealer.riffle(deck, edit rng) }
+        if sizes[riffles] is none { packers[riffles].add(deck) }
+      }
     }
   }
 
-  var sizes = List<Size>()
-  for packer in take packers { sizes.push(packer.finish().size) }
-  sizes
+  var filled = List<Size>()
+  for packer in take packers { filled.push(sizes[filled.size] else packer.finish().size) }
+  filled
 }
 
 // Returns a table with a row for each number of riffles, and a column for each dealer.

@@ -1,3 +1,6 @@
+import ./deck { Card }
+import ./plain
+
 const batch = Batch { deck_size: 52, deck_count: 60, seed: 1 }
 
 fn bits(file_size: Size) -> F64 { packing.bits_per_card(file_size, 52 * 60) }
@@ -24,4 +27,34 @@ test "less care gives a smaller file" {
   }
 
   for riffles in 1..=3 { expect careful[riffles] > hasty[riffles] > lazy[riffles] }
+}
+
+fn Batch.real_size(self, shuffle: Shuffle) -> Size {
+  var decks = List<List<Card>>()
+  @deal(shuffle, deck => decks.push(deck.cards))
+  plain.pack(decks).size
+}
+
+fn check_sizes(tried: Batch, dealer: Dealer) {
+  real_sizes = List.filled_by(5, riffles => tried.real_size(:riffled(dealer, riffles)))
+  expect tried.file_sizes(dealer, 4) == real_sizes
+  expect tried.random_file_size() == tried.real_size(:random)
+  expect tried.pack_missing(dealer, [none, 7, none, none, 9])
+    == [real_sizes[0], 7, real_sizes[2], real_sizes[3], 9]
+}
+
+test "the sizes are those of real files" (cards: u8, decks: u8, dealer: Dealer, seed: Int) {
+  check_sizes(Batch { deck_size: Int(cards) + 1, deck_count: Int(decks % 4) + 1, seed }, dealer)
+}
+
+test "so they are with several decks in each part" {
+  check_sizes(Batch { deck_size: 5, deck_count: 2 * part_count + 1, seed: 1 }, :hasty)
+}
+
+// The chances of one tiny deck are powers of two, which can add up to whole bytes.
+test "so they are where the counts leave a size in doubt" {
+  deck_size = each(1..=4)
+  for seed in 0..20 {
+    check_sizes(Batch { deck_size, deck_count: 1, seed }, :careful)
+  }
 }

@@ -1,0 +1,44 @@
+import ./deck { Card }
+import ./plain
+import ./samples { Recipe, in_order }
+
+fn size_from_counts(decks: [List<Card>]) -> Size? {
+  prices = Prices.new(decks[0].size)
+  var total = BitTotal.new()
+  for cards in decks { total.add(prices.bits(plain.counts(cards))) }
+  prices.file_size(total, decks.size)
+}
+
+test "a size from counts is the real file's" (recipe: Recipe) {
+  var decks = List<List<Card>>()
+  for seed in 0..8 {
+    decks.push(Recipe { ..recipe, seed: recipe.seed ^ u32(seed) }.deck().cards)
+    if size_from_counts(decks) is some(size) {
+      expect size == plain.pack(decks).size
+    } else {
+      expect decks.size == 1  // Later decks add a fraction of a bit, for their size.
+    }
+  }
+}
+
+test "so it is for decks that are too large to have their prices listed" {
+  cards = in_order(max_listed + each(0, 1, 2000))
+  for order in [cards.reversed(), cards[300..] + cards[..300], cards.sorted_by(card => card % 7)] {
+    expect size_from_counts([order, cards]) == plain.pack([order, cards]).size
+  }
+}
+
+// A first deck of 16 cards takes 17 bits for its size.
+test "a total that's a whole number of bytes is too close to call" {
+  var total = BitTotal.new()
+  total.add(7.0)
+  expect Prices.new(16).file_size(total, 1) is none
+}
+
+test "factorials are as precise as the doubt assumes" {
+  var total = BitTotal.new()
+  for n in 2..3000 {
+    total.add(F64(n).log2())
+    expect (log2_factorial(n) - total.sum).abs() <= 8.0 * F64.epsilon() * total.sum
+  }
+}

@@ -39,17 +39,23 @@ pub fn Dealer.riffle(self, deck: Deck, edit rng: Rng) -> Deck {
 pub fn Dealer.choose_hands(self, size: DeckSize, edit rng: Rng) -> List<u64> {
   var hands = List<u64>(), last_hand = rng.next() & 1
   for first in 0..size by 64 {
-    var changes = u64.max_value()
-    for _ in 0..@coins { changes &= rng.next() }
-
-    // Each position's hand is the xor of all the changes up to it.
-    var word = changes ^ last_hand
-    for shift in [1, 2, 4, 8, 16, 32] { word ^= word <<% shift }
-    last_hand = word >> 63
+    word = @next_hands(edit last_hand, edit rng)
     hands.push(word & (u64.max_value() >> max(first + 64 - size, 0)))
   }
 
   hands
+}
+
+// Returns the bits for the 64 positions that come after one that drew from `last_hand`.
+pub inline fn Dealer.next_hands(self, edit last_hand: u64, edit rng: Rng) -> u64 {
+  var changes = u64.max_value()
+  for _ in 0..@coins { changes &= rng.next() }
+
+  // Each position's hand is the xor of all the changes up to it.
+  var word = changes ^ last_hand
+  for shift in [1, 2, 4, 8, 16, 32] { word ^= word <<% shift }
+  last_hand = word >> 63
+  word
 }
 
 fn as_deck(take cards: List<Card>) -> Deck {

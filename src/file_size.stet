@@ -32,10 +32,18 @@ pub fn Prices.new(size: DeckSize) -> Prices {
 
 // All that a deck takes, apart from its size.
 pub inline fn Prices.bits(self, counts: Counts) -> F64 {
-  Counts { sequence_count, repeats } = counts
-  price = @by_sequences.get(sequence_count - 1) else sequence_price(@size, sequence_count)
-  flags = @by_repeats.get(repeats) else flag_bits(@size, repeats)
-  price.once + price.per_switch * F64(@size - 1 - repeats) + flags
+  if @size <= max_listed { return @listed_bits(counts) }
+  sequence_price(@size, counts.sequence_count).bits(@size, counts)
+    + flag_bits(@size, counts.repeats)
+}
+
+// The same for a size of up to `max_listed`, with no calls to slow the caller's loop.
+pub inline fn Prices.listed_bits(self, counts: Counts) -> F64 {
+  @by_sequences[counts.sequence_count - 1].bits(@size, counts) + @by_repeats[counts.repeats]
+}
+
+inline fn SequencePrice.bits(self, size: DeckSize, counts: Counts) -> F64 {
+  @once + @per_switch * F64(size - 1 - counts.repeats)
 }
 
 fn sequence_price(size: DeckSize, sequence_count: Int) -> SequencePrice {

@@ -8,6 +8,7 @@ import ./deck { Deck, DeckSize }
 import ./file_size { BitTotal, Prices }
 import ./packing { Packer }
 import ./positions { Positions }
+import ./small_decks
 
 pub type DeckCount = Int where it >= 1
 
@@ -59,6 +60,10 @@ inline fn Batch.sizes_from_counts(
 
 fn Batch.random_file_size(self) -> Size {
   sizes = @sizes_from_counts(1, (prices, first, end, edit totals) => {
+    if @deck_size <= small_decks.max_size {
+      return small_decks.add_random(@deck_size, @seed, first, end, prices, edit totals[0])
+    }
+
     var positions = Positions.new(@deck_size)
     for index in first..end {
       var rng = random.stream(@seed, index)
@@ -77,6 +82,10 @@ fn Batch.random_file_size(self) -> Size {
 // the next riffle, since dealing afresh for each file would repeat the earlier ones.
 fn Batch.file_sizes(self, dealer: Dealer, max_riffles: Size) -> List<Size> {
   sizes = @sizes_from_counts(max_riffles + 1, (prices, first, end, edit totals) => {
+    if @deck_size <= small_decks.max_size {
+      return small_decks.add_riffled(@deck_size, dealer, @seed, first, end, prices, edit totals)
+    }
+
     var positions = Positions.new(@deck_size)
     for index in first..end {
       var rng = random.stream(@seed, index)

@@ -35,6 +35,17 @@ fn Batch.real_size(self, shuffle: Shuffle) -> Size {
   plain.pack(decks).size
 }
 
+test "sizes are real at the edges of a vector, and over several plans of riffles" {
+  tried = Batch { deck_size: each(8, 56, 57, 63, 64, 65), deck_count: 3, seed: 1 }
+  sizes = tried.file_sizes(:lazy, 33)
+  for riffles in [1, 16, 17, 32, 33] {
+    expect sizes[riffles] == tried.real_size(:riffled(:lazy, riffles))
+  }
+
+  expect tried.file_sizes(:lazy, 0) == sizes[..1]
+  expect tried.random_file_size() == tried.real_size(:random)
+}
+
 fn check_sizes(tried: Batch, dealer: Dealer) {
   real_sizes = List.filled_by(5, riffles => tried.real_size(:riffled(dealer, riffles)))
   expect tried.file_sizes(dealer, 4) == real_sizes

@@ -1,7 +1,7 @@
-import ./rising
+import ./plain
 import ./samples { Recipe }
 
-fn sequence_count(deck: Deck) -> Int { rising.split(deck).sequence_count }
+fn sequence_count(deck: Deck) -> Int { plain.counts(deck.cards).sequence_count }
 
 test "a riffle at most doubles the rising sequences" (recipe: Recipe, dealer: Dealer, seed: u32) {
   var rng = random.new(seed)

@@ -30,10 +30,10 @@ Flaw is Shown {
 }
 
 // n different cards, none of them above n, are all of the cards from 1 to n.
-pub spec fn is_whole(cards: [Card]) -> Bool {
+pub spec fn is_whole(cards: [u32]) -> Bool {
   1 <= cards.size <= max_cards
     and cards.all_distinct(card => card)
-    and every card in cards { card <= cards.size }
+    and every card in cards { 1 <= card <= cards.size }
 }
 
 pub fn Deck.of(take cards: List<Card>) -> Deck fails Flaw {
@@ -65,6 +65,27 @@ pub fn Deck.of(take cards: List<Card>) -> Deck fails Flaw {
 }
 
 pub fn Deck.size(self) -> DeckSize { @cards.size }
+
+pub fn Deck.numbers(self) -> List<u32> { @cards.map(card => u32(card)) }
+
+// No deck is large enough to have this position.
+const nowhere = u32.max_value()
+
+// Returns whether the cards are a whole deck. If so, `positions` has where each lies, from card 1.
+pub inline fn locate(cards: [u32], edit positions: [u32]) -> Bool {
+  require positions.size == cards.size
+  tested claim result == is_whole(cards)
+
+  if cards.is_empty() or cards.size > max_cards { return false }
+  positions.fill(nowhere)
+  for position, card in cards {
+    edit slot = positions.get(Int(card) - 1) else return false
+    if slot != nowhere { return false }
+    slot = u32(position)
+  }
+
+  true
+}
 
 pub proof fn no_card_is_missing(deck: Deck) {
   claim every wanted in 1..deck.cards.size + 1 {

@@ -18,10 +18,10 @@
 must only panic explicitly
 
 import leb128
-import ./deck { Deck, DeckSize }
+import ./deck { Card, Deck, DeckSize }
 import ./envelope
 import ./range_coder { Chance, Decoder, Encoder, Invalid }
-import ./rising { Weave }
+import ./rising { Outline }
 
 const same_size = Chance { weight: 255, total: 256 }
 const max_size_width = 32
@@ -43,8 +43,10 @@ pub type Packer {
 pub fn Packer.new() -> Packer { Packer {} }
 
 pub fn Packer.add(edit self, deck: Deck) {
+  var items = deck.numbers(), scratch = List<u32>()
+  outline = rising.split(edit items, edit scratch) else panic("a Deck is whole")
   put_size(edit @encoder, deck.size(), @last_size)
-  put_weave(edit @encoder, rising.split(deck))
+  put_weave(edit @encoder, outline, items)
   @last_size = deck.size()
   @deck_count += 1
   @card_count = Size.of(@card_count + deck.size()) else panic("2^56 cards would take years to read")
@@ -73,21 +75,17 @@ fn put_size(edit encoder: Encoder, size: DeckSize, last_size: DeckSize?) {
   encoder.put_choice(size - (1 << low_width), 1 << low_width)
 }
 
-fn put_weave(edit encoder: Encoder, weave: Weave) {
-  Weave { sequence_count, labels } = weave
-  encoder.put_choice(sequence_count - 1, labels.size)
+fn put_weave(edit encoder: Encoder, outline: Outline, moves: [u32]) {
+  Outline { size, sequence_count } = outline
+  encoder.put_choice(sequence_count - 1, size)
   if sequence_count == 1 { return }
 
-  encoder.put_choice(labels[0], sequence_count)
+  encoder.put_choice(moves[0], sequence_count)
   var repeats = 0
-  for position in 1..labels.size {
-    (previous, label) = (labels[position - 1], labels[position])
-    encoder.put_flag(label == previous, repeat_chance(repeats, position))
-    if label == previous {
-      repeats += 1
-    } else {
-      encoder.put_choice(Int(label) - Int(label > previous), sequence_count - 1)
-    }
+  for position in 1..size {
+    move = moves[position]
+    encoder.put_flag(move == 0, repeat_chance(repeats, position))
+    if move == 0 { repeats += 1 } else { encoder.put_choice(move - 1, sequence_count - 1) }
   }
 }
 
@@ -100,11 +98,15 @@ pub fn unpack<E>(file: [u8], visit: fn(Deck) fails E) {
   var decoder = Decoder.new(contents[at..])
 
   var cards_left = card_count, last_size: DeckSize? = none
+  var items = List<u32>(), scratch = List<u32>()
   while cards_left > 0 {
     size = read_size(edit decoder, last_size)
     cards_left = cards_left.checked_sub(u64(size)) else fail Invalid {}
-    weave = read_weave(edit decoder, size)
-    visit(rising.merge(weave))
+    items.clear()
+    items.grow_to(size, 0)
+    outline = read_weave(edit decoder, edit items)
+    rising.merge(outline, edit items, edit scratch)
+    visit(Deck.of(items.map(item => Card(item))) catch _ { panic("any labels give a whole deck") })
     last_size = size
   }
 
@@ -118,24 +120,19 @@ fn read_size(edit decoder: Decoder, last_size: DeckSize?) -> DeckSize {
   top_bit + decoder.choice(top_bit)
 }
 
-fn read_weave(edit decoder: Decoder, size: DeckSize) -> Weave {
-  sequence_count = decoder.choice(size) + 1
-  if sequence_count == 1 {
-    return Weave { sequence_count, labels: List.filled(size, u32(0)) }
-  }
-
-  var label = decoder.choice(sequence_count), repeats = 0
-  var labels: List<u32> = [u32(label)]
-  for position in 1..size {
-    if decoder.flag(repeat_chance(repeats, position)) {
-      repeats += 1
-    } else {
-      other = decoder.choice(sequence_count - 1)
-      label = other + Int(other >= label)
+fn read_weave(edit decoder: Decoder, edit moves: [u32]) -> Outline {
+  sequence_count = decoder.choice(moves.size) + 1
+  if sequence_count > 1 {
+    moves[0] = u32(decoder.choice(sequence_count))
+    var repeats = 0
+    for position in 1..moves.size {
+      if decoder.flag(repeat_chance(repeats, position)) {
+        repeats += 1
+      } else {
+        moves[position] = u32(decoder.choice(sequence_count - 1) + 1)
+      }
     }
-
-    labels.push(u32(label))
   }
 
-  Weave { sequence_count, labels }
+  Outline { size: moves.size, sequence_count }
 }

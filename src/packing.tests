@@ -57,7 +57,7 @@ test "the format hasn't changed" {
 test "a deck costs at most log2(r) bits a card, and 2 log2(n) besides" (recipe: Recipe) {
   deck = recipe.deck()
   size = F64(deck.size())
-  limit = size * F64(rising.split(deck).sequence_count).log2() + 2.0 * size.log2()
+  limit = size * F64(plain.counts(deck.cards).sequence_count).log2() + 2.0 * size.log2()
 
   // Eight more copies take as many bytes as one takes bits. The card count may grow by a byte.
   bits = pack(List.filled(9, deck)).size - pack([deck]).size

@@ -1,4 +1,7 @@
+import ./deck { Card, Deck }
 import ./samples { Recipe, all_decks }
+
+data Weave { sequence_count: Int, labels: List<u32> }
 
 // Goes through the deck again and again, picking out the next card each time that it's reached.
 // Each pass picks out one rising sequence.
@@ -18,16 +21,33 @@ fn plain_split(cards: [Card]) -> Weave {
   Weave { sequence_count: passes, labels }
 }
 
-test "sequences, worked by hand" {
-  expect split(Deck.of([1, 4, 2, 5, 3])) == Weave { sequence_count: 2, labels: [0, 1, 0, 1, 0] }
-  expect split(Deck.of([1, 2, 3])) == Weave { sequence_count: 1, labels: [0, 0, 0] }
-  expect split(Deck.of([3, 2, 1])) == Weave { sequence_count: 3, labels: [2, 1, 0] }
+fn plain_moves(weave: Weave) -> List<u32> {
+  List.filled_by(weave.labels.size, at => {
+    if at == 0 { return weave.labels[0] }
+    (previous, label) = (weave.labels[at - 1], weave.labels[at])
+    if label == previous { 0 } else if label > previous { label } else { label + 1 }
+  })
 }
 
+test "sequences, worked by hand" {
+  expect plain_split([1, 4, 2, 5, 3]) == Weave { sequence_count: 2, labels: [0, 1, 0, 1, 0] }
+  expect plain_split([1, 2, 3]) == Weave { sequence_count: 1, labels: [0, 0, 0] }
+  expect plain_split([3, 2, 1]) == Weave { sequence_count: 3, labels: [2, 1, 0] }
+
+  var items: List<u32> = [4, 2, 3, 1], scratch = List<u32>()
+  expect split(edit items, edit scratch) == Outline { size: 4, sequence_count: 3 }
+  expect items == [2, 2, 0, 1]
+}
+
+// The scratch list starts with what an earlier deck might have left there.
 fn check_deck(deck: Deck) {
-  weave = split(deck)
-  expect weave == plain_split(deck.cards)
-  expect merge(weave).cards == deck.cards
+  weave = plain_split(deck.cards)
+  outline = Outline { size: deck.size(), sequence_count: weave.sequence_count }
+  var items = deck.numbers(), scratch: List<u32> = [3, 1, 4]
+  expect split(edit items, edit scratch) == outline
+  expect items == plain_moves(weave)
+  merge(outline, edit items, edit scratch)
+  expect items == deck.numbers()
 }
 
 test "every small deck splits as the plain version does, and merges back" {
@@ -43,6 +63,14 @@ test "so does a deck that ends at the edge of a word of bits" {
   check_deck(Recipe { extra_cards, swaps: each(0, 200), is_reversed: true, seed: 1 }.deck())
 }
 
+test "a deck that isn't whole is left alone" {
+  cards: List<u32> = each([], [0], [2], [1, 1], [2, 2], [1, 3], [0, 1], [2, 1, u32.max_value()])
+  var items = copy cards, scratch = List<u32>()
+  expect split(edit items, edit scratch) is none and items == cards
+}
+
 test "labels that no split would give still merge into a whole deck" {
-  expect merge(Weave { sequence_count: 3, labels: [0, 2, 2, 0] }).cards == [1, 3, 4, 2]
+  var items = plain_moves(Weave { sequence_count: 3, labels: [0, 2, 2, 0] }), scratch = List<u32>()
+  merge(Outline { size: 4, sequence_count: 3 }, edit items, edit scratch)
+  expect items == [1, 3, 4, 2]
 }

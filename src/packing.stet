@@ -20,7 +20,9 @@ must only panic explicitly
 import leb128
 import ./deck { Card, Deck, DeckSize }
 import ./envelope
-import ./range_coder { Chance, Decoder, Encoder, Invalid }
+import ./range_coder { Chance, Invalid, RepeatOdds }
+import ./range_decoder { Decoder }
+import ./range_encoder { Encoder }
 import ./rising { Outline }
 
 const same_size = Chance { weight: 255, total: 256 }
@@ -81,12 +83,8 @@ fn put_weave(edit encoder: Encoder, outline: Outline, moves: [u32]) {
   if sequence_count == 1 { return }
 
   encoder.put_choice(moves[0], sequence_count)
-  var repeats = 0
-  for position in 1..size {
-    move = moves[position]
-    encoder.put_flag(move == 0, repeat_chance(repeats, position))
-    if move == 0 { repeats += 1 } else { encoder.put_choice(move - 1, sequence_count - 1) }
-  }
+  var odds = RepeatOdds {}
+  encoder.put_moves(moves[1..], sequence_count - 1, edit odds)
 }
 
 // Passes each deck to `visit`, in order. The whole file's checksum is tested first, so a damaged

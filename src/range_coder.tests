@@ -1,4 +1,7 @@
 import random
+import ./plain
+import ./range_decoder { Decoder }
+import ./range_encoder { Encoder }
 
 type Event = choice(value: u32, choices: Choices) | flag(Bool, Chance)
 
@@ -80,4 +83,63 @@ test "bytes that no encoder writes are refused" {
   // Rounding leaves a sliver at the top of the interval that no value owns.
   var in_sliver = Decoder.new([0xff, 0xff, 0xff, 0xff, 0xff, 0xff, 0xff, 0xfe])
   expect in_sliver.choice(4) fails Invalid {}
+}
+
+// Moves in runs that are nearly all repeats, nearly none, or in between. With a large `total`, they
+// stand for the end of a huge deck, where one flag can settle several bytes.
+data MoveRecipe { others: Choices, weight: u32, total: u32, size: u16, seed: u32 }
+
+fn MoveRecipe.odds(self) -> RepeatOdds {
+  total = 2 + Int(@total) % ((1 << 32) - 1000)
+  RepeatOdds { weight: u64(1 + Int(@weight) % (total - 1)), total }
+}
+
+fn MoveRecipe.moves(self) -> List<u32> {
+  var rng = random.new(@seed)
+  repeat_chance = [0.01, 0.5, 0.99][rng.below(3)]
+  others = min(@others, u32.max_value())
+  List.filled_by(@size % 700, _ => {
+    if rng.chance(repeat_chance) { return 0 }
+    u32([1, others, rng.between(1, others)][rng.below(3)])
+  })
+}
+
+fn check_moves(recipe: MoveRecipe) {
+  (moves, others) = (recipe.moves(), min(recipe.others, u32.max_value()))
+  var expected = plain.Encoder.new(), weight = Int(recipe.odds().weight)
+  expected.put_choice(1, 3)
+  for i, move in moves {
+    expected.put_flag(move == 0, weight, recipe.odds().total + i)
+    if move == 0 { weight += 1 } else { expected.put_choice(move - 1, others) }
+  }
+
+  var encoder = Encoder.new(), odds = recipe.odds()
+  encoder.put_choice(1, 3)
+  encoder.put_moves(moves[..moves.size / 3], others, edit odds)
+  encoder.put_moves(moves[moves.size / 3..], others, edit odds)
+  encoded = encoder.finish()
+  expect encoded == expected.finish()
+}
+
+test "moves are coded as their flags and choices would be" (recipe: MoveRecipe) {
+  check_moves(recipe)
+}
+
+test "so they are at the end of the listed divisors, and of the largest deck" {
+  others = each(1, 2, 255, 257, 1024, 1025, 5_000_000, (1 << 32) - 2)
+  for total in [0, 500, 1022, 70_000, (1 << 32) - 1001] {
+    for seed in 0..4 {
+      check_moves(MoveRecipe { others, weight: 0, total: u32(total), size: 699, seed: u32(seed) })
+    }
+  }
+}
+
+// Each choice is the one that holds 1/2, so the bytes are 7f ff ff… until the end rounds them up.
+test "a carry runs back past the bytes that were flushed" {
+  (half, wide) = (concat([[0x80], List.filled(7000, u8(0))]), 4_000_000_007)
+  var decoder = Decoder.new(half), events = List<Event>()
+  for _ in 0..1500 { events.push(:choice(u32(decoder.choice(wide)), wide)) }
+  encoded = encode(events)
+  expect encoded.size > 5000 and encoded[..5000] == half[..5000]
+  check_events(events)
 }

@@ -1,0 +1,21 @@
+// A factor that's slightly wrong shows first on the largest numbers, on each side of a multiple.
+fn check(value: u64, number: u64) {
+  multiple = number.round_down(value)
+  for tried in [number, multiple, multiple.saturating_sub(1)] {
+    if tried < u64.max_value() { expect Divisor.new(value).divide(tried) == tried / value }
+  }
+}
+
+test "it gives the quotient" (value: u64, number: u64) {
+  check(max(value, 1), number)
+  check(max(value, 1), ~number)
+}
+
+test "so it does for small values, and those around each power of two" {
+  for value in 1..=2000 { check(u64(value), u64.max_value() - 1) }
+  for power in 2..64 {
+    for step in 0..5 {
+      check((u64(1) << power) - 2 + u64(step), u64.max_value() - 1)
+    }
+  }
+}

@@ -1,0 +1,186 @@
+// Writes events, as range_coder describes.
+
+import hint
+import ./divisor { Divisor }
+import ./range_coder { Chance, Choices, RepeatOdds, min_range, widening }
+
+// The most bytes that an event can settle, since its chance is at least 1 in 2^32.
+const max_event_bytes = 4
+
+// Moves are coded this many at a time, with up to two events each.
+const max_run = 256
+
+// The fraction is the sum of all the events' offsets into their intervals. To keep carries out of
+// the hot loop, `sums[n]` collects those that came after n more bytes had settled, and `flush` adds
+// them to `output`, whose last 8 bytes line up with `sums[0]`. The offsets from any point on add up
+// to less than the interval's width at that point, so no sum can overflow.
+pub type Encoder {
+  output: List<u8> = List.filled(8, 0),
+  sums: List<u64> = List.filled(2 * max_run * max_event_bytes + 1024, 0),
+  at: Size = 0,
+  range: u64 = u64.max_value(),
+} where range >= min_range
+
+pub fn Encoder.new() -> Encoder { Encoder {} }
+
+pub inline fn Encoder.put_choice(edit self, value: Int, choices: Choices) {
+  require 0 <= value < choices
+
+  step = @range / u64(choices)
+  @narrow(step * u64(value), step)
+}
+
+pub inline fn Encoder.put_flag(edit self, flag: Bool, chance: Chance) {
+  share = chance.share_of(@range)
+  if flag { @narrow(0, share) } else { @narrow(share, @range - share) }
+}
+
+// For each move, puts a flag for whether it's 0, and if it isn't, a choice from 1 to `others`.
+// Some other event has to have narrowed the interval first.
+pub fn Encoder.put_moves(edit self, moves: [u32], others: Choices, edit odds: RepeatOdds) {
+  for run in moves.chunks(max_run) {
+    @make_room(2 * run.size)
+    first = odds.total
+    if others == 1 {
+      if first + run.size <= divisor.listed.size {
+        @put_listed_flags(run, edit odds)
+      } else {
+        @put_flags(run, edit odds, i => Divisor.new(u64(first + i)))
+      }
+    } else if first + run.size <= divisor.listed.size {
+      @put_listed_run(run, divisor_for(others), edit odds)
+    } else {
+      @put_run(run, divisor_for(others), edit odds, i => Divisor.new(u64(first + i)))
+    }
+  }
+}
+
+inline fn divisor_for(choices: Choices) -> Divisor {
+  divisor.listed.get(choices - 1) else Divisor.new(u64(choices))
+}
+
+fn Encoder.put_listed_flags(edit self, moves: [u32], edit odds: RepeatOdds) {
+  hint.no_inline()
+  totals = divisor.listed[odds.total - 1..][..moves.size]
+  @put_flags(moves, edit odds, i => totals[i])
+}
+
+fn Encoder.put_listed_run(edit self, moves: [u32], others: Divisor, edit odds: RepeatOdds) {
+  hint.no_inline()
+  totals = divisor.listed[odds.total - 1..][..moves.size]
+  @put_run(moves, others, edit odds, i => totals[i])
+}
+
+// With two sequences there's only one other to choose, which costs nothing.
+inline fn Encoder.put_flags(
+  edit self,
+  moves: [u32],
+  edit odds: RepeatOdds,
+  total: fn(Int) -> Divisor,
+) {
+  var range = @range, at: Int = @at, weight = odds.weight
+  edit sums = @sums[..]
+  for i, move in moves {
+    share = total(i).divide(range) * weight
+    weight += u64(move == 0)
+    sums[at] += share & (u64(0) -% u64(move))
+    range = widen(if move == 0 { share } else { range - share }, edit at)
+  }
+
+  (@range, @at) = (range, at)
+  odds = RepeatOdds { weight, total: odds.total + moves.size }
+}
+
+// Each move has to wait for the one before, so the time is that of the chain of steps from one
+// range to the next. A repeat can't be predicted, so both outcomes are worked out.
+inline fn Encoder.put_run(
+  edit self,
+  moves: [u32],
+  others: Divisor,
+  edit odds: RepeatOdds,
+  total: fn(Int) -> Divisor,
+) {
+  var range = @range, at: Int = @at, weight = odds.weight
+  edit sums = @sums[..]
+  for i, move in moves {
+    share = total(i).divide(range) * weight
+    if_repeat = u64(0) -% u64(move == 0)
+    weight += u64(move == 0)
+
+    var offset = share, rest = range - share
+    while (rest | if_repeat) < min_range {
+      hint.cold_path()
+      sums[at] += replace(edit offset, 0)
+      at += 1
+      rest = rest << 8
+    }
+
+    step = others.divide(rest)
+    sums[at] += (offset +% step *% u64(move -% 1)) & ~if_repeat
+    range = widen(if move == 0 { share } else { step }, edit at)
+  }
+
+  (@range, @at) = (range, at)
+  odds = RepeatOdds { weight, total: odds.total + moves.size }
+}
+
+// Shifts a width up to `min_range`, and counts the bytes. That's seldom more than one, and a
+// comparison finds that sooner than `widening` does.
+inline fn widen(width: u64, edit at: Int) -> u64 {
+  var range = width
+  while range < min_range >> 8 {
+    hint.cold_path()
+    at += 1
+    range = range << 8
+  }
+
+  at += Int(range < min_range)
+  if range < min_range { range <<% 8 } else { range }
+}
+
+// Ends with the one byte that puts the fraction inside the interval.
+pub fn Encoder.finish(take self) -> List<u8> {
+  @sums[@at] += min_range - 1
+  @flush()
+  @output.truncate(@output.size - 7)
+  @output
+}
+
+inline fn Encoder.narrow(edit self, offset: u64, width: u64) {
+  require width > 0
+
+  @make_room(1)
+  @sums[@at] += offset
+  shift = widening(width)
+  @at += shift / 8
+  @range = width <<% shift
+}
+
+inline fn Encoder.make_room(edit self, events: Size) {
+  if @at + events * max_event_bytes >= @sums.size { @flush() }
+}
+
+fn Encoder.flush(edit self) {
+  hint.no_inline()
+  first = @output.size - 8
+  @output.grow_by(@at, 0)
+  edit added = @output[first + 8..]
+  edit sums = @sums[1..][..added.size]
+  var sum: u64 = 0
+  for n in reverse 0..added.size {
+    sum += replace(edit sums[n], 0)
+    added[n] = u8.wrap(sum)
+    sum >>= 8
+  }
+
+  // An overflow here carries into the bytes before.
+  sum += replace(edit @sums[0], 0)
+  low = @output.load_be64(first) +% sum
+  @output.store_be64(first, low)
+  @at = 0
+  if low >= sum { return }
+  for at in reverse 0..first {
+    @output[at] = @output[at] +% 1
+    if @output[at] != 0 { break }
+  }
+}

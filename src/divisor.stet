@@ -23,3 +23,5 @@ pub inline fn Divisor.divide(self, number: u64) -> u64 {
 
 // `listed[n]` divides by n + 1.
 pub const listed: List<Divisor> = List.filled_by(1024, n => Divisor.new(u64(n + 1)))
+
+pub inline fn find(value: Int) -> Divisor { listed.get(value - 1) else Divisor.new(u64(value)) }

@@ -28,13 +28,6 @@ import ./rising { Outline }
 const same_size = Chance { weight: 255, total: 256 }
 const max_size_width = 32
 
-// Laplace's rule of succession, for the label at this position.
-inline fn repeat_chance(repeats: Int, position: DeckSize) -> Chance {
-  require 0 <= repeats < position
-
-  Chance { weight: repeats + 1, total: position + 1 }
-}
-
 pub type Packer {
   encoder: Encoder = Encoder.new(),
   last_size: DeckSize? = none,
@@ -122,14 +115,8 @@ fn read_weave(edit decoder: Decoder, edit moves: [u32]) -> Outline {
   sequence_count = decoder.choice(moves.size) + 1
   if sequence_count > 1 {
     moves[0] = u32(decoder.choice(sequence_count))
-    var repeats = 0
-    for position in 1..moves.size {
-      if decoder.flag(repeat_chance(repeats, position)) {
-        repeats += 1
-      } else {
-        moves[position] = u32(decoder.choice(sequence_count - 1) + 1)
-      }
-    }
+    var odds = RepeatOdds {}
+    decoder.read_moves(edit moves[1..], sequence_count - 1, edit odds)
   }
 
   Outline { size: moves.size, sequence_count }

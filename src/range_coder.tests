@@ -85,6 +85,20 @@ test "bytes that no encoder writes are refused" {
   expect in_sliver.choice(4) fails Invalid {}
 }
 
+test "so are moves that run past the end, or fall in that sliver" {
+  var moves = List.filled(200, u32(0)), odds = RepeatOdds {}
+  var too_short = Decoder.new([0x5a, 0x5a])
+  expect too_short.choice(2) == 0
+  expect too_short.read_moves(edit moves, each(1, 9), edit odds) fails Invalid {}
+
+  // This leaves the offset at the very top of a range of 2^63 - 1, and so of the 2^62 for a switch.
+  top: List<u8> = [0x7f, 0xff, 0xff, 0xff, 0xff, 0xff, 0xff, 0xfe]
+  var in_sliver = Decoder.new(top)
+  odds = RepeatOdds {}
+  expect in_sliver.choice(2) == 0
+  expect in_sliver.read_moves(edit moves[..1], 3, edit odds) fails Invalid {}
+}
+
 // Moves in runs that are nearly all repeats, nearly none, or in between. With a large `total`, they
 // stand for the end of a huge deck, where one flag can settle several bytes.
 data MoveRecipe { others: Choices, weight: u32, total: u32, size: u16, seed: u32 }
@@ -119,6 +133,13 @@ fn check_moves(recipe: MoveRecipe) {
   encoder.put_moves(moves[moves.size / 3..], others, edit odds)
   encoded = encoder.finish()
   expect encoded == expected.finish()
+
+  var decoder = Decoder.new(encoded), decoded = List.filled(moves.size, u32(7))
+  odds = recipe.odds()
+  expect decoder.choice(3) == 1
+  decoder.read_moves(edit decoded[..moves.size / 2], others, edit odds)
+  decoder.read_moves(edit decoded[moves.size / 2..], others, edit odds)
+  expect decoded == moves and decoder.is_at_end()
 }
 
 test "moves are coded as their flags and choices would be" (recipe: MoveRecipe) {

@@ -1,9 +1,9 @@
 // Reads the events that range_encoder wrote.
 
-must not panic
-
+import hint
 import cursor/bits
-import ./range_coder { Chance, Choices, Invalid, min_range, widening }
+import ./divisor { Divisor }
+import ./range_coder { Chance, Choices, Invalid, RepeatOdds, min_range, widening }
 
 // `offset` is how far into the interval the fraction lies, and `at` is how many bytes are settled.
 pub type Decoder { input: [u8], at: Size, offset: u64, range: u64 }
@@ -30,6 +30,126 @@ pub inline fn Decoder.flag(edit self, chance: Chance) -> Bool fails Invalid {
   flag = @offset < share
   if flag { @narrow(@offset, share) } else { @narrow(@offset - share, @range - share) }
   flag
+}
+
+// Reads what `Encoder.put_moves` wrote.
+pub fn Decoder.read_moves(edit self, edit moves: [u32], others: Choices, edit odds: RepeatOdds)
+    fails Invalid {
+  first = odds.total
+  if others == 1 {
+    if first + moves.size <= divisor.listed.size {
+      @read_listed_flags(edit moves, edit odds)
+    } else {
+      @read_flags(edit moves, edit odds, i => Divisor.new(u64(first + i)))
+    }
+  } else if first + moves.size <= divisor.listed.size {
+    @read_listed_run(edit moves, others, edit odds)
+  } else {
+    @read_run(edit moves, others, edit odds, i => Divisor.new(u64(first + i)))
+  }
+}
+
+fn Decoder.read_listed_flags(edit self, edit moves: [u32], edit odds: RepeatOdds) fails Invalid {
+  hint.no_inline()
+  totals = divisor.listed[odds.total - 1..][..moves.size]
+  @read_flags(edit moves, edit odds, i => totals[i])
+}
+
+fn Decoder.read_listed_run(edit self, edit moves: [u32], others: Choices, edit odds: RepeatOdds)
+    fails Invalid {
+  hint.no_inline()
+  totals = divisor.listed[odds.total - 1..][..moves.size]
+  @read_run(edit moves, others, edit odds, i => totals[i])
+}
+
+inline fn Decoder.read_flags(
+  edit self,
+  edit moves: [u32],
+  edit odds: RepeatOdds,
+  total: fn(Int) -> Divisor,
+) fails Invalid {
+  var window = @window(), weight = odds.weight
+  for i, edit move in moves {
+    share = total(i).divide(window.range) * weight
+    is_repeat = window.offset < share
+    weight += u64(is_repeat)
+    move = u32(not is_repeat)
+    (above, rest) = (window.offset -% share, window.range - share)
+    window.offset = if is_repeat { window.offset } else { above }
+    window.range = if is_repeat { share } else { rest }
+    window.widen(@input)
+  }
+
+  @resume(window)
+  odds = RepeatOdds { weight, total: odds.total + moves.size }
+}
+
+// As in the encoder, a switch is worked out even for a repeat, and then dropped.
+inline fn Decoder.read_run(
+  edit self,
+  edit moves: [u32],
+  others: Choices,
+  edit odds: RepeatOdds,
+  total: fn(Int) -> Divisor,
+) fails Invalid {
+  by_others = divisor.find(others)
+  var window = @window(), weight = odds.weight
+  for i, edit move in moves {
+    share = total(i).divide(window.range) * weight
+    kept = window.offset
+    if_repeat = u64(0) -% u64(kept < share)
+    weight += u64(kept < share)
+
+    window.offset = kept -% share
+    window.range -= share
+    while (window.range | if_repeat) < min_range {
+      hint.cold_path()
+      window.shift(@input)
+    }
+
+    step = by_others.divide(window.range)
+    (other, remainder) = u64(0).div_wide(window.offset, step | (if_repeat & 1))
+    chosen = (other +% 1) & ~if_repeat
+    if chosen > u64(others) { fail Invalid {} }
+    move = u32(chosen)
+    window.offset = if kept < share { kept } else { remainder }
+    window.range = if kept < share { share } else { step }
+    window.widen(@input)
+  }
+
+  @resume(window)
+  odds = RepeatOdds { weight, total: odds.total + moves.size }
+}
+
+// A decoder's state inside a hot loop. `next` is the first byte that isn't in `offset` yet.
+data Window { offset: u64, range: u64, next: Int }
+
+inline fn Decoder.window(self) -> Window {
+  Window { offset: @offset, range: @range, next: @at + 8 }
+}
+
+inline fn Decoder.resume(edit self, window: Window) fails Invalid {
+  if window.next - 8 >= @input.size { fail Invalid {} }
+  (@at, @offset, @range) = (window.next - 8, window.offset, window.range)
+}
+
+inline fn Window.shift(edit self, input: [u8]) {
+  @offset = (@offset << 8) | u64(input.get(@next) else 0)
+  @range = @range << 8
+  @next += 1
+}
+
+// Shifts the range up to `min_range`, with no branch for the last byte.
+inline fn Window.widen(edit self, input: [u8]) {
+  while @range < min_range >> 8 {
+    hint.cold_path()
+    @shift(input)
+  }
+
+  shifted = (@offset <<% 8) | u64(input.get(@next) else 0)
+  @next += Int(@range < min_range)
+  @offset = if @range < min_range { shifted } else { @offset }
+  @range = if @range < min_range { @range <<% 8 } else { @range }
 }
 
 // Whether all that's left is the byte that the encoder ends with.

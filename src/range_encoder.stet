@@ -48,15 +48,11 @@ pub fn Encoder.put_moves(edit self, moves: [u32], others: Choices, edit odds: Re
         @put_flags(run, edit odds, i => Divisor.new(u64(first + i)))
       }
     } else if first + run.size <= divisor.listed.size {
-      @put_listed_run(run, divisor_for(others), edit odds)
+      @put_listed_run(run, divisor.find(others), edit odds)
     } else {
-      @put_run(run, divisor_for(others), edit odds, i => Divisor.new(u64(first + i)))
+      @put_run(run, divisor.find(others), edit odds, i => Divisor.new(u64(first + i)))
     }
   }
-}
-
-inline fn divisor_for(choices: Choices) -> Divisor {
-  divisor.listed.get(choices - 1) else Divisor.new(u64(choices))
 }
 
 fn Encoder.put_listed_flags(edit self, moves: [u32], edit odds: RepeatOdds) {

@@ -1,6 +1,8 @@
 // Decks as text: one on each line, as card numbers with spaces between them.
 
+import ./card_text
 import ./deck { Card, Deck, DeckSize }
+import ./rising { Weaves }
 
 // The sizes that a file's decks may have. Only this can show that a deck has lost its highest card,
 // since what's left is a whole deck that's one smaller.
@@ -28,38 +30,75 @@ BadLine is Shown {
   }
 }
 
-pub type Parser { rule: SizeRule, first_size: DeckSize? = none, line_number: Int = 0 }
+// What some of a file's lines hold, as far as the first that isn't a deck. This much needs nothing
+// from the lines before, so any core can work it out. Its lines are numbered from 1.
+pub type Lines {
+  pub readonly weaves: Weaves = Weaves {},
+  deck_lines: List<Size> = [],
+  count: Size = 0,
+  mistake: Mistake? = none,
+}
 
-pub fn Parser.new(rule: SizeRule) -> Parser { Parser { rule } }
+pub fn Lines.read(take text: List<u8>) -> Lines {
+  size = text.size
+  text.grow_by(card_text.padding, '\n')
 
-// Takes a file's lines in order. Returns none for a blank one.
-pub fn Parser.parse(edit self, line: [u8]) -> Deck? fails BadLine {
-  @line_number += 1
-  var cards = List<Card>()
-  for word in line.words() {
-    card = parse_card(word) else fail @bad_line(:not_a_card(cards.size + 1))
-    cards.push(card)
+  var lines = Lines {}, scratch = List<u32>(), at = 0
+  while at < size and lines.mistake is none {
+    line_size = text[at..].find_or_end('\n')
+    lines.count += 1
+    lines.add(text[at..], line_size, edit scratch)
+    at += line_size + 1
   }
 
-  if cards.is_empty() { return none }
-  parsed = Deck.of(cards) catch flaw { fail @bad_line(:flawed(flaw)) }
-  size = parsed.size()
+  lines
+}
+
+inline fn Lines.add(edit self, text: [u8], size: Size, edit scratch: List<u32>) {
+  edit items = @weaves.items
+  first = items.size
+  if not card_text.read(text, size, edit items) {
+    @mistake = :not_a_card(items.size - first + 1)
+  } else if rising.split(edit items[first..], edit scratch) is some(outline) {
+    @weaves.outlines.push(outline)
+    @deck_lines.push(@count)
+  } else if items.size > first {
+    @mistake = :flawed(flaw_of(items[first..].map(item => Card(item))))
+  }
+}
+
+// Names what's wrong with cards that a quicker check has refused.
+fn flaw_of(take cards: List<Card>) -> deck.Flaw {
+  _ = Deck.of(cards) catch flaw { return flaw }
+  panic("a whole deck was refused")
+}
+
+// Follows a file's lines in order, to number them and to compare the decks' sizes.
+pub type Checker { rule: SizeRule, first_size: DeckSize? = none, line_count: Size = 0 }
+
+pub fn Checker.new(rule: SizeRule) -> Checker { Checker { rule } }
+
+pub fn Checker.accept(edit self, lines: Lines) fails BadLine {
+  for i, outline in lines.weaves.outlines {
+    if @size_mistake(outline.size) is some(mistake) {
+      fail BadLine { line_number: @line_count + lines.deck_lines[i], mistake }
+    }
+
+    @first_size = @first_size else outline.size
+  }
+
+  @line_count += lines.count
+  if lines.mistake is some(mistake) { fail BadLine { line_number: @line_count, mistake } }
+}
+
+fn Checker.size_mistake(self, size: DeckSize) -> Mistake? {
   first = @first_size else size
   match @rule {
-    :exactly(expected) => if size != expected { fail @bad_line(:wrong_size(size, expected)) }
-    :like_the_first => if size != first { fail @bad_line(:unlike_the_first(size, first)) }
-    :mixed => {}
+    :exactly(expected) if size != expected => :wrong_size(size, expected)
+    :like_the_first if size != first => :unlike_the_first(size, first)
+    :exactly(_) | :like_the_first | :mixed => none
   }
-
-  @first_size = first
-  parsed
 }
-
-fn Parser.bad_line(self, mistake: Mistake) -> BadLine {
-  BadLine { line_number: @line_number, mistake }
-}
-
-fn parse_card(word: [u8]) -> Card? { Card.of(try word.parse_digits(10)) }
 
 const piece_size = 1 << 16
 

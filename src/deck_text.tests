@@ -1,9 +1,14 @@
 import ./samples { Recipe, in_order }
 
-fn parse_all(text: Str, rule: SizeRule = :like_the_first) -> List<List<Card>> {
-  var parser = Parser.new(rule), decks = List<List<Card>>()
-  for line in text.lines() {
-    if parser.parse(line) is some(parsed) { decks.push(parsed.cards) }
+fn parse_all(text: Str, rule: SizeRule = :like_the_first) -> List<List<u32>> {
+  var checker = Checker.new(rule), decks = List<List<u32>>(), scratch = List<u32>(), at = 0
+  lines = Lines.read(copy text.bytes)
+  checker.accept(lines)
+  for outline in lines.weaves.outlines {
+    var items = copy lines.weaves.items[at..][..outline.size]
+    rising.merge(outline, edit items, edit scratch)
+    decks.push(items)
+    at += outline.size
   }
 
   decks
@@ -38,7 +43,7 @@ test "a deck that's lost its highest card is caught by its size" {
 }
 
 test "what's written reads back" (recipe: Recipe) {
-  expect parse_all(text_of(recipe.deck()).utf8_lossy()) == [recipe.deck().cards]
+  expect parse_all(text_of(recipe.deck()).utf8_lossy()) == [recipe.deck().numbers()]
 }
 
 test "a line of several pieces is written whole" {

@@ -5,6 +5,7 @@ import ./dealers { Dealer }
 import ./deck { DeckSize }
 import ./deck_text
 import ./envelope
+import ./pack_text
 import ./packing
 import ./range_coder
 import ./simulation { Batch, DeckCount, Shuffle }
@@ -68,11 +69,7 @@ fn check_apart(input: Path?, output: Path?) {
 // Nothing is written until every deck has been accepted.
 fn pack(input: Path?, output: Path?, rule: deck_text.SizeRule) {
   check_apart(input, output)
-  var parser = deck_text.Parser.new(rule), packer = packing.Packer.new()
-  io.reader_or_stdin(input).each_line(line => {
-    if parser.parse(line) is some(deck) { packer.add(deck) }
-  })
-
+  packer = pack_text.pack(io.reader_or_stdin(input), (edit reader) => reader.next(), rule)
   (decks, cards) = (packer.deck_count, packer.card_count)
   file = packer.finish()
   io.save_or_print(output, add => add(file))

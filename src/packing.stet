@@ -23,7 +23,7 @@ import ./envelope
 import ./range_coder { Chance, Invalid, RepeatOdds }
 import ./range_decoder { Decoder }
 import ./range_encoder { Encoder }
-import ./rising { Outline }
+import ./rising { Outline, Weaves }
 
 const same_size = Chance { weight: 255, total: 256 }
 const max_size_width = 32
@@ -40,11 +40,24 @@ pub fn Packer.new() -> Packer { Packer {} }
 pub fn Packer.add(edit self, deck: Deck) {
   var items = deck.numbers(), scratch = List<u32>()
   outline = rising.split(edit items, edit scratch) else panic("a Deck is whole")
-  put_size(edit @encoder, deck.size(), @last_size)
-  put_weave(edit @encoder, outline, items)
-  @last_size = deck.size()
+  @add_weave(outline, items)
+}
+
+pub fn Packer.add_weaves(edit self, weaves: Weaves) {
+  var at = 0
+  for outline in weaves.outlines {
+    @add_weave(outline, weaves.items[at..][..outline.size])
+    at += outline.size
+  }
+}
+
+inline fn Packer.add_weave(edit self, outline: Outline, moves: [u32]) {
+  put_size(edit @encoder, outline.size, @last_size)
+  put_weave(edit @encoder, outline, moves)
+  @last_size = outline.size
   @deck_count += 1
-  @card_count = Size.of(@card_count + deck.size()) else panic("2^56 cards would take years to read")
+  @card_count =
+    Size.of(@card_count + outline.size) else panic("2^56 cards would take years to read")
 }
 
 // Returns the packed file.

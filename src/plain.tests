@@ -2,12 +2,38 @@
 // The program has to give the same answers, byte for byte. Don't share code between the two.
 import leb128
 import cursor/bits
-import ./deck { Card }
+import ./deck { Card, Deck }
+import ./deck_text { BadLine, Mistake, SizeRule }
 import ./envelope
 import ./file_size { Counts }
 import ./range_coder { Invalid }
 
 const min_range: u64 = 1 << 56
+
+pub fn parse(text: [u8], rule: SizeRule) -> List<List<Card>> fails BadLine {
+  var decks = List<List<Card>>(), line_number = 0
+  for line in (text.strip_prefix("\u{feff}") else text).split('\n') {
+    line_number += 1
+    cards = parse_line(line, rule, decks) catch mistake { fail BadLine { line_number, mistake } }
+    if not cards.is_empty() { decks.push(cards) }
+  }
+
+  decks
+}
+
+fn parse_line(line: [u8], rule: SizeRule, earlier: [List<Card>]) -> List<Card> fails Mistake {
+  var cards = List<Card>()
+  for word in line.words() {
+    cards.push(Card.of(word.parse_digits(10) else 0) else fail :not_a_card(cards.size + 1))
+  }
+
+  if cards.is_empty() { return [] }
+  size = (Deck.of(cards) catch flaw { fail :flawed(flaw) }).size()
+  first = earlier.first()?.size else size
+  if rule is :exactly(expected) and size != expected { fail :wrong_size(size, expected) }
+  if rule is :like_the_first and size != first { fail :unlike_the_first(size, first) }
+  cards
+}
 
 // Returns the number of rising sequences, and each position's label.
 pub fn split(cards: [Card]) -> (Int, List<Int>) {

@@ -13,6 +13,9 @@ import ./deck { DeckSize, is_whole }
 
 pub data Outline { size: DeckSize, sequence_count: DeckSize } where sequence_count <= size
 
+// Several decks, whose moves or cards lie one after another in `items`.
+pub data Weaves { outlines: List<Outline> = [], items: List<u32> = [] }
+
 pub inline fn move_between(previous: u32, label: u32) -> u32 {
   if label == previous { 0 } else { label + u32(label < previous) }
 }

@@ -1,0 +1,52 @@
+import random
+
+// Words of every length, and some that aren't cards, at every place in a block.
+fn any_text(seed: u32) -> List<u8> {
+  var rng = random.new(seed), text = List<u8>()
+  bad_words = ["0", "00000000", "-2", "2,", "x", "4294967296", "1\u{b}2", "\u{0}", "é", ":", "/"]
+  odd_words = ["4294967295", "99999999", "10000000", "0000007", "00000007", "0".repeat(70) + "7"]
+  for _ in 0..rng.below(80) {
+    if rng.chance(0.1) { text.extend(["\t", "\r", "\u{c}", "   "][rng.below(4)]) }
+    if rng.chance(0.01) {
+      text.extend(bad_words[rng.below(bad_words.size)])
+    } else if rng.chance(0.05) {
+      text.extend(odd_words[rng.below(odd_words.size)])
+    } else {
+      text.extend("{rng.between(1, 10.pow(rng.between(1, 9)))}")
+    }
+
+    text.push(if rng.chance(0.05) { '\t' } else { ' ' })
+  }
+
+  if rng.chance(0.5) { text.pop() }
+  text
+}
+
+// What comes after the text's last space mustn't matter.
+fn check_read(text: [u8], after: u8) {
+  var expected: List<u32> = [9], is_good = true
+  for word in text.words() {
+    if word.parse_digits(10) is some(number) and 1 <= number <= u32.max_value() {
+      expected.push(u32(number))
+    } else {
+      is_good = false
+      break
+    }
+  }
+
+  var cards: List<u32> = [9]
+  expect read(concat([text, "\n", List.filled(padding, after)]), text.size, edit cards) == is_good
+  expect cards == expected
+}
+
+test "cards are read as they would be word by word" (seed: u32, after: u8) {
+  check_read(any_text(seed), after)
+}
+
+test "so is every byte, on each side of a block's edge" {
+  for byte in 0..256 {
+    for spaces in 60..=64 {
+      check_read(concat([" ".repeat(spaces), "12", [u8(byte)], "3"]), '7')
+    }
+  }
+}

@@ -1,0 +1,86 @@
+import random { Rng }
+import ./deck_text { Mistake }
+import ./plain
+import ./samples { in_order }
+
+// A text that arrives in pieces of up to `max_piece` bytes.
+type Trickle {
+  text: List<u8>,
+  max_piece: Size,
+  at: Size = 0,
+  rng: Rng = random.new(1),
+  has_ended: Bool = false,
+}
+
+fn Trickle.next(edit self) -> List<u8>? {
+  if @has_ended { panic("a terminal would wait for more") }
+  @has_ended = @at == @text.size
+  if @has_ended { return none }
+  piece = copy @text[@at..].first_items(@rng.between(1, @max_piece))
+  @at += piece.size
+  piece
+}
+
+fn packed(text: [u8], rule: SizeRule, max_piece: Size) -> List<u8> {
+  pack(Trickle { text, max_piece }, (edit source) => source.next(), rule).finish()
+}
+
+fn check_text(text: [u8], rule: SizeRule, max_piece: Size) {
+  decks = plain.parse(text, rule) catch expected {
+    _ = packed(text, rule, max_piece) catch bad_line {
+      expect bad_line == expected
+      return
+    }
+
+    panic("a bad text was packed")
+  }
+
+  expect packed(text, rule, max_piece) == plain.pack(decks)
+}
+
+// Mostly decks of one size, with now and then a mistake of each kind, and untidy spacing.
+fn any_text(size: Size, seed: u32) -> List<u8> {
+  var rng = random.new(seed), text = List<u8>()
+  if rng.chance(0.2) { text.extend(byte_order_mark) }
+  for _ in 0..rng.below(7) {
+    var words = in_order(if rng.chance(0.1) { rng.below(60) } else { size }).map(card => "{card}")
+    for _ in 0..rng.below(words.size + 1) {
+      words.swap(rng.below(words.size), rng.below(words.size))
+    }
+
+    while rng.chance(0.1) and not words.is_empty() {
+      words[rng.below(words.size)] = ["1", "2", "0", "x", "{size + 1}", "4294967295"][rng.below(6)]
+    }
+
+    text.extend(words.join([" ", " ", "\t 0"][rng.below(3)]))
+    text.extend(["\n", "\n", "\r\n", " \n\n"][rng.below(4)])
+  }
+
+  if rng.chance(0.3) { text.pop() }
+  text
+}
+
+test "any text packs, or is refused, as by the plain version" (size: u8, piece: u8, seed: u32) {
+  deck_size = Int(size % 80) + 1
+  rule = [SizeRule.like_the_first, :mixed, :exactly(deck_size)][seed % 3]
+  check_text(any_text(deck_size, seed), rule, Int(piece) + 1)
+}
+
+test "only a whole byte-order mark at the very start is dropped" {
+  text: List<u8> = each(
+    concat([byte_order_mark]),
+    concat([byte_order_mark, "1"]),
+    concat([byte_order_mark, byte_order_mark, "1"]),
+    concat(["1\n", byte_order_mark, "1"]),
+    [0xef, 0xbb],
+  )
+
+  check_text(text, :mixed, each(1, 100))
+}
+
+test "a wrong size is reported before a mistake on a later line" {
+  expect packed("1 2\n\n1\nx\n", :like_the_first, each(1, 100)) fails BadLine {
+    line_number: 3,
+    mistake: Mistake.unlike_the_first(1, 2),
+  }
+}

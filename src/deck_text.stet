@@ -2,6 +2,8 @@
 
 import ./card_text
 import ./deck { Card, Deck, DeckSize }
+import ./long_split { Gatherer, Splitter }
+import ./narrow_list { NarrowList }
 import ./rising { Weaves }
 
 // The sizes that a file's decks may have. Only this can show that a deck has lost its highest card,
@@ -67,6 +69,18 @@ inline fn Lines.add(edit self, text: [u8], size: Size, edit scratch: List<u32>) 
   }
 }
 
+// The cards in a part of one long line, as far as the first word that isn't a card.
+pub type LinePart { cards: NarrowList, has_bad_word: Bool }
+
+pub fn LinePart.read(take text: List<u8>) -> LinePart {
+  size = text.size
+  text.grow_by(card_text.padding, '\n')
+
+  var cards = List<u32>()
+  has_bad_word = not card_text.read(text, size, edit cards)
+  LinePart { cards: NarrowList.of(cards), has_bad_word }
+}
+
 // Names what's wrong with cards that a quicker check has refused.
 fn flaw_of(take cards: List<Card>) -> deck.Flaw {
   _ = Deck.of(cards) catch flaw { return flaw }
@@ -79,16 +93,37 @@ pub type Checker { rule: SizeRule, first_size: DeckSize? = none, line_count: Siz
 pub fn Checker.new(rule: SizeRule) -> Checker { Checker { rule } }
 
 pub fn Checker.accept(edit self, lines: Lines) fails BadLine {
-  for i, outline in lines.weaves.outlines {
-    if @size_mistake(outline.size) is some(mistake) {
-      fail BadLine { line_number: @line_count + lines.deck_lines[i], mistake }
-    }
+  for i, outline in lines.weaves.outlines { @accept_size(outline.size, lines.deck_lines[i]) }
+  if lines.mistake is some(mistake) { fail @bad_line(lines.count, mistake) }
+  @line_count += lines.count
+}
 
-    @first_size = @first_size else outline.size
+pub fn Checker.accept_part(self, take part: LinePart, edit line: Gatherer) fails BadLine {
+  line.add(take part.cards)
+  if part.has_bad_word { fail @bad_line(1, :not_a_card(line.size + 1)) }
+}
+
+// Ends a line that came in parts. Returns none if it was blank.
+pub fn Checker.accept_long(edit self, take line: Gatherer) -> Splitter? fails BadLine {
+  if line.size == 0 {
+    @line_count += 1
+    return none
   }
 
-  @line_count += lines.count
-  if lines.mistake is some(mistake) { fail BadLine { line_number: @line_count, mistake } }
+  if not line.is_whole() { fail @bad_line(1, :flawed(flaw_of(line.cards()))) }
+  @accept_size(line.size, 1)
+  @line_count += 1
+  line.split()
+}
+
+// `line` counts from the last that was accepted.
+fn Checker.bad_line(self, line: Size, mistake: Mistake) -> BadLine {
+  BadLine { line_number: @line_count + line, mistake }
+}
+
+inline fn Checker.accept_size(edit self, size: DeckSize, line: Size) fails BadLine {
+  if @size_mistake(size) is some(mistake) { fail @bad_line(line, mistake) }
+  @first_size = @first_size else size
 }
 
 fn Checker.size_mistake(self, size: DeckSize) -> Mistake? {

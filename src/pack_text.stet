@@ -4,8 +4,13 @@
 // only that, while the others read the text and split its decks.
 
 import cores
-import ./deck_text { BadLine, Checker, Lines, SizeRule }
+import ./card_text
+import ./deck_text { BadLine, Checker, LinePart, Lines, SizeRule }
+import ./long_split { Gatherer, Splitter }
 import ./packing { Packer }
+
+// A line of more bytes than this is shared among the cores, and its text is never all in memory.
+const default_long_line = 1 << 20
 
 const byte_order_mark = "\u{feff}"
 
@@ -14,52 +19,112 @@ pub inline fn pack<S: Owned, E: Copy>(
   take source: S,
   next: concurrent fn(edit S) -> List<u8>? fails E | BadLine,
   rule: SizeRule,
+  long_line: Size = default_long_line,
 ) -> Packer fails E | BadLine {
-  var input = Input { source }
-  while input.pending.size < byte_order_mark.size and input.read_more(next) {}
-  if input.pending.starts_with(byte_order_mark) {
-    input.pending.remove_range(0, byte_order_mark.size)
+  var input = Input { source, long_line }
+  var job = Job { checker: Checker.new(rule), packer: Packer.new() }
+  input.drop_byte_order_mark(next)
+  loop {
+    (job, input) = cores.fold_stream(
+      input,
+      (edit rest) => rest.next_lines(next),
+      :in_order,
+      job,
+      (take text) => Lines.read(text),
+      (edit so_far, take lines) => {
+        so_far.checker.accept(lines)
+        so_far.packer.add_weaves(lines.weaves)
+      },
+    )
+
+    if not input.is_in_long_line { return job.packer }
+    var line = Gatherer.new()
+    checker = job.checker
+    (line, input) = cores.fold_stream(
+      input,
+      (edit rest) => rest.next_line_part(next),
+      :in_order,
+      line,
+      (take text) => LinePart.read(text),
+      (edit so_far, take part) => checker.accept_part(part, edit so_far),
+    )
+
+    if job.checker.accept_long(line) is some(splitter) { pack_long(splitter, edit job.packer) }
   }
-
-  (job, _) = cores.fold_stream(
-    input,
-    (edit rest) => rest.next_lines(next),
-    :in_order,
-    Job { checker: Checker.new(rule), packer: Packer.new() },
-    (take text) => Lines.read(text),
-    (edit job, take lines) => {
-      job.checker.accept(lines)
-      job.packer.add_weaves(lines.weaves)
-    },
-  )
-
-  job.packer
 }
 
 type Job { checker: Checker, packer: Packer }
 
-type Input<S> { source: S, pending: List<u8> = [], has_ended: Bool = false }
+fn pack_long(take splitter: Splitter, edit packer: Packer) {
+  packer.start(splitter.outline)
+  var buffers = List.filled(8, List<u32>())
+  _ = buffers.pipeline(
+    Int.max_value(),
+    (_, edit moves) => splitter.next(edit moves),
+    (_, edit moves) => packer.add_moves(moves),
+  )
+}
+
+// `pending` has been read, and not yet handed out.
+type Input<S> {
+  source: S,
+  long_line: Size,
+  pending: List<u8> = [],
+  has_ended: Bool = false,
+  is_in_long_line: Bool = false,
+}
+
+fn Input.drop_byte_order_mark<S, E>(edit self, next: fn(edit S) -> List<u8>? fails E) fails E {
+  while @pending.size < byte_order_mark.size and @read_more(next) {}
+  if @pending.starts_with(byte_order_mark) { @pending.remove_range(0, byte_order_mark.size) }
+}
+
+// Returns some whole lines, or none at a long line or the end of the text.
+fn Input.next_lines<S, E>(edit self, next: fn(edit S) -> List<u8>? fails E) -> List<u8>? fails E {
+  var searched = 0
+  loop {
+    if @pending[searched..].find_last('\n') is some(at) { return @take_front(searched + at + 1) }
+    searched = @pending.size
+    @is_in_long_line = searched > @long_line
+    if @is_in_long_line { return none }
+    if not @read_more(next) {
+      return if searched > 0 { @pending.take() } else { none }
+    }
+  }
+}
+
+// Returns some whole words of the long line, or none after its end.
+fn Input.next_line_part<S, E>(edit self, next: fn(edit S) -> List<u8>? fails E) -> List<u8>?
+    fails E {
+  var searched = 0
+  while @is_in_long_line {
+    fresh = @pending[searched..]
+    if fresh.find('\n') is some(at) {
+      @is_in_long_line = false
+      return @take_front(searched + at + 1)
+    }
+
+    if fresh.find_last_where(byte => byte.is_space()) is some(at) {
+      return @take_front(searched + at + 1)
+    }
+
+    searched = @pending.size
+    @is_in_long_line = @read_more(next)
+    if not @is_in_long_line { return @pending.take() }
+  }
+
+  none
+}
 
 fn Input.read_more<S, E>(edit self, next: fn(edit S) -> List<u8>? fails E) -> Bool fails E {
   if not @has_ended and next(edit @source) is some(bytes) {
+    @pending.reserve(bytes.size + card_text.padding)
     @pending.extend(bytes)
   } else {
     @has_ended = true
   }
 
   not @has_ended
-}
-
-// Returns some whole lines, or none at the end of the text.
-fn Input.next_lines<S, E>(edit self, next: fn(edit S) -> List<u8>? fails E) -> List<u8>? fails E {
-  var searched = 0
-  loop {
-    if @pending[searched..].find_last('\n') is some(at) { return @take_front(searched + at + 1) }
-    searched = @pending.size
-    if not @read_more(next) {
-      return if searched > 0 { @pending.take() } else { none }
-    }
-  }
 }
 
 fn Input.take_front<S>(edit self, size: Size) -> List<u8> {

@@ -21,13 +21,18 @@ fn Trickle.next(edit self) -> List<u8>? {
   piece
 }
 
-fn packed(text: [u8], rule: SizeRule, max_piece: Size) -> List<u8> {
-  pack(Trickle { text, max_piece }, (edit source) => source.next(), rule).finish()
+fn packed(text: [u8], rule: SizeRule, max_piece: Size, long_line: Size) -> List<u8> {
+  pack(Trickle { text, max_piece }, (edit source) => source.next(), rule, long_line).finish()
 }
 
+// It's tried with every line counting as long, with none, and with some.
 fn check_text(text: [u8], rule: SizeRule, max_piece: Size) {
+  for long_line in [0, 100, default_long_line] { check_limit(text, rule, max_piece, long_line) }
+}
+
+fn check_limit(text: [u8], rule: SizeRule, max_piece: Size, long_line: Size) {
   decks = plain.parse(text, rule) catch expected {
-    _ = packed(text, rule, max_piece) catch bad_line {
+    _ = packed(text, rule, max_piece, long_line) catch bad_line {
       expect bad_line == expected
       return
     }
@@ -35,7 +40,7 @@ fn check_text(text: [u8], rule: SizeRule, max_piece: Size) {
     panic("a bad text was packed")
   }
 
-  expect packed(text, rule, max_piece) == plain.pack(decks)
+  expect packed(text, rule, max_piece, long_line) == plain.pack(decks)
 }
 
 // Mostly decks of one size, with now and then a mistake of each kind, and untidy spacing.
@@ -79,7 +84,7 @@ test "only a whole byte-order mark at the very start is dropped" {
 }
 
 test "a wrong size is reported before a mistake on a later line" {
-  expect packed("1 2\n\n1\nx\n", :like_the_first, each(1, 100)) fails BadLine {
+  expect packed("1 2\n\n1\nx\n", :like_the_first, each(1, 100), each(0, 100)) fails BadLine {
     line_number: 3,
     mistake: Mistake.unlike_the_first(1, 2),
   }

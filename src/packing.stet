@@ -28,8 +28,16 @@ import ./rising { Outline, Weaves }
 const same_size = Chance { weight: 255, total: 256 }
 const max_size_width = 32
 
+// How far a deck's moves have been coded.
+type Progress {
+  sequence_count: DeckSize = 1,
+  is_at_start: Bool = true,
+  odds: RepeatOdds = RepeatOdds {},
+}
+
 pub type Packer {
   encoder: Encoder = Encoder.new(),
+  progress: Progress = Progress {},
   last_size: DeckSize? = none,
   pub readonly deck_count: Size = 0,
   pub readonly card_count: Size = 0,
@@ -40,24 +48,37 @@ pub fn Packer.new() -> Packer { Packer {} }
 pub fn Packer.add(edit self, deck: Deck) {
   var items = deck.numbers(), scratch = List<u32>()
   outline = rising.split(edit items, edit scratch) else panic("a Deck is whole")
-  @add_weave(outline, items)
+  @start(outline)
+  @add_moves(items)
 }
 
 pub fn Packer.add_weaves(edit self, weaves: Weaves) {
   var at = 0
   for outline in weaves.outlines {
-    @add_weave(outline, weaves.items[at..][..outline.size])
+    @start(outline)
+    @add_moves(weaves.items[at..][..outline.size])
     at += outline.size
   }
 }
 
-inline fn Packer.add_weave(edit self, outline: Outline, moves: [u32]) {
-  put_size(edit @encoder, outline.size, @last_size)
-  put_weave(edit @encoder, outline, moves)
-  @last_size = outline.size
+// All of this deck's moves have to be added before the next is started.
+pub inline fn Packer.start(edit self, outline: Outline) {
+  Outline { size, sequence_count } = outline
+  put_size(edit @encoder, size, @last_size)
+  @encoder.put_choice(sequence_count - 1, size)
+  @progress = Progress { sequence_count }
+  @last_size = size
   @deck_count += 1
-  @card_count =
-    Size.of(@card_count + outline.size) else panic("2^56 cards would take years to read")
+  @card_count = Size.of(@card_count + size) else panic("2^56 cards would take years to read")
+}
+
+pub inline fn Packer.add_moves(edit self, moves: [u32]) {
+  sequence_count = @progress.sequence_count
+  if sequence_count == 1 or moves.is_empty() { return }
+
+  is_first = replace(edit @progress.is_at_start, false)
+  if is_first { @encoder.put_choice(moves[0], sequence_count) }
+  @encoder.put_moves(moves[Int(is_first)..], sequence_count - 1, edit @progress.odds)
 }
 
 // Returns the packed file.
@@ -81,16 +102,6 @@ fn put_size(edit encoder: Encoder, size: DeckSize, last_size: DeckSize?) {
   low_width = u64(size).bit_width() - 1
   encoder.put_choice(low_width, max_size_width)
   encoder.put_choice(size - (1 << low_width), 1 << low_width)
-}
-
-fn put_weave(edit encoder: Encoder, outline: Outline, moves: [u32]) {
-  Outline { size, sequence_count } = outline
-  encoder.put_choice(sequence_count - 1, size)
-  if sequence_count == 1 { return }
-
-  encoder.put_choice(moves[0], sequence_count)
-  var odds = RepeatOdds {}
-  encoder.put_moves(moves[1..], sequence_count - 1, edit odds)
 }
 
 // Passes each deck to `visit`, in order. The whole file's checksum is tested first, so a damaged

@@ -1,0 +1,15 @@
+fn check(numbers: [u32]) {
+  var restored = List<u32>()
+  NarrowList.of(numbers).for_each((i, number) => restored.insert(i, number))
+  expect restored == numbers
+}
+
+test "numbers come back" (numbers: List<u32>) { check(numbers) }
+
+test "so they do at every width, in just that many bits" {
+  width = each(0..=32)
+  highest = u32((1 << width) - 1)
+  numbers = List.filled_by(24, i => [highest, 0, highest / 3][i % 3])
+  check(numbers)
+  expect NarrowList.of(numbers).bytes.size == 3 * width + 8
+}

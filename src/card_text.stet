@@ -1,8 +1,9 @@
 // Reads and writes card numbers, a word at a time instead of a digit at a time.
 
+import arrays
 import hint
 import masks
-import ./deck { Card }
+import ./deck { Card, DeckSize }
 
 // `read` looks this far past the end of what it's asked to read.
 pub const padding = 72
@@ -68,3 +69,70 @@ fn read_slowly(text: [u8], edit cards: List<u32>) -> Bool {
 }
 
 fn parse_card(word: [u8]) -> Card? { Card.of(try word.parse_digits(10)) }
+
+// Each number below 10,000 as four digits, with the first in the lowest byte.
+const four_digits: [u32; 10_000] = arrays.filled_by(number => {
+  var digits: u32 = 0x3030_3030
+  for i, unit in [1000, 100, 10, 1] { digits += u32(number / unit % 10) << (8 * i) }
+  digits
+})
+
+// Each number below 1,000 and a space, with their size in the top byte.
+const short_words: [u64; 1000] = arrays.filled_by(number => {
+  word = "{number} "
+  word.bytes.load_le64_padded() | (u64(word.size) << 56)
+})
+
+// Room for any card and a space.
+const max_word_size = 11
+
+// Text that's being put together. `bytes` is longer than the text, so words can overshoot.
+pub type Page { bytes: List<u8> = [], size: Size = 0 }
+
+pub fn Page.new() -> Page { Page {} }
+
+pub fn Page.text(self) -> [u8] { @bytes[..@size] }
+
+pub fn Page.clear(edit self) { @size = 0 }
+
+// Adds cards from a deck of this size, with a space after each.
+pub fn Page.add(edit self, cards: [u32], deck_size: DeckSize) {
+  word_size = if deck_size < short_words.size { 4 } else { max_word_size }
+  @bytes.grow_to(@size + word_size * cards.size + 8, 0)
+  edit room = @bytes[@size..]
+  var at = 0
+  if deck_size < short_words.size {
+    for card in cards {
+      word = short_words[card]
+      room.store_le32(at, u32.wrap(word))
+      at += Int(word >> 56)
+    }
+  } else {
+    for card in cards { at += write_long(card, edit room[at..][..max_word_size]) }
+  }
+
+  @size += at
+}
+
+// Turns the last space into a line's end.
+pub fn Page.end_line(edit self) { @bytes[@size - 1] = '\n' }
+
+// Returns how many bytes it took.
+inline fn write_long(card: u32, edit room: [u8]) -> Int {
+  low = card % 100_000_000
+  digits = u64(four_digits[low / 10_000]) | (u64(four_digits[low % 10_000]) << 32)
+  if card == low {
+    zeros = (digits ^ (0x30 * each_byte)).trailing_zeros() / 8
+    room.store_le64(0, digits >> (8 * zeros))
+    room[8 - zeros] = ' '
+    return 9 - zeros
+  }
+
+  hint.cold_path()
+  high = card / 100_000_000
+  high_size = 1 + Int(high >= 10)
+  room.store_le32(0, four_digits[high] >> (8 * (4 - high_size)))
+  room.store_le64(high_size, digits)
+  room[high_size + 8] = ' '
+  high_size + 9
+}

@@ -50,3 +50,27 @@ test "so is every byte, on each side of a block's edge" {
     }
   }
 }
+
+fn check_write(cards: [u32], deck_size: DeckSize) {
+  var page = Page.new()
+  page.add([1], 1)
+  page.add(cards, deck_size)
+  page.end_line()
+  expect page.text() == ("1" + cards.map(card => " {card}").join("") + "\n").bytes
+}
+
+test "cards are written as numbers are" (cards: List<Card>) {
+  check_write(cards.map(card => u32(card)), deck.max_cards)
+}
+
+test "so they are around each power of ten" {
+  for power in 1..=9 {
+    round = 10.pow(power)
+    for highest in round - 1..=round + 1 {
+      check_write([u32(highest), 1, u32(highest - 1)], highest)
+    }
+  }
+
+  check_write([u32.max_value(), 1_000_000_007], deck.max_cards)
+  check_write(List.filled_by(999, i => u32(i + 1)), 999)
+}

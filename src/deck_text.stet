@@ -1,6 +1,6 @@
 // Decks as text: one on each line, as card numbers with spaces between them.
 
-import ./card_text
+import ./card_text { Page }
 import ./deck { Card, Deck, DeckSize }
 import ./long_split { Gatherer, Splitter }
 import ./narrow_list { NarrowList }
@@ -135,20 +135,15 @@ fn Checker.size_mistake(self, size: DeckSize) -> Mistake? {
   }
 }
 
-const piece_size = 1 << 16
+const piece_size = 1 << 13
 
 // Writes a deck's line in pieces, so that a huge deck's text is never all in memory.
 pub fn write<E>(deck: Deck, add: fn([u8]) fails E) {
-  var piece = List<u8>()
-  for position, card in deck.cards {
-    if piece.size >= piece_size {
-      add(piece)
-      piece.clear()
-    }
-
-    piece.extend_number(card, 10)
-    piece.push(if position + 1 < deck.size() { ' ' } else { '\n' })
+  var page = Page.new()
+  for first in 0..deck.size() by piece_size {
+    page.clear()
+    page.add(deck.cards[first..].first_items(piece_size).map(card => u32(card)), deck.size())
+    if first + piece_size >= deck.size() { page.end_line() }
+    add(page.text())
   }
-
-  add(piece)
 }

@@ -9,6 +9,7 @@ import ./pack_text
 import ./packing
 import ./range_coder
 import ./simulation { Batch, DeckCount, Shuffle }
+import ./unpack_text
 
 // Compresses card orders by recording how their rising sequences interleave.
 type Command =
@@ -85,7 +86,9 @@ fn pack(input: Path?, output: Path?, rule: deck_text.SizeRule) {
 fn unpack(input: Path?, output: Path?) {
   check_apart(input, output)
   file = io.reader_or_stdin(input).read_all()
-  io.save_or_print(output, add => packing.unpack(file, deck => deck_text.write(deck, add)))
+  with unpack_text.Mail = unpack_text.Inboxes.new() {
+    unpack_text.unpack(file, () => io.save_or_print(output, add => unpack_text.write_text(add)))
+  }
 }
 
 fn simulate_dealers(options: SimulateOptions) {
@@ -120,6 +123,7 @@ fn main() -> u8 {
       deck_text.BadLine(line) => io.report(1, "riffle: {line}")
       envelope.Damage(damage) => io.report(1, "riffle: {damage.message}")
       range_coder.Invalid(_) => io.report(1, "riffle: the packed file's contents aren't decks")
+      NoAnswer(_) => io.report(2, "riffle: the work was canceled")
       OutputIsInput(_) => io.report(2, "riffle: the output would replace the input")
       io.Error(reason) => io.report(2, "riffle: {reason}")
     }

@@ -18,7 +18,7 @@
 must only panic explicitly
 
 import leb128
-import ./deck { Card, Deck, DeckSize }
+import ./deck { Deck, DeckSize }
 import ./envelope
 import ./range_coder { Chance, Invalid, RepeatOdds }
 import ./range_decoder { Decoder }
@@ -95,7 +95,7 @@ pub fn bits_per_card(file_size: Size, card_count: Size) -> F64 {
   8.0 * F64(file_size) / F64(card_count)
 }
 
-fn put_size(edit encoder: Encoder, size: DeckSize, last_size: DeckSize?) {
+inline fn put_size(edit encoder: Encoder, size: DeckSize, last_size: DeckSize?) {
   encoder.put_flag(size == last_size, same_size)
   if size == last_size { return }
 
@@ -104,44 +104,49 @@ fn put_size(edit encoder: Encoder, size: DeckSize, last_size: DeckSize?) {
   encoder.put_choice(size - (1 << low_width), 1 << low_width)
 }
 
-// Passes each deck to `visit`, in order. The whole file's checksum is tested first, so a damaged
-// file gives no decks at all. It fails with `Invalid` only if that's right and the contents aren't.
-pub fn unpack<E>(file: [u8], visit: fn(Deck) fails E) {
-  contents = envelope.open(file)
-  var at = 0
-  card_count = leb128.read(contents, edit at) else fail Invalid {}
-  var decoder = Decoder.new(contents[at..])
-
-  var cards_left = card_count, last_size: DeckSize? = none
-  var items = List<u32>(), scratch = List<u32>()
-  while cards_left > 0 {
-    size = read_size(edit decoder, last_size)
-    cards_left = cards_left.checked_sub(u64(size)) else fail Invalid {}
-    items.clear()
-    items.grow_to(size, 0)
-    outline = read_weave(edit decoder, edit items)
-    rising.merge(outline, edit items, edit scratch)
-    visit(Deck.of(items.map(item => Card(item))) catch _ { panic("any labels give a whole deck") })
-    last_size = size
-  }
-
-  if not decoder.is_at_end() { fail Invalid {} }
+pub type Unpacker {
+  decoder: Decoder,
+  progress: Progress = Progress {},
+  last_size: DeckSize? = none,
+  cards_left: u64,
 }
 
-fn read_size(edit decoder: Decoder, last_size: DeckSize?) -> DeckSize {
+// The whole file's checksum is tested first, so a damaged file gives no decks at all. An Unpacker
+// fails with `Invalid` only if that's right and the contents aren't.
+pub fn Unpacker.new(file: [u8]) -> Unpacker {
+  contents = envelope.open(file)
+  var at = 0
+  cards_left = leb128.read(contents, edit at) else fail Invalid {}
+  Unpacker { decoder: Decoder.new(contents[at..]), cards_left }
+}
+
+// Returns none after the last deck. All of a deck's moves have to be read before the next starts.
+pub inline fn Unpacker.start(edit self) -> Outline? fails Invalid {
+  if @cards_left == 0 {
+    if not @decoder.is_at_end() { fail Invalid {} }
+    return none
+  }
+
+  size = read_size(edit @decoder, @last_size)
+  @cards_left = @cards_left.checked_sub(u64(size)) else fail Invalid {}
+  @last_size = size
+  sequence_count = @decoder.choice(size) + 1
+  @progress = Progress { sequence_count }
+  Outline { size, sequence_count }
+}
+
+pub inline fn Unpacker.read_moves(edit self, edit moves: [u32]) fails Invalid {
+  sequence_count = @progress.sequence_count
+  if sequence_count == 1 or moves.is_empty() { return moves.fill(0) }
+
+  is_first = replace(edit @progress.is_at_start, false)
+  if is_first { moves[0] = u32(@decoder.choice(sequence_count)) }
+  @decoder.read_moves(edit moves[Int(is_first)..], sequence_count - 1, edit @progress.odds)
+}
+
+inline fn read_size(edit decoder: Decoder, last_size: DeckSize?) -> DeckSize {
   if decoder.flag(same_size) { return last_size else fail Invalid {} }
 
   top_bit = 1 << decoder.choice(max_size_width)
   top_bit + decoder.choice(top_bit)
-}
-
-fn read_weave(edit decoder: Decoder, edit moves: [u32]) -> Outline {
-  sequence_count = decoder.choice(moves.size) + 1
-  if sequence_count > 1 {
-    moves[0] = u32(decoder.choice(sequence_count))
-    var odds = RepeatOdds {}
-    decoder.read_moves(edit moves[1..], sequence_count - 1, edit odds)
-  }
-
-  Outline { size: moves.size, sequence_count }
 }

@@ -1,11 +1,21 @@
 import ./deck { Card }
 import ./plain
 import ./samples { Recipe, all_decks, in_order }
+import ./unpacking
 
 fn pack(decks: [Deck]) -> List<u8> {
   var packer = Packer.new()
   for deck in decks { packer.add(deck) }
   packer.finish()
+}
+
+// Passes each deck to `visit`, from the text that the command would print, and then fails if that
+// would.
+fn unpack(file: [u8], visit: fn(Deck)) {
+  outcome = unpacking.run(file, 100)
+  for cards in plain.parse(outcome.text, :mixed) { visit(Deck.of(cards)) }
+  if outcome.damage is some(damage) { fail damage }
+  if outcome.is_invalid { fail Invalid {} }
 }
 
 fn unpacked(file: [u8]) -> List<List<Card>> {

@@ -71,17 +71,22 @@ pub fn merge(outline: Outline, edit items: [u32], edit scratch: List<u32>) {
   }
 
   sum_earlier(edit last_dealt)
+  deal(edit items, edit last_dealt)
+}
+
+// Turns each sequence's size into the number of cards below it.
+pub fn sum_earlier(edit counts: [u32]) {
+  var cards_below: u32 = 0
+  for edit slot in counts { cards_below += replace(edit slot, cards_below) }
+}
+
+// Replaces each label with its sequence's next card.
+pub inline fn deal(edit items: [u32], edit last_dealt: [u32]) {
   for edit item in items {
     edit last = last_dealt[item]
     last += 1
     item = last
   }
-}
-
-// Turns each sequence's size into the number of cards below it.
-fn sum_earlier(edit counts: [u32]) {
-  var cards_below: u32 = 0
-  for edit slot in counts { cards_below += replace(edit slot, cards_below) }
 }
 
 spec fn merged(outline: Outline, moves: [u32]) -> List<u32> {

@@ -7,11 +7,12 @@ import cores
 import queue { Queue, Request, Response }
 import ./card_text { Page }
 import ./envelope { Damage }
+import ./long_merge { Tally }
 import ./packing { Unpacker }
 import ./range_coder { Invalid }
-import ./rising { Weaves }
+import ./rising { Outline, Weaves }
 
-// Decks pass between the cores in batches of about this many cards.
+// Decks pass between the cores in batches of up to this many cards, and longer ones in parts.
 const default_batch_size = 1 << 15
 
 // How many batches may wait for a stage.
@@ -21,8 +22,11 @@ const backlog = 4
 pub type Stage = merge | format | write
 
 // The ending follows the decks that came before it, so those are written even if it's a fault.
-pub type Message = decks(Weaves) | text(Page) | end(Ending)
+pub type Message = decks(Weaves) | part(Part) | text(Page) | end(Ending)
 pub type Ending = done | damaged(Damage) | invalid | canceled
+
+// Some of a long deck's moves, or after the merge, its cards.
+pub data Part { outline: Outline, items: List<u32>, is_last: Bool }
 
 pub type Inboxes { queues: List<Queue<Message>> }
 
@@ -60,7 +64,7 @@ pub fn write_text<E>(add: fn([u8]) fails E) {
   loop {
     match receive(:write) {
       :text(page) => add(page.text())
-      :decks(_) => panic("decks are turned into text first")
+      :decks(_) | :part(_) => panic("decks are turned into text first")
       :end(:done) => return
       :end(:damaged(damage)) => fail damage
       :end(:invalid) => fail Invalid {}
@@ -100,26 +104,66 @@ fn decode_batches(file: [u8], batch_size: Size, edit batch: Weaves) -> Ending {
   var unpacker = Unpacker.new(file), at = 0
   while unpacker.start() is some(outline) {
     if at + outline.size > batch.items.size {
-      full = replace(edit batch, Weaves { items: List.filled(max(batch_size, outline.size), 0) })
-      if not send(:merge, :decks(full)) { return :canceled }
+      if at > 0 and not send(:merge, :decks(replace(edit batch, Weaves {}))) { return :canceled }
       at = 0
     }
 
-    unpacker.read_moves(edit batch.items[at..][..outline.size])
-    batch.outlines.push(outline)
-    at += outline.size
+    if outline.size <= batch_size {
+      batch.items.grow_to(batch_size, 0)
+      unpacker.read_moves(edit batch.items[at..][..outline.size])
+      batch.outlines.push(outline)
+      at += outline.size
+    } else if not decode_long(edit unpacker, outline, batch_size) {
+      return :canceled
+    }
   }
 
   :done
 }
 
+fn decode_long(edit unpacker: Unpacker, outline: Outline, batch_size: Size) -> Bool {
+  for first in 0..outline.size by batch_size {
+    left = outline.size - first
+    var items = List.filled(min(left, batch_size), u32(0))
+    unpacker.read_moves(edit items)
+    if not send(:merge, :part(Part { outline, items, is_last: left <= batch_size })) {
+      return false
+    }
+  }
+
+  true
+}
+
 fn merge() {
-  var scratch = List<u32>()
+  var scratch = List<u32>(), tally: Tally? = none
   loop {
     var message = receive(:merge)
+    if edit message is :part(part) {
+      if not merge_part(edit part, edit tally) { return }
+      continue
+    }
+
     if edit message is :decks(batch) { merge_batch(edit batch, edit scratch) }
     if not send(:format, message) { return }
   }
+}
+
+// A long deck's cards are all sent on after its last part. Returns what `send` does.
+fn merge_part(edit part: Part, edit so_far: Tally?) -> Bool {
+  var tally = so_far.take() else Tally.new(part.outline)
+  tally.add(edit part.items)
+  if not part.is_last {
+    so_far = tally
+    return true
+  }
+
+  var merger = tally.merge()
+  while merger.next() is some(items) {
+    cards = Part { outline: part.outline, items, is_last: merger.is_done() }
+    if not send(:format, :part(cards)) { return false }
+  }
+
+  true
 }
 
 fn merge_batch(edit batch: Weaves, edit scratch: List<u32>) {
@@ -133,12 +177,13 @@ fn merge_batch(edit batch: Weaves, edit scratch: List<u32>) {
 fn format() {
   loop {
     var message = receive(:format)
-    if message is :decks(batch) { message = :text(text_of(batch)) }
+    if message is :decks(batch) { message = :text(batch_text(batch)) }
+    if message is :part(part) { message = :text(part_text(part)) }
     if not send(:write, message) { return }
   }
 }
 
-fn text_of(batch: Weaves) -> Page {
+fn batch_text(batch: Weaves) -> Page {
   var page = Page.new(), at = 0
   for outline in batch.outlines {
     page.add(batch.items[at..][..outline.size], outline.size)
@@ -146,5 +191,12 @@ fn text_of(batch: Weaves) -> Page {
     at += outline.size
   }
 
+  page
+}
+
+fn part_text(part: Part) -> Page {
+  var page = Page.new()
+  page.add(part.items, part.outline.size)
+  if part.is_last { page.end_line() }
   page
 }

@@ -1,0 +1,51 @@
+import ./deck { Card }
+import ./plain
+import ./samples { Recipe }
+import ./unpacking { Outcome }
+
+fn plain_outcome(file: [u8]) -> Outcome {
+  var decks = List<List<Card>>(), outcome = Outcome {}
+  plain.unpack(file, edit decks) catch failure {
+    match failure {
+      Damage(damage) => outcome.damage = damage
+      Invalid(_) => outcome.is_invalid = true
+    }
+  }
+
+  for cards in decks {
+    outcome.text.extend(cards.map(card => "{card}").join(" ") + "\n")
+  }
+
+  outcome
+}
+
+type FewRecipes = List<Recipe> where it.size <= 4
+
+// With small batches, some of the decks count as long. The second file is forged.
+test "the text is the plain version's" (recipes: FewRecipes, batch_size: u8, at: u16, flip: u8) {
+  file = plain.pack(recipes.map(recipe => recipe.deck().cards))
+  var contents = copy envelope.open(file)
+  contents[contents.size - 1 - Int(at) % (contents.size - 1)] ^= flip
+  for tried in [file, envelope.seal(contents)] {
+    expect unpacking.run(tried, Int(batch_size) + 1) == plain_outcome(tried)
+  }
+}
+
+fn many_decks() -> List<u8> {
+  plain.pack(List.filled_by(30, i => {
+    Recipe { extra_cards: u8(i % 7), swaps: 3, is_reversed: false, seed: u32(i) }.deck().cards
+  }))
+}
+
+test "it doesn't matter which stage runs ahead" {
+  file = many_decks()
+  expected = plain_outcome(file)
+  simulate(only: [], () => expect unpacking.run(file, 4) == expected)
+}
+
+type Refused {}
+
+test "the other stages stop if the writer fails" with Mail = Inboxes.new() {
+  file = many_decks()
+  expect unpack(file, () => write_text(_ => fail Refused {}), 4) fails Refused {}
+}

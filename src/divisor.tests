@@ -2,7 +2,8 @@
 fn check(value: u64, number: u64) {
   multiple = number.round_down(value)
   for tried in [number, multiple, multiple.saturating_sub(1)] {
-    if tried < u64.max_value() { expect Divisor.new(value).divide(tried) == tried / value }
+    if value > 1 { expect Divisor.new(value).divide(tried) == tried / value }
+    if Int.of(value) is some(small) { expect quotient(tried, small) == tried / value }
   }
 }
 
@@ -12,10 +13,8 @@ test "it gives the quotient" (value: u64, number: u64) {
 }
 
 test "so it does for small values, and those around each power of two" {
-  for value in 1..=2000 { check(u64(value), u64.max_value() - 1) }
+  for value in 1..=2000 { check(u64(value), u64.max_value()) }
   for power in 2..64 {
-    for step in 0..5 {
-      check((u64(1) << power) - 2 + u64(step), u64.max_value() - 1)
-    }
+    for step in 0..5 { check((u64(1) << power) - 2 + u64(step), u64.max_value()) }
   }
 }

@@ -36,7 +36,7 @@ pub inline fn widening(range: u64) -> Int {
 
 // The chance that a deck's next move is a repeat, which is `weight / total`. It follows Laplace's
 // rule of succession, so it starts at 1/2.
-pub data RepeatOdds { weight: u64 = 1, total: Int = 2 }
+pub data RepeatOdds { weight: Int = 1, total: Int = 2 } where 0 < weight < total <= (1 << 32) + 1
 
 // No encoder writes these bytes for the events that were asked for.
 pub data Invalid {}

@@ -105,7 +105,7 @@ data MoveRecipe { others: Choices, weight: u32, total: u32, size: u16, seed: u32
 
 fn MoveRecipe.odds(self) -> RepeatOdds {
   total = 2 + Int(@total) % ((1 << 32) - 1000)
-  RepeatOdds { weight: u64(1 + Int(@weight) % (total - 1)), total }
+  RepeatOdds { weight: 1 + Int(@weight) % (total - 1), total }
 }
 
 fn MoveRecipe.moves(self) -> List<u32> {
@@ -120,7 +120,7 @@ fn MoveRecipe.moves(self) -> List<u32> {
 
 fn check_moves(recipe: MoveRecipe) {
   (moves, others) = (recipe.moves(), min(recipe.others, u32.max_value()))
-  var expected = plain.Encoder.new(), weight = Int(recipe.odds().weight)
+  var expected = plain.Encoder.new(), weight = recipe.odds().weight
   expected.put_choice(1, 3)
   for i, move in moves {
     expected.put_flag(move == 0, weight, recipe.odds().total + i)

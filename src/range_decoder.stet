@@ -18,7 +18,7 @@ pub fn Decoder.new(input: [u8]) -> Decoder fails Invalid {
 pub inline fn Decoder.choice(edit self, choices: Choices) -> Int fails Invalid {
   claim if succeeds { 0 <= result < choices }
 
-  step = @range / u64(choices)
+  step = divisor.quotient(@range, choices)
   value = @offset / step
   if value >= u64(choices) { fail Invalid {} }
   @narrow(@offset % step, step)
@@ -32,34 +32,44 @@ pub inline fn Decoder.flag(edit self, chance: Chance) -> Bool fails Invalid {
   flag
 }
 
-// Reads what `Encoder.put_moves` wrote.
-pub fn Decoder.read_moves(edit self, edit moves: [u32], others: Choices, edit odds: RepeatOdds)
-    fails Invalid {
-  first = odds.total
-  if others == 1 {
-    if first + moves.size <= divisor.listed.size {
-      @read_listed_flags(edit moves, edit odds)
-    } else {
-      @read_flags(edit moves, edit odds, i => Divisor.new(u64(first + i)))
-    }
-  } else if first + moves.size <= divisor.listed.size {
-    @read_listed_run(edit moves, others, edit odds)
+// Reads what `Encoder.put_moves` wrote, with the same choice of loops.
+pub inline fn Decoder.read_moves(
+  edit self,
+  edit moves: [u32],
+  others: Choices,
+  edit odds: RepeatOdds,
+) fails Invalid {
+  if odds.total + moves.size > divisor.listed.size {
+    @read_unlisted(edit moves, others, edit odds)
+  } else if others == 1 {
+    @read_listed_flags(edit moves, edit odds)
   } else {
-    @read_run(edit moves, others, edit odds, i => Divisor.new(u64(first + i)))
+    @read_listed_run(edit moves, others, edit odds)
   }
 }
 
 fn Decoder.read_listed_flags(edit self, edit moves: [u32], edit odds: RepeatOdds) fails Invalid {
   hint.no_inline()
-  totals = divisor.listed[odds.total - 1..][..moves.size]
+  totals = divisor.listed[odds.total..][..moves.size]
   @read_flags(edit moves, edit odds, i => totals[i])
 }
 
 fn Decoder.read_listed_run(edit self, edit moves: [u32], others: Choices, edit odds: RepeatOdds)
     fails Invalid {
   hint.no_inline()
-  totals = divisor.listed[odds.total - 1..][..moves.size]
+  totals = divisor.listed[odds.total..][..moves.size]
   @read_run(edit moves, others, edit odds, i => totals[i])
+}
+
+fn Decoder.read_unlisted(edit self, edit moves: [u32], others: Choices, edit odds: RepeatOdds)
+    fails Invalid {
+  hint.no_inline()
+  first = odds.total
+  if others == 1 {
+    @read_flags(edit moves, edit odds, i => Divisor.new(u64(first + i)))
+  } else {
+    @read_run(edit moves, others, edit odds, i => Divisor.new(u64(first + i)))
+  }
 }
 
 inline fn Decoder.read_flags(
@@ -70,9 +80,9 @@ inline fn Decoder.read_flags(
 ) fails Invalid {
   var window = @window(), weight = odds.weight
   for i, edit move in moves {
-    share = total(i).divide(window.range) * weight
+    share = total(i).divide(window.range) * u64(weight)
     is_repeat = window.offset < share
-    weight += u64(is_repeat)
+    weight += Int(is_repeat)
     move = u32(not is_repeat)
     (above, rest) = (window.offset -% share, window.range - share)
     window.offset = if is_repeat { window.offset } else { above }
@@ -84,7 +94,6 @@ inline fn Decoder.read_flags(
   odds = RepeatOdds { weight, total: odds.total + moves.size }
 }
 
-// As in the encoder, a switch is worked out even for a repeat, and then dropped.
 inline fn Decoder.read_run(
   edit self,
   edit moves: [u32],
@@ -95,26 +104,24 @@ inline fn Decoder.read_run(
   by_others = divisor.find(others)
   var window = @window(), weight = odds.weight
   for i, edit move in moves {
-    share = total(i).divide(window.range) * weight
-    kept = window.offset
-    if_repeat = u64(0) -% u64(kept < share)
-    weight += u64(kept < share)
-
-    window.offset = kept -% share
-    window.range -= share
-    while (window.range | if_repeat) < min_range {
-      hint.cold_path()
-      window.shift(@input)
+    share = total(i).divide(window.range) * u64(weight)
+    if window.offset < share {
+      weight += 1
+      move = 0
+      window.range = share
+      window.widen(@input)
+    } else {
+      window.offset -= share
+      window.range -= share
+      window.widen_rarely(min_range, @input)
+      step = by_others.divide(window.range)
+      (other, remainder) = (window.offset / step, window.offset % step)
+      if other >= u64(others) { fail Invalid {} }
+      move = u32(other + 1)
+      window.offset = remainder
+      window.range = step
+      window.widen(@input)
     }
-
-    step = by_others.divide(window.range)
-    (other, remainder) = u64(0).div_wide(window.offset, step | (if_repeat & 1))
-    chosen = (other +% 1) & ~if_repeat
-    if chosen > u64(others) { fail Invalid {} }
-    move = u32(chosen)
-    window.offset = if kept < share { kept } else { remainder }
-    window.range = if kept < share { share } else { step }
-    window.widen(@input)
   }
 
   @resume(window)
@@ -133,23 +140,32 @@ inline fn Decoder.resume(edit self, window: Window) fails Invalid {
   (@at, @offset, @range) = (window.next - 8, window.offset, window.range)
 }
 
-inline fn Window.shift(edit self, input: [u8]) {
-  @offset = (@offset << 8) | u64(input.get(@next) else 0)
-  @range = @range << 8
-  @next += 1
-}
-
 // Shifts the range up to `min_range`, with no branch for the last byte.
-inline fn Window.widen(edit self, input: [u8]) {
-  while @range < min_range >> 8 {
-    hint.cold_path()
-    @shift(input)
-  }
-
-  shifted = (@offset <<% 8) | u64(input.get(@next) else 0)
+inline fn Window.widen(edit self, input: [u8]) fails Invalid {
+  @widen_rarely(min_range >> 8, input)
+  shifted = (@offset <<% 8) | byte_at(input, @next)
   @next += Int(@range < min_range)
   @offset = if @range < min_range { shifted } else { @offset }
   @range = if @range < min_range { @range <<% 8 } else { @range }
+}
+
+// Shifts the range up to `limit`, which it usually isn't under.
+inline fn Window.widen_rarely(edit self, limit: u64, input: [u8]) fails Invalid {
+  while @range < limit {
+    hint.cold_path()
+    @offset = (@offset <<% 8) | byte_at(input, @next)
+    @range = @range <<% 8
+    @next += 1
+  }
+}
+
+// The 8 bytes past the end count as zeros. No encoder's output needs more.
+inline fn byte_at(input: [u8], at: Int) -> u64 fails Invalid {
+  if input.get(at) is some(byte) { return byte }
+
+  hint.cold_path()
+  if at >= input.size + 8 { fail Invalid {} }
+  0
 }
 
 // Whether all that's left is the byte that the encoder ends with.

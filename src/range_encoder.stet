@@ -26,7 +26,7 @@ pub fn Encoder.new() -> Encoder { Encoder {} }
 pub inline fn Encoder.put_choice(edit self, value: Int, choices: Choices) {
   require 0 <= value < choices
 
-  step = @range / u64(choices)
+  step = divisor.quotient(@range, choices)
   @narrow(step * u64(value), step)
 }
 
@@ -36,38 +36,45 @@ pub inline fn Encoder.put_flag(edit self, flag: Bool, chance: Chance) {
 }
 
 // For each move, puts a flag for whether it's 0, and if it isn't, a choice from 1 to `others`.
-// Some other event has to have narrowed the interval first.
-pub fn Encoder.put_moves(edit self, moves: [u32], others: Choices, edit odds: RepeatOdds) {
+pub inline fn Encoder.put_moves(edit self, moves: [u32], others: Choices, edit odds: RepeatOdds) {
   for run in moves.chunks(max_run) {
     @make_room(2 * run.size)
-    first = odds.total
-    if others == 1 {
-      if first + run.size <= divisor.listed.size {
-        @put_listed_flags(run, edit odds)
-      } else {
-        @put_flags(run, edit odds, i => Divisor.new(u64(first + i)))
-      }
-    } else if first + run.size <= divisor.listed.size {
-      @put_listed_run(run, divisor.find(others), edit odds)
+    if odds.total + run.size > divisor.listed.size {
+      @put_unlisted(run, others, edit odds)
+    } else if others == 1 {
+      @put_listed_flags(run, edit odds)
     } else {
-      @put_run(run, divisor.find(others), edit odds, i => Divisor.new(u64(first + i)))
+      @put_listed_run(run, others, edit odds)
     }
   }
 }
 
+// Each loop has a function to itself, so that its values stay in registers.
 fn Encoder.put_listed_flags(edit self, moves: [u32], edit odds: RepeatOdds) {
   hint.no_inline()
-  totals = divisor.listed[odds.total - 1..][..moves.size]
+  totals = divisor.listed[odds.total..][..moves.size]
   @put_flags(moves, edit odds, i => totals[i])
 }
 
-fn Encoder.put_listed_run(edit self, moves: [u32], others: Divisor, edit odds: RepeatOdds) {
+fn Encoder.put_listed_run(edit self, moves: [u32], others: Choices, edit odds: RepeatOdds) {
   hint.no_inline()
-  totals = divisor.listed[odds.total - 1..][..moves.size]
+  totals = divisor.listed[odds.total..][..moves.size]
   @put_run(moves, others, edit odds, i => totals[i])
 }
 
-// With two sequences there's only one other to choose, which costs nothing.
+// Making a Divisor takes a division, but not one that has to wait for the range.
+fn Encoder.put_unlisted(edit self, moves: [u32], others: Choices, edit odds: RepeatOdds) {
+  hint.no_inline()
+  first = odds.total
+  if others == 1 {
+    @put_flags(moves, edit odds, i => Divisor.new(u64(first + i)))
+  } else {
+    @put_run(moves, others, edit odds, i => Divisor.new(u64(first + i)))
+  }
+}
+
+// With two sequences there's only one other to choose, which costs nothing. A move then takes too
+// little time to hide a mispredicted branch, so this has none.
 inline fn Encoder.put_flags(
   edit self,
   moves: [u32],
@@ -77,43 +84,40 @@ inline fn Encoder.put_flags(
   var range = @range, at: Int = @at, weight = odds.weight
   edit sums = @sums[..]
   for i, move in moves {
-    share = total(i).divide(range) * weight
-    weight += u64(move == 0)
-    sums[at] += share & (u64(0) -% u64(move))
-    range = widen(if move == 0 { share } else { range - share }, edit at)
+    share = total(i).divide(range) * u64(weight)
+    rest = range - share
+    weight += Int(move == 0)
+    sums[at] += if move == 0 { 0 } else { share }
+    range = widen(if move == 0 { share } else { rest }, edit at)
   }
 
   (@range, @at) = (range, at)
   odds = RepeatOdds { weight, total: odds.total + moves.size }
 }
 
-// Each move has to wait for the one before, so the time is that of the chain of steps from one
-// range to the next. A repeat can't be predicted, so both outcomes are worked out.
+// The time is that of the chain of steps from one range to the next. The branch on a repeat isn't
+// in that chain, so the processor recovers from a wrong guess while it's still waiting.
 inline fn Encoder.put_run(
   edit self,
   moves: [u32],
-  others: Divisor,
+  others: Choices,
   edit odds: RepeatOdds,
   total: fn(Int) -> Divisor,
 ) {
+  by_others = divisor.find(others)
   var range = @range, at: Int = @at, weight = odds.weight
   edit sums = @sums[..]
   for i, move in moves {
-    share = total(i).divide(range) * weight
-    if_repeat = u64(0) -% u64(move == 0)
-    weight += u64(move == 0)
-
-    var offset = share, rest = range - share
-    while (rest | if_repeat) < min_range {
-      hint.cold_path()
-      sums[at] += replace(edit offset, 0)
-      at += 1
-      rest = rest << 8
+    share = total(i).divide(range) * u64(weight)
+    if move == 0 {
+      weight += 1
+      range = widen(share, edit at)
+    } else {
+      sums[at] += share
+      step = by_others.divide(widen_rarely(range - share, min_range, edit at))
+      sums[at] += step * u64(move - 1)
+      range = widen(step, edit at)
     }
-
-    step = others.divide(rest)
-    sums[at] += (offset +% step *% u64(move -% 1)) & ~if_repeat
-    range = widen(if move == 0 { share } else { step }, edit at)
   }
 
   (@range, @at) = (range, at)
@@ -123,15 +127,22 @@ inline fn Encoder.put_run(
 // Shifts a width up to `min_range`, and counts the bytes. That's seldom more than one, and a
 // comparison finds that sooner than `widening` does.
 inline fn widen(width: u64, edit at: Int) -> u64 {
-  var range = width
-  while range < min_range >> 8 {
-    hint.cold_path()
-    at += 1
-    range = range << 8
-  }
-
+  range = widen_rarely(width, min_range >> 8, edit at)
   at += Int(range < min_range)
   if range < min_range { range <<% 8 } else { range }
+}
+
+// Shifts a width up to `limit`, which it usually isn't under.
+inline fn widen_rarely(width: u64, limit: u64, edit at: Int) -> u64 {
+  var range = width
+  for _ in 0..max_event_bytes {
+    if range >= limit { break }
+    hint.cold_path()
+    range = range <<% 8
+    at += 1
+  }
+
+  range
 }
 
 // Ends with the one byte that puts the fraction inside the interval.

@@ -46,6 +46,7 @@ pub fn Lines.read(take text: List<u8>) -> Lines {
   text.grow_by(card_text.padding, '\n')
 
   var lines = Lines {}, scratch = List<u32>(), at = 0
+  lines.weaves.items.reserve_exact(size / 2 + 1)
   while at < size and lines.mistake is none {
     line_size = text[at..].find_or_end('\n')
     lines.count += 1
@@ -77,6 +78,7 @@ pub fn LinePart.read(take text: List<u8>) -> LinePart {
   text.grow_by(card_text.padding, '\n')
 
   var cards = List<u32>()
+  cards.reserve_exact(size / 2 + 1)
   has_bad_word = not card_text.read(text, size, edit cards)
   LinePart { cards: NarrowList.of(cards), has_bad_word }
 }

@@ -24,14 +24,14 @@ pub table Damage | message: LogLine {
   bad_checksum   | "the packed file is damaged: its checksum is wrong"
 }
 
-pub fn seal(contents: [u8]) -> List<u8> {
-  claim is_sealed(result) and result[header_size..result.size - checksum_size] == contents
+pub fn seal(take contents: List<u8>) -> List<u8> {
+  claim is_sealed(result) and result[header_size..result.size - checksum_size] == old contents
 
-  var file = copy magic[..]
-  file.put_le64(u64(contents.size))
-  file.extend(contents)
-  file.put_le32(crc.crc32c(0, file))
-  file
+  var header = copy magic[..]
+  header.put_le64(u64(contents.size))
+  contents.replace_range(0, 0, header)
+  contents.put_le32(crc.crc32c(0, contents))
+  contents
 }
 
 // Returns the contents.

@@ -83,9 +83,9 @@ pub inline fn Packer.add_moves(edit self, moves: [u32]) {
 
 // Returns the packed file.
 pub fn Packer.finish(take self) -> List<u8> {
-  var contents = List<u8>()
-  leb128.put(edit contents, u64(@card_count))
-  contents.append(@encoder.finish())
+  var count = List<u8>(), contents = @encoder.finish()
+  leb128.put(edit count, u64(@card_count))
+  contents.replace_range(0, 0, count)
   envelope.seal(contents)
 }
 

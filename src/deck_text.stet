@@ -2,8 +2,7 @@
 
 import ./card_text { Page }
 import ./deck { Card, Deck, DeckSize }
-import ./long_split { Gatherer, Splitter }
-import ./narrow_list { NarrowList }
+import ./long_split { Gatherer, Piece, Splitter }
 import ./rising { Weaves }
 
 // The sizes that a file's decks may have. Only this can show that a deck has lost its highest card,
@@ -71,7 +70,7 @@ inline fn Lines.add(edit self, text: [u8], size: Size, edit scratch: List<u32>) 
 }
 
 // The cards in a part of one long line, as far as the first word that isn't a card.
-pub type LinePart { cards: NarrowList, has_bad_word: Bool }
+pub type LinePart { cards: Piece, has_bad_word: Bool }
 
 pub fn LinePart.read(take text: List<u8>) -> LinePart {
   size = text.size
@@ -80,7 +79,7 @@ pub fn LinePart.read(take text: List<u8>) -> LinePart {
   var cards = List<u32>()
   cards.reserve_exact(size / 2 + 1)
   has_bad_word = not card_text.read(text, size, edit cards)
-  LinePart { cards: NarrowList.of(cards), has_bad_word }
+  LinePart { cards: Piece.of(cards), has_bad_word }
 }
 
 // Names what's wrong with cards that a quicker check has refused.

@@ -3,7 +3,7 @@
 // No card is known until every sequence has been counted, so the labels are kept until then.
 
 import ./narrow_list { NarrowList }
-import ./rising { Outline }
+import ./rising { Outline, lookahead }
 
 // `counts` has the number of labels so far for each sequence.
 pub type Tally { counts: List<u32>, pieces: List<NarrowList> = [], last_label: u32? = none }
@@ -24,7 +24,11 @@ pub fn Tally.add(edit self, edit moves: [u32]) {
   }
 
   edit counts = @counts[..]
-  for counted in moves { counts[counted] += 1 }
+  for i, counted in moves {
+    if moves.get(i + lookahead) is some(later) { counts.prefetch(later) }
+    counts[counted] += 1
+  }
+
   @pieces.push(NarrowList.of(moves))
   @last_label = label
 }
@@ -43,9 +47,12 @@ pub fn Merger.is_done(self) -> Bool { @pieces.is_empty() }
 
 // Returns the next piece's cards and frees its labels, or returns none if there are no more.
 pub fn Merger.next(edit self) -> List<u32>? {
-  piece = try @pieces.pop()
-  var cards = List.filled(piece.size, u32(0))
-  piece.for_each((i, label) => { cards[i] = label })
-  rising.deal(edit cards, edit @last_dealt)
-  cards
+  var items = (try @pieces.pop()).numbers()
+  edit last_dealt = @last_dealt[..]
+  for i in 0..items.size {
+    if items.get(i + lookahead) is some(later) { last_dealt.prefetch(later) }
+    items[i] = rising.deal(edit last_dealt[items[i]])
+  }
+
+  items
 }

@@ -5,7 +5,7 @@
 
 import ./deck { Card }
 import ./narrow_list { NarrowList }
-import ./rising { Outline }
+import ./rising { Outline, lookahead }
 
 // Among 64 consecutive cards, those that have turned up, and those that start a sequence.
 data Marks { seen: u64 = 0, starts: u64 = 0 }
@@ -21,25 +21,37 @@ pub type Gatherer {
 
 pub fn Gatherer.new() -> Gatherer { Gatherer {} }
 
-pub fn Gatherer.add(edit self, take piece: NarrowList) {
-  @size += piece.size
-  @highest = max(@highest, piece.highest)
-  @pieces.push(piece)
+// The same cards in two forms, one to mark now and one to keep.
+pub type Piece { cards: List<u32>, kept: NarrowList }
 
-  // The marks wait for enough cards, so that a stray huge number can't make them grow.
-  if @highest / 64 > @size { return }
-  @marks.grow_to(@highest / 64 + 1, Marks {})
-  for waiting in @pieces[@marked..] { mark(waiting, edit @marks) }
-  @marked = @pieces.size
+pub fn Piece.of(take cards: List<u32>) -> Piece {
+  kept = NarrowList.of(cards)
+  Piece { cards, kept }
 }
 
-fn mark(piece: NarrowList, edit marks: [Marks]) {
-  piece.for_each((_, card) => {
+pub fn Gatherer.add(edit self, take piece: Piece) {
+  @size += piece.cards.size
+  @highest = max(@highest, piece.kept.highest)
+
+  // The marks wait for enough cards, so that a stray huge number can't make them grow.
+  if @highest / 64 <= @size {
+    @marks.grow_to(@highest / 64 + 1, Marks {})
+    for waiting in @pieces[@marked..] { mark(waiting.numbers(), edit @marks) }
+    mark(piece.cards, edit @marks)
+    @marked = @pieces.size + 1
+  }
+
+  @pieces.push(take piece.kept)
+}
+
+fn mark(cards: [u32], edit marks: [Marks]) {
+  for i, card in cards {
+    if cards.get(i + lookahead) is some(later) { marks.prefetch(later / 64) }
     below = card - 1
     is_start = ~(marks[below / 64].seen >> (below % 64)) & 1
     marks[card / 64].starts |= is_start << (card % 64)
     marks[card / 64].seen |= u64(1) << (card % 64)
-  })
+  }
 }
 
 pub fn Gatherer.is_whole(self) -> Bool {
@@ -48,7 +60,7 @@ pub fn Gatherer.is_whole(self) -> Bool {
 
 pub fn Gatherer.cards(self) -> List<Card> {
   var cards = List<Card>()
-  for piece in @pieces { piece.for_each((_, card) => cards.push(Card(card))) }
+  for piece in @pieces { cards.append(piece.numbers().map(card => Card(card))) }
   cards
 }
 
@@ -82,26 +94,29 @@ pub fn Gatherer.split(take self) -> Splitter {
 // Gives the next piece's moves and frees its cards, or returns false if there are no more.
 pub fn Splitter.next(edit self, edit moves: List<u32>) -> Bool {
   piece = @pieces.pop() else return false
-  moves.grow_to(piece.size, 0)
-  moves.truncate(piece.size)
-  label(piece, @starts, edit moves)
+  var labels = piece.numbers()
+  label(edit labels, @starts)
 
-  var previous = moves[0]
-  if @previous is some(earlier) { moves[0] = rising.move_between(earlier, previous) }
-  for edit item in moves[1..] {
-    next = item
-    item = rising.move_between(previous, next)
-    previous = next
-  }
-
-  @previous = previous
+  moves.grow_to(labels.size, 0)
+  moves.truncate(labels.size)
+  moves[0] = if @previous is some(last) { rising.move_between(last, labels[0]) } else { labels[0] }
+  later_moves(labels, edit moves)
+  @previous = labels.last()
   true
 }
 
-fn label(piece: NarrowList, starts: [Starts], edit labels: [u32]) {
-  piece.for_each((i, card) => {
-    word = starts[card / 64]
-    up_to_card = word.bits <<% (63 - card % 64)
-    labels[i] = u32(Int(word.before) + up_to_card.count_ones() - 1)
-  })
+// Replaces each card with its label.
+fn label(edit items: [u32], starts: [Starts]) {
+  for i in 0..items.size {
+    if items.get(i + lookahead) is some(later) { starts.prefetch(later / 64) }
+    word = starts[items[i] / 64]
+    up_to_card = word.bits <<% (63 - items[i] % 64)
+    items[i] = u32(Int(word.before) + up_to_card.count_ones() - 1)
+  }
+}
+
+simd fn later_moves(labels: [u32], edit moves: [u32]) {
+  require moves.size == labels.size
+
+  for i in 1..labels.size { moves[i] = rising.move_between(labels[i - 1], labels[i]) }
 }

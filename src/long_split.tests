@@ -2,8 +2,8 @@ import ./samples { Recipe }
 
 fn check_cards(cards: [u32], piece_size: Int) {
   var gatherer = Gatherer.new(), expected = copy cards, scratch = List<u32>()
-  gatherer.add(NarrowList.of([]))
-  for piece in cards.chunks(piece_size) { gatherer.add(NarrowList.of(piece)) }
+  gatherer.add(Piece.of([]))
+  for piece in cards.chunks(piece_size) { gatherer.add(Piece.of(piece)) }
   expect gatherer.cards() == cards.map(card => Card(card))
 
   outline = rising.split(edit expected, edit scratch)
@@ -37,6 +37,6 @@ test "a changed card is noticed" (recipe: Recipe, at: u8, card: Card) {
 
 test "a stray huge number takes no room" {
   var gatherer = Gatherer.new()
-  gatherer.add(NarrowList.of([1, u32.max_value()]))
+  gatherer.add(Piece.of([1, u32.max_value()]))
   expect gatherer.marks.is_empty() and not gatherer.is_whole()
 }

@@ -19,10 +19,8 @@ pub simd fn NarrowList.of(numbers: [u32]) -> NarrowList {
   NarrowList { size: numbers.size, highest, bytes }
 }
 
-pub inline fn NarrowList.for_each(self, visit: fn(Int, u32)) {
+pub fn NarrowList.numbers(self) -> List<u32> {
   width = @highest.bit_width()
   (bytes, mask) = (@bytes[..], (u64(1) << width) - 1)
-  for i in 0..@size {
-    visit(i, u32((bytes.load_le64(i * width / 8) >> ((i * width) % 8)) & mask))
-  }
+  List.filled_by(@size, i => u32((bytes.load_le64(i * width / 8) >> ((i * width) % 8)) & mask))
 }

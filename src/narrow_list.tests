@@ -1,8 +1,4 @@
-fn check(numbers: [u32]) {
-  var restored = List<u32>()
-  NarrowList.of(numbers).for_each((i, number) => restored.insert(i, number))
-  expect restored == numbers
-}
+fn check(numbers: [u32]) { expect NarrowList.of(numbers).numbers() == numbers }
 
 test "numbers come back" (numbers: List<u32>) { check(numbers) }
 

@@ -16,6 +16,9 @@ pub data Outline { size: DeckSize, sequence_count: DeckSize } where sequence_cou
 // Several decks, whose moves or cards lie one after another in `items`.
 pub data Weaves { outlines: List<Outline> = [], items: List<u32> = [] }
 
+// A huge deck's tables don't fit in the cache, so their entries are fetched this many cards early.
+pub const lookahead = 32
+
 pub inline fn move_between(previous: u32, label: u32) -> u32 {
   if label == previous { 0 } else { label + u32(label < previous) }
 }
@@ -71,7 +74,7 @@ pub fn merge(outline: Outline, edit items: [u32], edit scratch: List<u32>) {
   }
 
   sum_earlier(edit last_dealt)
-  deal(edit items, edit last_dealt)
+  for edit item in items { item = deal(edit last_dealt[item]) }
 }
 
 // Turns each sequence's size into the number of cards below it.
@@ -80,13 +83,10 @@ pub fn sum_earlier(edit counts: [u32]) {
   for edit slot in counts { cards_below += replace(edit slot, cards_below) }
 }
 
-// Replaces each label with its sequence's next card.
-pub inline fn deal(edit items: [u32], edit last_dealt: [u32]) {
-  for edit item in items {
-    edit last = last_dealt[item]
-    last += 1
-    item = last
-  }
+// Returns a sequence's next card.
+pub inline fn deal(edit last_dealt: u32) -> u32 {
+  last_dealt += 1
+  last_dealt
 }
 
 spec fn merged(outline: Outline, moves: [u32]) -> List<u32> {

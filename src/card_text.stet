@@ -97,8 +97,8 @@ pub fn Page.clear(edit self) { @size = 0 }
 
 // Adds cards from a deck of this size, with a space after each.
 pub fn Page.add(edit self, cards: [u32], deck_size: DeckSize) {
-  word_size = if deck_size < short_words.size { 4 } else { max_word_size }
-  @bytes.grow_to(@size + word_size * cards.size + 8, 0)
+  word_size = if deck_size < short_words.size { 4 } else { u64(deck_size).ilog10() + 2 }
+  @bytes.grow_to(@size + word_size * cards.size + max_word_size, 0)
   edit room = @bytes[@size..]
   var at = 0
   if deck_size < short_words.size {

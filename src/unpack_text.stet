@@ -15,11 +15,13 @@ import ./rising { Outline, Weaves }
 // Decks pass between the cores in batches of up to this many cards, and longer ones in parts.
 const default_batch_size = 1 << 15
 
-// How many batches may wait for a stage.
-const backlog = 4
-
-// The stages that come after decoding.
-pub type Stage = merge | format | write
+// The stages that come after decoding, and how many batches may wait for each. The writer's are
+// enough to keep the others busy while it syncs.
+pub table Stage | backlog: Size {
+  merge         | 2
+  format        | 2
+  write         | 12
+}
 
 // The ending follows the decks that came before it, so those are written even if it's a fault.
 pub type Message = decks(Weaves) | part(Part) | text(Page) | end(Ending)
@@ -28,10 +30,17 @@ pub type Ending = done | damaged(Damage) | invalid | canceled
 // Some of a long deck's moves, or after the merge, its cards.
 pub data Part { outline: Outline, items: List<u32>, is_last: Bool }
 
-pub type Inboxes { queues: List<Queue<Message>> }
+// It also keeps a few used buffers, since clearing and growing new ones takes time and memory.
+pub type Inboxes {
+  queues: List<Queue<Message>>,
+  spare_lists: List<List<u32>> = [],
+  spare_pages: List<Page> = [],
+}
+
+const max_spare_lists = 4
 
 pub fn Inboxes.new() -> Inboxes {
-  Inboxes { queues: Stage.all.map(_ => Queue<Message>.new(backlog)) }
+  Inboxes { queues: Stage.all.map(stage => Queue<Message>.new(stage.backlog)) }
 }
 
 pub fn Inboxes.handle(
@@ -42,8 +51,21 @@ pub fn Inboxes.handle(
   @queues[Int(stage)].handle(request)
 }
 
+pub fn Inboxes.keep_list(edit self, take items: List<u32>) {
+  if @spare_lists.size < max_spare_lists { @spare_lists.push(items) }
+}
+
+pub fn Inboxes.keep_page(edit self, take page: Page) {
+  page.clear()
+  @spare_pages.push(page)
+}
+
+pub fn Inboxes.take_list(edit self) -> List<u32> { @spare_lists.pop() else [] }
+
+pub fn Inboxes.take_page(edit self) -> Page { @spare_pages.pop() else Page.new() }
+
 // Provide new Inboxes around each call of `unpack`.
-pub locked port Mail = Inboxes { handle }
+pub locked port Mail = Inboxes { handle, keep_list, keep_page, take_list, take_page }
 
 // `write` has to call `write_text`, from inside whatever opens the output.
 pub inline fn unpack<E: Copy>(
@@ -62,8 +84,11 @@ pub inline fn unpack<E: Copy>(
 // Passes the text to `add` in pieces. It only returns once that's all of the text.
 pub fn write_text<E>(add: fn([u8]) fails E) {
   loop {
-    match receive(:write) {
-      :text(page) => add(page.text())
+    match take receive(:write) {
+      :text(page) => {
+        add(page.text())
+        Mail.keep_page(page)
+      }
       :decks(_) | :part(_) => panic("decks are turned into text first")
       :end(:done) => return
       :end(:damaged(damage)) => fail damage
@@ -109,7 +134,7 @@ fn decode_batches(file: [u8], batch_size: Size, edit batch: Weaves) -> Ending {
     }
 
     if outline.size <= batch_size {
-      batch.items.grow_to(batch_size, 0)
+      if at == 0 { batch.items = buffer(batch_size) }
       unpacker.read_moves(edit batch.items[at..][..outline.size])
       batch.outlines.push(outline)
       at += outline.size
@@ -124,7 +149,7 @@ fn decode_batches(file: [u8], batch_size: Size, edit batch: Weaves) -> Ending {
 fn decode_long(edit unpacker: Unpacker, outline: Outline, batch_size: Size) -> Bool {
   for first in 0..outline.size by batch_size {
     left = outline.size - first
-    var items = List.filled(min(left, batch_size), u32(0))
+    var items = buffer(min(left, batch_size))
     unpacker.read_moves(edit items)
     if not send(:merge, :part(Part { outline, items, is_last: left <= batch_size })) {
       return false
@@ -132,6 +157,13 @@ fn decode_long(edit unpacker: Unpacker, outline: Outline, batch_size: Size) -> B
   }
 
   true
+}
+
+fn buffer(size: Size) -> List<u32> {
+  var items = Mail.take_list()
+  items.grow_to(size, 0)
+  items.truncate(size)
+  items
 }
 
 fn merge() {
@@ -153,6 +185,7 @@ fn merge_part(edit part: Part, edit so_far: Tally?) -> Bool {
   var tally = so_far.take() else Tally.new(part.outline)
   tally.add(edit part.items)
   if not part.is_last {
+    Mail.keep_list(part.items.take())
     so_far = tally
     return true
   }
@@ -176,26 +209,30 @@ fn merge_batch(edit batch: Weaves, edit scratch: List<u32>) {
 
 fn format() {
   loop {
-    var message = receive(:format)
-    if message is :decks(batch) { message = :text(batch_text(batch)) }
-    if message is :part(part) { message = :text(part_text(part)) }
+    message: Message = match take receive(:format) {
+      :decks(batch) => :text(batch_text(batch))
+      :part(part) => :text(part_text(part))
+      other => other
+    }
+
     if not send(:write, message) { return }
   }
 }
 
-fn batch_text(batch: Weaves) -> Page {
-  var page = Page.new(), at = 0
+fn batch_text(take batch: Weaves) -> Page {
+  var page = Mail.take_page(), at = 0
   for outline in batch.outlines {
     page.add(batch.items[at..][..outline.size], outline.size)
     page.end_line()
     at += outline.size
   }
 
+  Mail.keep_list(take batch.items)
   page
 }
 
 fn part_text(part: Part) -> Page {
-  var page = Page.new()
+  var page = Mail.take_page()
   page.add(part.items, part.outline.size)
   if part.is_last { page.end_line() }
   page

@@ -1,5 +1,6 @@
 // The riffle command. Only this module touches files and streams.
 import cli
+import file_changes
 import io
 import ./dealers { Dealer }
 import ./deck { DeckSize }
@@ -55,6 +56,9 @@ DealOptions is cli.Cli { dealer as "--dealer" }
 // This is enough for steady figures, and it keeps a simulation of huge decks from taking hours.
 const default_simulated_cards = 52_000
 
+// An unpacked file is synced each time that it has grown by this much.
+const default_sync_bytes = 4 << 20
+
 type OutputIsInput {}
 
 fn PackOptions.size_rule(self) -> deck_text.SizeRule {
@@ -83,12 +87,45 @@ fn pack(input: Path?, output: Path?, rule: deck_text.SizeRule) {
   io.print_error(summary)
 }
 
-fn unpack(input: Path?, output: Path?) {
+fn unpack(input: Path?, output: Path?, sync_bytes: Size = default_sync_bytes) {
   check_apart(input, output)
   file = io.reader_or_stdin(input).read_all()
   with unpack_text.Mail = unpack_text.Inboxes.new() {
-    unpack_text.unpack(file, () => io.save_or_print(output, add => unpack_text.write_text(add)))
+    unpack_text.unpack(file, () => write_text(output, sync_bytes))
   }
+}
+
+// Links, pipes and devices are left to `save_or_print`, as is explaining a path that's no good.
+fn write_text(output: Path?, sync_bytes: Size) {
+  if output is some(path) and is_plain_file_or_new(path) {
+    save_text(path, sync_bytes)
+  } else {
+    io.save_or_print(output, add => unpack_text.write_text(add))
+  }
+}
+
+fn is_plain_file_or_new(path: Path) -> Bool {
+  stat = io.stat_no_follow(path) catch _ { return false }
+  stat is none or stat?.kind == :file
+}
+
+// A sync that takes longer than this holds up the decoder.
+const slow_sync = 10ms
+
+// Syncs as it goes, so that the disk works while the decoder does, and the last sync is short.
+fn save_text(path: Path, sync_bytes: Size) {
+  file_changes.save_by_writer(path, out => {
+    var synced = 0, interval = sync_bytes
+    unpack_text.write_text(piece => {
+      out.add(piece)
+      if out.position() - synced < interval { return }
+
+      start = Clock.monotonic()
+      out.sync()
+      synced = out.position()
+      if Clock.monotonic() - start > slow_sync { interval *= 2 }
+    })
+  })
 }
 
 fn simulate_dealers(options: SimulateOptions) {

@@ -3,6 +3,7 @@ import server/scenarios {
   CommandResult, check_all_or_nothing, check_concurrent, read_file, read_file_bytes, run_command,
   write_file,
 }
+import ./plain
 
 const decks = "1 4 2 5 3\n5 4 3 2 1\n"
 
@@ -132,4 +133,19 @@ test "whatever fails, the output is the old one or the new one" with scenarios {
 
 test "two commands at once act as if one ran after the other" with scenarios {
   with_tool(() => check_concurrent(Writer.pack.arguments, Writer.unpack.arguments))
+}
+
+// The real interval is megabytes, so this stands in for main, with one that every page reaches.
+fn unpack_syncing_often() -> u8 {
+  unpack("packed", "out", 1) catch _ { return 2 }
+  0
+}
+
+test "that holds too for an output that's synced as it's written" with scenarios {
+  file = plain.pack(plain.parse(decks, :mixed))
+  scenarios.run(unpack_syncing_often, autostart: false, files: [("out", "old")], () => {
+    write_file("packed", file)
+    check_all_or_nothing("")
+    expect run_command("").exit_code == 0 and read_file("out") == decks
+  })
 }

@@ -38,6 +38,19 @@ ln -s decks link
 expect_exit 2 "$PROGRAM" pack decks -o link
 expect_text err 'would replace the input'
 
+# An output that isn't a plain file is written through, and not replaced.
+echo old > target
+ln -s target to_target
+expect_exit 0 "$PROGRAM" unpack packed -o to_target
+test -L to_target
+cmp decks target
+
+mkfifo pipe
+timeout 30 cat pipe > piped &
+expect_exit 0 "$PROGRAM" unpack packed -o pipe
+wait
+cmp decks piped
+
 expect_exit 0 "$PROGRAM" simulate
 expect_text out '1,000 decks of 52 cards'
 

@@ -10,13 +10,16 @@ const max_event_bytes = 4
 // Moves are coded this many at a time, with up to two events each.
 const max_run = 256
 
+// A large file's sums are flushed when they stand for about this many bytes.
+const flush_bytes = 1024
+
 // The fraction is the sum of all the events' offsets into their intervals. To keep carries out of
 // the hot loop, `sums[n]` collects those that came after n more bytes had settled, and `flush` adds
 // them to `output`, whose last 8 bytes line up with `sums[0]`. The offsets from any point on add up
 // to less than the interval's width at that point, so no sum can overflow.
 pub type Encoder {
   output: List<u8> = List.filled(8, 0),
-  sums: List<u64> = List.filled(2 * max_run * max_event_bytes + 1024, 0),
+  sums: List<u64> = [0],
   at: Size = 0,
   range: u64 = u64.max_value(),
 } where range >= min_range
@@ -164,7 +167,13 @@ inline fn Encoder.narrow(edit self, offset: u64, width: u64) {
 }
 
 inline fn Encoder.make_room(edit self, events: Size) {
-  if @at + events * max_event_bytes >= @sums.size { @flush() }
+  needed = events * max_event_bytes
+  if @at + needed < @sums.size { return }
+
+  // The room starts small, since a simulation can have thousands of tiny files under way.
+  hint.cold_path()
+  @flush()
+  @sums.grow_to(needed + min(@output.size, flush_bytes), 0)
 }
 
 fn Encoder.flush(edit self) {

@@ -102,20 +102,21 @@ fn Batch.file_sizes(self, dealer: Dealer, max_riffles: Size) -> List<Size> {
 
 // Fills in each size that's none, by really packing that file.
 fn Batch.pack_missing(self, dealer: Dealer, sizes: [Size?]) -> List<Size> {
-  var packers = sizes.map(_ => Packer.new())
-  if sizes.find_last_where(size => size is none) is some(last) {
-    for index in 0..@deck_count {
-      var rng = random.stream(@seed, index), deck = dealers.new_deck(@deck_size)
-      for riffles in 0..=last {
-        if riffles > 0 { deck = dealer.riffle(deck, edit rng) }
-        if sizes[riffles] is none { packers[riffles].add(deck) }
+  last = sizes.find_last_where(size => size is none) else return sizes.filter_map(size => size)
+  var packers = Map<Int, Packer>()
+  for index in 0..@deck_count {
+    var rng = random.stream(@seed, index), deck = dealers.new_deck(@deck_size)
+    for riffles in 0..=last {
+      if riffles > 0 { deck = dealer.riffle(deck, edit rng) }
+      if sizes[riffles] is none {
+        packers.get_or_insert_by(riffles, () => Packer.new()).add(deck)
       }
     }
   }
 
-  var filled = List<Size>()
-  for packer in take packers { filled.push(sizes[filled.size] else packer.finish().size) }
-  filled
+  List.filled_by(sizes.size, riffles => {
+    sizes[riffles] else (packers.swap_remove(riffles) else panic("it was packed")).finish().size
+  })
 }
 
 // Returns a table with a row for each number of riffles, and a column for each dealer.

@@ -74,11 +74,20 @@ const nowhere = u32.max_value()
 // Returns whether the cards are a whole deck. If so, `positions` has where each lies, from card 1.
 pub inline fn locate(cards: [u32], edit positions: [u32]) -> Bool {
   require positions.size == cards.size
-  tested claim result == is_whole(cards)
+  claim result == is_whole(cards)
 
   if cards.is_empty() or cards.size > max_cards { return false }
   positions.fill(nowhere)
   for position, card in cards {
+    invariant cards[..position].all_distinct(earlier => earlier)
+    invariant every i in 0..position {
+      1 <= cards[i] <= cards.size and positions[cards[i] - 1] == i
+    }
+
+    invariant every n in 0..cards.size {
+      positions[n] == nowhere or (positions[n] < position and cards[positions[n]] == n + 1)
+    }
+
     edit slot = positions.get(Int(card) - 1) else return false
     if slot != nowhere { return false }
     slot = u32(position)

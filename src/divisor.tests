@@ -2,7 +2,10 @@
 fn check(value: u64, number: u64) {
   multiple = number.round_down(value)
   for tried in [number, multiple, multiple.saturating_sub(1)] {
-    if value > 1 { expect Divisor.new(value).divide(tried) == tried / value }
+    if Value.of(value) is some(allowed) {
+      expect Divisor.new(allowed).divide(tried) == tried / value
+    }
+
     if Int.of(value) is some(small) { expect quotient(tried, small) == tried / value }
   }
 }

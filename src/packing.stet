@@ -20,7 +20,7 @@ must only panic explicitly
 import leb128
 import ./deck { Deck, DeckSize }
 import ./envelope
-import ./range_coder { Chance, Invalid, RepeatOdds }
+import ./range_coder { Chance, Invalid, RepeatOdds, max_total }
 import ./range_decoder { Decoder }
 import ./range_encoder { Encoder }
 import ./rising { Outline, Weaves }
@@ -56,7 +56,7 @@ pub fn Packer.add_weaves(edit self, weaves: Weaves) {
   var at = 0
   for outline in weaves.outlines {
     @start(outline)
-    @add_moves(weaves.items[at..][..outline.size])
+    @add_moves(weaves.items.slice(at, at + outline.size) else panic("each deck has its moves"))
     at += outline.size
   }
 }
@@ -77,7 +77,11 @@ pub inline fn Packer.add_moves(edit self, moves: [u32]) {
   if sequence_count == 1 or moves.is_empty() { return }
 
   is_first = replace(edit @progress.is_at_start, false)
-  if is_first { @encoder.put_choice(moves[0], sequence_count) }
+  if is_first {
+    if moves[0] >= sequence_count { panic("a label is one of the deck's sequences") }
+    @encoder.put_choice(moves[0], sequence_count)
+  }
+
   @encoder.put_moves(moves[Int(is_first)..], sequence_count - 1, edit @progress.odds)
 }
 
@@ -141,7 +145,10 @@ pub inline fn Unpacker.read_moves(edit self, edit moves: [u32]) fails Invalid {
 
   is_first = replace(edit @progress.is_at_start, false)
   if is_first { moves[0] = u32(@decoder.choice(sequence_count)) }
-  @decoder.read_moves(edit moves[Int(is_first)..], sequence_count - 1, edit @progress.odds)
+
+  edit later = moves[Int(is_first)..]
+  if @progress.odds.total + later.size > max_total { panic("no deck has that many moves") }
+  @decoder.read_moves(edit later, sequence_count - 1, edit @progress.odds)
 }
 
 inline fn read_size(edit decoder: Decoder, last_size: DeckSize?) -> DeckSize {

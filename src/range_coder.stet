@@ -34,9 +34,14 @@ pub inline fn widening(range: u64) -> Int {
   range.leading_zeros() & 56
 }
 
+// How many other sequences a move can switch to.
+pub type Others = Choices where it < 1 << 32
+
+pub const max_total = (1 << 32) + 1
+
 // The chance that a deck's next move is a repeat, which is `weight / total`. It follows Laplace's
 // rule of succession, so it starts at 1/2.
-pub data RepeatOdds { weight: Int = 1, total: Int = 2 } where 0 < weight < total <= (1 << 32) + 1
+pub data RepeatOdds { weight: Int = 1, total: Int = 2 } where 0 < weight < total <= max_total
 
 // No encoder writes these bytes for the events that were asked for.
 pub data Invalid {}

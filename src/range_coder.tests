@@ -101,7 +101,7 @@ test "so are moves that run past the end, or fall in that sliver" {
 
 // Moves in runs that are nearly all repeats, nearly none, or in between. With a large `total`, they
 // stand for the end of a huge deck, where one flag can settle several bytes.
-data MoveRecipe { others: Choices, weight: u32, total: u32, size: u16, seed: u32 }
+data MoveRecipe { others: Others, weight: u32, total: u32, size: u16, seed: u32 }
 
 fn MoveRecipe.odds(self) -> RepeatOdds {
   total = 2 + Int(@total) % ((1 << 32) - 1000)
@@ -111,15 +111,14 @@ fn MoveRecipe.odds(self) -> RepeatOdds {
 fn MoveRecipe.moves(self) -> List<u32> {
   var rng = random.new(@seed)
   repeat_chance = [0.01, 0.5, 0.99][rng.below(3)]
-  others = min(@others, u32.max_value())
   List.filled_by(@size % 700, _ => {
     if rng.chance(repeat_chance) { return 0 }
-    u32([1, others, rng.between(1, others)][rng.below(3)])
+    u32([1, @others, rng.between(1, @others)][rng.below(3)])
   })
 }
 
 fn check_moves(recipe: MoveRecipe) {
-  (moves, others) = (recipe.moves(), min(recipe.others, u32.max_value()))
+  (moves, others) = (recipe.moves(), recipe.others)
   var expected = plain.Encoder.new(), weight = recipe.odds().weight
   expected.put_choice(1, 3)
   for i, move in moves {

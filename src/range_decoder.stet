@@ -1,9 +1,14 @@
 // Reads the events that range_encoder wrote.
 
 import hint
+
+must not panic
+
 import cursor/bits
 import ./divisor { Divisor }
-import ./range_coder { Chance, Choices, Invalid, RepeatOdds, min_range, widening }
+import ./range_coder {
+  Chance, Choices, Invalid, Others, RepeatOdds, max_total, min_range, widening,
+}
 
 // `offset` is how far into the interval the fraction lies, and `at` is how many bytes are settled.
 pub type Decoder { input: [u8], at: Size, offset: u64, range: u64 }
@@ -36,10 +41,12 @@ pub inline fn Decoder.flag(edit self, chance: Chance) -> Bool fails Invalid {
 pub inline fn Decoder.read_moves(
   edit self,
   edit moves: [u32],
-  others: Choices,
+  others: Others,
   edit odds: RepeatOdds,
 ) fails Invalid {
-  if odds.total + moves.size > divisor.listed.size {
+  require odds.total + moves.size <= max_total
+
+  if odds.total + moves.size > divisor.listed_count {
     @read_unlisted(edit moves, others, edit odds)
   } else if others == 1 {
     @read_listed_flags(edit moves, edit odds)
@@ -49,20 +56,26 @@ pub inline fn Decoder.read_moves(
 }
 
 fn Decoder.read_listed_flags(edit self, edit moves: [u32], edit odds: RepeatOdds) fails Invalid {
+  require odds.total + moves.size <= divisor.listed_count
+
   hint.no_inline()
-  totals = divisor.listed[odds.total..][..moves.size]
+  totals = divisor.listed.by_value[odds.total..][..moves.size]
   @read_flags(edit moves, edit odds, i => totals[i])
 }
 
-fn Decoder.read_listed_run(edit self, edit moves: [u32], others: Choices, edit odds: RepeatOdds)
+fn Decoder.read_listed_run(edit self, edit moves: [u32], others: Others, edit odds: RepeatOdds)
     fails Invalid {
+  require odds.total + moves.size <= divisor.listed_count, others > 1
+
   hint.no_inline()
-  totals = divisor.listed[odds.total..][..moves.size]
+  totals = divisor.listed.by_value[odds.total..][..moves.size]
   @read_run(edit moves, others, edit odds, i => totals[i])
 }
 
-fn Decoder.read_unlisted(edit self, edit moves: [u32], others: Choices, edit odds: RepeatOdds)
+fn Decoder.read_unlisted(edit self, edit moves: [u32], others: Others, edit odds: RepeatOdds)
     fails Invalid {
+  require odds.total + moves.size <= max_total
+
   hint.no_inline()
   first = odds.total
   if others == 1 {
@@ -80,6 +93,9 @@ inline fn Decoder.read_flags(
 ) fails Invalid {
   var window = @window(), weight = odds.weight
   for i, edit move in moves {
+    invariant window.offset < window.range and window.range >= min_range
+    invariant 0 < weight < odds.total + i
+
     share = total(i).divide(window.range) * u64(weight)
     is_repeat = window.offset < share
     weight += Int(is_repeat)
@@ -97,13 +113,16 @@ inline fn Decoder.read_flags(
 inline fn Decoder.read_run(
   edit self,
   edit moves: [u32],
-  others: Choices,
+  others: Others,
   edit odds: RepeatOdds,
   total: fn(Int) -> Divisor,
 ) fails Invalid {
   by_others = divisor.find(others)
   var window = @window(), weight = odds.weight
   for i, edit move in moves {
+    invariant window.offset < window.range and window.range >= min_range
+    invariant 0 < weight < odds.total + i
+
     share = total(i).divide(window.range) * u64(weight)
     if window.offset < share {
       weight += 1

@@ -2,7 +2,7 @@
 
 import hint
 import ./divisor { Divisor }
-import ./range_coder { Chance, Choices, RepeatOdds, min_range, widening }
+import ./range_coder { Chance, Choices, Others, RepeatOdds, min_range, widening }
 
 // The most bytes that an event can settle, since its chance is at least 1 in 2^32.
 const max_event_bytes = 4
@@ -39,10 +39,10 @@ pub inline fn Encoder.put_flag(edit self, flag: Bool, chance: Chance) {
 }
 
 // For each move, puts a flag for whether it's 0, and if it isn't, a choice from 1 to `others`.
-pub inline fn Encoder.put_moves(edit self, moves: [u32], others: Choices, edit odds: RepeatOdds) {
+pub inline fn Encoder.put_moves(edit self, moves: [u32], others: Others, edit odds: RepeatOdds) {
   for run in moves.chunks(max_run) {
     @make_room(2 * run.size)
-    if odds.total + run.size > divisor.listed.size {
+    if odds.total + run.size > divisor.listed_count {
       @put_unlisted(run, others, edit odds)
     } else if others == 1 {
       @put_listed_flags(run, edit odds)
@@ -55,18 +55,18 @@ pub inline fn Encoder.put_moves(edit self, moves: [u32], others: Choices, edit o
 // Each loop has a function to itself, so that its values stay in registers.
 fn Encoder.put_listed_flags(edit self, moves: [u32], edit odds: RepeatOdds) {
   hint.no_inline()
-  totals = divisor.listed[odds.total..][..moves.size]
+  totals = divisor.listed.by_value[odds.total..][..moves.size]
   @put_flags(moves, edit odds, i => totals[i])
 }
 
-fn Encoder.put_listed_run(edit self, moves: [u32], others: Choices, edit odds: RepeatOdds) {
+fn Encoder.put_listed_run(edit self, moves: [u32], others: Others, edit odds: RepeatOdds) {
   hint.no_inline()
-  totals = divisor.listed[odds.total..][..moves.size]
+  totals = divisor.listed.by_value[odds.total..][..moves.size]
   @put_run(moves, others, edit odds, i => totals[i])
 }
 
 // Making a Divisor takes a division, but not one that has to wait for the range.
-fn Encoder.put_unlisted(edit self, moves: [u32], others: Choices, edit odds: RepeatOdds) {
+fn Encoder.put_unlisted(edit self, moves: [u32], others: Others, edit odds: RepeatOdds) {
   hint.no_inline()
   first = odds.total
   if others == 1 {
@@ -103,7 +103,7 @@ inline fn Encoder.put_flags(
 inline fn Encoder.put_run(
   edit self,
   moves: [u32],
-  others: Choices,
+  others: Others,
   edit odds: RepeatOdds,
   total: fn(Int) -> Divisor,
 ) {

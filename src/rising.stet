@@ -30,9 +30,9 @@ pub inline fn label_after(previous: u32, move: u32) -> u32 {
 
 // Replaces a deck's cards with its moves. Changes nothing and returns none if it isn't whole.
 pub fn split(edit items: [u32], edit scratch: List<u32>) -> Outline? {
-  tested claim (result is not none) == is_whole(old items)
+  claim (result is not none) == is_whole(old items)
   tested claim if result is some(outline) { merged(outline, items) == old items }
-  tested claim if result is none { items == old items }
+  claim if result is none { items == old items }
 
   scratch.grow_to(items.size, 0)
   edit by_card = scratch[..items.size]

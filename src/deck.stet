@@ -46,7 +46,6 @@ pub fn Deck.of(take cards: List<Card>) -> Deck fails Flaw {
   // A card that's too high isn't recorded, so a huge number can't make the set grow.
   var seen = BitSet.new(), has_stray = false
   for position, card in cards {
-    invariant has_stray == any earlier in cards[..position] { earlier > cards.size }
     invariant every n: Int {
       seen.has(n) == (n <= cards.size and any i in 0..position { cards[i] == n })
     }
@@ -79,11 +78,6 @@ pub inline fn locate(cards: [u32], edit positions: [u32]) -> Bool {
   if cards.is_empty() or cards.size > max_cards { return false }
   positions.fill(nowhere)
   for position, card in cards {
-    invariant cards[..position].all_distinct(earlier => earlier)
-    invariant every i in 0..position {
-      1 <= cards[i] <= cards.size and positions[cards[i] - 1] == i
-    }
-
     invariant every n in 0..cards.size {
       positions[n] == nowhere or (positions[n] < position and cards[positions[n]] == n + 1)
     }

@@ -39,6 +39,7 @@ proof fn guess_is_close(number: u64, value: u64, factor: u64, power: u64, guess:
   require guess == number * factor / (1 << 64) / power
   claim (guess - 1) * value < number < (guess + 1) * value
 
+  // The guess brackets number * factor. Multiplying by the value turns the factor into the scale.
   spec scale = (1 << 64) * power
   prove guess * scale <= number * factor < (guess + 1) * scale
   prove guess * scale * value <= number * factor * value < (guess + 1) * scale * value

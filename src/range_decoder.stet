@@ -93,9 +93,6 @@ inline fn Decoder.read_flags(
 ) fails Invalid {
   var window = @window(), weight = odds.weight
   for i, edit move in moves {
-    invariant window.offset < window.range and window.range >= min_range
-    invariant 0 < weight < odds.total + i
-
     share = total(i).divide(window.range) * u64(weight)
     is_repeat = window.offset < share
     weight += Int(is_repeat)

@@ -1,7 +1,5 @@
 // Reads and writes card numbers, a word at a time instead of a digit at a time.
 
-import arrays
-import hint
 import masks
 import ./deck { Card, DeckSize }
 
@@ -36,7 +34,6 @@ pub simd fn read(text: [u8], size: Size, edit cards: List<u32>) -> Bool {
       if card != 0 {
         cards.push(card)
       } else {
-        hint.cold_path()
         word = text[at + start..size].words().first() else panic("a digit starts a word")
         cards.push(parse_card(word) else return false)
       }
@@ -71,14 +68,14 @@ fn read_slowly(text: [u8], edit cards: List<u32>) -> Bool {
 fn parse_card(word: [u8]) -> Card? { Card.of(try word.parse_digits(10)) }
 
 // Each number below 10,000 as four digits, with the first in the lowest byte.
-const four_digits: [u32; 10_000] = arrays.filled_by(number => {
+const four_digits: List<u32> = List.filled_by(10_000, number => {
   var digits: u32 = 0x3030_3030
   for i, unit in [1000, 100, 10, 1] { digits += u32(number / unit % 10) << (8 * i) }
   digits
 })
 
 // Each number below 1,000 and a space, with their size in the top byte.
-const short_words: [u64; 1000] = arrays.filled_by(number => {
+const short_words: List<u64> = List.filled_by(1000, number => {
   word = "{number} "
   word.bytes.load_le64_padded() | (u64(word.size) << 56)
 })
@@ -128,7 +125,6 @@ inline fn write_long(card: u32, edit room: [u8]) -> Int {
     return 9 - zeros
   }
 
-  hint.cold_path()
   high = card / 100_000_000
   high_size = 1 + Int(high >= 10)
   room.store_le32(0, four_digits[high] >> (8 * (4 - high_size)))

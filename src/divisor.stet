@@ -2,8 +2,6 @@
 
 must not panic
 
-import hint
-
 // The factor is 2^(64 + shift) / value, rounded up.
 pub type Divisor { pub readonly value: Value, factor: u64, shift: Shift }
   claim 1 << @shift < @value
@@ -22,16 +20,20 @@ pub inline fn Divisor.new(value: Value) -> Divisor {
 }
 
 // The rounding makes about one guess in a thousand 1 too high. A branch for those adds no delay,
-// since the processor goes ahead with the guess.
+// since the processor goes ahead with the guess. An `if` would be compiled to a conditional move,
+// which waits for the test, so this has a loop that runs at most once.
 pub inline fn Divisor.divide(self, number: u64) -> u64 {
   claim result == number / @value
 
-  guess = number.mul_high(@factor) >> @shift
+  var guess = number.mul_high(@factor) >> @shift
   proof guess_is_close(number, @value, @factor, 1 << @shift, guess)
-  if number -% guess *% @value < @value { return guess }
+  while number -% guess *% @value >= @value {
+    invariant (guess - 1) * @value < number < (guess + 1) * @value
 
-  hint.cold_path()
-  guess - 1
+    guess -= 1
+  }
+
+  guess
 }
 
 proof fn guess_is_close(number: u64, value: u64, factor: u64, power: u64, guess: u64) {

@@ -1,7 +1,5 @@
 // Reads the events that range_encoder wrote.
 
-import hint
-
 must not panic
 
 import cursor/bits
@@ -58,7 +56,6 @@ pub inline fn Decoder.read_moves(
 fn Decoder.read_listed_flags(edit self, edit moves: [u32], edit odds: RepeatOdds) fails Invalid {
   require odds.total + moves.size <= divisor.listed_count
 
-  hint.no_inline()
   totals = divisor.listed.by_value[odds.total..][..moves.size]
   @read_flags(edit moves, edit odds, i => totals[i])
 }
@@ -67,7 +64,6 @@ fn Decoder.read_listed_run(edit self, edit moves: [u32], others: Others, edit od
     fails Invalid {
   require odds.total + moves.size <= divisor.listed_count, others > 1
 
-  hint.no_inline()
   totals = divisor.listed.by_value[odds.total..][..moves.size]
   @read_run(edit moves, others, edit odds, i => totals[i])
 }
@@ -76,7 +72,6 @@ fn Decoder.read_unlisted(edit self, edit moves: [u32], others: Others, edit odds
     fails Invalid {
   require odds.total + moves.size <= max_total
 
-  hint.no_inline()
   first = odds.total
   if others == 1 {
     @read_flags(edit moves, edit odds, i => Divisor.new(u64(first + i)))
@@ -168,7 +163,6 @@ inline fn Window.widen(edit self, input: [u8]) fails Invalid {
 // Shifts the range up to `limit`, which it usually isn't under.
 inline fn Window.widen_rarely(edit self, limit: u64, input: [u8]) fails Invalid {
   while @range < limit {
-    hint.cold_path()
     @offset = (@offset <<% 8) | byte_at(input, @next)
     @range = @range <<% 8
     @next += 1
@@ -179,7 +173,6 @@ inline fn Window.widen_rarely(edit self, limit: u64, input: [u8]) fails Invalid 
 inline fn byte_at(input: [u8], at: Int) -> u64 fails Invalid {
   if input.get(at) is some(byte) { return byte }
 
-  hint.cold_path()
   if at >= input.size + 8 { fail Invalid {} }
   0
 }

@@ -1,6 +1,5 @@
 // Writes events, as range_coder describes.
 
-import hint
 import ./divisor { Divisor }
 import ./range_coder { Chance, Choices, Others, RepeatOdds, min_range, widening }
 
@@ -52,22 +51,18 @@ pub inline fn Encoder.put_moves(edit self, moves: [u32], others: Others, edit od
   }
 }
 
-// Each loop has a function to itself, so that its values stay in registers.
 fn Encoder.put_listed_flags(edit self, moves: [u32], edit odds: RepeatOdds) {
-  hint.no_inline()
   totals = divisor.listed.by_value[odds.total..][..moves.size]
   @put_flags(moves, edit odds, i => totals[i])
 }
 
 fn Encoder.put_listed_run(edit self, moves: [u32], others: Others, edit odds: RepeatOdds) {
-  hint.no_inline()
   totals = divisor.listed.by_value[odds.total..][..moves.size]
   @put_run(moves, others, edit odds, i => totals[i])
 }
 
 // Making a Divisor takes a division, but not one that has to wait for the range.
 fn Encoder.put_unlisted(edit self, moves: [u32], others: Others, edit odds: RepeatOdds) {
-  hint.no_inline()
   first = odds.total
   if others == 1 {
     @put_flags(moves, edit odds, i => Divisor.new(u64(first + i)))
@@ -140,7 +135,6 @@ inline fn widen_rarely(width: u64, limit: u64, edit at: Int) -> u64 {
   var range = width
   for _ in 0..max_event_bytes {
     if range >= limit { break }
-    hint.cold_path()
     range = range <<% 8
     at += 1
   }
@@ -171,13 +165,11 @@ inline fn Encoder.make_room(edit self, events: Size) {
   if @at + needed < @sums.size { return }
 
   // The room starts small, since a simulation can have thousands of tiny files under way.
-  hint.cold_path()
   @flush()
   @sums.grow_to(needed + min(@output.size, flush_bytes), 0)
 }
 
 fn Encoder.flush(edit self) {
-  hint.no_inline()
   first = @output.size - 8
   @output.grow_by(@at, 0)
   edit added = @output[first + 8..]

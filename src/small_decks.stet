@@ -1,6 +1,5 @@
 // Shuffles and counts decks of up to 64 cards as `Positions` does, with a whole deck in a vector.
 
-import arrays
 import masks
 import random { Rng }
 import ./dealers { Dealer }
@@ -93,14 +92,20 @@ inline fn plan_riffles(size: SmallSize, dealer: Dealer, edit rng: Rng, edit plan
 }
 
 // For each value of each byte of a word, the positions of its set bits, one in each byte.
-const bit_positions: [[u64; 256]; 8] = arrays.filled_by(k => arrays.filled_by(byte => {
-  var positions: u64 = 0
-  for bit in reverse 0..8 {
-    if (byte >> bit) & 1 == 1 { positions = (positions << 8) | u64(8 * k + bit) }
+const bit_positions: [[u64; 256]; 8] = list_bit_positions()
+
+fn list_bit_positions() -> [[u64; 256]; 8] {
+  var listed = [[u64(0); 256]; 8]
+  for k in 0..8 {
+    for byte, edit positions in listed[k] {
+      for bit in reverse 0..8 {
+        if (byte >> bit) & 1 == 1 { positions = (positions << 8) | u64(8 * k + bit) }
+      }
+    }
   }
 
-  positions
-}))
+  listed
+}
 
 // Writes the set bits' positions from `from` on, and up to 8 bytes of no meaning after them.
 inline fn list_bits(bits: u64, size: SmallSize, edit positions: Targets, from: Int) {

@@ -5,6 +5,12 @@ set -eu
 
 riffle() { timeout 30 "$PROGRAM" "$@"; }
 
+# Checks that the file $1 has the cksum $2, which is what the program wrote before it was tuned.
+expect_sum() {
+  sum=$(cksum < "$1" | cut -d ' ' -f 1)
+  [ "$sum" = "$2" ] || { echo "expected $1 to have the cksum $2, but got $sum"; exit 1; }
+}
+
 # Packs and unpacks the file `decks`, and checks that it packed into at most $1 bytes.
 round_trip() {
   riffle pack decks -o packed
@@ -17,18 +23,39 @@ round_trip() {
 # Three riffles: 3 bits a card.
 riffle deal --riffles 3 --cards 10000000 > decks
 round_trip 3750040
+expect_sum packed 631673371
 
 # About five million sequences: 22.25 bits a card.
 riffle deal --random --cards 10000000 > decks
 round_trip 27830000
+expect_sum packed 3403752058
 
 # The worst order, in which each card is a sequence of its own: 23.25 bits a card.
 seq 10000000 -1 1 | paste -s -d ' ' - > decks
 round_trip 29067000
+expect_sum packed 3758889735
 
 # Ordinary decks: under 5 bits a card.
 riffle deal --random --decks 200000 > decks
 round_trip 6500000
+expect_sum packed 4143243463
 
 riffle simulate --cards 10000000 --riffles 2 > table
 grep -q '^ *2  *2,500,0[0-9][0-9] (2.00) .*(22.25)$' table
+
+riffle simulate --decks 200000 > table
+expect_sum table 3457194457
+
+# Lines that are long enough to be read in parts, among short ones.
+{
+  for cards in 52 300000 40000 300000 416; do riffle deal --riffles 2 --cards $cards --decks 2; done
+} > decks
+riffle pack --mixed decks -o packed
+riffle unpack packed | cmp - decks
+
+# A mistake at the far end of such a line.
+sed '4s/ [0-9]*$/ 1/' decks > repeated
+code=0
+riffle pack --mixed repeated -o never 2> err || code=$?
+[ $code = 1 ] && [ ! -e never ] || { echo "a repeated card gave exit code $code"; exit 1; }
+grep -qx 'riffle: line 4: card 1 is repeated' err

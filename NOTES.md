@@ -22,3 +22,4 @@
 - `deal` and `simulate` use the seed 1 unless they're given another, so their runs repeat.
 - The checksum catches accidents, not forgery. A file that's forged with a right checksum may print
   some whole decks before it's refused, or ask for a deck that's too large for memory.
+- A byte-order mark at the start of a text is ignored.

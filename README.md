@@ -19,7 +19,7 @@ A file of decks has one on each line: the numbers from 1 to n in any order, with
 
 Both read a named file or standard input, and write to `-o FILE`, where `-` is standard output.
 Blank lines and extra spaces aren't kept. A deck can have up to 4,294,967,295 cards, if it fits in
-memory, at about 20 bytes a card. Ten million cards pack or unpack in about half a second.
+memory, at up to about 10 bytes a card.
 
 A deck that's lost its highest card looks like a smaller deck, so a file's decks must all be one
 size. `--cards 52` says which, and `--mixed` turns that check off.
@@ -50,6 +50,21 @@ A random deck takes 4.90 bits a card, against the 4.34 that's the least possible
     $ ./riffle deal --dealer lazy --riffles 3 --decks 1000 | ./riffle pack -o lazy.rif
     1,000 decks in 11,695 bytes, 1.80 bits a card
 
+## Speed
+These are for ten million cards, on four cores, with the output saved to disk. The ranges run from
+one riffle to random decks.
+
+| Load | Pack | Unpack |
+|-|-|-|
+| 200,000 decks of 52, or 25,000 of 416 | 80 to 150 ms, 11 to 19 MB | 105 to 180 ms, 7 to 16 MB |
+| One deck | 160 to 280 ms, 43 to 53 MB | 225 to 350 ms, 13 to 85 MB |
+
+Most of that is the range coder, which takes one card after another on one core, while the other
+cores read, split, merge and write. More cores won't make it faster.
+
+`simulate --decks 200000` takes about 50 ms and 3 MB. It works out each file's size from two counts
+for each deck, and only packs a file if the coder's rounding could change its size by a byte.
+
 ## The format
 The labels are range coded, so a deck of n cards in r sequences takes at most about
 n log2(r) + 2 log2(n) bits, and less if its cards fall in clumps. A file adds about 20 bytes,
@@ -57,17 +72,20 @@ including its length and a CRC-32C. src/packing.stet and src/envelope.stet give 
 
 ## What's proved, and what's tested
 Proved:
-- A list of cards is accepted as a deck exactly when it has each card from 1 to its size once, and
-  accepting it doesn't change its order. Reading the list from text, and comparing the decks' sizes,
-  are only tested.
+- The cards of a line of up to a megabyte are accepted as a deck exactly when they have each card
+  from 1 to the deck's size once. The check of a longer line, reading the cards from text, and
+  comparing the decks' sizes are only tested.
 - The check of a packed file's length and checksum accepts a file as it was written, and returns its
   contents unchanged. It refuses one that's been cut short, added to or changed in any one byte.
   Wider damage is left to the checksum, which misses about one in four billion.
-- No bytes can make that check, or the decoding of the labels, overflow or read out of range.
+- No bytes can make that check, or the range decoder, overflow or read out of range.
+- The coder's quick division always gives the true quotient.
 
-Checked at run time: every deck that's unpacked or dealt is whole.
+Checked at run time: every deck that `deal` prints is whole.
 
 Only tested: that unpacking restores each deck's order (on every deck of up to five cards, generated
-ones, and ones of ten million), that rebuilding a deck from its labels can't crash, the limits on
-size, the dealers' odds, that `simulate` prints the sizes of real files, and that a failure, a kill
-or a power cut leaves the old output file or the new one.
+ones, and ones of ten million), that even a forged file gives only whole decks, that encoding and
+rebuilding a deck can't crash, the limits on size, the dealers' odds, that `simulate` prints the
+sizes of real files, and that a failure, a kill or a power cut leaves the old output file or the new
+one. The tests compare the packed bytes, the unpacked decks and the refusals with those of a plain
+version, in src/plain.tests.

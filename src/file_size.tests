@@ -13,11 +13,7 @@ test "a size from counts is the real file's" (recipe: Recipe) {
   var decks = List<List<Card>>()
   for seed in 0..8 {
     decks.push(Recipe { ..recipe, seed: recipe.seed ^ u32(seed) }.deck().cards)
-    if size_from_counts(decks) is some(size) {
-      expect size == plain.pack(decks).size
-    } else {
-      expect decks.size == 1  // Later decks add a fraction of a bit, for their size.
-    }
+    expect size_from_counts(decks) == plain.pack(decks).size
   }
 }
 

@@ -72,7 +72,10 @@ fn Batch.random_file_size(self) -> Size {
     }
   })
 
-  if sizes[0] is some(size) { return size }
+  sizes[0] else @packed_random_size()
+}
+
+fn Batch.packed_random_size(self) -> Size {
   var packer = Packer.new()
   @deal(:random, deck => packer.add(deck))
   packer.finish().size

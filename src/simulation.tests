@@ -50,6 +50,9 @@ fn check_sizes(tried: Batch, dealer: Dealer) {
   real_sizes = List.filled_by(5, riffles => tried.real_size(:riffled(dealer, riffles)))
   expect tried.file_sizes(dealer, 4) == real_sizes
   expect tried.random_file_size() == tried.real_size(:random)
+
+  // Only huge decks leave a size in doubt, so the ways of settling one are called directly.
+  expect tried.packed_random_size() == tried.real_size(:random)
   expect tried.pack_missing(dealer, [none, 7, none, none, 9])
     == [real_sizes[0], 7, real_sizes[2], real_sizes[3], 9]
 }
@@ -62,8 +65,7 @@ test "so they are with several decks in each part" {
   check_sizes(Batch { deck_size: 5, deck_count: 2 * part_count + 1, seed: 1 }, :hasty)
 }
 
-// The chances of one tiny deck are powers of two, which can add up to whole bytes.
-test "so they are where the counts leave a size in doubt" {
+test "so they are for one tiny deck" {
   deck_size = each(1..=4)
   for seed in 0..20 {
     check_sizes(Batch { deck_size, deck_count: 1, seed }, :careful)

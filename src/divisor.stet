@@ -28,6 +28,7 @@ pub inline fn Divisor.divide(self, number: u64) -> u64 {
   var guess = number.mul_high(@factor) >> @shift
   proof guess_is_close(number, @value, @factor, 1 << @shift, guess)
   while number -% guess *% @value >= @value {
+    // The guess is the quotient, or 1 more.
     invariant (guess - 1) * @value < number < (guess + 1) * @value
 
     guess -= 1
@@ -41,9 +42,10 @@ proof fn guess_is_close(number: u64, value: u64, factor: u64, power: u64, guess:
   require guess == number * factor / (1 << 64) / power
   claim (guess - 1) * value < number < (guess + 1) * value
 
-  // The guess brackets number * factor. Multiplying by the value turns the factor into the scale.
   spec scale = (1 << 64) * power
   prove guess * scale <= number * factor < (guess + 1) * scale
+
+  // Multiplying through by the value turns the factor into the scale, give or take its rounding.
   prove guess * scale * value <= number * factor * value < (guess + 1) * scale * value
   prove number * scale <= number * factor * value < (number + value) * scale
 }

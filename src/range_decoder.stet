@@ -88,6 +88,12 @@ inline fn Decoder.read_flags(
 ) fails Invalid {
   var window = @window(), weight = odds.weight
   for i, edit move in moves {
+    // The fraction stays inside a wide interval.
+    invariant window.offset < window.range and window.range >= min_range
+
+    // A repeat is never certain, so both outcomes get some of the interval.
+    invariant 0 < weight < odds.total + i
+
     share = total(i).divide(window.range) * u64(weight)
     is_repeat = window.offset < share
     weight += Int(is_repeat)

@@ -74,12 +74,19 @@ const nowhere = u32.max_value()
 pub inline fn locate(cards: [u32], edit positions: [u32]) -> Bool {
   require positions.size == cards.size
   claim result == is_whole(cards)
+  claim if result {
+    every at, card in cards { positions[card - 1] == at }
+  }
 
   if cards.is_empty() or cards.size > max_cards { return false }
   positions.fill(nowhere)
   for position, card in cards {
     invariant every n in 0..cards.size {
       positions[n] == nowhere or (positions[n] < position and cards[positions[n]] == n + 1)
+    }
+
+    invariant every at in 0..position {
+      1 <= cards[at] <= cards.size and positions[cards[at] - 1] == at
     }
 
     edit slot = positions.get(Int(card) - 1) else return false

@@ -10,6 +10,10 @@
 // A deck's cards and its moves take turns in one slice, so that a deck needs no memory of its own.
 
 import ./deck { DeckSize, is_whole }
+import ./sequences {
+  card_at, count_below, count_equal, label_at, label_of, labels_from, labels_of, merges_to,
+  moves_of, next_label, place, sequence_count,
+}
 
 pub data Outline { size: DeckSize, sequence_count: DeckSize } where sequence_count <= size
 
@@ -24,6 +28,8 @@ pub inline fn move_between(previous: u32, label: u32) -> u32 {
 }
 
 pub inline fn label_after(previous: u32, move: u32) -> u32 {
+  claim result == next_label(previous, move)
+
   other = move - u32(move <= previous and move != 0)
   if move == 0 { previous } else { other }
 }
@@ -31,25 +37,41 @@ pub inline fn label_after(previous: u32, move: u32) -> u32 {
 // Replaces a deck's cards with its moves. Changes nothing and returns none if it isn't whole.
 pub fn split(edit items: [u32], edit scratch: List<u32>) -> Outline? {
   claim (result is not none) == is_whole(old items)
-  tested claim if result is some(outline) { merged(outline, items) == old items }
+  claim if result is some(outline) {
+    outline.describes(old items) and items == moves_of(old items)
+  }
+
   claim if result is none { items == old items }
 
+  spec cards = items
   scratch.grow_to(items.size, 0)
   edit by_card = scratch[..items.size]
   if not deck.locate(items, edit by_card) { return none }
+  prove every n in 0..cards.size { by_card[n] == place(cards, n + 1) } by {
+    sequences.card_has_a_place(cards, n + 1)
+  }
 
   // A card starts a sequence if it turns up before the card below it.
   var label: u32 = 0, last_position: u32 = 0
-  for edit slot in by_card {
+  for below, edit slot in by_card {
+    invariant label == label_of(cards, below)
+    invariant last_position == if below == 0 { 0 } else { place(cards, below) }
+    invariant every n in 0..below { by_card[n] == label_of(cards, n + 1) }
+    invariant every n in below..cards.size { by_card[n] == place(cards, n + 1) }
+
     label += u32(slot < last_position)
     last_position = replace(edit slot, label)
   }
 
   var previous = by_card[items[0] - 1]
   items[0] = previous
-  for edit item in items[1..] {
-    next = by_card[item - 1]
-    item = move_between(previous, next)
+  for at in 1..items.size {
+    invariant previous == labels_of(cards)[at - 1]
+    invariant every i in 0..at { items[i] == moves_of(cards)[i] }
+    invariant every i in at..cards.size { items[i] == cards[i] }
+
+    next = by_card[items[at] - 1]
+    items[at] = move_between(previous, next)
     previous = next
   }
 
@@ -60,27 +82,54 @@ pub fn split(edit items: [u32], edit scratch: List<u32>) -> Outline? {
 // where the one before it ends, and deals its cards in order.
 pub fn merge(outline: Outline, edit items: [u32], edit scratch: List<u32>) {
   require items.size == outline.size
+  claim merges_to(old items, items) and is_whole(items)
 
+  spec moves = items
+  spec labels = labels_from(items)
   scratch.grow_to(outline.sequence_count, 0)
   edit last_dealt = scratch[..outline.sequence_count]
   last_dealt.fill(0)
 
   var label = items[0]
   last_dealt[label] = 1
-  for edit item in items[1..] {
-    label = label_after(label, item)
-    item = label
+  for at in 1..items.size {
+    invariant label == labels[at - 1]
+    invariant every i in 0..at { items[i] == labels[i] }
+    invariant every i in at..moves.size { items[i] == moves[i] }
+    invariant are_counts(last_dealt, labels[..at])
+
+    label = label_after(label, items[at])
+    items[at] = label
     last_dealt[label] += 1
   }
 
+  proof counts_sum_to_cards_below(last_dealt, labels)
   sum_earlier(edit last_dealt)
-  for edit item in items { item = deal(edit last_dealt[item]) }
+  for at, edit item in items {
+    invariant every i in 0..at { items[i] == card_at(labels, i) }
+    invariant every i in at..moves.size { items[i] == labels[i] }
+    invariant are_last_dealt(last_dealt, labels, at)
+
+    proof sequences.card_is_in_deck(labels, at)
+    item = deal(edit last_dealt[item])
+  }
+
+  proof sequences.merging_gives_a_whole_deck(moves, items)
 }
 
 // Turns each sequence's size into the number of cards below it.
 pub fn sum_earlier(edit counts: [u32]) {
+  claim every n in 0..counts.size { counts[n] == (old counts)[..n].sum() }
+
+  spec sizes = counts
   var cards_below: u32 = 0
-  for edit slot in counts { cards_below += replace(edit slot, cards_below) }
+  for label, edit slot in counts {
+    invariant cards_below == sizes[..label].sum()
+    invariant every n in 0..label { counts[n] == sizes[..n].sum() }
+    invariant every n in label..counts.size { counts[n] == sizes[n] }
+
+    cards_below += replace(edit slot, cards_below)
+  }
 }
 
 // Returns a sequence's next card.
@@ -89,8 +138,27 @@ pub inline fn deal(edit last_dealt: u32) -> u32 {
   last_dealt
 }
 
-spec fn merged(outline: Outline, moves: [u32]) -> List<u32> {
-  var items = copy moves, scratch = List<u32>()
-  merge(outline, edit items, edit scratch)
-  items
+pub spec fn Outline.describes(self, cards: [u32]) -> Bool {
+  @size == cards.size and @sequence_count == sequence_count(cards)
+}
+
+// Whether `counts` has how often each label occurs.
+pub spec fn are_counts(counts: [u32], labels: [u32]) -> Bool {
+  every label in 0..counts.size { counts[label] == count_equal(labels, label) }
+}
+
+// Whether `last_dealt` has the card before each sequence's next, once `done` cards are dealt.
+pub spec fn are_last_dealt(last_dealt: [u32], labels: [u32], done: Int) -> Bool {
+  0 <= done <= labels.size and every label in 0..last_dealt.size {
+    last_dealt[label] == count_below(labels, label) + count_equal(labels[..done], label)
+  }
+}
+
+pub proof fn counts_sum_to_cards_below(counts: [u32], labels: [u32]) {
+  require are_counts(counts, labels)
+  claim every label in 0..counts.size + 1 {
+    counts[..label].sum() == count_below(labels, label)
+  } by {
+    sequences.counts_add_up(labels, label - 1)
+  }
 }

@@ -58,3 +58,14 @@ pub fn NarrowList.numbers(self) -> List<u32> {
 pub spec fn is_highest(highest: u32, numbers: [u32]) -> Bool {
   (every number in numbers { number <= highest }) and (highest == 0 or numbers.has(highest))
 }
+
+pub spec fn joined(pieces: [NarrowList]) -> List<u32> {
+  last = pieces.last() else return []
+  joined(pieces[..pieces.size - 1]) + last.contents
+}
+
+// The numbers in the order that popping the pieces gives.
+pub spec fn popped(pieces: [NarrowList]) -> List<u32> {
+  last = pieces.last() else return []
+  last.contents + popped(pieces[..pieces.size - 1])
+}

@@ -101,3 +101,16 @@ proof fn same_field(word: u64, spare: Int, width: Int, number: u32) {
   require every k in 0..32 { k >= width or has_bit(word, spare + k) == has_bit(number, k) }
   claim (word >> spare) & ((u64(1) << width) - 1) == number by bits
 }
+
+pub proof fn reversed_pieces_pop_in_order(pieces: [NarrowList]) {
+  claim popped(pieces.reversed()) == joined(pieces)
+
+  if pieces.last() is some(last) {
+    reversed_pieces_pop_in_order(pieces[..pieces.size - 1])
+    bottom_piece_pops_last(last, pieces[..pieces.size - 1].reversed())
+  }
+}
+
+proof fn bottom_piece_pops_last(bottom: NarrowList, pieces: [NarrowList]) {
+  claim popped([bottom] + pieces) == popped(pieces) + bottom.contents
+}

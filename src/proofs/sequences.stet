@@ -110,3 +110,7 @@ pub proof fn small_moves_give_small_labels(moves: [u32], count: Int) {
 
   prove every at in 0..moves.size { label_at(moves, at) < count }
 }
+
+pub proof fn later_moves_keep_labels(moves: [u32], later: [u32]) {
+  claim every at in 0..moves.size { label_at(moves + later, at) == label_at(moves, at) }
+}

@@ -1,7 +1,7 @@
 // Decks as text: one on each line, as card numbers with spaces between them.
 
 import ./card_text { Page }
-import ./deck { Card, Deck, DeckSize }
+import ./deck { Card, Deck, DeckSize, is_whole }
 import ./long_split { Gatherer, Piece, Splitter }
 import ./rising { Weaves }
 
@@ -100,12 +100,25 @@ pub fn Checker.accept(edit self, lines: Lines) fails BadLine {
 }
 
 pub fn Checker.accept_part(self, take part: LinePart, edit line: Gatherer) fails BadLine {
+  claim line.gathered() == old line.gathered() + old part.cards.cards
+
   line.add(take part.cards)
   if part.has_bad_word { fail @bad_line(1, :not_a_card(line.size + 1)) }
 }
 
 // Ends a line that came in parts. Returns none if it was blank.
 pub fn Checker.accept_long(edit self, take line: Gatherer) -> Splitter? fails BadLine {
+  spec cards = old line.gathered()
+  claim if succeeds {
+    if result is some(splitter) {
+      splitter.cards == cards and is_whole(cards)
+    } else {
+      cards.is_empty()
+    }
+  }
+
+  claim if is_whole(cards) and (old self).size_mistake(cards.size) is none { succeeds }
+
   if line.size == 0 {
     @line_count += 1
     return none

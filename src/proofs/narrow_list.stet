@@ -114,3 +114,15 @@ pub proof fn reversed_pieces_pop_in_order(pieces: [NarrowList]) {
 proof fn bottom_piece_pops_last(bottom: NarrowList, pieces: [NarrowList]) {
   claim popped([bottom] + pieces) == popped(pieces) + bottom.contents
 }
+
+pub proof fn a_piece_is_in_the_whole(pieces: [NarrowList], at: Int) {
+  require 0 <= at < pieces.size
+  decreases pieces.size
+  claim every number in pieces[at].contents { joined(pieces).has(number) }
+
+  if at < pieces.size - 1 { a_piece_is_in_the_whole(pieces[..pieces.size - 1], at) }
+}
+
+pub proof fn empty_pieces_add_nothing(pieces: [NarrowList]) {
+  claim joined(pieces.filter(piece => piece.size > 0)) == joined(pieces)
+}

@@ -12,7 +12,7 @@ const each_byte: u64 = 0x0101_0101_0101_0101
 // at a word that isn't a card.
 pub simd fn read(text: [u8], size: Size, edit cards: List<u32>) -> Bool {
   require size + padding <= text.size
-  claim every card in cards[old cards.size..] { card >= 1 }
+  claim (old cards).is_prefix_of(cards) and every card in cards[old cards.size..] { card >= 1 }
 
   first = cards.size
   var follows_digit: u64 = 0

@@ -3,7 +3,7 @@
 import ./card_text { Page }
 import ./deck { Card, Deck, DeckSize, is_whole }
 import ./long_split { Gatherer, Piece, Splitter }
-import ./rising { Weaves }
+import ./rising { Weave, Weaves, all_moves }
 
 // The sizes that a file's decks may have. Only this can show that a deck has lost its highest card,
 // since what's left is a whole deck that's one smaller.
@@ -38,7 +38,10 @@ pub type Lines {
   deck_lines: List<Size> = [],
   count: Size = 0,
   mistake: Mistake? = none,
+  pub readonly contents: ProofOnly<List<Weave>> = proof_only([]),
 }
+  claim @weaves.holds(@contents) and @deck_lines.size == @contents.size
+  claim @mistake is not none or @weaves.items == all_moves(@contents)
 
 pub fn Lines.read(take text: List<u8>) -> Lines {
   size = text.size
@@ -57,11 +60,14 @@ pub fn Lines.read(take text: List<u8>) -> Lines {
 }
 
 inline fn Lines.add(edit self, text: [u8], size: Size, edit scratch: List<u32>) {
+  proved require @mistake is none
+
   edit items = @weaves.items
   first = items.size
   if not card_text.read(text, size, edit items) {
     @mistake = :not_a_card(items.size - first + 1)
   } else if rising.split(edit items[first..], edit scratch) is some(outline) {
+    @contents = proof_only(@contents + [Weave { outline, moves: items[first..] }])
     @weaves.outlines.push(outline)
     @deck_lines.push(@count)
   } else if items.size > first {

@@ -162,11 +162,17 @@ pub fn Gatherer.split(take self) -> Splitter {
   Splitter { outline, pieces, starts, cards: proof_only(cards) }
 }
 
+// Some of a deck's moves. They carry their limit, since a proof can't follow them to another core.
+pub type Moves { pub readonly items: List<u32> = [], pub readonly sequence_count: Int = 1 }
+  claim all_below(@items, @sequence_count)
+
+pub fn Moves.new() -> Moves { Moves {} }
+
 // Gives the next piece's moves and frees its cards, or returns false if there are no more.
-pub fn Splitter.next(edit self, edit moves: List<u32>) -> Bool {
+pub fn Splitter.next(edit self, edit next: Moves) -> Bool {
   claim @cards == old @cards and @outline == old @outline
   claim if result {
-    @given == old @given + moves and moves.size > 0 and all_below(moves, @outline.sequence_count)
+    @given == old @given + next.items and next.sequence_count == @outline.sequence_count
   } else {
     @given == old @given and @given == moves_of(@cards)
   }
@@ -178,6 +184,8 @@ pub fn Splitter.next(edit self, edit moves: List<u32>) -> Bool {
   label(edit labels, @starts, @cards)
   prove labels == labels_of(@cards)[done..][..labels.size]
 
+  next.sequence_count = @outline.sequence_count
+  edit moves = next.items
   moves.grow_to(labels.size, 0)
   moves.truncate(labels.size)
   moves[0] = rising.move_between(@previous, labels[0])

@@ -10,8 +10,8 @@ fn check_cards(cards: [u32], piece_size: Int) {
   expect gatherer.is_whole() == (outline is not none)
   if outline is none { return }
 
-  var splitter = gatherer.split(), moves = List<u32>(), piece = List<u32>()
-  while splitter.next(edit piece) { moves.extend(piece) }
+  var splitter = gatherer.split(), moves = List<u32>(), piece = Moves.new()
+  while splitter.next(edit piece) { moves.extend(piece.items) }
   expect splitter.outline == outline and moves == expected
 }
 

@@ -6,7 +6,7 @@
 import cores
 import ./card_text
 import ./deck_text { BadLine, Checker, LinePart, Lines, SizeRule }
-import ./long_split { Gatherer, Splitter }
+import ./long_split { Gatherer, Moves, Splitter }
 import ./packing { Packer }
 
 // A line of more bytes than this is shared among the cores, and its text is never all in memory.
@@ -33,7 +33,7 @@ pub inline fn pack<S: Owned, E: Copy>(
       (take text) => Lines.read(text),
       (edit so_far, take lines) => {
         so_far.checker.accept(lines)
-        so_far.packer.add_weaves(lines.weaves)
+        so_far.packer.add_weaves(lines.weaves, lines.contents)
       },
     )
 
@@ -57,11 +57,17 @@ type Job { checker: Checker, packer: Packer }
 
 fn pack_long(take splitter: Splitter, edit packer: Packer) {
   packer.start(splitter.outline)
-  var buffers = List.filled(8, List<u32>())
+  var buffers = List.filled(8, Moves.new())
   _ = buffers.pipeline(
     Int.max_value(),
     (_, edit moves) => splitter.next(edit moves),
-    (_, edit moves) => packer.add_moves(moves),
+    (_, edit moves) => {
+      if moves.sequence_count != packer.progress.sequence_count {
+        panic("they're this deck's moves")
+      }
+
+      packer.add_moves(moves.items)
+    },
   )
 }
 

@@ -23,70 +23,91 @@ import ./envelope
 import ./range_coder { Chance, Invalid, RepeatOdds, max_total }
 import ./range_decoder { Decoder }
 import ./range_encoder { Encoder }
-import ./rising { Outline, Weaves }
+import ./rising { Outline, Weave, Weaves, all_moves }
+import ./sequences { all_below }
 
 const same_size = Chance { weight: 255, total: 256 }
 const max_size_width = 32
 
 // How far a deck's moves have been coded.
-type Progress {
+pub data Progress {
   sequence_count: DeckSize = 1,
-  is_at_start: Bool = true,
+  moves_left: Size = 0,
+  is_at_start: Bool = false,
   odds: RepeatOdds = RepeatOdds {},
+}
+
+inline fn Progress.new(outline: Outline) -> Progress {
+  Progress { sequence_count: outline.sequence_count, moves_left: outline.size, is_at_start: true }
 }
 
 pub type Packer {
   encoder: Encoder = Encoder.new(),
-  progress: Progress = Progress {},
+  pub readonly progress: Progress = Progress {},
   last_size: DeckSize? = none,
   pub readonly deck_count: Size = 0,
   pub readonly card_count: Size = 0,
 }
+  claim @progress.odds.total + @progress.moves_left <= max_total
 
 pub fn Packer.new() -> Packer { Packer {} }
 
 pub fn Packer.add(edit self, deck: Deck) {
+  require @progress.moves_left == 0
+  claim @progress.moves_left == 0
+
   var items = deck.numbers(), scratch = List<u32>()
-  outline = rising.split(edit items, edit scratch) else panic("a Deck is whole")
+  outline = rising.split(edit items, edit scratch) else never
   @start(outline)
   @add_moves(items)
 }
 
-pub fn Packer.add_weaves(edit self, weaves: Weaves) {
+pub fn Packer.add_weaves(edit self, weaves: Weaves, contents: ProofOnly<List<Weave>>) {
+  require @progress.moves_left == 0
+  proved require weaves.holds(contents)
+  claim @progress.moves_left == 0
+
   var at = 0
-  for outline in weaves.outlines {
+  for i, outline in weaves.outlines {
+    invariant at == all_moves(contents[..i]).size and @progress.moves_left == 0
+
+    proof rising.earlier_moves_come_first(contents, i + 1)
+    prove weaves.items[at..][..outline.size] == contents[i].moves
     @start(outline)
-    @add_moves(weaves.items.slice(at, at + outline.size) else panic("each deck has its moves"))
+    @add_moves(weaves.items[at..][..outline.size])
     at += outline.size
   }
 }
 
-// All of this deck's moves have to be added before the next is started.
 pub inline fn Packer.start(edit self, outline: Outline) {
+  require @progress.moves_left == 0
+
   Outline { size, sequence_count } = outline
   put_size(edit @encoder, size, @last_size)
   @encoder.put_choice(sequence_count - 1, size)
-  @progress = Progress { sequence_count }
+  @progress = Progress.new(outline)
   @last_size = size
   @deck_count += 1
   @card_count = Size.of(@card_count + size) else panic("2^56 cards would take years to read")
 }
 
 pub inline fn Packer.add_moves(edit self, moves: [u32]) {
+  require moves.size <= @progress.moves_left
+  proved require all_below(moves, @progress.sequence_count)
+
   sequence_count = @progress.sequence_count
+  @progress.moves_left -= moves.size
   if sequence_count == 1 or moves.is_empty() { return }
 
   is_first = replace(edit @progress.is_at_start, false)
-  if is_first {
-    if moves[0] >= sequence_count { panic("a label is one of the deck's sequences") }
-    @encoder.put_choice(moves[0], sequence_count)
-  }
-
+  if is_first { @encoder.put_choice(moves[0], sequence_count) }
   @encoder.put_moves(moves[Int(is_first)..], sequence_count - 1, edit @progress.odds)
 }
 
 // Returns the packed file.
 pub fn Packer.finish(take self) -> List<u8> {
+  require @progress.moves_left == 0
+
   var count = List<u8>(), contents = @encoder.finish()
   leb128.put(edit count, u64(@card_count))
   contents.replace_range(0, 0, count)
@@ -135,7 +156,7 @@ pub inline fn Unpacker.start(edit self) -> Outline? fails Invalid {
   @cards_left = @cards_left.checked_sub(u64(size)) else fail Invalid {}
   @last_size = size
   sequence_count = @decoder.choice(size) + 1
-  @progress = Progress { sequence_count }
+  @progress = Progress { sequence_count, is_at_start: true }
   Outline { size, sequence_count }
 }
 

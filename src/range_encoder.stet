@@ -39,7 +39,13 @@ pub inline fn Encoder.put_flag(edit self, flag: Bool, chance: Chance) {
 
 // For each move, puts a flag for whether it's 0, and if it isn't, a choice from 1 to `others`.
 pub inline fn Encoder.put_moves(edit self, moves: [u32], others: Others, edit odds: RepeatOdds) {
-  for run in moves.chunks(max_run) {
+  claim odds.total == old odds.total + moves.size
+
+  spec first_total = odds.total
+  for first in 0..moves.size by max_run {
+    invariant odds.total == first_total + first
+
+    run = moves[first..].first_items(max_run)
     @make_room(2 * run.size)
     if odds.total + run.size > divisor.listed_count {
       @put_unlisted(run, others, edit odds)
@@ -52,17 +58,23 @@ pub inline fn Encoder.put_moves(edit self, moves: [u32], others: Others, edit od
 }
 
 fn Encoder.put_listed_flags(edit self, moves: [u32], edit odds: RepeatOdds) {
+  claim odds.total == old odds.total + moves.size
+
   totals = divisor.listed.by_value[odds.total..][..moves.size]
   @put_flags(moves, edit odds, i => totals[i])
 }
 
 fn Encoder.put_listed_run(edit self, moves: [u32], others: Others, edit odds: RepeatOdds) {
+  claim odds.total == old odds.total + moves.size
+
   totals = divisor.listed.by_value[odds.total..][..moves.size]
   @put_run(moves, others, edit odds, i => totals[i])
 }
 
 // Making a Divisor takes a division, but not one that has to wait for the range.
 fn Encoder.put_unlisted(edit self, moves: [u32], others: Others, edit odds: RepeatOdds) {
+  claim odds.total == old odds.total + moves.size
+
   first = odds.total
   if others == 1 {
     @put_flags(moves, edit odds, i => Divisor.new(u64(first + i)))

@@ -11,14 +11,44 @@
 
 import ./deck { DeckSize, is_whole }
 import ./sequences {
-  card_at, count_below, count_equal, label_at, label_of, labels_from, labels_of, merges_to,
-  moves_of, next_label, place, sequence_count,
+  all_below, card_at, count_below, count_equal, label_at, label_of, labels_from, labels_of,
+  merges_to, moves_of, next_label, place, sequence_count,
 }
 
 pub data Outline { size: DeckSize, sequence_count: DeckSize } where sequence_count <= size
 
+// All that's packed of one deck.
+pub spec data Weave { outline: Outline, moves: List<u32> }
+
+pub spec fn Weave.is_valid(self) -> Bool {
+  @moves.size == @outline.size and all_below(@moves, @outline.sequence_count)
+}
+
+pub spec fn Weave.is_of(self, cards: [u32]) -> Bool {
+  is_whole(cards) and @outline.describes(cards) and @moves == moves_of(cards)
+}
+
 // Several decks, whose moves or cards lie one after another in `items`.
 pub data Weaves { outlines: List<Outline> = [], items: List<u32> = [] }
+
+pub spec fn Weaves.holds(self, weaves: [Weave]) -> Bool {
+  weaves.size == @outlines.size
+    and all_moves(weaves).is_prefix_of(@items)
+    and every i, weave in weaves { weave.outline == @outlines[i] and weave.is_valid() }
+}
+
+pub spec fn all_moves(weaves: [Weave]) -> List<u32> {
+  last = weaves.last() else return []
+  all_moves(weaves[..weaves.size - 1]) + last.moves
+}
+
+pub proof fn earlier_moves_come_first(weaves: [Weave], count: Int) {
+  require 0 <= count <= weaves.size
+  decreases weaves.size
+  claim all_moves(weaves[..count]).is_prefix_of(all_moves(weaves))
+
+  if count < weaves.size { earlier_moves_come_first(weaves[..weaves.size - 1], count) }
+}
 
 // A huge deck's tables don't fit in the cache, so their entries are fetched this many cards early.
 pub const lookahead = 32
@@ -41,6 +71,7 @@ pub fn split(edit items: [u32], edit scratch: List<u32>) -> Outline? {
     outline.describes(old items) and items == moves_of(old items)
   }
 
+  claim if result is some(outline) { all_below(items, outline.sequence_count) }
   claim if result is none { items == old items }
 
   spec cards = items
@@ -75,6 +106,7 @@ pub fn split(edit items: [u32], edit scratch: List<u32>) -> Outline? {
     previous = next
   }
 
+  proof sequences.labels_are_below_the_count(cards)
   Outline { size: items.size, sequence_count: Int(label) + 1 }
 }
 

@@ -1,11 +1,11 @@
 import ./deck { Card, Deck }
 import ./samples { Recipe, all_decks }
 
-data Weave { sequence_count: Int, labels: List<u32> }
+data Labeling { sequence_count: Int, labels: List<u32> }
 
 // Goes through the deck again and again, picking out the next card each time that it's reached.
 // Each pass picks out one rising sequence.
-fn plain_split(cards: [Card]) -> Weave {
+fn plain_split(cards: [Card]) -> Labeling {
   var labels = List.filled(cards.size, u32(0)), wanted = 1, passes = 0
   while wanted <= cards.size {
     for position, card in cards {
@@ -18,21 +18,21 @@ fn plain_split(cards: [Card]) -> Weave {
     passes += 1
   }
 
-  Weave { sequence_count: passes, labels }
+  Labeling { sequence_count: passes, labels }
 }
 
-fn plain_moves(weave: Weave) -> List<u32> {
-  List.filled_by(weave.labels.size, at => {
-    if at == 0 { return weave.labels[0] }
-    (previous, label) = (weave.labels[at - 1], weave.labels[at])
+fn plain_moves(labeling: Labeling) -> List<u32> {
+  List.filled_by(labeling.labels.size, at => {
+    if at == 0 { return labeling.labels[0] }
+    (previous, label) = (labeling.labels[at - 1], labeling.labels[at])
     if label == previous { 0 } else if label > previous { label } else { label + 1 }
   })
 }
 
 test "sequences, worked by hand" {
-  expect plain_split([1, 4, 2, 5, 3]) == Weave { sequence_count: 2, labels: [0, 1, 0, 1, 0] }
-  expect plain_split([1, 2, 3]) == Weave { sequence_count: 1, labels: [0, 0, 0] }
-  expect plain_split([3, 2, 1]) == Weave { sequence_count: 3, labels: [2, 1, 0] }
+  expect plain_split([1, 4, 2, 5, 3]) == Labeling { sequence_count: 2, labels: [0, 1, 0, 1, 0] }
+  expect plain_split([1, 2, 3]) == Labeling { sequence_count: 1, labels: [0, 0, 0] }
+  expect plain_split([3, 2, 1]) == Labeling { sequence_count: 3, labels: [2, 1, 0] }
 
   var items: List<u32> = [4, 2, 3, 1], scratch = List<u32>()
   expect split(edit items, edit scratch) == Outline { size: 4, sequence_count: 3 }
@@ -41,11 +41,11 @@ test "sequences, worked by hand" {
 
 // The scratch list starts with what an earlier deck might have left there.
 fn check_deck(deck: Deck) {
-  weave = plain_split(deck.cards)
-  outline = Outline { size: deck.size(), sequence_count: weave.sequence_count }
+  labeling = plain_split(deck.cards)
+  outline = Outline { size: deck.size(), sequence_count: labeling.sequence_count }
   var items = deck.numbers(), scratch: List<u32> = [3, 1, 4]
   expect split(edit items, edit scratch) == outline
-  expect items == plain_moves(weave)
+  expect items == plain_moves(labeling)
   merge(outline, edit items, edit scratch)
   expect items == deck.numbers()
 }
@@ -70,7 +70,8 @@ test "a deck that isn't whole is left alone" {
 }
 
 test "labels that no split would give still merge into a whole deck" {
-  var items = plain_moves(Weave { sequence_count: 3, labels: [0, 2, 2, 0] }), scratch = List<u32>()
+  var items = plain_moves(Labeling { sequence_count: 3, labels: [0, 2, 2, 0] })
+  var scratch = List<u32>()
   merge(Outline { size: 4, sequence_count: 3 }, edit items, edit scratch)
   expect items == [1, 3, 4, 2]
 }

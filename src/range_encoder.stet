@@ -1,7 +1,13 @@
 // Writes events, as range_coder describes.
 
+must not panic
+
+part proofs/range_encoder
+
 import ./divisor { Divisor }
-import ./range_coder { Chance, Choices, Others, RepeatOdds, min_range, widening }
+import ./intervals { Coding, Interval, leading, min_width }
+import ./range_coder { Chance, Choices, Others, RepeatOdds, max_total, min_range, widening }
+import ./sequences { all_below }
 
 // The most bytes that an event can settle, since its chance is at least 1 in 2^32.
 const max_event_bytes = 4
@@ -22,30 +28,50 @@ pub type Encoder {
   at: Size = 0,
   range: u64 = u64.max_value(),
 } where range >= min_range
+  claim is_sound(@output, @sums, @at, @range)
 
-pub fn Encoder.new() -> Encoder { Encoder {} }
+pub spec fn Encoder.interval(self) -> Interval {
+  claim result.is_wide() and result.range == @range
+
+  interval_of(@output, @sums, @at, @range)
+}
+
+pub fn Encoder.new() -> Encoder {
+  claim result.interval() == Interval.whole()
+
+  proof unfold big_endian(List.filled(8, u8(0))) 9
+  proof unfold pow256(8) 9
+  Encoder {}
+}
 
 pub inline fn Encoder.put_choice(edit self, value: Int, choices: Choices) {
   require 0 <= value < choices
+  claim @interval() == (old @interval()).after_choice(value, choices)
 
+  proof intervals.choice_fits(@range, value, choices)
   step = divisor.quotient(@range, choices)
   @narrow(step * u64(value), step)
 }
 
 pub inline fn Encoder.put_flag(edit self, flag: Bool, chance: Chance) {
+  claim @interval() == (old @interval()).after_flag(flag, chance.weight, chance.total)
+
+  proof intervals.flag_fits(@range, chance.weight, chance.total)
   share = chance.share_of(@range)
   if flag { @narrow(0, share) } else { @narrow(share, @range - share) }
 }
 
 // For each move, puts a flag for whether it's 0, and if it isn't, a choice from 1 to `others`.
 pub inline fn Encoder.put_moves(edit self, moves: [u32], others: Others, edit odds: RepeatOdds) {
-  claim odds.total == old odds.total + moves.size
+  proved require all_below(moves, others + 1) and odds.total + moves.size <= max_total
+  claim @coding(odds) == (old @coding(odds)).after_moves(moves, others)
 
-  spec first_total = odds.total
+  spec start = @coding(odds)
   for first in 0..moves.size by max_run {
-    invariant odds.total == first_total + first
+    invariant @coding(odds) == start.after_moves(moves[..first], others)
 
     run = moves[first..].first_items(max_run)
+    proof intervals.moves_can_be_cut(start, moves, others, first, first + run.size)
     @make_room(2 * run.size)
     if odds.total + run.size > divisor.listed_count {
       @put_unlisted(run, others, edit odds)
@@ -57,15 +83,28 @@ pub inline fn Encoder.put_moves(edit self, moves: [u32], others: Others, edit od
   }
 }
 
+pub spec fn Encoder.coding(self, odds: RepeatOdds) -> Coding { @interval().with_odds(odds) }
+
+// Whether these moves are in range, and the odds and the sums have room for them.
+spec fn Encoder.can_put(self, moves: [u32], others: Int, odds: RepeatOdds) -> Bool {
+  all_below(moves, others + 1)
+    and odds.total + moves.size <= max_total
+    and @at + 2 * moves.size * max_event_bytes < @sums.size
+}
+
 fn Encoder.put_listed_flags(edit self, moves: [u32], edit odds: RepeatOdds) {
-  claim odds.total == old odds.total + moves.size
+  require odds.total + moves.size <= divisor.listed_count
+  proved require @can_put(moves, 1, odds)
+  claim @coding(odds) == (old @coding(odds)).after_moves(moves, 1)
 
   totals = divisor.listed.by_value[odds.total..][..moves.size]
   @put_flags(moves, edit odds, i => totals[i])
 }
 
 fn Encoder.put_listed_run(edit self, moves: [u32], others: Others, edit odds: RepeatOdds) {
-  claim odds.total == old odds.total + moves.size
+  require odds.total + moves.size <= divisor.listed_count, others > 1
+  proved require @can_put(moves, others, odds)
+  claim @coding(odds) == (old @coding(odds)).after_moves(moves, others)
 
   totals = divisor.listed.by_value[odds.total..][..moves.size]
   @put_run(moves, others, edit odds, i => totals[i])
@@ -73,7 +112,8 @@ fn Encoder.put_listed_run(edit self, moves: [u32], others: Others, edit odds: Re
 
 // Making a Divisor takes a division, but not one that has to wait for the range.
 fn Encoder.put_unlisted(edit self, moves: [u32], others: Others, edit odds: RepeatOdds) {
-  claim odds.total == old odds.total + moves.size
+  proved require @can_put(moves, others, odds)
+  claim @coding(odds) == (old @coding(odds)).after_moves(moves, others)
 
   first = odds.total
   if others == 1 {
@@ -91,10 +131,24 @@ inline fn Encoder.put_flags(
   edit odds: RepeatOdds,
   total: fn(Int) -> Divisor,
 ) {
+  proved require @can_put(moves, 1, odds)
+  proved require every i in 0..moves.size { total(i).value == odds.total + i }
+  claim @coding(odds) == (old @coding(odds)).after_moves(moves, 1)
+
+  spec start = @coding(odds)
   var range = @range, at: Int = @at, weight = odds.weight
   edit sums = @sums[..]
   for i, move in moves {
+    spec coding = start.after_moves(moves[..i], 1)
+
+    invariant is_sound(@output, sums, at, range) and at <= @at + 2 * i * max_event_bytes
+    invariant interval_of(@output, sums, at, range) == coding.interval and weight == coding.weight
+
     share = total(i).divide(range) * u64(weight)
+    proof flag_is_put(@output, sums, at, range, move == 0, weight, coding.total)
+    proof intervals.one_more_move(start, moves, 1, i)
+    proof intervals.a_move_is_its_flag(coding, move)
+    prove share == range / coding.total * weight
     rest = range - share
     weight += Int(move == 0)
     sums[at] += if move == 0 { 0 } else { share }
@@ -114,17 +168,32 @@ inline fn Encoder.put_run(
   edit odds: RepeatOdds,
   total: fn(Int) -> Divisor,
 ) {
+  proved require @can_put(moves, others, odds) and others > 1
+  proved require every i in 0..moves.size { total(i).value == odds.total + i }
+  claim @coding(odds) == (old @coding(odds)).after_moves(moves, others)
+
+  spec start = @coding(odds)
   by_others = divisor.find(others)
   var range = @range, at: Int = @at, weight = odds.weight
   edit sums = @sums[..]
   for i, move in moves {
+    spec coding = start.after_moves(moves[..i], others)
+
+    invariant is_sound(@output, sums, at, range) and at <= @at + 2 * i * max_event_bytes
+    invariant interval_of(@output, sums, at, range) == coding.interval and weight == coding.weight
+
     share = total(i).divide(range) * u64(weight)
+    proof flag_is_put(@output, sums, at, range, move == 0, weight, coding.total)
+    proof intervals.one_more_move(start, moves, others, i)
+    prove share == range / coding.total * weight
     if move == 0 {
       weight += 1
       range = widen(share, edit at)
     } else {
       sums[at] += share
-      step = by_others.divide(widen_rarely(range - share, min_range, edit at))
+      rest = widen_rarely(range - share, min_range, edit at)
+      proof choice_is_put(@output, sums, at, rest, move - 1, others)
+      step = by_others.divide(rest)
       sums[at] += step * u64(move - 1)
       range = widen(step, edit at)
     }
@@ -137,6 +206,9 @@ inline fn Encoder.put_run(
 // Shifts a width up to `min_range`, and counts the bytes. That's seldom more than one, and a
 // comparison finds that sooner than `widening` does.
 inline fn widen(width: u64, edit at: Int) -> u64 {
+  proved require width >= min_width
+  claim result == widened(width) and at == old at + shifts(width)
+
   range = widen_rarely(width, min_range >> 8, edit at)
   at += Int(range < min_range)
   if range < min_range { range <<% 8 } else { range }
@@ -144,8 +216,16 @@ inline fn widen(width: u64, edit at: Int) -> u64 {
 
 // Shifts a width up to `limit`, which it usually isn't under.
 inline fn widen_rarely(width: u64, limit: u64, edit at: Int) -> u64 {
+  proved require width >= min_width and limit <= min_range
+  claim result >= limit and widened(result) == widened(width)
+  claim at + shifts(result) == old at + shifts(width)
+
+  spec first = at
   var range = width
-  for _ in 0..max_event_bytes {
+  for done in 0..max_event_bytes {
+    invariant range >= min_width * pow256(done) and widened(range) == widened(width)
+    invariant at == first + done and done + shifts(range) == shifts(width)
+
     if range >= limit { break }
     range = range <<% 8
     at += 1
@@ -156,16 +236,28 @@ inline fn widen_rarely(width: u64, limit: u64, edit at: Int) -> u64 {
 
 // Ends with the one byte that puts the fraction inside the interval.
 pub fn Encoder.finish(take self) -> List<u8> {
-  @sums[@at] += min_range - 1
-  @flush()
-  @output.truncate(@output.size - 7)
-  @output
+  claim (old @interval()).is_ended_by(result)
+
+  spec interval = @interval()
+  proof unfold is_sound(@output, @sums, @at, @range)
+  proof offset_is_added(@output, @sums, @at, @range, min_range - 1, 1)
+  at = @at
+  var output = take @output, sums = take @sums
+  sums[at] += min_range - 1
+  flush(edit output, edit sums, at)
+  proof last_bytes_are_dropped(interval, output)
+  output.truncate(output.size - 7)
+  output
 }
 
 inline fn Encoder.narrow(edit self, offset: u64, width: u64) {
   require width > 0
+  proved require width >= min_width and offset + width <= @range
+  claim @interval() == (old @interval()).part(offset, width).widened()
 
   @make_room(1)
+  proof narrowing(@output, @sums, @at, @range, offset, width)
+  proof shifts_are_counted(width)
   @sums[@at] += offset
   shift = widening(width)
   @at += shift / 8
@@ -173,34 +265,74 @@ inline fn Encoder.narrow(edit self, offset: u64, width: u64) {
 }
 
 inline fn Encoder.make_room(edit self, events: Size) {
+  proved require events <= 2 * max_run
+  claim @interval() == old @interval() and @at + events * max_event_bytes < @sums.size
+
   needed = events * max_event_bytes
   if @at + needed < @sums.size { return }
 
   // The room starts small, since a simulation can have thousands of tiny files under way.
-  @flush()
+  proof unfold is_sound(@output, @sums, @at, @range)
+  proof later_sums_dont_matter(0, @sums, @sums, @at, @range, 1)
+  flush(edit @output, edit @sums, replace(edit @at, 0))
   @sums.grow_to(needed + min(@output.size, flush_bytes), 0)
 }
 
-fn Encoder.flush(edit self) {
-  first = @output.size - 8
-  @output.grow_by(@at, 0)
-  edit added = @output[first + 8..]
-  edit sums = @sums[1..][..added.size]
+// Moves the sums up to `at` into the output.
+fn flush(edit output: List<u8>, edit all_sums: [u64], at: Size) {
+  spec total = total_of(big_endian(old output), old all_sums, at)
+  proved require output.size >= 8 and has_room(all_sums, at, 1) and total < pow256(output.size + at)
+  claim big_endian(output) == total and output.size == old output.size + at
+  claim every n in 0..all_sums.size {
+    all_sums[n] == if n <= at { 0 } else { (old all_sums)[n] }
+  }
+
+  spec (written, before) = (big_endian(output), all_sums)
+  first = output.size - 8
+  output.grow_by(at, 0)
+  edit added = output[first + 8..]
+  edit sums = all_sums[1..][..added.size]
   var sum: u64 = 0
   for n in reverse 0..added.size {
+    invariant has_room(before, n, sum + 1)
+    invariant followed_by(total_of(written, before, n) + sum, added[n..]) == total
+    invariant every k in 0..at {
+      sums[k] == if k < n { before[k + 1] } else { 0 }
+    }
+
     sum += replace(edit sums[n], 0)
     added[n] = u8.wrap(sum)
     sum >>= 8
   }
 
-  // An overflow here carries into the bytes before.
-  sum += replace(edit @sums[0], 0)
-  low = @output.load_be64(first) +% sum
-  @output.store_be64(first, low)
-  @at = 0
+  sum += replace(edit all_sums[0], 0)
+  add_to_word(edit output, first, sum)
+}
+
+// Adds to the 8 bytes from `first` on. An overflow there carries into the bytes before.
+inline fn add_to_word(edit output: [u8], first: Int, sum: u64) {
+  proved require 0 <= first <= output.size - 8
+  spec total = followed_by(big_endian((old output)[..first + 8]) + sum, (old output)[first + 8..])
+  proved require total < pow256(output.size)
+  claim big_endian(output) == total
+
+  proof last_word_is_split(output[..first + 8])
+  low = output.load_be64(first) +% sum
+  output.store_be64(first, low)
+  proof following_a_word(big_endian(output[..first]) + Int(low < sum), output[first..])
+  proof following_joins(output[..first], output[first..])
   if low >= sum { return }
   for at in reverse 0..first {
-    @output[at] = @output[at] +% 1
-    if @output[at] != 0 { break }
+    invariant followed_by(big_endian(output[..at]) + 1, output[at..]) == total
+
+    spec (front, back) = (output[..at], output[at + 1..])
+    prove big_endian(output[..at + 1]) == 256 * big_endian(front) + output[at]
+    output[at] = output[at] +% 1
+    prove output[..at] == front and output[at..][1..] == back
+    proof following_joins(output[..at], output[at..])
+    if output[at] != 0 { return }
   }
+
+  // The fraction is below 1, so the carry never gets this far.
+  proof following_is_larger(1, 0, output)
 }

@@ -1,0 +1,75 @@
+part of intervals
+
+// No event has a chance of under 1 in 2^32.
+pub const min_width = 1 << 24
+
+pub proof fn choice_fits(range: Int, value: Int, choices: Int) {
+  require range >= min_range, 0 <= value < choices <= 1 << 32
+
+  step = range / choices
+  claim step >= min_width and 0 <= step * value and step * value + step <= range
+}
+
+pub proof fn flag_fits(range: Int, weight: Int, total: Int) {
+  require range >= min_range, 0 < weight < total <= 1 << 32
+  claim min_width <= range / total * weight <= range - min_width
+
+  choice_fits(range, weight, total)
+}
+
+pub proof fn widening_is_enough(interval: Interval) {
+  require 0 < interval.range < 1 << 64, interval.settled >= 0
+  require interval.low + interval.range <= pow256(interval.settled + 8)
+  decreases max(min_range - interval.range, 0)
+  claim interval.widened().is_wide()
+
+  if interval.range < min_range { widening_is_enough(interval.shifted()) }
+}
+
+pub proof fn a_choice_stays_wide(interval: Interval, value: Int, choices: Int) {
+  require interval.is_wide(), 0 <= value < choices <= 1 << 32
+  claim interval.after_choice(value, choices).is_wide()
+
+  choice_fits(interval.range, value, choices)
+  step = interval.range / choices
+  widening_is_enough(interval.part(step * value, step))
+}
+
+pub proof fn a_flag_stays_wide(interval: Interval, flag: Bool, weight: Int, total: Int) {
+  require interval.is_wide(), 0 < weight < total <= 1 << 32
+  claim interval.after_flag(flag, weight, total).is_wide()
+
+  flag_fits(interval.range, weight, total)
+  share = interval.range / total * weight
+  widening_is_enough(interval.part(0, share))
+  widening_is_enough(interval.part(share, interval.range - share))
+}
+
+pub proof fn moves_can_be_cut(start: Coding, moves: [u32], others: Int, cut: Int, end: Int) {
+  require 0 <= cut <= end <= moves.size
+  decreases end
+  claim start.after_moves(moves[..cut], others).after_moves(moves[cut..end], others)
+    == start.after_moves(moves[..end], others)
+
+  if cut < end { moves_can_be_cut(start, moves, others, cut, end - 1) }
+}
+
+pub proof fn leading_bytes_are_a_number(stream: [u8], count: Int) {
+  require 0 <= count <= stream.size
+  claim leading(stream, count) == big_endian(stream[..count])
+}
+
+pub proof fn one_more_move(start: Coding, moves: [u32], others: Int, done: Int) {
+  require 0 <= done < moves.size
+  claim start.after_moves(moves[..done + 1], others)
+    == start.after_moves(moves[..done], others).after_move(moves[done], others)
+}
+
+// With one other sequence, there's nothing to choose after the flag.
+pub proof fn a_move_is_its_flag(coding: Coding, move: Int) {
+  require coding.can_take(1), 0 <= move <= 1
+  claim coding.after_move(move, 1).interval
+    == coding.interval.after_flag(move == 0, coding.weight, coding.total)
+
+  a_flag_stays_wide(coding.interval, move == 0, coding.weight, coding.total)
+}

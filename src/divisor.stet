@@ -65,7 +65,15 @@ pub inline fn find(value: Int) -> Divisor {
   require value > 1
   claim result.value == value
 
-  if value < listed_count { listed.by_value[value] } else { Divisor.new(u64(value)) }
+  find_known(value, value < listed_count)
+}
+
+// For a loop that's compiled once for listed values and once for the others, and needn't test each.
+pub inline fn find_known(value: Int, is_listed: Bool) -> Divisor {
+  require value > 1, value < listed_count or not is_listed
+  claim result.value == value
+
+  if is_listed { listed.by_value[value] } else { Divisor.new(u64(value)) }
 }
 
 // For a value that's only used once, so that it isn't worth a new Divisor.

@@ -3,7 +3,7 @@
 must not panic
 
 import cursor/bits
-import ./divisor { Divisor }
+import ./divisor
 import ./range_coder {
   Chance, Choices, Invalid, Others, RepeatOdds, max_total, min_range, widening,
 }
@@ -56,36 +56,31 @@ pub inline fn Decoder.read_moves(
 fn Decoder.read_listed_flags(edit self, edit moves: [u32], edit odds: RepeatOdds) fails Invalid {
   require odds.total + moves.size <= divisor.listed_count
 
-  totals = divisor.listed.by_value[odds.total..][..moves.size]
-  @read_flags(edit moves, edit odds, i => totals[i])
+  @read_flags(edit moves, edit odds, is_listed: true)
 }
 
 fn Decoder.read_listed_run(edit self, edit moves: [u32], others: Others, edit odds: RepeatOdds)
     fails Invalid {
   require odds.total + moves.size <= divisor.listed_count, others > 1
 
-  totals = divisor.listed.by_value[odds.total..][..moves.size]
-  @read_run(edit moves, others, edit odds, i => totals[i])
+  @read_run(edit moves, others, edit odds, is_listed: true)
 }
 
 fn Decoder.read_unlisted(edit self, edit moves: [u32], others: Others, edit odds: RepeatOdds)
     fails Invalid {
   require odds.total + moves.size <= max_total
 
-  first = odds.total
   if others == 1 {
-    @read_flags(edit moves, edit odds, i => Divisor.new(u64(first + i)))
+    @read_flags(edit moves, edit odds, is_listed: false)
   } else {
-    @read_run(edit moves, others, edit odds, i => Divisor.new(u64(first + i)))
+    @read_run(edit moves, others, edit odds, is_listed: false)
   }
 }
 
-inline fn Decoder.read_flags(
-  edit self,
-  edit moves: [u32],
-  edit odds: RepeatOdds,
-  total: fn(Int) -> Divisor,
-) fails Invalid {
+inline fn Decoder.read_flags(edit self, edit moves: [u32], edit odds: RepeatOdds, is_listed: Bool)
+    fails Invalid {
+  proved require odds.total + moves.size <= if is_listed { divisor.listed_count } else { max_total }
+
   var window = @window(), weight = odds.weight
   for i, edit move in moves {
     // The fraction stays inside a wide interval.
@@ -94,7 +89,7 @@ inline fn Decoder.read_flags(
     // A repeat is never certain, so both outcomes get some of the interval.
     invariant 0 < weight < odds.total + i
 
-    share = total(i).divide(window.range) * u64(weight)
+    share = divisor.find_known(odds.total + i, is_listed).divide(window.range) * u64(weight)
     is_repeat = window.offset < share
     weight += Int(is_repeat)
     move = u32(not is_repeat)
@@ -113,15 +108,17 @@ inline fn Decoder.read_run(
   edit moves: [u32],
   others: Others,
   edit odds: RepeatOdds,
-  total: fn(Int) -> Divisor,
+  is_listed: Bool,
 ) fails Invalid {
+  proved require odds.total + moves.size <= if is_listed { divisor.listed_count } else { max_total }
+
   by_others = divisor.find(others)
   var window = @window(), weight = odds.weight
   for i, edit move in moves {
     invariant window.offset < window.range and window.range >= min_range
     invariant 0 < weight < odds.total + i
 
-    share = total(i).divide(window.range) * u64(weight)
+    share = divisor.find_known(odds.total + i, is_listed).divide(window.range) * u64(weight)
     if window.offset < share {
       weight += 1
       move = 0

@@ -4,7 +4,7 @@ must not panic
 
 part proofs/range_encoder
 
-import ./divisor { Divisor }
+import ./divisor
 import ./intervals { Coding, Interval, leading, min_width }
 import ./range_coder { Chance, Choices, Others, RepeatOdds, max_total, min_range, widening }
 import ./sequences { all_below }
@@ -97,8 +97,7 @@ fn Encoder.put_listed_flags(edit self, moves: [u32], edit odds: RepeatOdds) {
   proved require @can_put(moves, 1, odds)
   claim @coding(odds) == (old @coding(odds)).after_moves(moves, 1)
 
-  totals = divisor.listed.by_value[odds.total..][..moves.size]
-  @put_flags(moves, edit odds, i => totals[i])
+  @put_flags(moves, edit odds, is_listed: true)
 }
 
 fn Encoder.put_listed_run(edit self, moves: [u32], others: Others, edit odds: RepeatOdds) {
@@ -106,8 +105,7 @@ fn Encoder.put_listed_run(edit self, moves: [u32], others: Others, edit odds: Re
   proved require @can_put(moves, others, odds)
   claim @coding(odds) == (old @coding(odds)).after_moves(moves, others)
 
-  totals = divisor.listed.by_value[odds.total..][..moves.size]
-  @put_run(moves, others, edit odds, i => totals[i])
+  @put_run(moves, others, edit odds, is_listed: true)
 }
 
 // Making a Divisor takes a division, but not one that has to wait for the range.
@@ -115,24 +113,18 @@ fn Encoder.put_unlisted(edit self, moves: [u32], others: Others, edit odds: Repe
   proved require @can_put(moves, others, odds)
   claim @coding(odds) == (old @coding(odds)).after_moves(moves, others)
 
-  first = odds.total
   if others == 1 {
-    @put_flags(moves, edit odds, i => Divisor.new(u64(first + i)))
+    @put_flags(moves, edit odds, is_listed: false)
   } else {
-    @put_run(moves, others, edit odds, i => Divisor.new(u64(first + i)))
+    @put_run(moves, others, edit odds, is_listed: false)
   }
 }
 
 // With two sequences there's only one other to choose, which costs nothing. A move then takes too
 // little time to hide a mispredicted branch, so this has none.
-inline fn Encoder.put_flags(
-  edit self,
-  moves: [u32],
-  edit odds: RepeatOdds,
-  total: fn(Int) -> Divisor,
-) {
+inline fn Encoder.put_flags(edit self, moves: [u32], edit odds: RepeatOdds, is_listed: Bool) {
   proved require @can_put(moves, 1, odds)
-  proved require every i in 0..moves.size { total(i).value == odds.total + i }
+  proved require odds.total + moves.size <= divisor.listed_count or not is_listed
   claim @coding(odds) == (old @coding(odds)).after_moves(moves, 1)
 
   spec start = @coding(odds)
@@ -144,7 +136,7 @@ inline fn Encoder.put_flags(
     invariant is_sound(@output, sums, at, range) and at <= @at + 2 * i * max_event_bytes
     invariant interval_of(@output, sums, at, range) == coding.interval and weight == coding.weight
 
-    share = total(i).divide(range) * u64(weight)
+    share = divisor.find_known(odds.total + i, is_listed).divide(range) * u64(weight)
     proof flag_is_put(@output, sums, at, range, move == 0, weight, coding.total)
     proof intervals.one_more_move(start, moves, 1, i)
     proof intervals.a_move_is_its_flag(coding, move)
@@ -166,10 +158,10 @@ inline fn Encoder.put_run(
   moves: [u32],
   others: Others,
   edit odds: RepeatOdds,
-  total: fn(Int) -> Divisor,
+  is_listed: Bool,
 ) {
   proved require @can_put(moves, others, odds) and others > 1
-  proved require every i in 0..moves.size { total(i).value == odds.total + i }
+  proved require odds.total + moves.size <= divisor.listed_count or not is_listed
   claim @coding(odds) == (old @coding(odds)).after_moves(moves, others)
 
   spec start = @coding(odds)
@@ -182,7 +174,7 @@ inline fn Encoder.put_run(
     invariant is_sound(@output, sums, at, range) and at <= @at + 2 * i * max_event_bytes
     invariant interval_of(@output, sums, at, range) == coding.interval and weight == coding.weight
 
-    share = total(i).divide(range) * u64(weight)
+    share = divisor.find_known(odds.total + i, is_listed).divide(range) * u64(weight)
     proof flag_is_put(@output, sums, at, range, move == 0, weight, coding.total)
     proof intervals.one_more_move(start, moves, others, i)
     prove share == range / coding.total * weight

@@ -4,6 +4,7 @@
 part proofs/intervals
 
 import ./range_coder { RepeatOdds, max_total, min_range }
+import ./sequences { all_below }
 
 // The fractions whose first `settled + 8` bytes, as a number, are from `low` up to `low + range`.
 pub spec data Interval { low: Int, range: Int, settled: Int }
@@ -90,4 +91,11 @@ pub spec fn Interval.holds(self, stream: [u8]) -> Bool {
 // A stream ends with one byte after those that are settled, and that's the lowest that will do.
 pub spec fn Interval.is_ended_by(self, stream: [u8]) -> Bool {
   @holds(stream) and stream.size == @settled + 1 and @offset_of(stream) < min_range
+}
+
+// Whether a stream goes on from here with these moves.
+pub spec fn Coding.is_followed_by(self, moves: [u32], others: Int, stream: [u8]) -> Bool {
+  @can_take(moves.size)
+    and all_below(moves, others + 1)
+    and @after_moves(moves, others).interval.holds(stream)
 }

@@ -73,3 +73,83 @@ pub proof fn a_move_is_its_flag(coding: Coding, move: Int) {
 
   a_flag_stays_wide(coding.interval, move == 0, coding.weight, coding.total)
 }
+
+// Each event's interval lies inside the one before. So a stream that's in the last is in them all.
+
+pub proof fn widening_is_inside(interval: Interval, stream: [u8]) {
+  require interval.settled >= 0
+  decreases max(min_range - interval.range, 0)
+  claim if interval.widened().holds(stream) { interval.holds(stream) }
+
+  if 0 < interval.range < min_range { widening_is_inside(interval.shifted(), stream) }
+}
+
+pub proof fn a_choice_is_inside(interval: Interval, value: Int, choices: Int, stream: [u8]) {
+  require interval.is_wide(), 0 <= value < choices <= 1 << 32
+  require interval.after_choice(value, choices).holds(stream)
+  claim interval.holds(stream) and interval.offset_of(stream) / (interval.range / choices) == value
+
+  unfold interval.after_choice(value, choices)
+  choice_fits(interval.range, value, choices)
+  step = interval.range / choices
+  widening_is_inside(interval.part(step * value, step), stream)
+}
+
+pub proof fn a_flag_is_inside(
+  interval: Interval,
+  flag: Bool,
+  weight: Int,
+  total: Int,
+  stream: [u8],
+) {
+  require interval.is_wide(), 0 < weight < total <= 1 << 32
+  require interval.after_flag(flag, weight, total).holds(stream)
+
+  share = interval.range / total * weight
+  claim interval.holds(stream) and (interval.offset_of(stream) < share) == flag
+
+  unfold interval.after_flag(flag, weight, total)
+  flag_fits(interval.range, weight, total)
+  widening_is_inside(interval.part(0, share), stream)
+  widening_is_inside(interval.part(share, interval.range - share), stream)
+}
+
+pub proof fn a_move_is_inside(coding: Coding, move: Int, others: Int, stream: [u8]) {
+  require coding.can_take(1), 0 <= move <= others < 1 << 32
+
+  flagged = coding.interval.after_flag(move == 0, coding.weight, coding.total)
+  after = coding.after_move(move, others).interval
+  claim after.is_wide()
+  claim if after.holds(stream) {
+    coding.interval.holds(stream)
+      and flagged.holds(stream)
+      and (coding.interval.offset_of(stream) < coding.interval.range / coding.total * coding.weight)
+        == (move == 0)
+      and (move == 0 or flagged.offset_of(stream) / (flagged.range / others) == move - 1)
+  }
+
+  a_flag_stays_wide(coding.interval, move == 0, coding.weight, coding.total)
+  if move > 0 { a_choice_stays_wide(flagged, move - 1, others) }
+  if after.holds(stream) {
+    if move > 0 { a_choice_is_inside(flagged, move - 1, others, stream) }
+    a_flag_is_inside(coding.interval, move == 0, coding.weight, coding.total, stream)
+  }
+}
+
+pub proof fn moves_are_inside(start: Coding, moves: [u32], others: Int, done: Int, stream: [u8]) {
+  require start.can_take(moves.size), all_below(moves, others + 1), 0 <= others < 1 << 32
+  require 0 <= done <= moves.size
+  decreases moves.size
+
+  after = start.after_moves(moves, others).interval
+  claim after.is_wide()
+  claim if after.holds(stream) {
+    start.after_moves(moves[..done], others).interval.holds(stream)
+  }
+
+  if moves.last() is some(last) {
+    earlier = moves[..moves.size - 1]
+    moves_are_inside(start, earlier, others, min(done, earlier.size), stream)
+    a_move_is_inside(start.after_moves(earlier, others), last, others, stream)
+  }
+}

@@ -25,7 +25,7 @@ pub table Damage | message: LogLine {
 }
 
 pub fn seal(take contents: List<u8>) -> List<u8> {
-  claim is_sealed(result) and result[header_size..result.size - checksum_size] == old contents
+  claim is_sealed(result) and contents_of(result) == old contents
 
   var header = copy magic[..]
   header.put_le64(u64(contents.size))
@@ -37,7 +37,7 @@ pub fn seal(take contents: List<u8>) -> List<u8> {
 // Returns the contents.
 pub fn open(file: [u8]) -> [u8] fails Damage {
   claim succeeds == is_sealed(file)
-  claim if succeeds { result == file[header_size..file.size - checksum_size] }
+  claim if succeeds { result == contents_of(file) }
 
   if not magic.starts_with(file.first_items(magic.size)) { fail :not_packed }
   end = file.size - checksum_size
@@ -56,6 +56,12 @@ pub spec fn is_sealed(file: [u8]) -> Bool {
     and file[..magic.size] == magic[..]
     and file.load_le64(magic.size) == end - header_size
     and file.load_le32(end) == crc.crc32c_of(0, file[..end])
+}
+
+pub spec fn contents_of(file: [u8]) -> [u8] {
+  require file.size >= overhead
+
+  file[header_size..file.size - checksum_size]
 }
 
 pub proof fn a_cut_file_is_refused(file: [u8], size: Int) {

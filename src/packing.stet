@@ -1,25 +1,12 @@
-// Packs decks into a file, and unpacks them.
-//
-// The envelope holds the number of cards in all the decks, as a LEB128 varint, and then one
-// range-coded stream. For each deck, that has:
-//
-//   a flag     whether it's the size of the deck before. If not, the size's width in bits follows,
-//              and then its bits below the top one
-//   a choice   the number of rising sequences, r, from 1 to the deck's size
-//   then, unless r is 1:
-//   a choice   the first label, out of r
-//   and for each later position:
-//   a flag     whether its label repeats the one before. If not, a choice of the r - 1 others
-//
-// The chance of a repeat is learned as the deck goes by, so a dealer who drops cards in clumps gets
-// a smaller file. Learning costs at most log2(n) bits in a deck of n cards, so the labels never
-// take more than n log2(r) + log2(n).
+// Packs decks into a file, and unpacks them. layout.stet gives the format.
 
 must only panic explicitly
 
 import leb128
 import ./deck { Deck, DeckSize }
 import ./envelope
+import ./intervals { Coding }
+import ./layout { coding_of, extended, is_packed, last_size_of }
 import ./range_coder { Chance, Invalid, RepeatOdds, max_total }
 import ./range_decoder { Decoder }
 import ./range_encoder { Encoder }
@@ -41,22 +28,45 @@ inline fn Progress.new(outline: Outline) -> Progress {
   Progress { sequence_count: outline.sequence_count, moves_left: outline.size, is_at_start: true }
 }
 
+// Whether this is how far the coding has got, after these decks.
+spec fn Progress.follows(self, weaves: [Weave]) -> Bool {
+  last = weaves.last() else return @moves_left == 0
+  @sequence_count == last.outline.sequence_count
+    and @moves_left == last.outline.size - last.moves.size
+    and (@sequence_count == 1 or @is_at_start == last.moves.is_empty())
+    and all_below(last.moves, @sequence_count)
+    and every weave in weaves[..weaves.size - 1] { weave.is_valid() }
+}
+
+// `weaves` is all that has been added.
 pub type Packer {
   encoder: Encoder = Encoder.new(),
   pub readonly progress: Progress = Progress {},
   last_size: DeckSize? = none,
   pub readonly deck_count: Size = 0,
   pub readonly card_count: Size = 0,
+  pub readonly weaves: ProofOnly<List<Weave>> = proof_only([]),
 }
   claim @progress.odds.total + @progress.moves_left <= max_total
+  claim @encoder.coding(@progress.odds) == coding_of(@weaves) and @progress.follows(@weaves)
+  claim @last_size == last_size_of(@weaves)
+  claim @deck_count == @weaves.size and @card_count == layout.card_count(@weaves)
 
-pub fn Packer.new() -> Packer { Packer {} }
+pub fn Packer.new() -> Packer {
+  claim result.weaves.is_empty() and result.progress.moves_left == 0
+
+  Packer {}
+}
 
 pub fn Packer.add(edit self, deck: Deck) {
   require @progress.moves_left == 0
   claim @progress.moves_left == 0
+  claim @weaves.last() is some(added)
+    and added.is_of(deck.cards)
+    and @weaves == old @weaves + [added]
 
   var items = deck.numbers(), scratch = List<u32>()
+  prove items == deck.cards
   outline = rising.split(edit items, edit scratch) else never
   @start(outline)
   @add_moves(items)
@@ -65,11 +75,13 @@ pub fn Packer.add(edit self, deck: Deck) {
 pub fn Packer.add_weaves(edit self, weaves: Weaves, contents: ProofOnly<List<Weave>>) {
   require @progress.moves_left == 0
   proved require weaves.holds(contents)
-  claim @progress.moves_left == 0
+  claim @progress.moves_left == 0 and @weaves == old @weaves + contents
 
+  spec earlier = @weaves
   var at = 0
   for i, outline in weaves.outlines {
     invariant at == all_moves(contents[..i]).size and @progress.moves_left == 0
+    invariant @weaves == earlier + contents[..i]
 
     proof rising.earlier_moves_come_first(contents, i + 1)
     prove weaves.items[at..][..outline.size] == contents[i].moves
@@ -81,20 +93,28 @@ pub fn Packer.add_weaves(edit self, weaves: Weaves, contents: ProofOnly<List<Wea
 
 pub inline fn Packer.start(edit self, outline: Outline) {
   require @progress.moves_left == 0
+  claim @weaves == old @weaves + [Weave { outline, moves: [] }]
+  claim @progress.moves_left == outline.size and @progress.sequence_count == outline.sequence_count
 
   Outline { size, sequence_count } = outline
   put_size(edit @encoder, size, @last_size)
   @encoder.put_choice(sequence_count - 1, size)
   @progress = Progress.new(outline)
   @last_size = size
-  @deck_count += 1
   @card_count = Size.of(@card_count + size) else panic("2^56 cards would take years to read")
+  @deck_count += 1
+  @weaves = proof_only(@weaves + [Weave { outline, moves: [] }])
 }
 
+// A deck's moves can come in any number of pieces.
 pub inline fn Packer.add_moves(edit self, moves: [u32]) {
   require moves.size <= @progress.moves_left
   proved require all_below(moves, @progress.sequence_count)
+  claim @weaves == extended(old @weaves, moves)
+  claim @progress.moves_left == old @progress.moves_left - moves.size
 
+  proof if @weaves.size > 0 { layout.moves_extend_the_coding(@weaves, moves) }
+  @weaves = proof_only(extended(@weaves, moves))
   sequence_count = @progress.sequence_count
   @progress.moves_left -= moves.size
   if sequence_count == 1 or moves.is_empty() { return }
@@ -107,6 +127,7 @@ pub inline fn Packer.add_moves(edit self, moves: [u32]) {
 // Returns the packed file.
 pub fn Packer.finish(take self) -> List<u8> {
   require @progress.moves_left == 0
+  claim is_packed(result, old @weaves)
 
   var count = List<u8>(), contents = @encoder.finish()
   leb128.put(edit count, u64(@card_count))
@@ -121,6 +142,8 @@ pub fn bits_per_card(file_size: Size, card_count: Size) -> F64 {
 }
 
 inline fn put_size(edit encoder: Encoder, size: DeckSize, last_size: DeckSize?) {
+  claim encoder.interval() == layout.after_size(old encoder.interval(), size, last_size)
+
   encoder.put_flag(size == last_size, same_size)
   if size == last_size { return }
 

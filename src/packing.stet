@@ -5,8 +5,7 @@ must only panic explicitly
 import leb128
 import ./deck { Deck, DeckSize }
 import ./envelope
-import ./intervals { Coding }
-import ./layout { coding_of, extended, is_packed, last_size_of }
+import ./layout { coding_of, extended, is_packed, is_start_of, last_size_of }
 import ./range_coder { Chance, Invalid, RepeatOdds, max_total }
 import ./range_decoder { Decoder }
 import ./range_encoder { Encoder }
@@ -152,50 +151,137 @@ inline fn put_size(edit encoder: Encoder, size: DeckSize, last_size: DeckSize?) 
   encoder.put_choice(size - (1 << low_width), 1 << low_width)
 }
 
+// `weaves` is all that has been read, and `written` is what the file is supposed to hold.
 pub type Unpacker {
   decoder: Decoder,
-  progress: Progress = Progress {},
+  pub readonly progress: Progress = Progress {},
   last_size: DeckSize? = none,
   cards_left: u64,
+  pub readonly weaves: ProofOnly<List<Weave>> = proof_only([]),
+  pub readonly written: ProofOnly<List<Weave>>,
 }
+  claim @progress.odds.total + @progress.moves_left <= max_total
+
+// Whether the file does hold `written`, and it has been read right so far.
+pub spec fn Unpacker.is_on_course(self) -> Bool {
+  (every weave in @written { weave.is_valid() })
+    and coding_of(@written).interval.is_ended_by(@decoder.input)
+    and is_start_of(@weaves, @written)
+    and @decoder.coding(@progress.odds) == coding_of(@weaves)
+    and @progress.follows(@weaves)
+    and @last_size == last_size_of(@weaves)
+    and @cards_left == layout.card_count(@written) - layout.card_count(@weaves)
+}
+
+fn no_weaves() -> ProofOnly<List<Weave>> { proof_only([]) }
 
 // The whole file's checksum is tested first, so a damaged file gives no decks at all. An Unpacker
-// fails with `Invalid` only if that's right and the contents aren't.
-pub fn Unpacker.new(file: [u8]) -> Unpacker {
+// fails with `Invalid` only if that's right and the contents aren't. `written` can be any list,
+// since only the claims see it.
+pub fn Unpacker.new(file: [u8], written: ProofOnly<List<Weave>> = no_weaves()) -> Unpacker {
+  claim if succeeds { envelope.is_sealed(file) and result.progress.moves_left == 0 }
+  claim if succeeds { result.written == written and result.weaves.is_empty() }
+  claim if is_packed(file, written) { succeeds and result.is_on_course() }
+
   contents = envelope.open(file)
+  proof if is_packed(file, written) {
+    leb128.reads_back(contents, u64(layout.card_count(written)))
+    layout.a_start_is_inside([], written, contents[leb128.end(contents, 0)..])
+  }
+
   var at = 0
   cards_left = leb128.read(contents, edit at) else fail Invalid {}
-  Unpacker { decoder: Decoder.new(contents[at..]), cards_left }
+  Unpacker { decoder: Decoder.new(contents[at..]), cards_left, written }
 }
 
-// Returns none after the last deck. All of a deck's moves have to be read before the next starts.
+// Returns none after the last deck.
 pub inline fn Unpacker.start(edit self) -> Outline? fails Invalid {
+  require @progress.moves_left == 0
+  claim @written == old @written
+  claim if succeeds and result is some(outline) {
+    @weaves == old @weaves + [Weave { outline, moves: [] }]
+      and @progress.moves_left == outline.size
+      and @progress.sequence_count == outline.sequence_count
+  }
+
+  claim if old @is_on_course() {
+    succeeds and if result is none { old @weaves == @written } else { @is_on_course() }
+  }
+
+  spec next = @written.get(@weaves.size)?.outline
+  proof if @is_on_course() {
+    layout.next_outline_is_inside(@weaves, @written, @decoder.input)
+  }
+
   if @cards_left == 0 {
     if not @decoder.is_at_end() { fail Invalid {} }
     return none
   }
 
-  size = read_size(edit @decoder, @last_size)
+  size = read_size(edit @decoder, @last_size, proof_only(next?.size else 1))
   @cards_left = @cards_left.checked_sub(u64(size)) else fail Invalid {}
   @last_size = size
-  sequence_count = @decoder.choice(size) + 1
-  @progress = Progress { sequence_count, is_at_start: true }
-  Outline { size, sequence_count }
+  outline = Outline { size, sequence_count: @decoder.choice(size) + 1 }
+  @progress = Progress.new(outline)
+  @weaves = proof_only(@weaves + [Weave { outline, moves: [] }])
+  outline
 }
 
+// A deck's moves can be read in any number of pieces.
 pub inline fn Unpacker.read_moves(edit self, edit moves: [u32]) fails Invalid {
+  require 0 < moves.size <= @progress.moves_left
+  claim @written == old @written and @progress.sequence_count == old @progress.sequence_count
+  claim @progress.moves_left == old @progress.moves_left - moves.size
+  claim if succeeds {
+    all_below(moves, @progress.sequence_count) and @weaves == extended(old @weaves, moves)
+  }
+
+  claim if old @is_on_course() { succeeds and @is_on_course() }
+
+  spec (is_on_course, next) = (@is_on_course(), layout.next_moves(@weaves, @written, moves.size))
+  proof if is_on_course {
+    layout.next_moves_are_inside(@weaves, @written, moves.size, @decoder.input)
+    layout.moves_extend_the_coding(@weaves, next)
+  }
+
   sequence_count = @progress.sequence_count
-  if sequence_count == 1 or moves.is_empty() { return moves.fill(0) }
+  @progress.moves_left -= moves.size
+  if sequence_count == 1 {
+    moves.fill(0)
+  } else {
+    is_first = replace(edit @progress.is_at_start, false)
+    if is_first { moves[0] = u32(@decoder.choice(sequence_count)) }
 
-  is_first = replace(edit @progress.is_at_start, false)
-  if is_first { moves[0] = u32(@decoder.choice(sequence_count)) }
+    var odds = @progress.odds
+    spec later = if is_first and next.size > 0 { next[1..] } else { next }
+    @decoder.read_moves(
+      edit moves[Int(is_first)..],
+      sequence_count - 1,
+      edit odds,
+      proof_only(later),
+    )
+    @progress.odds = odds
+  }
 
-  edit later = moves[Int(is_first)..]
-  if @progress.odds.total + later.size > max_total { panic("no deck has that many moves") }
-  @decoder.read_moves(edit later, sequence_count - 1, edit @progress.odds)
+  prove if is_on_course { moves == next }
+  @weaves = proof_only(extended(@weaves, moves))
 }
 
-inline fn read_size(edit decoder: Decoder, last_size: DeckSize?) -> DeckSize {
+inline fn read_size(
+  edit decoder: Decoder,
+  last_size: DeckSize?,
+  written: ProofOnly<DeckSize>,
+) -> DeckSize {
+  spec after = layout.after_size(old decoder.interval(), written, last_size)
+  claim decoder.input == old decoder.input
+  claim if old decoder.interval().is_wide() and after.holds(decoder.input) {
+    succeeds and result == written and decoder.interval() == after
+  }
+
+  proof if decoder.interval().is_wide() {
+    layout.size_is_inside(decoder.interval(), written, last_size, decoder.input)
+  }
+
   if decoder.flag(same_size) { return last_size else fail Invalid {} }
 
   top_bit = 1 << decoder.choice(max_size_width)

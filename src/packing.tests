@@ -55,7 +55,7 @@ test "a size of any width comes back" {
   put_size(edit encoder, size, none)
   encoded = encoder.finish()
   var decoder = Decoder.new(encoded)
-  expect read_size(edit decoder, none) == size
+  expect read_size(edit decoder, none, proof_only(size)) == size
 }
 
 // If this fails, files that people have already packed can't be read. Give the format a new

@@ -140,3 +140,56 @@ pub proof fn a_start_is_inside(start: [Weave], whole: [Weave], stream: [u8]) {
     decks_are_inside(start, 0, stream)
   }
 }
+
+pub proof fn next_outline_is_inside(start: [Weave], whole: [Weave], stream: [u8]) {
+  require is_start_of(start, whole), every weave in whole { weave.is_valid() }
+  require coding_of(whole).interval.holds(stream)
+  require if start.last() is some(last) { last.moves.size == last.outline.size }
+
+  before = coding_of(start).interval
+  claim start == whole[..start.size] and before.is_wide()
+  claim if whole.get(start.size) is some(next) {
+    sized = after_size(before, next.outline.size, last_size_of(start))
+    sized.is_wide()
+      and sized.holds(stream)
+      and after_outline(before, next.outline, last_size_of(start)).holds(stream)
+      and card_count(start) + next.outline.size <= card_count(whole)
+  }
+
+  prove start == whole[..start.size]
+  a_start_is_inside(start, whole, stream)
+  if whole.get(start.size) is some(next) {
+    a_start_is_inside(start + [Weave { outline: next.outline, moves: [] }], whole, stream)
+    outline_is_inside(before, next.outline, last_size_of(start), stream)
+  }
+}
+
+// The moves of `whole` that come after those of `start`.
+pub spec fn next_moves(start: [Weave], whole: [Weave], count: Int) -> List<u32> {
+  last = start.last() else return []
+  moves = whole.get(start.size - 1)?.moves else []
+  moves.slice(last.moves.size, last.moves.size + count) else []
+}
+
+pub proof fn next_moves_are_inside(start: [Weave], whole: [Weave], count: Int, stream: [u8]) {
+  require start.size > 0, is_start_of(start, whole), every weave in whole { weave.is_valid() }
+  require coding_of(whole).interval.holds(stream)
+
+  (last, next) = (start[start.size - 1], next_moves(start, whole, count))
+
+  require 0 < count <= last.outline.size - last.moves.size
+
+  (before, sequence_count) = (coding_of(start).interval, last.outline.sequence_count)
+  first = before.after_choice(next[0], sequence_count)
+  claim next.size == count and all_below(next, sequence_count)
+  claim is_start_of(extended(start, next), whole)
+  claim before.is_wide() and coding_of(extended(start, next)).interval.holds(stream)
+  claim if last.moves.is_empty() and sequence_count > 1 { first.is_wide() and first.holds(stream) }
+
+  prove is_start_of(extended(start, next), whole)
+  a_start_is_inside(start, whole, stream)
+  a_start_is_inside(extended(start, next), whole, stream)
+  moves_extend_the_coding(start, next)
+  intervals.a_choice_stays_wide(before, next[0], sequence_count)
+  labels_are_inside(before, next, sequence_count, 1, stream)
+}

@@ -1,7 +1,10 @@
 // Reads and writes card numbers, a word at a time instead of a digit at a time.
 
+part proofs/card_text
+
 import masks
 import ./deck { Card, DeckSize }
+import ./spelling { ended, spelled }
 
 // `read` looks this far past the end of what it's asked to read.
 pub const padding = 72
@@ -77,15 +80,25 @@ const four_digits: List<u32> = List.filled_by(10_000, number => {
 
 // Each number below 1,000 and a space, with their size in the top byte.
 const short_words: List<u64> = List.filled_by(1000, number => {
-  word = "{number} "
-  word.bytes.load_le64_padded() | (u64(word.size) << 56)
+  short_word(four_digits[number], 2 + Int(number >= 10) + Int(number >= 100))
 })
+
+fn short_word(digits: u32, size: Int) -> u64 {
+  require 2 <= size <= 4
+  claim result >> 56 == size and byte_of(result, size - 1) == ' ' by bits
+  claim every k in 0..3 {
+    k >= size - 1 or byte_of(result, k) == byte_of(digits, k + 5 - size)
+  } by bits
+
+  ((u64(digits) | (u64(' ') << 32)) >> (8 * (5 - size))) | (u64(size) << 56)
+}
 
 // Room for any card and a space.
 const max_word_size = 11
 
 // Text that's being put together. `bytes` is longer than the text, so words can overshoot.
 pub type Page { bytes: List<u8> = [], size: Size = 0 }
+  claim @size <= @bytes.size
 
 pub fn Page.new() -> Page { Page {} }
 
@@ -95,37 +108,62 @@ pub fn Page.clear(edit self) { @size = 0 }
 
 // Adds cards from a deck of this size, with a space after each.
 pub fn Page.add(edit self, cards: [u32], deck_size: DeckSize) {
+  claim never panics
+  proved require every card in cards { 1 <= card <= deck_size }
+  claim @text() == old @text() + spelled(cards)
+
   word_size = if deck_size < short_words.size { 4 } else { u64(deck_size).ilog10() + 2 }
+  proof words_fit(1, deck_size)
   @bytes.grow_to(@size + word_size * cards.size + max_word_size, 0)
   edit room = @bytes[@size..]
   var at = 0
   if deck_size < short_words.size {
-    for card in cards {
+    for i, card in cards {
+      invariant 0 <= at <= 4 * i and room[..at] == spelled(cards[..i])
+
+      proof short_words_are_right(card)
       word = short_words[card]
       room.store_le32(at, u32.wrap(word))
+      prove room[at..][..word >> 56] == decimal(card) + [' ']
       at += Int(word >> 56)
     }
   } else {
-    for card in cards { at += write_long(card, edit room[at..][..max_word_size]) }
+    for i, card in cards {
+      invariant 0 <= at <= word_size * i and room[..at] == spelled(cards[..i])
+
+      proof words_fit(card, deck_size)
+      at += write_long(card, edit room[at..][..max_word_size])
+    }
   }
 
   @size += at
 }
 
 // Turns the last space into a line's end.
-pub fn Page.end_line(edit self) { @bytes[@size - 1] = '\n' }
+pub fn Page.end_line(edit self) {
+  require @size > 0
+  claim @text() == ended(old @text())
+
+  @bytes[@size - 1] = '\n'
+}
 
 // Returns how many bytes it took.
 inline fn write_long(card: u32, edit room: [u8]) -> Int {
+  proved require card >= 1 and room.size == max_word_size
+  claim result == decimal(card).size + 1 <= room.size and room[..result] == decimal(card) + [' ']
+
   low = card % 100_000_000
   digits = u64(four_digits[low / 10_000]) | (u64(four_digits[low % 10_000]) << 32)
+  proof eight_digits_are_right(card, digits)
   if card == low {
+    proof leading_zeros_are_dropped(card, digits)
     zeros = (digits ^ (0x30 * each_byte)).trailing_zeros() / 8
     room.store_le64(0, digits >> (8 * zeros))
     room[8 - zeros] = ' '
     return 9 - zeros
   }
 
+  proof high_digits_come_first(card, digits)
   high = card / 100_000_000
   high_size = 1 + Int(high >= 10)
   room.store_le32(0, four_digits[high] >> (8 * (4 - high_size)))

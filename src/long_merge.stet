@@ -2,6 +2,8 @@
 //
 // No card is known until every sequence has been counted, so the labels are kept until then.
 
+must only panic explicitly
+
 import ./deck { is_whole }
 import ./narrow_list { NarrowList, joined, popped }
 import ./rising { Outline, are_counts, are_last_dealt, lookahead }
@@ -19,6 +21,7 @@ pub type Tally {
   claim @size == @moves.size <= @outline.size and @counts.size == @outline.sequence_count
   claim joined(@pieces) == labels_from(@moves) and every piece in @pieces { piece.size > 0 }
   claim are_counts(@counts, labels_from(@moves)) and all_below(labels_from(@moves), @counts.size)
+  claim all_below(@moves, @counts.size)
   claim @last_label == label_at(@moves, @size - 1) and @last_label < @counts.size
 
 pub fn Tally.new(outline: Outline) -> Tally {
@@ -30,11 +33,16 @@ pub fn Tally.new(outline: Outline) -> Tally {
 // Uses `moves` as scratch space.
 pub fn Tally.add(edit self, edit moves: [u32]) {
   require 0 < moves.size <= @outline.size - @size
+  proved require all_below(moves, @outline.sequence_count)
   claim @moves == old @moves + old moves and @outline == old @outline
 
   spec all_moves = @moves + moves
   spec labels = labels_from(all_moves)
   proof sequences.later_moves_keep_labels(@moves, moves)
+  prove all_below(labels, @counts.size) by {
+    sequences.small_moves_give_small_labels(all_moves, @counts.size)
+  }
+
   prove labels[..@size] == labels_from(@moves)
 
   var label = @last_label

@@ -9,7 +9,9 @@
 //
 // A deck's cards and its moves take turns in one slice, so that a deck needs no memory of its own.
 
-import ./deck { DeckSize, is_whole }
+must only panic explicitly
+
+import ./deck { DeckSize, is_whole, max_cards }
 import ./sequences {
   all_below, card_at, count_below, count_equal, label_at, label_of, labels_from, labels_of,
   merges_to, moves_of, next_label, place, sequence_count,
@@ -114,10 +116,12 @@ pub fn split(edit items: [u32], edit scratch: List<u32>) -> Outline? {
 // where the one before it ends, and deals its cards in order.
 pub fn merge(outline: Outline, edit items: [u32], edit scratch: List<u32>) {
   require items.size == outline.size
+  proved require all_below(items, outline.sequence_count)
   claim merges_to(old items, items) and is_whole(items)
 
   spec moves = items
   spec labels = labels_from(items)
+  proof sequences.small_moves_give_small_labels(moves, outline.sequence_count)
   scratch.grow_to(outline.sequence_count, 0)
   edit last_dealt = scratch[..outline.sequence_count]
   last_dealt.fill(0)
@@ -151,6 +155,7 @@ pub fn merge(outline: Outline, edit items: [u32], edit scratch: List<u32>) {
 
 // Turns each sequence's size into the number of cards below it.
 pub fn sum_earlier(edit counts: [u32]) {
+  proved require every n in 0..counts.size + 1 { counts[..n].sum() <= max_cards }
   claim every n in 0..counts.size { counts[n] == (old counts)[..n].sum() }
 
   spec sizes = counts
@@ -160,6 +165,7 @@ pub fn sum_earlier(edit counts: [u32]) {
     invariant every n in 0..label { counts[n] == sizes[..n].sum() }
     invariant every n in label..counts.size { counts[n] == sizes[n] }
 
+    prove sizes[..label + 1].sum() == cards_below + slot
     cards_below += replace(edit slot, cards_below)
   }
 }

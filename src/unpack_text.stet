@@ -3,17 +3,21 @@
 // Decoding can't be shared, since each move waits for the one before. So one core does only that,
 // and three more merge the decks, turn them into text and write it.
 
+must only panic explicitly
+
 import cores
 import queue { Queue, Request, Response }
+import ./batches { CardPart, DeckBatch, MoveBatch, MovePart }
 import ./card_text { Page }
 import ./envelope { Damage }
 import ./long_merge { Tally }
 import ./packing { Unpacker }
 import ./range_coder { Invalid }
-import ./rising { Outline, Weaves }
+import ./rising { Outline }
 
 // Decks pass between the cores in batches of up to this many cards, and longer ones in parts.
 const default_batch_size = 1 << 15
+pub type BatchSize = Size where it >= 1
 
 // The stages that come after decoding, and how many batches may wait for each. The writer's are
 // enough to keep the others busy while it syncs.
@@ -24,11 +28,15 @@ pub table Stage | backlog: Size {
 }
 
 // The ending follows the decks that came before it, so those are written even if it's a fault.
-pub type Message = decks(Weaves) | part(Part) | text(Page) | end(Ending)
-pub type Ending = done | damaged(Damage) | invalid | canceled
+pub type Message =
+  | moves(MoveBatch)
+  | move_part(MovePart)
+  | decks(DeckBatch)
+  | card_part(CardPart)
+  | text(Page)
+  | end(Ending)
 
-// Some of a long deck's moves, or after the merge, its cards.
-pub data Part { outline: Outline, items: List<u32>, is_last: Bool }
+pub type Ending = done | damaged(Damage) | invalid | canceled
 
 // It also keeps a few used buffers, since clearing and growing new ones takes time and memory.
 pub type Inboxes {
@@ -36,6 +44,7 @@ pub type Inboxes {
   spare_lists: List<List<u32>> = [],
   spare_pages: List<Page> = [],
 }
+  claim @queues.size == Stage.all.size
 
 const max_spare_lists = 4
 
@@ -71,7 +80,7 @@ pub locked port Mail = Inboxes { handle, keep_list, keep_page, take_list, take_p
 pub inline fn unpack<E: Copy>(
   file: [u8],
   write: concurrent fn() fails E,
-  batch_size: Size = default_batch_size,
+  batch_size: BatchSize = default_batch_size,
 ) fails E {
   cores.each(4, core => match core {
     0 => write()
@@ -89,7 +98,8 @@ pub fn write_text<E>(add: fn([u8]) fails E) {
         add(page.text())
         Mail.keep_page(page)
       }
-      :decks(_) | :part(_) => panic("decks are turned into text first")
+      :moves(_) | :move_part(_) | :decks(_) | :card_part(_) =>
+        panic("decks are turned into text first")
       :end(:done) => return
       :end(:damaged(damage)) => fail damage
       :end(:invalid) => fail Invalid {}
@@ -112,8 +122,8 @@ fn receive(stage: Stage) -> Message {
   }
 }
 
-fn decode(file: [u8], batch_size: Size) {
-  var batch = Weaves {}
+fn decode(file: [u8], batch_size: BatchSize) {
+  var batch = MoveBatch.new([])
   ending = decode_batches(file, batch_size, edit batch) catch failure {
     match failure {
       Damage(damage) => :damaged(damage)
@@ -121,45 +131,50 @@ fn decode(file: [u8], batch_size: Size) {
     }
   }
 
-  _ = send(:merge, :decks(batch)) and send(:merge, :end(ending))
+  _ = send(:merge, :moves(batch)) and send(:merge, :end(ending))
 }
 
 // Leaves the last decks in `batch`.
-fn decode_batches(file: [u8], batch_size: Size, edit batch: Weaves) -> Ending {
-  var unpacker = Unpacker.new(file), at = 0
+fn decode_batches(file: [u8], batch_size: BatchSize, edit batch: MoveBatch) -> Ending {
+  var unpacker = Unpacker.new(file)
   while unpacker.start() is some(outline) {
-    if at + outline.size > batch.items.size {
-      if at > 0 and not send(:merge, :decks(replace(edit batch, Weaves {}))) { return :canceled }
-      at = 0
+    invariant unpacker.progress.moves_left == 0
+
+    if outline.size > batch.room() {
+      full = replace(edit batch, MoveBatch.new([]))
+      if full.size > 0 and not send(:merge, :moves(full)) { return :canceled }
+      if outline.size > batch_size {
+        if not decode_long(edit unpacker, outline, batch_size) { return :canceled }
+        continue
+      }
+
+      batch = MoveBatch.new(buffer(batch_size))
     }
 
-    if outline.size <= batch_size {
-      if at == 0 { batch.items = buffer(batch_size) }
-      unpacker.read_moves(edit batch.items[at..][..outline.size])
-      batch.outlines.push(outline)
-      at += outline.size
-    } else if not decode_long(edit unpacker, outline, batch_size) {
-      return :canceled
-    }
+    batch.read(edit unpacker, outline)
   }
 
   :done
 }
 
-fn decode_long(edit unpacker: Unpacker, outline: Outline, batch_size: Size) -> Bool {
-  for first in 0..outline.size by batch_size {
-    left = outline.size - first
-    var items = buffer(min(left, batch_size))
-    unpacker.read_moves(edit items)
-    if not send(:merge, :part(Part { outline, items, is_last: left <= batch_size })) {
-      return false
-    }
+fn decode_long(edit unpacker: Unpacker, outline: Outline, batch_size: BatchSize) -> Bool {
+  proved require unpacker.progress.sequence_count == outline.sequence_count
+  claim if succeeds and result { unpacker.progress.moves_left == 0 }
+
+  while unpacker.progress.moves_left > 0 {
+    invariant unpacker.progress.sequence_count == outline.sequence_count
+
+    part =
+      MovePart.read(edit unpacker, outline, buffer(min(unpacker.progress.moves_left, batch_size)))
+    if not send(:merge, :move_part(part)) { return false }
   }
 
   true
 }
 
 fn buffer(size: Size) -> List<u32> {
+  claim result.size == size
+
   var items = Mail.take_list()
   items.grow_to(size, 0)
   items.truncate(size)
@@ -169,49 +184,38 @@ fn buffer(size: Size) -> List<u32> {
 fn merge() {
   var scratch = List<u32>(), tally: Tally? = none
   loop {
-    var message = receive(:merge)
-    if edit message is :part(part) {
-      if not merge_part(edit part, edit tally) { return }
-      continue
+    is_wanted = match take receive(:merge) {
+      :moves(batch) => send(:format, :decks(batch.merge(edit scratch)))
+      :move_part(part) => merge_part(part, edit tally)
+      other => send(:format, other)
     }
 
-    if edit message is :decks(batch) { merge_batch(edit batch, edit scratch) }
-    if not send(:format, message) { return }
+    if not is_wanted { return }
   }
 }
 
 // A long deck's cards are all sent on after its last part. Returns what `send` does.
-fn merge_part(edit part: Part, edit so_far: Tally?) -> Bool {
+fn merge_part(take part: MovePart, edit so_far: Tally?) -> Bool {
   var tally = so_far.take() else Tally.new(part.outline)
-  tally.add(edit part.items)
-  if not part.is_last {
-    Mail.keep_list(part.items.take())
+  Mail.keep_list(part.add_to(edit tally))
+  if tally.size < tally.outline.size {
     so_far = tally
     return true
   }
 
   var merger = tally.merge()
-  while merger.next() is some(items) {
-    cards = Part { outline: part.outline, items, is_last: merger.is_done() }
-    if not send(:format, :part(cards)) { return false }
+  while CardPart.next(edit merger) is some(cards) {
+    if not send(:format, :card_part(cards)) { return false }
   }
 
   true
-}
-
-fn merge_batch(edit batch: Weaves, edit scratch: List<u32>) {
-  var at = 0
-  for outline in batch.outlines {
-    rising.merge(outline, edit batch.items[at..][..outline.size], edit scratch)
-    at += outline.size
-  }
 }
 
 fn format() {
   loop {
     message: Message = match take receive(:format) {
       :decks(batch) => :text(batch_text(batch))
-      :part(part) => :text(part_text(part))
+      :card_part(part) => :text(part_text(part))
       other => other
     }
 
@@ -219,21 +223,15 @@ fn format() {
   }
 }
 
-fn batch_text(take batch: Weaves) -> Page {
-  var page = Mail.take_page(), at = 0
-  for outline in batch.outlines {
-    page.add(batch.items[at..][..outline.size], outline.size)
-    page.end_line()
-    at += outline.size
-  }
-
-  Mail.keep_list(take batch.items)
+fn batch_text(take batch: DeckBatch) -> Page {
+  var page = Mail.take_page()
+  batch.write(edit page)
+  Mail.keep_list(batch.into_buffer())
   page
 }
 
-fn part_text(part: Part) -> Page {
+fn part_text(part: CardPart) -> Page {
   var page = Mail.take_page()
-  page.add(part.items, part.outline.size)
-  if part.is_last { page.end_line() }
+  part.write(edit page)
   page
 }

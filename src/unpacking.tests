@@ -1,7 +1,7 @@
 // Runs the stages of unpacking, for the tests of other modules.
 import ./envelope { Damage }
 import ./range_coder { Invalid }
-import ./unpack_text { Inboxes, Mail }
+import ./unpack_text { BatchSize, Inboxes, Mail }
 
 pub data Outcome { text: List<u8> = [], damage: Damage? = none, is_invalid: Bool = false }
 
@@ -10,7 +10,7 @@ type Slot { outcome: Outcome = Outcome {} }
 fn Slot.put(edit self, take outcome: Outcome) { @outcome = outcome }
 fn Slot.get(self) -> Outcome { @outcome }
 
-pub fn run(file: [u8], batch_size: Size) -> Outcome {
+pub fn run(file: [u8], batch_size: BatchSize) -> Outcome {
   with Mail = Inboxes.new(), Kept = Slot {} {
     unpack_text.unpack(file, () => Kept.put(collect()), batch_size)
     Kept.get()

@@ -1,10 +1,14 @@
 // Reads and writes card numbers, a word at a time instead of a digit at a time.
 
-part proofs/card_text
+must only panic explicitly
+
+part proofs/card_text, proofs/card_reading
 
 import masks
 import ./deck { Card, DeckSize }
-import ./spelling { ended, spelled }
+import ./spelling {
+  card_in, ended, is_read_from, numbers_before, numbers_in, spelled, starts_word, word_at,
+}
 
 // `read` looks this far past the end of what it's asked to read.
 pub const padding = 72
@@ -15,33 +19,63 @@ const each_byte: u64 = 0x0101_0101_0101_0101
 // at a word that isn't a card.
 pub simd fn read(text: [u8], size: Size, edit cards: List<u32>) -> Bool {
   require size + padding <= text.size
-  claim (old cards).is_prefix_of(cards) and every card in cards[old cards.size..] { card >= 1 }
+  proved require text[size].is_space()
+  claim (old cards).is_prefix_of(cards)
+  claim is_read_from(numbers_in(text[..size]), cards[old cards.size..], result)
 
+  spec (line, earlier) = (text[..size], cards)
+  proof spelling.words_are_found_by_their_starts(line, 0)
   first = cards.size
-  var follows_digit: u64 = 0
-  for at in 0..size by 64 {
+  var follows_digit: u64 = 0, at = 0
+  while at < size {
+    invariant at >= 0 and earlier.is_prefix_of(cards) and is_clean(line, 0, at)
+    invariant at >= size or follows_digit == u64(at > 0 and text[at - 1].is_digit())
+
+    // A word that runs into a stray byte may have been misread, but then this block starts again.
+    invariant are_cards(line, min(at, size), cards[first..]) or not is_clean(line, at, at + 8)
+
     block = text[at..][..padding]
     in_text = u64.max_value() >> max(at + 64 - size, 0)
     digits = masks.bitmask_x64(k => block[k] -% '0' < 10) & in_text
     spaces = masks.bitmask_x64(k => block[k] == ' ') & in_text
+    proof masks_fit_the_line(line, at, block, digits, spaces, in_text)
     if digits | spaces != in_text and has_stray(block[..min(size - at, 64)]) {
       cards.truncate(first)
       return read_slowly(text[..size], edit cards)
     }
 
+    prove is_clean(line, 0, at + 64)
     var starts = digits & ~((digits <<% 1) | follows_digit)
+    proof starts_are_found(line, at, digits, follows_digit)
     follows_digit = digits >> 63
+    spec var done = at
+    spec end = min(at + 64, size)
     while starts != 0 {
+      invariant at <= done <= end
+        and are_starts(line, at, done, starts)
+        and earlier.is_prefix_of(cards)
+      invariant are_cards(line, done, cards[first..])
+        or (starts == 0 and not is_clean(line, at + 64, at + 72))
+
       start = starts.trailing_zeros()
+      proof next_start_is_taken(line, at, done, starts)
       starts &= starts - 1
       card = short_number(block.load_le64(start))
+      prove block.load_le64(start) == text.load_le64(at + start)
+      proof short_word_is_read(text, size, at + start, at + 64, card)
+      proof next_word_is_read(line, done, at + start, cards[first..])
+      spec done = at + start + 1
       if card != 0 {
         cards.push(card)
       } else {
         word = text[at + start..size].words().first() else panic("a digit starts a word")
+        prove word == word_at(line, at + start)
         cards.push(parse_card(word) else return false)
       }
     }
+
+    proof no_starts_are_left(line, at, done)
+    at += 64
   }
 
   true
@@ -54,22 +88,45 @@ inline fn has_stray(bytes: [u8]) -> Bool {
 // Returns the number that 8 bytes start with, or 0 if they're all digits. A digit has its bit 4
 // set, and no space does.
 inline fn short_number(bytes: u64) -> u32 {
+  claim is_short_number(bytes, result)
+
   size_in_bits = (~bytes & (0x10 * each_byte)).trailing_zeros() - 4
+  proof digits_are_measured(bytes)
   if size_in_bits > 56 { return 0 }
 
   // With the last digit in the top byte, neighbors are joined into 2, 4 and then 8 digits.
   ones = (bytes <<% ((64 - size_in_bits) & 63)) & (0x0f * each_byte)
   hundreds = ((ones *% (10 * 256 + 1)) >> 8) & 0x00ff_00ff_00ff_00ff
   myriads = ((hundreds *% (100 * 65_536 + 1)) >> 16) & 0x0000_ffff_0000_ffff
-  u32((myriads *% ((10_000 << 32) + 1)) >> 32)
+  number = u32((myriads *% ((10_000 << 32) + 1)) >> 32)
+  proof digits_are_joined(bytes, size_in_bits / 8, ones, hundreds, myriads, number)
+  number
 }
 
 fn read_slowly(text: [u8], edit cards: List<u32>) -> Bool {
-  for word in text.words() { cards.push(parse_card(word) else return false) }
+  claim (old cards).is_prefix_of(cards)
+  claim is_read_from(numbers_in(text), cards[old cards.size..], result)
+
+  spec (earlier, words) = (cards, text.word_list())
+  for word in text.words() {
+    spec done = cards.size - earlier.size
+
+    invariant 0 <= done <= words.size and _rest.remaining() == words[done..]
+    invariant cards == earlier + numbers_in(text)[..done]
+    invariant every i in 0..done { numbers_in(text)[i] >= 1 }
+
+    prove numbers_in(text)[done] == card_in(word)
+    cards.push(parse_card(word) else return false)
+  }
+
   true
 }
 
-fn parse_card(word: [u8]) -> Card? { Card.of(try word.parse_digits(10)) }
+fn parse_card(word: [u8]) -> Card? {
+  claim (result else 0) == card_in(word)
+
+  Card.of(try word.parse_digits(10))
+}
 
 // Each number below 10,000 as four digits, with the first in the lowest byte.
 const four_digits: List<u32> = List.filled_by(10_000, number => {
@@ -108,7 +165,6 @@ pub fn Page.clear(edit self) { @size = 0 }
 
 // Adds cards from a deck of this size, with a space after each.
 pub fn Page.add(edit self, cards: [u32], deck_size: DeckSize) {
-  claim never panics
   proved require every card in cards { 1 <= card <= deck_size }
   claim @text() == old @text() + spelled(cards)
 

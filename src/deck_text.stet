@@ -60,7 +60,7 @@ pub fn Lines.read(take text: List<u8>) -> Lines {
 }
 
 inline fn Lines.add(edit self, text: [u8], size: Size, edit scratch: List<u32>) {
-  proved require @mistake is none
+  proved require @mistake is none and size + card_text.padding <= text.size and text[size] == '\n'
 
   edit items = @weaves.items
   first = items.size

@@ -7,3 +7,63 @@ pub proof fn spelling_joins(front: [u32], back: [u32]) {
 
   if back.size > 0 { spelling_joins(front, back[..back.size - 1]) }
 }
+
+pub spec fn starts_word(line: [u8], at: Int) -> Bool {
+  0 <= at < line.size and not line[at].is_space() and (at == 0 or line[at - 1].is_space())
+}
+
+pub spec fn word_at(line: [u8], at: Int) -> [u8] {
+  if 0 <= at <= line.size { line[at..line.word_end(at)] } else { [] }
+}
+
+// The numbers of the words that start before `end`.
+pub spec fn numbers_before(line: [u8], end: Int) -> List<u32> {
+  if end <= 0 { return [] }
+
+  earlier = numbers_before(line, end - 1)
+  if starts_word(line, end - 1) { earlier + [card_in(word_at(line, end - 1))] } else { earlier }
+}
+
+pub proof fn no_words_start(line: [u8], from: Int, to: Int) {
+  require 0 <= from <= to, every at in from..to { not starts_word(line, at) }
+  decreases to
+  claim numbers_before(line, to) == numbers_before(line, from)
+
+  if from < to { no_words_start(line, from, to - 1) }
+}
+
+pub proof fn earlier_numbers_come_first(line: [u8], from: Int, to: Int) {
+  require 0 <= from <= to
+  decreases to
+  claim numbers_before(line, from).is_prefix_of(numbers_before(line, to))
+
+  if from < to { earlier_numbers_come_first(line, from, to - 1) }
+}
+
+pub proof fn first_word(line: [u8], start: Int, end: Int) {
+  require 0 <= start < end <= line.size, end == line.size or line[end].is_space()
+  require every at in 0..end { line[at].is_space() == (at < start) }
+  claim line.word_list() == [line[start..end]] + line[end..].word_list()
+  claim numbers_in(line) == [card_in(line[start..end])] + numbers_in(line[end..])
+
+  prove line.word_start(0) == start
+  prove line.word_end(start + 1) == end
+}
+
+pub proof fn words_are_found_by_their_starts(line: [u8], from: Int) {
+  require 0 <= from <= line.size, from == 0 or from == line.size or line[from].is_space()
+  decreases line.size - from
+  claim numbers_before(line, line.size) == numbers_before(line, from) + numbers_in(line[from..])
+
+  start = line.word_start(from)
+  no_words_start(line, from, start)
+  if start < line.size {
+    end = line.word_end(start)
+    first_word(line[from..], start - from, end - from)
+    prove starts_word(line, start)
+    no_words_start(line, start + 1, end)
+    words_are_found_by_their_starts(line, end)
+  } else {
+    prove line[from..].word_start(0) == line.size - from
+  }
+}

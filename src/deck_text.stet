@@ -3,7 +3,8 @@
 import ./card_text { Page }
 import ./deck { Card, Deck, DeckSize, is_whole }
 import ./long_split { Gatherer, Piece, Splitter }
-import ./rising { Weave, Weaves, all_moves }
+import ./rising { Weave, Weaves, all_moves, are_weaves_of }
+import ./spelling { decks_in, is_read_from, numbers_in }
 
 // The sizes that a file's decks may have. Only this can show that a deck has lost its highest card,
 // since what's left is a whole deck that's one smaller.
@@ -37,20 +38,37 @@ pub type Lines {
   pub readonly weaves: Weaves = Weaves {},
   deck_lines: List<Size> = [],
   count: Size = 0,
-  mistake: Mistake? = none,
+  pub readonly mistake: Mistake? = none,
   pub readonly contents: ProofOnly<List<Weave>> = proof_only([]),
 }
   claim @weaves.holds(@contents) and @deck_lines.size == @contents.size
   claim @mistake is not none or @weaves.items == all_moves(@contents)
 
 pub fn Lines.read(take text: List<u8>) -> Lines {
+  spec decks = decks_in(old text)
+  claim (result.mistake is none) == every cards in decks { is_whole(cards) }
+  claim if result.mistake is none { are_weaves_of(result.contents, decks) }
+
+  spec given = text
+  spec var done = List<List<u32>>()
   size = text.size
   text.grow_by(card_text.padding, '\n')
 
   var lines = Lines {}, scratch = List<u32>(), at = 0
   lines.weaves.items.reserve_exact(size / 2 + 1)
   while at < size and lines.mistake is none {
+    invariant 0 <= at <= size + 1 and decks_in(given) == done + decks_in(given[min(at, size)..])
+    invariant if lines.mistake is none {
+      are_weaves_of(lines.contents, done)
+    } else {
+      done.last() is some(cards) and not is_whole(cards)
+    }
+
     line_size = text[at..].find_or_end('\n')
+    prove line_size == given[at..].find_or_end('\n')
+      and text[at..][..line_size] == given[at..][..line_size]
+    spec cards = numbers_in(given[at..][..line_size])
+    spec done = if cards.is_empty() { done } else { done + [cards] }
     lines.count += 1
     lines.add(text[at..], line_size, edit scratch)
     at += line_size + 1
@@ -61,6 +79,14 @@ pub fn Lines.read(take text: List<u8>) -> Lines {
 
 inline fn Lines.add(edit self, text: [u8], size: Size, edit scratch: List<u32>) {
   proved require @mistake is none and size + card_text.padding <= text.size and text[size] == '\n'
+
+  spec cards = numbers_in(text[..size])
+  claim (@mistake is none) == (cards.is_empty() or is_whole(cards))
+  claim if @mistake is none and not cards.is_empty() {
+    @contents.last() is some(added) and added.is_of(cards) and @contents == old @contents + [added]
+  } else {
+    @contents == old @contents
+  }
 
   edit items = @weaves.items
   first = items.size
@@ -76,9 +102,11 @@ inline fn Lines.add(edit self, text: [u8], size: Size, edit scratch: List<u32>) 
 }
 
 // The cards in a part of one long line, as far as the first word that isn't a card.
-pub type LinePart { cards: Piece, has_bad_word: Bool }
+pub type LinePart { pub readonly cards: Piece, pub readonly has_bad_word: Bool }
 
 pub fn LinePart.read(take text: List<u8>) -> LinePart {
+  claim is_read_from(numbers_in(old text), result.cards.cards, not result.has_bad_word)
+
   size = text.size
   text.grow_by(card_text.padding, '\n')
 
@@ -107,6 +135,7 @@ pub fn Checker.accept(edit self, lines: Lines) fails BadLine {
 
 pub fn Checker.accept_part(self, take part: LinePart, edit line: Gatherer) fails BadLine {
   claim line.gathered() == old line.gathered() + old part.cards.cards
+  claim fails == old part.has_bad_word
 
   line.add(take part.cards)
   if part.has_bad_word { fail @bad_line(1, :not_a_card(line.size + 1)) }

@@ -30,6 +30,10 @@ pub spec fn Weave.is_of(self, cards: [u32]) -> Bool {
   is_whole(cards) and @outline.describes(cards) and @moves == moves_of(cards)
 }
 
+pub spec fn are_weaves_of(weaves: [Weave], decks: [List<u32>]) -> Bool {
+  weaves.size == decks.size and every i, weave in weaves { weave.is_of(decks[i]) }
+}
+
 // Several decks, whose moves or cards lie one after another in `items`.
 pub data Weaves { outlines: List<Outline> = [], items: List<u32> = [] }
 

@@ -32,3 +32,61 @@ pub spec fn is_read_from(numbers: [u32], cards: [u32], is_good: Bool) -> Bool {
     and (every card in cards { card >= 1 })
     and if is_good { cards.size == numbers.size } else { numbers.get(cards.size) == 0 }
 }
+
+// The numbers on each line that isn't blank.
+pub spec fn decks_in(text: [u8]) -> List<List<u32>> {
+  decreases text.size
+
+  end = text.find_or_end('\n')
+  later = if end < text.size { decks_in(text[end + 1..]) } else { [] }
+  if numbers_in(text[..end]).is_empty() { later } else { [numbers_in(text[..end])] + later }
+}
+
+// A line can be read in parts, if it's cut after spaces.
+pub proof fn a_line_can_be_cut(front: [u8], back: [u8]) {
+  require front.is_empty()
+    or back.is_empty()
+    or front[front.size - 1].is_space()
+    or back[0].is_space()
+  decreases front.size
+  claim numbers_in(front + back) == numbers_in(front) + numbers_in(back)
+
+  start = front.word_start(0)
+  if start == front.size {
+    spaces_are_skipped(front, back)
+  } else {
+    end = front.word_end(start)
+    first_word(front, start, end)
+    first_word(front + back, start, end)
+    prove (front + back)[end..] == front[end..] + back
+      and (front + back)[start..end] == front[start..end]
+    a_line_can_be_cut(front[end..], back)
+  }
+}
+
+// So can a text, if it's cut after lines' ends.
+pub proof fn a_text_can_be_cut(front: [u8], back: [u8]) {
+  require front.is_empty() or front[front.size - 1] == '\n'
+  decreases front.size
+  claim decks_in(front + back) == decks_in(front) + decks_in(back)
+
+  if front.size > 0 {
+    end = front.find_or_end('\n')
+    prove end < front.size and (front + back).find_or_end('\n') == end
+    prove (front + back)[..end] == front[..end]
+      and (front + back)[end + 1..] == front[end + 1..] + back
+    a_text_can_be_cut(front[end + 1..], back)
+  }
+}
+
+pub proof fn written_decks_read_back(decks: [List<u32>]) {
+  require every cards in decks { cards.size > 0 }
+  decreases decks.size
+  claim decks_in(text_of(decks)) == decks
+
+  if decks.last() is some(last) {
+    written_decks_read_back(decks[..decks.size - 1])
+    a_written_line_reads_back(last)
+    a_text_can_be_cut(text_of(decks[..decks.size - 1]), ended(spelled(last)))
+  }
+}

@@ -67,3 +67,55 @@ pub proof fn words_are_found_by_their_starts(line: [u8], from: Int) {
     prove line[from..].word_start(0) == line.size - from
   }
 }
+
+proof fn spaces_are_skipped(spaces: [u8], line: [u8]) {
+  require every byte in spaces { byte.is_space() }
+  claim numbers_in(spaces).is_empty() and numbers_in(spaces + line) == numbers_in(line)
+
+  (start, joined) = (line.word_start(0), spaces + line)
+  prove spaces.word_start(0) == spaces.size
+  if start < line.size {
+    end = line.word_end(start)
+    first_word(line, start, end)
+    first_word(joined, spaces.size + start, spaces.size + end)
+    prove joined[spaces.size + start..spaces.size + end] == line[start..end]
+    prove joined[spaces.size + end..] == line[end..]
+  } else {
+    prove joined.word_start(0) == joined.size
+  }
+}
+
+proof fn a_written_card_reads_back(card: u32) {
+  claim numbers_in(decimal(card)) == [card] and not decimal(card).has('\n')
+
+  number_reads_back(card, 0)
+  prove every byte in decimal(card) { byte.is_digit() }
+  first_word(decimal(card), 0, decimal(card).size)
+}
+
+proof fn written_cards_read_back(cards: [u32]) {
+  decreases cards.size
+  claim numbers_in(spelled(cards)) == cards and not spelled(cards).has('\n')
+
+  if cards.last() is some(last) {
+    earlier = spelled(cards[..cards.size - 1])
+    written_cards_read_back(cards[..cards.size - 1])
+    a_written_card_reads_back(last)
+    a_line_can_be_cut(earlier, decimal(last))
+    a_line_can_be_cut(earlier + decimal(last), [' '])
+    spaces_are_skipped([' '], [])
+  }
+}
+
+proof fn a_written_line_reads_back(cards: [u32]) {
+  require cards.size > 0
+  claim decks_in(ended(spelled(cards))) == [cards]
+
+  line = spelled(cards)[..spelled(cards).size - 1]
+  written_cards_read_back(cards)
+  a_line_can_be_cut(line, [' '])
+  spaces_are_skipped([' '], [])
+  prove line + [' '] == spelled(cards)
+  prove ended(spelled(cards)).find_or_end('\n') == line.size
+  prove ended(spelled(cards))[..line.size] == line
+}

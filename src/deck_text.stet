@@ -10,6 +10,14 @@ import ./spelling { decks_in, is_read_from, numbers_in }
 // since what's left is a whole deck that's one smaller.
 pub type SizeRule = exactly(DeckSize) | like_the_first | mixed
 
+pub spec fn SizeRule.allows(self, size: Int, first_size: Int) -> Bool {
+  match self {
+    :exactly(expected) => size == expected
+    :like_the_first => size == first_size
+    :mixed => true
+  }
+}
+
 pub type Mistake =
   | not_a_card(position: Int)
   | flawed(deck.Flaw)
@@ -123,12 +131,35 @@ fn flaw_of(take cards: List<Card>) -> deck.Flaw {
 }
 
 // Follows a file's lines in order, to number them and to compare the decks' sizes.
-pub type Checker { rule: SizeRule, first_size: DeckSize? = none, line_count: Size = 0 }
+pub type Checker {
+  pub readonly rule: SizeRule,
+  pub readonly first_size: DeckSize? = none,
+  line_count: Size = 0,
+}
+  claim every method {
+    @rule == old @rule and (old @first_size is none or @first_size == old @first_size)
+  }
 
 pub fn Checker.new(rule: SizeRule) -> Checker { Checker { rule } }
 
 pub fn Checker.accept(edit self, lines: Lines) fails BadLine {
-  for i, outline in lines.weaves.outlines { @accept_size(outline.size, lines.deck_lines[i]) }
+  spec outlines = lines.weaves.outlines
+  spec first = old @first_size else outlines.first()?.size
+  claim succeeds
+    == (lines.mistake is none
+      and every outline in outlines { @rule.allows(outline.size, first else 0) })
+  claim if succeeds { @first_size == first }
+
+  spec before = self
+  spec first_size = @first_size else outlines.first()?.size
+  for i, outline in lines.weaves.outlines {
+    invariant @rule == before.rule
+      and @first_size == if i == 0 { before.first_size } else { first_size }
+    invariant every k in 0..i { @rule.allows(outlines[k].size, first_size else 0) }
+
+    @accept_size(outline.size, lines.deck_lines[i])
+  }
+
   if lines.mistake is some(mistake) { fail @bad_line(lines.count, mistake) }
   @line_count += lines.count
 }
@@ -144,15 +175,15 @@ pub fn Checker.accept_part(self, take part: LinePart, edit line: Gatherer) fails
 // Ends a line that came in parts. Returns none if it was blank.
 pub fn Checker.accept_long(edit self, take line: Gatherer) -> Splitter? fails BadLine {
   spec cards = old line.gathered()
+  spec first = old @first_size else cards.size
+  claim succeeds == (cards.is_empty() or (is_whole(cards) and @rule.allows(cards.size, first)))
   claim if succeeds {
     if result is some(splitter) {
-      splitter.cards == cards and is_whole(cards)
+      splitter.cards == cards and splitter.given.is_empty() and @first_size == first
     } else {
-      cards.is_empty()
+      cards.is_empty() and @first_size == old @first_size
     }
   }
-
-  claim if is_whole(cards) and (old self).size_mistake(cards.size) is none { succeeds }
 
   if line.size == 0 {
     @line_count += 1

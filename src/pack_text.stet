@@ -71,22 +71,36 @@ fn pack_long(take splitter: Splitter, edit packer: Packer) {
   )
 }
 
-// `pending` has been read, and not yet handed out.
+// `pending` has been read, and not yet handed out. The rest of what was `received` has been.
 type Input<S> {
   source: S,
   long_line: Size,
   pending: List<u8> = [],
   has_ended: Bool = false,
   is_in_long_line: Bool = false,
+  received: ProofOnly<List<u8>> = proof_only([]),
+  handed_out: ProofOnly<List<u8>> = proof_only([]),
 }
+  claim @received == @handed_out + @pending
+
+// Whether all of the text has been handed out.
+spec fn Input.is_drained<S>(self) -> Bool { @has_ended and @pending.is_empty() }
 
 fn Input.drop_byte_order_mark<S, E>(edit self, next: fn(edit S) -> List<u8>? fails E) fails E {
   while @pending.size < byte_order_mark.size and @read_more(next) {}
-  if @pending.starts_with(byte_order_mark) { @pending.remove_range(0, byte_order_mark.size) }
+  if @pending.starts_with(byte_order_mark) { _ = @take_front(byte_order_mark.size) }
 }
 
 // Returns some whole lines, or none at a long line or the end of the text.
 fn Input.next_lines<S, E>(edit self, next: fn(edit S) -> List<u8>? fails E) -> List<u8>? fails E {
+  claim if succeeds {
+    if result is some(lines) {
+      @handed_out == old @handed_out + lines and (lines.last() == '\n' or @is_drained())
+    } else {
+      @handed_out == old @handed_out and (@is_in_long_line or @is_drained())
+    }
+  }
+
   var searched = 0
   loop {
     if @pending[searched..].find_last('\n') is some(at) { return @take_front(searched + at + 1) }
@@ -94,7 +108,7 @@ fn Input.next_lines<S, E>(edit self, next: fn(edit S) -> List<u8>? fails E) -> L
     @is_in_long_line = searched > @long_line
     if @is_in_long_line { return none }
     if not @read_more(next) {
-      return if searched > 0 { @pending.take() } else { none }
+      return if searched > 0 { @take_front(searched) } else { none }
     }
   }
 }
@@ -102,8 +116,26 @@ fn Input.next_lines<S, E>(edit self, next: fn(edit S) -> List<u8>? fails E) -> L
 // Returns some whole words of the long line, or none after its end.
 fn Input.next_line_part<S, E>(edit self, next: fn(edit S) -> List<u8>? fails E) -> List<u8>?
     fails E {
+  claim if succeeds {
+    if result is some(part) {
+      @handed_out == old @handed_out + part
+        and ((part.last() is some(last) and last.is_space()) or @is_drained())
+        and (@is_in_long_line or part.last() == '\n' or @is_drained())
+        and every at in 0..part.size {
+          part[at] != '\n' or (at == part.size - 1 and not @is_in_long_line)
+        }
+    } else {
+      @handed_out == old @handed_out and not old @is_in_long_line
+    }
+  }
+
+  spec handed_out = @handed_out
+  spec was_in_long_line = @is_in_long_line
   var searched = 0
   while @is_in_long_line {
+    invariant @handed_out == handed_out and @is_in_long_line == was_in_long_line
+    invariant 0 <= searched <= @pending.size and every at in 0..searched { @pending[at] != '\n' }
+
     fresh = @pending[searched..]
     if fresh.find('\n') is some(at) {
       @is_in_long_line = false
@@ -116,7 +148,7 @@ fn Input.next_line_part<S, E>(edit self, next: fn(edit S) -> List<u8>? fails E) 
 
     searched = @pending.size
     @is_in_long_line = @read_more(next)
-    if not @is_in_long_line { return @pending.take() }
+    if not @is_in_long_line { return @take_front(searched) }
   }
 
   none
@@ -126,6 +158,7 @@ fn Input.read_more<S, E>(edit self, next: fn(edit S) -> List<u8>? fails E) -> Bo
   if not @has_ended and next(edit @source) is some(bytes) {
     @pending.reserve(bytes.size + card_text.padding)
     @pending.extend(bytes)
+    @received = proof_only(@received + bytes)
   } else {
     @has_ended = true
   }
@@ -134,6 +167,7 @@ fn Input.read_more<S, E>(edit self, next: fn(edit S) -> List<u8>? fails E) -> Bo
 }
 
 fn Input.take_front<S>(edit self, size: Size) -> List<u8> {
+  @handed_out = proof_only(@handed_out + @pending[..min(size, @pending.size)])
   rest = @pending.split_off(size)
   replace(edit @pending, rest)
 }

@@ -141,10 +141,13 @@ pub type CardPart { outline: Outline, pub readonly cards: List<u32>, pub readonl
   claim @cards.size > 0 and every card in @cards { 1 <= card <= @outline.size }
 
 pub fn CardPart.next(edit merger: Merger) -> CardPart? {
+  claim merger.moves == old merger.moves and (result is none) == old merger.is_done()
   claim if result is some(part) {
     merger.dealt == old merger.dealt + part.cards and part.is_last == merger.is_done()
   } else {
-    merges_to(merger.moves, merger.dealt) and is_whole(merger.dealt)
+    merger.dealt == old merger.dealt
+      and merges_to(merger.moves, merger.dealt)
+      and is_whole(merger.dealt)
   }
 
   cards = try merger.next()

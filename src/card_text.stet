@@ -9,6 +9,7 @@ import ./deck { Card, DeckSize }
 import ./spelling {
   card_in, ended, is_read_from, numbers_before, numbers_in, spelled, starts_word, word_at,
 }
+import ./word_bits { lowest_bit_is_cleared }
 
 // `read` looks this far past the end of what it's asked to read.
 pub const padding = 72

@@ -2,6 +2,8 @@
 
 import random { Rng }
 import ./deck { Card, Deck, DeckSize }
+import ./riffles { are_hands, bottoms, is_riffled, source }
+import ./sequences { sequence_count }
 
 // After each card, a dealer changes hands only if all of this many tossed coins come up heads, so
 // the cards fall in clumps of 2, 4 or 8 on average. With one coin, every way to cut and interleave
@@ -12,7 +14,14 @@ pub table Dealer | coins: Int {
   lazy           | 3
 }
 
-pub fn new_deck(size: DeckSize) -> Deck { as_deck(List.filled_by(size, i => Card(i + 1))) }
+pub fn new_deck(size: DeckSize) -> Deck {
+  claim result.cards.size == size and every at, card in result.cards { card == at + 1 }
+  claim sequence_count(result.cards) == 1
+
+  deck = as_deck(List.filled_by(size, i => Card(i + 1)))
+  proof riffles.a_new_deck_is_one_sequence(deck.cards, size)
+  deck
+}
 
 // Every order is as likely as any other.
 pub fn random_deck(size: DeckSize, edit rng: Rng) -> Deck {
@@ -21,26 +30,69 @@ pub fn random_deck(size: DeckSize, edit rng: Rng) -> Deck {
   as_deck(cards)
 }
 
+pub fn Dealer.riffled_deck(self, size: DeckSize, riffle_count: Size, edit rng: Rng) -> Deck {
+  claim result.cards.size == size and sequence_count(result.cards) <= Int(2).power(riffle_count)
+
+  var deck = new_deck(size)
+  for done in 0..riffle_count {
+    invariant deck.cards.size == size and sequence_count(deck.cards) <= Int(2).power(done)
+
+    deck = @riffle(deck, edit rng)
+  }
+
+  deck
+}
+
 // The hand that each position draws from is chosen first, and the cut follows from that.
 pub fn Dealer.riffle(self, deck: Deck, edit rng: Rng) -> Deck {
+  claim result.cards.size == deck.cards.size
+  claim sequence_count(result.cards) <= 2 * sequence_count(deck.cards)
+
   hands = @choose_hands(deck.size(), edit rng)
+  riffled = interleave(deck, hands)
+  proof riffles.a_riffle_at_most_doubles_the_sequences(deck.cards, hands, riffled.cards)
+  riffled
+}
+
+pub fn interleave(deck: Deck, hands: [u64]) -> Deck {
+  proved require are_hands(hands, deck.cards.size)
+  claim is_riffled(deck.cards, hands, result.cards)
+
+  spec size = deck.cards.size
+  proof riffles.hands_are_counted(hands, size)
   var next_top = 0, next_bottom = deck.size() - hands.sum(word => word.count_ones())
-  as_deck(List.filled_by(deck.size(), position => {
+  spec cut = next_bottom
+  var cards = List.filled(deck.size(), Card(1))
+  for position, edit card in cards {
+    invariant next_top == position - bottoms(hands, position)
+      and next_bottom == cut + bottoms(hands, position)
+    invariant every at in 0..position { deck.cards.get(source(hands, size, at)) == cards[at] }
+
     // The hand can't be predicted, so this uses arithmetic in place of a branch.
     from_bottom = Int((hands[position / 64] >> (position % 64)) & 1)
+    prove from_bottom == Int(riffles.is_bottom(hands, position))
     card = deck.cards[next_top + from_bottom * (next_bottom - next_top)]
     next_top += 1 - from_bottom
     next_bottom += from_bottom
-    card
-  }))
+  }
+
+  as_deck(cards)
 }
 
 // Returns a bit for each position, which is 1 if it draws from the bottom part of the cut.
 pub fn Dealer.choose_hands(self, size: DeckSize, edit rng: Rng) -> List<u64> {
+  claim are_hands(result, size)
+
   var hands = List<u64>(), last_hand = rng.next() & 1
-  for first in 0..size by 64 {
+  for index in 0..size.ceil_div(64) {
+    invariant hands.size == index
+      and every i in 0..index { hands[i] & ~riffles.in_deck(size, i) == 0 }
+
     word = @next_hands(edit last_hand, edit rng)
-    hands.push(word & (u64.max_value() >> max(first + 64 - size, 0)))
+    in_deck = u64.max_value() >> max(64 * index + 64 - size, 0)
+    prove in_deck == riffles.in_deck(size, index)
+    prove (word & in_deck) & ~in_deck == 0 by bits
+    hands.push(word & in_deck)
   }
 
   hands

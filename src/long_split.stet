@@ -11,6 +11,7 @@ import ./deck { Card, is_whole }
 import ./narrow_list { NarrowList, is_highest, joined, popped }
 import ./rising { Outline, lookahead }
 import ./sequences { all_below, label_of, labels_of, moves_of, place }
+import ./word_bits { ones, ones_are_counted }
 
 // Among 64 consecutive cards, those that have turned up, and those that start a sequence.
 data Marks { seen: u64 = 0, starts: u64 = 0 }

@@ -23,11 +23,7 @@ pub fn Batch.deal<E>(self, shuffle: Shuffle, visit: fn(Deck) fails E) {
     var rng = random.stream(@seed, index)
     match shuffle {
       :random => visit(dealers.random_deck(@deck_size, edit rng))
-      :riffled(dealer, riffles) => {
-        var deck = dealers.new_deck(@deck_size)
-        for _ in 0..riffles { deck = dealer.riffle(deck, edit rng) }
-        visit(deck)
-      }
+      :riffled(dealer, riffles) => visit(dealer.riffled_deck(@deck_size, riffles, edit rng))
     }
   }
 }

@@ -86,14 +86,6 @@ proof fn starts_are_found(line: [u8], at: Int, digits: u64, follows_digit: u64) 
   }
 }
 
-proof fn lowest_bit_is_cleared(starts: u64, k: Int) {
-  require starts != 0, 0 <= k < 64
-
-  lowest = starts.trailing_zeros()
-  claim lowest < 64 and has_bit(starts, lowest) and (k >= lowest or not has_bit(starts, k)) by bits
-  claim has_bit(starts & (starts - 1), k) == (k > lowest and has_bit(starts, k)) by bits
-}
-
 proof fn next_start_is_taken(line: [u8], at: Int, done: Int, starts: u64) {
   require starts != 0, 0 <= at <= done, are_starts(line, at, done, starts)
 

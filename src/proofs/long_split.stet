@@ -69,28 +69,6 @@ proof fn card_is_marked(before: [Marks], after: [Marks], cards: [u32], card: u32
   }
 }
 
-// How many of a word's lowest `count` bits are set.
-spec fn ones(word: u64, count: Int) -> Int {
-  if count <= 0 { 0 } else { ones(word, count - 1) + Int(has_bit(word, count - 1)) }
-}
-
-proof fn one_more_bit(word: u64) {
-  claim word.count_ones() == (word <<% 1).count_ones() + Int(has_bit(word, 63)) by bits
-}
-
-proof fn ones_are_counted(word: u64, count: Int) {
-  require 1 <= count <= 64
-  decreases count
-  claim (word <<% (64 - count)).count_ones() == ones(word, count)
-
-  one_more_bit(word <<% (64 - count))
-  prove has_bit(word <<% (64 - count), 63) == has_bit(word, count - 1) by bits
-  if count > 1 {
-    prove (word <<% (64 - count)) <<% 1 == word <<% (65 - count) by bits
-    ones_are_counted(word, count - 1)
-  }
-}
-
 spec fn seen_below(cards: [u32], limit: Int) -> Int {
   if limit <= 0 {
     0

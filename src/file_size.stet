@@ -7,6 +7,7 @@
 
 import leb128
 import math
+import ./costs
 import ./deck { DeckSize }
 import ./envelope
 
@@ -90,11 +91,7 @@ pub fn BitTotal.add_total(edit self, other: BitTotal) { @add(other.sum) }
 
 // Returns the size of a file whose decks have that total, or none if it's too close to call.
 pub fn Prices.file_size(self, total: BitTotal, deck_count: Int) -> Size? {
-  card_count = @size * deck_count
-  first_size_bits = 8.0 + 5.0 + F64(u64(@size).bit_width() - 1)
-  same_size_bits = (1.0 + 1.0 / F64(255)).log2()
-  bits = first_size_bits + F64(deck_count - 1) * same_size_bits + total.sum
-
+  (card_count, bits) = (@size * deck_count, @stream_bits(total, deck_count))
   doubt = F64(deck_count) * doubt_per_deck(@size)
   stream_size = ((bits - doubt) / 8.0).ceil()
   if stream_size != ((bits + doubt) / 8.0).ceil() { return none }
@@ -104,15 +101,27 @@ pub fn Prices.file_size(self, total: BitTotal, deck_count: Int) -> Size? {
   Size.of(envelope.overhead + count_bytes.size + try stream_size.to_int())
 }
 
-// How many bits a deck's true cost may be from its price.
-//
-// The coder's interval is at least 2^56 wide. So rounding moves a choice's width, or a repeat's, by
-// at most n in 2^56, and the kth switch's by n^2 / k. Those add up to under n^2 (ln n + 4), and the
-// deck's size adds under 2^17. Each part in 2^56 is under 2^-55 bits. The floats are about
-// n log2(n) at most, and this allows them 256 times their precision.
+// Adds what the decks' sizes take.
+fn Prices.stream_bits(self, total: BitTotal, deck_count: Int) -> F64 {
+  first_size_bits = 8.0 + 5.0 + F64(u64(@size).bit_width() - 1)
+  same_size_bits = (1.0 + 1.0 / F64(255)).log2()
+  first_size_bits + F64(deck_count - 1) * same_size_bits + total.sum
+}
+
+// A part is a factor of 1 + 2^-56, which is under 2^-56 / ln(2) bits.
+const bits_per_part = 1.45 / F64(1 << 56)
+
+// How many bits a deck's true cost may be from its price. The floats are about n log2(n) at most,
+// and this allows them 256 times their precision.
 fn doubt_per_deck(size: DeckSize) -> F64 {
   n = F64(size)
-  coder = (n * n * (n.ln() + 4.0) + F64(1 << 17)) / F64(1 << 55)
   floats = (n * n.log2() + 16.0) * 256.0 * F64.epsilon()
-  coder + floats
+  F64(rounding_parts(size)) * bits_per_part + floats
+}
+
+// `costs.a_deck_costs_its_price` proves that the coder's rounding is within this many parts.
+fn rounding_parts(size: DeckSize) -> i128 {
+  claim result == costs.most_rounding(size)
+
+  i128(size) * i128(size) * i128(u64(size).bit_width() + 3) + (1 << 17)
 }

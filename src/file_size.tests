@@ -1,6 +1,6 @@
 import ./deck { Card }
 import ./plain
-import ./samples { Recipe, in_order }
+import ./samples { Recipe, all_decks, in_order }
 
 fn size_from_counts(decks: [List<Card>]) -> Size? {
   prices = Prices.new(decks[0].size)
@@ -22,6 +22,36 @@ test "so it is for decks that are too large to have their prices listed" {
   for order in [cards.reversed(), cards[300..] + cards[..300], cards.sorted_by(card => card % 7)] {
     expect size_from_counts([order, cards]) == plain.pack([order, cards]).size
   }
+}
+
+// A size in bytes would hide an error of a few bits, so this compares the bits themselves.
+fn check_bits(decks: [List<Card>]) {
+  prices = Prices.new(decks[0].size)
+  var total = BitTotal.new()
+  for cards in decks { total.add(prices.bits(plain.counts(cards))) }
+  error = prices.stream_bits(total, decks.size) - plain.stream_bits(decks)
+  expect error.abs() <= F64(decks.size) * doubt_per_deck(decks[0].size)
+}
+
+test "the coder's true cost is within the doubt of the price" (recipe: Recipe) {
+  cards = recipe.deck().cards
+  check_bits([cards])
+  check_bits([cards, cards.reversed(), cards.sorted()])
+}
+
+test "so it is for every small deck" {
+  for deck in all_decks(each(1..=5)) { check_bits([deck.cards]) }
+}
+
+// A switch that comes after many repeats gains the most from rounding.
+test "so it is for large decks, whose first switches come late" {
+  cards = in_order(each(max_listed, max_listed + 1, 60_000))
+  late = cards.size - each(1, 2, 40, cards.size / 2)
+  check_bits([cards[..late - 1] + cards[late - 1..].reversed()])
+}
+
+test "the doubt is far under a byte, so that sizes seldom need packing" {
+  expect 200_000.0 * doubt_per_deck(52) < 0.0001 and doubt_per_deck(10_000_000) < 0.06
 }
 
 // A first deck of 16 cards takes 17 bits for its size.

@@ -97,7 +97,13 @@ fn Encoder.narrow(edit self, offset: u64, width: u64) {
   }
 }
 
-pub fn pack(decks: [List<Card>]) -> List<u8> {
+// The information in the decks' events, before it's rounded up to whole bytes.
+pub fn stream_bits(decks: [List<Card>]) -> F64 {
+  encoder = encode(decks)
+  F64(8 * encoder.output.size) - (F64(encoder.range) / F64(u64.max_value())).log2()
+}
+
+fn encode(decks: [List<Card>]) -> Encoder {
   var encoder = Encoder.new(), last_size = 0
   for cards in decks {
     encoder.put_flag(cards.size == last_size, 255, 256)
@@ -125,9 +131,13 @@ pub fn pack(decks: [List<Card>]) -> List<u8> {
     }
   }
 
+  encoder
+}
+
+pub fn pack(decks: [List<Card>]) -> List<u8> {
   var contents = List<u8>()
   leb128.put(edit contents, u64(decks.sum(cards => cards.size)))
-  contents.append(encoder.finish())
+  contents.append(encode(decks).finish())
   envelope.seal(contents)
 }
 

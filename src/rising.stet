@@ -151,6 +151,7 @@ pub fn merge(outline: Outline, edit items: [u32], edit scratch: List<u32>) {
     invariant are_last_dealt(last_dealt, labels, at)
 
     proof sequences.card_is_in_deck(labels, at)
+    prove last_dealt[item] + 1 == card_at(labels, at) <= max_cards
     item = deal(edit last_dealt[item])
   }
 

@@ -10,9 +10,16 @@ import math
 import ./costs
 import ./deck { DeckSize }
 import ./envelope
+import ./sequences
 
 // A repeat is a position that draws from the same rising sequence as the one before it.
 pub data Counts { sequence_count: Int, repeats: Int }
+
+// Whether these are the counts that set the price of this deck in a real file.
+pub spec fn Counts.describes(self, cards: [u32]) -> Bool {
+  @sequence_count == sequences.sequence_count(cards)
+    and @repeats == costs.repeats_in(sequences.moves_of(cards))
+}
 
 // What the decks of one size cost. Those of a small size have it worked out in advance.
 pub type Prices { size: DeckSize, by_sequences: List<SequencePrice>, by_repeats: List<F64> }

@@ -45,6 +45,32 @@ pub spec fn is_riffled(before: [u32], hands: [u64], after: [u32]) -> Bool {
     and every at in 0..after.size { before.get(source(hands, before.size, at)) == after[at] }
 }
 
+pub spec fn riffled(before: [u32], hands: [u64]) -> List<u32> {
+  opaque
+
+  claim is_riffled(before, hands, result) by {
+    prove every at in 0..before.size { 0 <= source(hands, before.size, at) < before.size } by {
+      each_hand_has_its_part(hands, before.size, at)
+    }
+  }
+
+  range_list(0, before.size).map(at => before.get(source(hands, before.size, at)) else 0)
+}
+
+// Whether the riffle takes the card at `from` to `to`.
+pub spec fn is_sent(hands: [u64], size: Int, from: Int, to: Int) -> Bool {
+  0 <= to < size and source(hands, size, to) == from
+}
+
+pub spec fn in_order(size: Int) -> List<u32> {
+  opaque
+
+  require 1 <= size < 1 << 32
+  claim result.size == size and every at in 0..size { result[at] == at + 1 }
+
+  range_list(0, size).map(at => u32.wrap(at + 1))
+}
+
 pub proof fn a_riffle_at_most_doubles_the_sequences(before: [u32], hands: [u64], after: [u32]) {
   require is_whole(before), is_whole(after), is_riffled(before, hands, after)
   claim sequence_count(after) <= 2 * sequence_count(before)

@@ -29,3 +29,11 @@ pub proof fn lowest_bit_is_cleared(word: u64, k: Int) {
   claim lowest < 64 and has_bit(word, lowest) and (k >= lowest or not has_bit(word, k)) by bits
   claim has_bit(word & (word - 1), k) == (k > lowest and has_bit(word, k)) by bits
 }
+
+pub proof fn clear_bits_add_nothing(word: u64, from: Int, to: Int) {
+  require 0 <= from <= to, every k in from..to { not has_bit(word, k) }
+  decreases to
+  claim ones(word, to) == ones(word, from)
+
+  if from < to { clear_bits_add_nothing(word, from, to - 1) }
+}

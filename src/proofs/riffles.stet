@@ -116,3 +116,37 @@ pub proof fn hands_are_counted(hands: [u64], size: Int) {
   words_are_counted(hands, hands.size)
   no_hands_are_past_the_deck(hands, size, 64 * hands.size)
 }
+
+pub proof fn a_new_deck_has_its_places(size: Int) {
+  require 1 <= size < 1 << 32
+  claim is_whole(in_order(size))
+  claim every at in 0..size { place(in_order(size), at + 1) == at } by {
+    sequences.place_is_position(in_order(size), at)
+  }
+}
+
+pub proof fn a_riffled_deck_is_whole(before: [u32], hands: [u64]) {
+  require is_whole(before)
+
+  after = riffled(before, hands)
+  claim is_whole(after)
+
+  prove every a in 0..after.size {
+    every b in 0..a { after[a] != after[b] }
+  } by {
+    each_hand_has_its_part(hands, before.size, a)
+    each_hand_has_its_part(hands, before.size, b)
+    each_hand_keeps_its_order(hands, before.size, b, a)
+  }
+}
+
+pub proof fn a_card_goes_where_it_is_sent(before: [u32], hands: [u64], card: Int, to: Int) {
+  require is_whole(before),
+    1 <= card <= before.size,
+    is_sent(hands, before.size, place(before, card), to)
+  claim place(riffled(before, hands), card) == to
+
+  a_riffled_deck_is_whole(before, hands)
+  sequences.card_has_a_place(before, card)
+  sequences.place_is_position(riffled(before, hands), to)
+}

@@ -20,7 +20,7 @@ pub proof fn labels_rise(cards: [u32], low: Int, high: Int) {
   if low < high { labels_rise(cards, low, high - 1) }
 }
 
-proof fn labels_come_back(labels: [u32]) {
+pub proof fn labels_come_back(labels: [u32]) {
   claim labels_from(moves_from(labels)) == labels
 
   prove every at in 0..labels.size { label_at(moves_from(labels), at) == labels[at] }

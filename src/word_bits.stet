@@ -2,6 +2,8 @@
 
 // How many of a word's lowest `count` bits are set.
 pub spec fn ones(word: u64, count: Int) -> Int {
+  claim 0 <= result <= max(count, 0)
+
   if count <= 0 { 0 } else { ones(word, count - 1) + Int(has_bit(word, count - 1)) }
 }
 

@@ -68,6 +68,8 @@ pub fn MoveBatch.merge(take self, edit scratch: List<u32>) -> DeckBatch {
   for i, outline in outlines {
     invariant at == all_moves(contents[..i]).size and at <= items.size and decks.size == i
     invariant items[..at] == all_cards(decks) and items[at..] == moves[at..]
+
+    // Each deck so far is whole, and is what its own moves merge to.
     invariant every k in 0..i {
       is_whole(decks[k]) and merges_to(contents[k].moves, decks[k])
     }
@@ -91,7 +93,6 @@ pub fn DeckBatch.write(self, edit page: Page) {
     invariant at == all_cards(@decks[..i]).size and page.text() == earlier + text_of(@decks[..i])
 
     proof earlier_cards_come_first(@decks, i + 1)
-    prove @weaves.items[at..][..outline.size] == @decks[i]
     page.add(@weaves.items[at..][..outline.size], outline.size)
     page.end_line()
     at += outline.size

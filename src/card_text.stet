@@ -39,22 +39,18 @@ pub simd fn read(text: [u8], size: Size, edit cards: List<u32>) -> Bool {
     in_text = u64.max_value() >> max(at + 64 - size, 0)
     digits = masks.bitmask_x64(k => block[k] -% '0' < 10) & in_text
     spaces = masks.bitmask_x64(k => block[k] == ' ') & in_text
-    proof masks_fit_the_line(line, at, block, digits, spaces, in_text)
     if digits | spaces != in_text and has_stray(block[..min(size - at, 64)]) {
       cards.truncate(first)
       return read_slowly(text[..size], edit cards)
     }
 
-    prove is_clean(line, 0, at + 64)
     var starts = digits & ~((digits <<% 1) | follows_digit)
     proof starts_are_found(line, at, digits, follows_digit)
     follows_digit = digits >> 63
     spec var done = at
-    spec end = min(at + 64, size)
     while starts != 0 {
-      invariant at <= done <= end
-        and are_starts(line, at, done, starts)
-        and earlier.is_prefix_of(cards)
+      // `starts` has the block's words that are still to be read.
+      invariant are_starts(line, at, done, starts)
       invariant are_cards(line, done, cards[first..])
         or (starts == 0 and not is_clean(line, at + 64, at + 72))
 
@@ -62,7 +58,6 @@ pub simd fn read(text: [u8], size: Size, edit cards: List<u32>) -> Bool {
       proof next_start_is_taken(line, at, done, starts)
       starts &= starts - 1
       card = short_number(block.load_le64(start))
-      prove block.load_le64(start) == text.load_le64(at + start)
       proof short_word_is_read(text, size, at + start, at + 64, card)
       proof next_word_is_read(line, done, at + start, cards[first..])
       spec done = at + start + 1
@@ -114,9 +109,7 @@ fn read_slowly(text: [u8], edit cards: List<u32>) -> Bool {
 
     invariant 0 <= done <= words.size and _rest.remaining() == words[done..]
     invariant cards == earlier + numbers_in(text)[..done]
-    invariant every i in 0..done { numbers_in(text)[i] >= 1 }
 
-    prove numbers_in(text)[done] == card_in(word)
     cards.push(parse_card(word) else return false)
   }
 
@@ -170,7 +163,6 @@ pub fn Page.add(edit self, cards: [u32], deck_size: DeckSize) {
   claim @text() == old @text() + spelled(cards)
 
   word_size = if deck_size < short_words.size { 4 } else { u64(deck_size).ilog10() + 2 }
-  proof words_fit(1, deck_size)
   @bytes.grow_to(@size + word_size * cards.size + max_word_size, 0)
   edit room = @bytes[@size..]
   var at = 0
@@ -185,9 +177,7 @@ pub fn Page.add(edit self, cards: [u32], deck_size: DeckSize) {
       at += Int(word >> 56)
     }
   } else {
-    for i, card in cards {
-      invariant 0 <= at <= word_size * i and room[..at] == spelled(cards[..i])
-
+    for card in cards {
       proof words_fit(card, deck_size)
       at += write_long(card, edit room[at..][..max_word_size])
     }

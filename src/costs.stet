@@ -85,9 +85,6 @@ pub proof fn a_deck_costs_its_price(earlier: [Weave], weave: Weave) {
   before = coding_of(earlier).interval
   sized = after_size(before, size, last_size_of(earlier))
   after = after_labels(sized.after_choice(count - 1, size), weave.moves, count).interval
-  prove (earlier + [weave])[..earlier.size] == earlier
-  prove after == coding_of(earlier + [weave]).interval
-  layout.size_is_inside(before, size, last_size_of(earlier), [])
   a_size_costs(before, size, last_size_of(earlier))
   labels_cost(sized, weave)
   parts = 4 * size + moves_rounding(size, size - 1, size - 1)

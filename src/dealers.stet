@@ -19,7 +19,6 @@ pub fn new_deck(size: DeckSize) -> Deck {
   claim sequence_count(result.cards) == 1
 
   deck = as_deck(List.filled_by(size, i => Card(i + 1)))
-  proof riffles.a_new_deck_is_one_sequence(deck.cards, size)
   deck
 }
 
@@ -70,7 +69,6 @@ pub fn interleave(deck: Deck, hands: [u64]) -> Deck {
 
     // The hand can't be predicted, so this uses arithmetic in place of a branch.
     from_bottom = Int((hands[position / 64] >> (position % 64)) & 1)
-    prove from_bottom == Int(riffles.is_bottom(hands, position))
     card = deck.cards[next_top + from_bottom * (next_bottom - next_top)]
     next_top += 1 - from_bottom
     next_bottom += from_bottom
@@ -85,12 +83,8 @@ pub fn Dealer.choose_hands(self, size: DeckSize, edit rng: Rng) -> List<u64> {
 
   var hands = List<u64>(), last_hand = rng.next() & 1
   for index in 0..size.ceil_div(64) {
-    invariant hands.size == index
-      and every i in 0..index { hands[i] & ~riffles.in_deck(size, i) == 0 }
-
     word = @next_hands(edit last_hand, edit rng)
     in_deck = u64.max_value() >> max(64 * index + 64 - size, 0)
-    prove in_deck == riffles.in_deck(size, index)
     prove (word & in_deck) & ~in_deck == 0 by bits
     hands.push(word & in_deck)
   }

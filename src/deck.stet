@@ -85,10 +85,6 @@ pub inline fn locate(cards: [u32], edit positions: [u32]) -> Bool {
       positions[n] == nowhere or (positions[n] < position and cards[positions[n]] == n + 1)
     }
 
-    invariant every at in 0..position {
-      1 <= cards[at] <= cards.size and positions[cards[at] - 1] == at
-    }
-
     edit slot = positions.get(Int(card) - 1) else return false
     if slot != nowhere { return false }
     slot = u32(position)

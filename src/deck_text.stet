@@ -73,8 +73,6 @@ pub fn Lines.read(take text: List<u8>) -> Lines {
     }
 
     line_size = text[at..].find_or_end('\n')
-    prove line_size == given[at..].find_or_end('\n')
-      and text[at..][..line_size] == given[at..][..line_size]
     spec cards = numbers_in(given[at..][..line_size])
     spec done = if cards.is_empty() { done } else { done + [cards] }
     lines.count += 1
@@ -155,7 +153,6 @@ pub fn Checker.accept(edit self, lines: Lines) fails BadLine {
   for i, outline in lines.weaves.outlines {
     invariant @rule == before.rule
       and @first_size == if i == 0 { before.first_size } else { first_size }
-    invariant every k in 0..i { @rule.allows(outlines[k].size, first_size else 0) }
 
     @accept_size(outline.size, lines.deck_lines[i])
   }

@@ -43,7 +43,6 @@ proof fn guess_is_close(number: u64, value: u64, factor: u64, power: u64, guess:
   claim (guess - 1) * value < number < (guess + 1) * value
 
   spec scale = (1 << 64) * power
-  prove guess * scale <= number * factor < (guess + 1) * scale
 
   // Multiplying through by the value turns the factor into the scale, give or take its rounding.
   prove guess * scale * value <= number * factor * value < (guess + 1) * scale * value

@@ -38,18 +38,14 @@ pub fn Tally.add(edit self, edit moves: [u32]) {
 
   spec all_moves = @moves + moves
   spec labels = labels_from(all_moves)
-  proof sequences.later_moves_keep_labels(@moves, moves)
   prove all_below(labels, @counts.size) by {
     sequences.small_moves_give_small_labels(all_moves, @counts.size)
   }
-
-  prove labels[..@size] == labels_from(@moves)
 
   var label = @last_label
   for i, edit item in moves {
     invariant label == label_at(all_moves, @size + i - 1)
     invariant every k in 0..i { moves[k] == labels[@size + k] }
-    invariant every k in i..moves.size { moves[k] == all_moves[@size + k] }
 
     label = rising.label_after(label, item)
     item = label
@@ -64,7 +60,6 @@ pub fn Tally.add(edit self, edit moves: [u32]) {
     counts[counted] += 1
   }
 
-  prove labels == labels_from(@moves) + moves
   @pieces.push(NarrowList.of(moves))
   @last_label = label
   @size += moves.size

@@ -81,6 +81,7 @@ fn mark(cards: [u32], edit marks: [Marks], earlier: ProofOnly<List<u32>>) {
   claim are_marks(marks, earlier + cards)
 
   for i, card in cards {
+    // The marks are those of all the cards so far, whichever piece they came in.
     invariant are_marks(marks, earlier + cards[..i])
 
     spec before = marks
@@ -90,7 +91,6 @@ fn mark(cards: [u32], edit marks: [Marks], earlier: ProofOnly<List<u32>>) {
     marks[card / 64].starts |= is_start << (card % 64)
     marks[card / 64].seen |= u64(1) << (card % 64)
     proof card_is_marked(before, marks, earlier + cards[..i], card)
-    prove earlier + cards[..i] + [card] == earlier + cards[..i + 1]
   }
 }
 
@@ -106,12 +106,7 @@ pub fn Gatherer.cards(self) -> List<Card> {
   claim result == @gathered()
 
   var cards = List<Card>()
-  for next, piece in @pieces {
-    invariant cards == joined(@pieces[..next])
-
-    proof narrow_list.a_piece_is_in_the_whole(@pieces, next)
-    cards.append(piece.numbers().map(card => Card(card)))
-  }
+  for piece in @pieces { cards.append(piece.numbers().map(card => Card(card))) }
 
   cards
 }
@@ -138,14 +133,10 @@ pub fn Gatherer.split(take self) -> Splitter {
   claim result.cards == old @gathered() and result.given.is_empty()
 
   spec cards = @gathered()
-  proof whole_if_all_are_seen(cards, @highest, 64 * @marks.size)
   var starts = List<Starts>(), sequence_count = 0
   starts.reserve_exact(@marks.size)
   for index, word in @marks {
     invariant starts.size == index and sequence_count == starts_below(cards, 64 * index)
-    invariant every i in 0..index {
-      starts[i].bits == @marks[i].starts and starts[i].before == starts_below(cards, 64 * i)
-    }
 
     proof starts_are_counted(@marks, cards, index, 64)
     starts.push(Starts { bits: word.starts, before: u32(sequence_count) })
@@ -181,7 +172,6 @@ pub fn Splitter.next(edit self, edit next: Moves) -> Bool {
   spec done = @given.size
   piece = @pieces.pop() else return false
   var labels = piece.numbers()
-  prove labels == @cards[done..][..labels.size]
   label(edit labels, @starts, @cards)
   prove labels == labels_of(@cards)[done..][..labels.size]
 
@@ -191,7 +181,6 @@ pub fn Splitter.next(edit self, edit next: Moves) -> Bool {
   moves.truncate(labels.size)
   moves[0] = rising.move_between(@previous, labels[0])
   later_moves(labels, edit moves)
-  prove moves == moves_of(@cards)[done..][..labels.size]
   proof sequences.labels_are_below_the_count(@cards)
   @previous = labels[labels.size - 1]
   @given = proof_only(@given + moves)
@@ -203,13 +192,8 @@ fn label(edit items: [u32], starts: [Starts], cards: ProofOnly<List<u32>>) {
   proved require are_starts(starts, cards) and every item in items { 1 <= item <= cards.size }
   claim every i in 0..items.size { items[i] == label_of(cards, (old items)[i]) }
 
-  spec given = items
   for i in 0..items.size {
-    invariant every k in 0..i { items[k] == label_of(cards, given[k]) }
-    invariant every k in i..items.size { items[k] == given[k] }
-
     if items.get(i + lookahead) is some(later) { starts.prefetch(later / 64) }
-    prove starts_up_to(starts, items[i]) == label_of(cards, items[i]) + 1
     word = starts[items[i] / 64]
     up_to_card = word.bits <<% (63 - items[i] % 64)
     items[i] = u32(Int(word.before) + up_to_card.count_ones() - 1)

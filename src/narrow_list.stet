@@ -28,7 +28,6 @@ pub simd fn NarrowList.of(numbers: [u32]) -> NarrowList {
   width = highest.bit_width()
   var bytes = List.filled(numbers.size * width / 8 + 8, u8(0)), word: u64 = 0
   for i, number in numbers {
-    invariant bytes.size == numbers.size * width / 8 + 8
     invariant has_fields(bytes, width, numbers, i) and is_unfinished(word, bytes, i * width)
 
     spec (before, unfinished) = (bytes, word)
@@ -36,7 +35,6 @@ pub simd fn NarrowList.of(numbers: [u32]) -> NarrowList {
     word |= u64(number) << spare
     bytes.store_le64(i * width / 8, word)
     proof store_adds_field(before, bytes, i * width, width, unfinished, number)
-    proof fields_are_kept(before, bytes, width, numbers, i)
     word >>= (spare + width) & 56
   }
 

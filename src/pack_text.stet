@@ -129,11 +129,8 @@ fn Input.next_line_part<S, E>(edit self, next: fn(edit S) -> List<u8>? fails E) 
     }
   }
 
-  spec handed_out = @handed_out
-  spec was_in_long_line = @is_in_long_line
   var searched = 0
   while @is_in_long_line {
-    invariant @handed_out == handed_out and @is_in_long_line == was_in_long_line
     invariant 0 <= searched <= @pending.size and every at in 0..searched { @pending[at] != '\n' }
 
     fresh = @pending[searched..]

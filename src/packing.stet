@@ -65,7 +65,6 @@ pub fn Packer.add(edit self, deck: Deck) {
     and @weaves == old @weaves + [added]
 
   var items = deck.numbers(), scratch = List<u32>()
-  prove items == deck.cards
   outline = rising.split(edit items, edit scratch) else never
   @start(outline)
   @add_moves(items)
@@ -83,7 +82,6 @@ pub fn Packer.add_weaves(edit self, weaves: Weaves, contents: ProofOnly<List<Wea
     invariant @weaves == earlier + contents[..i]
 
     proof rising.earlier_moves_come_first(contents, i + 1)
-    prove weaves.items[at..][..outline.size] == contents[i].moves
     @start(outline)
     @add_moves(weaves.items[at..][..outline.size])
     at += outline.size
@@ -185,7 +183,6 @@ pub fn Unpacker.new(file: [u8], written: ProofOnly<List<Weave>> = no_weaves()) -
 
   contents = envelope.open(file)
   proof if is_packed(file, written) {
-    leb128.reads_back(contents, u64(layout.card_count(written)))
     layout.a_start_is_inside([], written, contents[leb128.end(contents, 0)..])
   }
 

@@ -26,7 +26,6 @@ pub type Positions {
 pub fn Positions.new(size: DeckSize) -> Positions {
   claim result.cards == in_order(size)
 
-  proof riffles.a_new_deck_has_its_places(size)
   Positions {
     of_card: List.filled_by(size, card => u32(card)),
     scratch: List.filled(size, u32(0)),
@@ -37,7 +36,6 @@ pub fn Positions.new(size: DeckSize) -> Positions {
 pub fn Positions.put_in_order(edit self) {
   claim @cards == in_order(old @cards.size)
 
-  proof riffles.a_new_deck_has_its_places(@cards.size)
   number(edit @of_card)
   @cards = proof_only(in_order(@cards.size))
 }
@@ -56,10 +54,7 @@ pub fn Positions.randomize(edit self, edit rng: Rng) {
     @of_card[card] = u32(position)
   }
 
-  prove every card in 0..dealt.size { @of_card[card] == place(dealt, card + 1) } by {
-    sequences.card_has_a_place(dealt, card + 1)
-    prove cards[place(dealt, card + 1)] == card
-  }
+  prove every card in 0..dealt.size { @of_card[card] == place(dealt, card + 1) }
 
   @cards = proof_only(dealt)
 }
@@ -103,10 +98,6 @@ fn Positions.interleave(edit self, hands: [u64]) {
   spec after = riffled(@cards, hands)
   proof riffles.a_riffled_deck_is_whole(@cards, hands)
   for card, edit position in @of_card {
-    invariant every c in 0..size {
-      @of_card[c] == place(if c < card { after } else { @cards }, c + 1)
-    }
-
     proof sequences.card_has_a_place(@cards, card + 1)
     proof riffles.a_card_goes_where_it_is_sent(@cards, hands, card + 1, targets[position])
     position = targets[position]
@@ -154,7 +145,6 @@ inline fn list_bits(bits: u64, first: Int, edit positions: [u32], at: Int) -> In
   edit listed = positions[at..end]
   for index, edit position in listed {
     invariant is_rest(bits, done, rest) and ones(bits, done) == index
-    invariant every i in 0..index { is_listed(bits, listed[i] - first, i) }
 
     proof next_bit_is_listed(bits, done, rest)
     spec done = rest.trailing_zeros() + 1

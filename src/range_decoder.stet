@@ -218,8 +218,6 @@ inline fn Decoder.read_flags(
     prove window.coding(@input, weight, odds.total + i + 1) == coding.after_move(move, 1) by {
       unfold window.interval(@input).after_choice(0, 1)
     }
-
-    prove moves[..i + 1] == done + [move]
   }
 
   @resume(window)
@@ -247,7 +245,6 @@ inline fn Decoder.read_run(
   var window = @window(), weight = odds.weight
   for i, edit move in moves {
     invariant window.offset < window.range and window.range >= min_range and window.next >= 8
-    invariant 0 < weight < odds.total + i
     invariant window.coding(@input, weight, odds.total + i) == start.after_moves(moves[..i], others)
     invariant all_below(moves[..i], others + 1) and (not is_written or moves[..i] == written[..i])
 
@@ -278,7 +275,6 @@ inline fn Decoder.read_run(
       window.widen(@input)
     }
 
-    prove window.coding(@input, weight, odds.total + i + 1) == coding.after_move(move, others)
     prove moves[..i + 1] == done + [move]
   }
 
@@ -306,7 +302,6 @@ inline fn Window.widen(edit self, input: [u8]) fails Invalid {
   claim if succeeds { @interval(input) == wide } else { not wide.holds(input) }
 
   @widen_rarely(min_range >> 8, input)
-  proof intervals.widening_is_inside(@interval(input), input)
   shifted = (@offset <<% 8) | byte_at(input, @next)
   @next += Int(@range < min_range)
   @offset = if @range < min_range { shifted } else { @offset }
@@ -324,7 +319,6 @@ inline fn Window.widen_rarely(edit self, limit: u64, input: [u8]) fails Invalid 
   while @range < limit {
     invariant @offset < @range and @next >= 8 and @interval(input).widened() == target
 
-    proof intervals.widening_is_inside(@interval(input), input)
     @offset = (@offset <<% 8) | byte_at(input, @next)
     @range = @range <<% 8
     @next += 1

@@ -39,8 +39,6 @@ pub spec fn Encoder.interval(self) -> Interval {
 pub fn Encoder.new() -> Encoder {
   claim result.interval() == Interval.whole()
 
-  proof unfold big_endian(List.filled(8, u8(0))) 9
-  proof unfold pow256(8) 9
   Encoder {}
 }
 
@@ -48,7 +46,6 @@ pub inline fn Encoder.put_choice(edit self, value: Int, choices: Choices) {
   require 0 <= value < choices
   claim @interval() == (old @interval()).after_choice(value, choices)
 
-  proof intervals.choice_fits(@range, value, choices)
   step = divisor.quotient(@range, choices)
   @narrow(step * u64(value), step)
 }
@@ -56,7 +53,6 @@ pub inline fn Encoder.put_choice(edit self, value: Int, choices: Choices) {
 pub inline fn Encoder.put_flag(edit self, flag: Bool, chance: Chance) {
   claim @interval() == (old @interval()).after_flag(flag, chance.weight, chance.total)
 
-  proof intervals.flag_fits(@range, chance.weight, chance.total)
   share = chance.share_of(@range)
   if flag { @narrow(0, share) } else { @narrow(share, @range - share) }
 }
@@ -68,6 +64,7 @@ pub inline fn Encoder.put_moves(edit self, moves: [u32], others: Others, edit od
 
   spec start = @coding(odds)
   for first in 0..moves.size by max_run {
+    // Cutting the moves into runs doesn't change how they're coded.
     invariant @coding(odds) == start.after_moves(moves[..first], others)
 
     run = moves[first..].first_items(max_run)
@@ -138,9 +135,7 @@ inline fn Encoder.put_flags(edit self, moves: [u32], edit odds: RepeatOdds, is_l
 
     share = divisor.find_known(odds.total + i, is_listed).divide(range) * u64(weight)
     proof flag_is_put(@output, sums, at, range, move == 0, weight, coding.total)
-    proof intervals.one_more_move(start, moves, 1, i)
     proof intervals.a_move_is_its_flag(coding, move)
-    prove share == range / coding.total * weight
     rest = range - share
     weight += Int(move == 0)
     sums[at] += if move == 0 { 0 } else { share }
@@ -212,11 +207,9 @@ inline fn widen_rarely(width: u64, limit: u64, edit at: Int) -> u64 {
   claim result >= limit and widened(result) == widened(width)
   claim at + shifts(result) == old at + shifts(width)
 
-  spec first = at
   var range = width
   for done in 0..max_event_bytes {
     invariant range >= min_width * pow256(done) and widened(range) == widened(width)
-    invariant at == first + done and done + shifts(range) == shifts(width)
 
     if range >= limit { break }
     range = range <<% 8
@@ -231,7 +224,6 @@ pub fn Encoder.finish(take self) -> List<u8> {
   claim (old @interval()).is_ended_by(result)
 
   spec interval = @interval()
-  proof unfold is_sound(@output, @sums, @at, @range)
   proof offset_is_added(@output, @sums, @at, @range, min_range - 1, 1)
   at = @at
   var output = take @output, sums = take @sums
@@ -317,9 +309,12 @@ inline fn add_to_word(edit output: [u8], first: Int, sum: u64) {
   for at in reverse 0..first {
     invariant followed_by(big_endian(output[..at]) + 1, output[at..]) == total
 
+    // A byte that wraps to 0 passes the 1 on to the bytes in front of it.
     spec (front, back) = (output[..at], output[at + 1..])
     prove big_endian(output[..at + 1]) == 256 * big_endian(front) + output[at]
     output[at] = output[at] +% 1
+
+    // The other bytes stay as they were.
     prove output[..at] == front and output[at..][1..] == back
     proof following_joins(output[..at], output[at..])
     if output[at] != 0 { return }

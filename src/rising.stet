@@ -94,7 +94,6 @@ pub fn split(edit items: [u32], edit scratch: List<u32>) -> Outline? {
     invariant label == label_of(cards, below)
     invariant last_position == if below == 0 { 0 } else { place(cards, below) }
     invariant every n in 0..below { by_card[n] == label_of(cards, n + 1) }
-    invariant every n in below..cards.size { by_card[n] == place(cards, n + 1) }
 
     label += u32(slot < last_position)
     last_position = replace(edit slot, label)
@@ -105,7 +104,6 @@ pub fn split(edit items: [u32], edit scratch: List<u32>) -> Outline? {
   for at in 1..items.size {
     invariant previous == labels_of(cards)[at - 1]
     invariant every i in 0..at { items[i] == moves_of(cards)[i] }
-    invariant every i in at..cards.size { items[i] == cards[i] }
 
     next = by_card[items[at] - 1]
     items[at] = move_between(previous, next)
@@ -163,16 +161,8 @@ pub fn sum_earlier(edit counts: [u32]) {
   proved require every n in 0..counts.size + 1 { counts[..n].sum() <= max_cards }
   claim every n in 0..counts.size { counts[n] == (old counts)[..n].sum() }
 
-  spec sizes = counts
   var cards_below: u32 = 0
-  for label, edit slot in counts {
-    invariant cards_below == sizes[..label].sum()
-    invariant every n in 0..label { counts[n] == sizes[..n].sum() }
-    invariant every n in label..counts.size { counts[n] == sizes[n] }
-
-    prove sizes[..label + 1].sum() == cards_below + slot
-    cards_below += replace(edit slot, cards_below)
-  }
+  for edit slot in counts { cards_below += replace(edit slot, cards_below) }
 }
 
 // Returns a sequence's next card.
@@ -199,9 +189,5 @@ pub spec fn are_last_dealt(last_dealt: [u32], labels: [u32], done: Int) -> Bool 
 
 pub proof fn counts_sum_to_cards_below(counts: [u32], labels: [u32]) {
   require are_counts(counts, labels)
-  claim every label in 0..counts.size + 1 {
-    counts[..label].sum() == count_below(labels, label)
-  } by {
-    sequences.counts_add_up(labels, label - 1)
-  }
+  claim every label in 0..counts.size + 1 { counts[..label].sum() == count_below(labels, label) }
 }

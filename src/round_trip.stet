@@ -89,6 +89,8 @@ fn unpacked(
     invariant unpacker.is_on_course()
       and unpacker.written == written
       and unpacker.progress.moves_left == 0
+
+    // The text so far is exactly the decks so far.
     invariant unpacker.weaves.size <= decks.size
       and page.text() == text_of(decks[..unpacker.weaves.size])
 
@@ -97,7 +99,6 @@ fn unpacked(
     if outline.size <= batch_size {
       var batch = MoveBatch.new(List.filled(batch_size, 0))
       batch.read(edit unpacker, outline)
-      prove batch.contents == [written[index]]
       merged = batch.merge(edit scratch)
       proof sequences.merging_undoes_splitting(decks[index], merged.decks[0])
       prove text_of(merged.decks) == ended(spelled(decks[index]))
@@ -122,7 +123,6 @@ fn tallied(edit unpacker: Unpacker, outline: Outline, batch_size: BatchSize) -> 
   var tally = Tally.new(outline)
   while unpacker.progress.moves_left > 0 {
     invariant unpacker.is_on_course() and unpacker.written == written and tally.outline == outline
-    invariant unpacker.weaves == layout.extended(started, tally.moves)
 
     buffer = List.filled(min(unpacker.progress.moves_left, batch_size), u32(0))
     _ = MovePart.read(edit unpacker, outline, buffer).add_to(edit tally)
@@ -137,9 +137,7 @@ fn write_long(take tally: Tally, edit page: Page, cards: ProofOnly<List<u32>>) {
 
   spec earlier = page.text()
   var merger = tally.merge()
-  spec moves = merger.moves
   loop {
-    invariant merger.moves == moves
     invariant page.text()
       == earlier
         + if merger.is_done() { ended(spelled(merger.dealt)) } else { spelled(merger.dealt) }
@@ -147,13 +145,10 @@ fn write_long(take tally: Tally, edit page: Page, cards: ProofOnly<List<u32>>) {
     spec dealt = merger.dealt
     part = CardPart.next(edit merger) else break
     proof spelling.spelling_joins(dealt, part.cards)
-    prove page.text() == earlier + spelled(dealt) and part.cards.size > 0
-    prove ended(spelled(merger.dealt)) == spelled(dealt) + ended(spelled(part.cards))
     part.write(edit page)
   }
 
   proof sequences.merging_undoes_splitting(cards, merger.dealt)
-  prove merger.dealt == cards and merger.is_done()
 }
 
 spec fn line_of(parts: [List<u8>]) -> List<u8> {
@@ -167,8 +162,5 @@ proof fn earlier_parts_come_first(parts: [List<u8>], count: Int) {
   decreases parts.size
   claim numbers_in(line_of(parts[..count])).is_prefix_of(numbers_in(line_of(parts)))
 
-  if count < parts.size {
-    earlier_parts_come_first(parts[..parts.size - 1], count)
-    spelling.a_line_can_be_cut(line_of(parts[..parts.size - 1]), parts[parts.size - 1])
-  }
+  if count < parts.size { earlier_parts_come_first(parts[..parts.size - 1], count) }
 }

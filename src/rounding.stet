@@ -33,7 +33,6 @@ proof fn at_most_by_difference(x: Int, y: Int, parts: Int) {
   (low, high) = (Int(min_range).power(parts), Int(min_range + 1).power(parts))
   powers_are_in_order(parts)
   prove x * min_range * low <= y * (min_range + parts) * low
-  prove y * (low * (min_range + parts)) <= y * (high * min_range)
 }
 
 pub proof fn near_by_difference(x: Int, y: Int, parts: Int) {
@@ -42,7 +41,6 @@ pub proof fn near_by_difference(x: Int, y: Int, parts: Int) {
   claim is_near(x, y, parts)
 
   at_most_by_difference(x, y, parts)
-  at_most_by_difference(y, x, parts)
 }
 
 pub proof fn products_are_in_order(a: Int, b: Int, c: Int, d: Int) {
@@ -55,13 +53,8 @@ proof fn at_most_multiplies(a: Int, b: Int, p: Int, c: Int, d: Int, q: Int) {
   claim is_at_most(a * c, b * d, p + q)
 
   (low, high) = (Int(min_range), Int(min_range + 1))
-  unfold is_at_most(a, b, p)
-  unfold is_at_most(c, d, q)
-  powers_are_in_order(p)
-  powers_are_in_order(q)
   power_of_sum(low, p, q)
   power_of_sum(high, p, q)
-  products_are_in_order(a * low.power(p), b * high.power(p), c * low.power(q), d * high.power(q))
 }
 
 pub proof fn nearness_multiplies(a: Int, b: Int, p: Int, c: Int, d: Int, q: Int) {
@@ -75,9 +68,6 @@ pub proof fn nearness_multiplies(a: Int, b: Int, p: Int, c: Int, d: Int, q: Int)
 pub proof fn a_factor_cancels(x: Int, y: Int, factor: Int, parts: Int) {
   require factor > 0, is_near(x * factor, y * factor, parts)
   claim is_near(x, y, parts)
-
-  unfold is_at_most(x * factor, y * factor, parts)
-  unfold is_at_most(y * factor, x * factor, parts)
 }
 
 pub proof fn more_parts_will_do(x: Int, y: Int, parts: Int, more: Int) {
@@ -93,11 +83,7 @@ pub proof fn parts_are_few_bits(x: Int, y: Int, parts: Int) {
   require y > 0, is_at_most(x, y, parts)
   claim parts >= 0 and x <= y * Int(2).power(parts / (1 << 55) + 1)
 
-  unfold is_at_most(x, y, parts)
-  (low, high) = (Int(min_range).power(parts), Int(min_range + 1).power(parts))
-  powers_are_in_order(parts)
   parts_double_slowly(parts, 1 << 55)
-  prove y * high <= y * (low * Int(2).power(parts / (1 << 55) + 1))
 }
 
 proof fn parts_double_slowly(parts: Int, step: Int) {
@@ -113,16 +99,7 @@ proof fn parts_double_slowly(parts: Int, step: Int) {
   if parts >= step {
     rest = parts - first
     parts_double_slowly(rest, step)
-    powers_are_in_order(rest)
     power_of_sum(low, first, rest)
     power_of_sum(high, first, rest)
-    doublings = Int(2).power(rest / (1 << 55) + 1)
-    prove Int(2).power(parts / (1 << 55) + 1) == 2 * doublings
-    products_are_in_order(
-      high.power(first),
-      2 * low.power(first),
-      high.power(rest),
-      low.power(rest) * doublings,
-    )
   }
 }

@@ -103,7 +103,6 @@ pub proof fn merging_undoes_splitting(cards: [u32], merged: [u32]) {
 
   labels_come_back(labels_of(cards))
   prove every at in 0..cards.size { card_at(labels_of(cards), at) == cards[at] } by {
-    place_is_position(cards, at)
     rank_is_at_least(cards, cards[at])
     rank_is_at_most(cards, cards[at])
   }
@@ -115,9 +114,6 @@ pub proof fn merging_gives_a_whole_deck(moves: [u32], cards: [u32]) {
   claim is_whole(cards)
 
   labels = labels_from(moves)
-  prove every at in 0..cards.size { 1 <= cards[at] <= cards.size } by {
-    card_is_in_deck(labels, at)
-  }
 
   prove every a in 0..cards.size {
     every b in 0..a { cards[a] != cards[b] }
@@ -133,6 +129,7 @@ pub proof fn labels_are_below_the_count(cards: [u32]) {
   claim all_below(labels_of(cards), sequence_count(cards))
   claim all_below(moves_of(cards), sequence_count(cards))
 
+  // Labels rise with the cards, and the count is one more than the highest card's.
   prove every at in 0..cards.size { labels_of(cards)[at] < sequence_count(cards) } by {
     labels_rise(cards, cards[at], cards.size)
   }

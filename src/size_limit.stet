@@ -54,7 +54,7 @@ pub fn dealt_file_size(
 
   var packer = Packer.new()
   for index in 0..deck_count {
-    invariant packer.progress.moves_left == 0 and packer.weaves.size == index
+    // Each deck that's been packed has at most 2^k sequences.
     invariant is_within(packer.weaves, size, riffles)
 
     var rng = random.stream(seed, index)

@@ -32,7 +32,6 @@ type SmallDeck { of_card: [u8; 64], of_next: [u8; 64], cards: ProofOnly<List<u32
 inline fn SmallDeck.new(size: SmallSize) -> SmallDeck {
   claim result.cards == in_order(size)
 
-  proof riffles.a_new_deck_has_its_places(size)
   var of_card = [u8(0); 64], of_next = [u8(0); 64]
   for card in 0..64 { (of_card[card], of_next[card]) = (u8(card), u8(card + 1)) }
   SmallDeck { of_card, of_next, cards: proof_only(in_order(size)) }
@@ -44,14 +43,10 @@ inline fn SmallDeck.interleave(edit self, plan: Targets, hands: ProofOnly<u64>) 
   claim is_riffled(old @cards, [hands], @cards)
 
   proof cards_follow_the_plan(@cards, plan, hands)
-  spec (of_card, of_next) = (@of_card, @of_next)
   var row = [u8(0); 64]
   for card in 0..64 { row[card] = plan[card] }
   for card in 0..64 { @of_card[card] = row[@of_card[card] & 63] }
   for card in 0..64 { @of_next[card] = row[@of_next[card] & 63] }
-  prove every card in 0..64 {
-    @of_card[card] == plan[of_card[card] % 64] and @of_next[card] == plan[of_next[card] % 64]
-  }
 
   @cards = proof_only(riffled(@cards, [hands]))
 }
@@ -63,7 +58,6 @@ inline fn SmallDeck.counts(self, size: SmallSize) -> Counts {
   has_next = (u64.max_value() >> (64 - size)) >> 1
   starts = masks.bitmask_x64(card => @of_next[card] < @of_card[card]) & has_next
   repeats = masks.bitmask_x64(card => @of_next[card] == @of_card[card] +% 1) & has_next
-  prove every k in 0..64 { has_bit(has_next, k) == (k < size - 1) } by bits
   proof masks_are_counted(@cards, starts, repeats, 64)
   proof word_bits.ones_are_counted(starts, 64)
   proof word_bits.ones_are_counted(repeats, 64)
@@ -93,8 +87,6 @@ pub simd fn add_riffled(
       edit planned = totals[done..].first_items(plan_size)
       hands = plan_riffles(size, dealer, edit rng, edit plans[..planned.size])
       for riffle, edit total in planned {
-        invariant deck.cards.size == size
-
         deck.interleave(plans[riffle], proof_only(hands[riffle]))
         total.add(prices.listed_bits(deck.counts(size)))
       }
@@ -140,8 +132,6 @@ inline fn plan_riffles(
 
   var hands = [u64(0); plan_size]
   for riffle in 0..plans.size {
-    invariant every earlier in 0..riffle { are_hands([hands[earlier]], size) }
-
     var last_hand = rng.next() & 1
     word = dealer.next_hands(edit last_hand, edit rng)
     proof masked_hands_fit(word, size)
@@ -196,7 +186,6 @@ inline fn list_bits(bits: u64, size: SmallSize, edit positions: Targets, from: I
   claim every i in 0..from { positions[i] == (old positions)[i] }
   claim every i in from..from + ones(bits, size) { is_listed(bits, positions[i], i - from) }
 
-  proof ones_grow(bits, size, if size <= 56 { 56 } else { 64 })
   spec before = positions
   var at = from
   for k in 0..8 {

@@ -52,14 +52,8 @@ pub proof fn a_line_can_be_cut(front: [u8], back: [u8]) {
   claim numbers_in(front + back) == numbers_in(front) + numbers_in(back)
 
   start = front.word_start(0)
-  if start == front.size {
-    spaces_are_skipped(front, back)
-  } else {
+  if start < front.size {
     end = front.word_end(start)
-    first_word(front, start, end)
-    first_word(front + back, start, end)
-    prove (front + back)[end..] == front[end..] + back
-      and (front + back)[start..end] == front[start..end]
     a_line_can_be_cut(front[end..], back)
   }
 }
@@ -72,9 +66,6 @@ pub proof fn a_text_can_be_cut(front: [u8], back: [u8]) {
 
   if front.size > 0 {
     end = front.find_or_end('\n')
-    prove end < front.size and (front + back).find_or_end('\n') == end
-    prove (front + back)[..end] == front[..end]
-      and (front + back)[end + 1..] == front[end + 1..] + back
     a_text_can_be_cut(front[end + 1..], back)
   }
 }

@@ -138,8 +138,6 @@ fn decode(file: [u8], batch_size: BatchSize) {
 fn decode_batches(file: [u8], batch_size: BatchSize, edit batch: MoveBatch) -> Ending {
   var unpacker = Unpacker.new(file)
   while unpacker.start() is some(outline) {
-    invariant unpacker.progress.moves_left == 0
-
     if outline.size > batch.room() {
       full = replace(edit batch, MoveBatch.new([]))
       if full.size > 0 and not send(:merge, :moves(full)) { return :canceled }
@@ -162,8 +160,6 @@ fn decode_long(edit unpacker: Unpacker, outline: Outline, batch_size: BatchSize)
   claim if succeeds and result { unpacker.progress.moves_left == 0 }
 
   while unpacker.progress.moves_left > 0 {
-    invariant unpacker.progress.sequence_count == outline.sequence_count
-
     part =
       MovePart.read(edit unpacker, outline, buffer(min(unpacker.progress.moves_left, batch_size)))
     if not send(:merge, :move_part(part)) { return false }

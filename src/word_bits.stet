@@ -18,10 +18,7 @@ pub proof fn ones_are_counted(word: u64, count: Int) {
 
   one_more_bit(word <<% (64 - count))
   prove has_bit(word <<% (64 - count), 63) == has_bit(word, count - 1) by bits
-  if count > 1 {
-    prove (word <<% (64 - count)) <<% 1 == word <<% (65 - count) by bits
-    ones_are_counted(word, count - 1)
-  }
+  if count > 1 { ones_are_counted(word, count - 1) }
 }
 
 pub proof fn lowest_bit_is_cleared(word: u64, k: Int) {

@@ -24,54 +24,6 @@ spec fn are_starts(line: [u8], at: Int, done: Int, starts: u64) -> Bool {
   }
 }
 
-proof fn bits_of_masks(a: u64, b: u64, past: Int, k: Int) {
-  require 0 <= k < 64, 0 <= past < 64
-  claim has_bit(a | b, k) == (has_bit(a, k) or has_bit(b, k)) by bits
-  claim has_bit(u64.max_value() >> past, k) == (k + past < 64) by bits
-}
-
-proof fn masks_fit_the_line(
-  line: [u8],
-  at: Int,
-  block: [u8],
-  digits: u64,
-  spaces: u64,
-  in_text: u64,
-) {
-  require 0 <= at < line.size,
-    block.size >= 64,
-    in_text == u64.max_value() >> max(at + 64 - line.size, 0)
-  require every k in 0..min(64, line.size - at) { block[k] == line[at + k] }
-  require every k in 0..64 {
-    has_bit(digits, k) == (has_bit(in_text, k) and block[k].is_digit())
-  }
-
-  require every k in 0..64 {
-    has_bit(spaces, k) == (has_bit(in_text, k) and block[k] == ' ')
-  }
-
-  claim are_digits(line, at, digits)
-  claim if digits | spaces == in_text { is_clean(line, at, at + 64) }
-
-  past = max(at + 64 - line.size, 0)
-  prove every k in 0..64 { has_bit(in_text, k) == (at + k < line.size) } by {
-    bits_of_masks(digits, spaces, past, k)
-  }
-
-  if digits | spaces == in_text {
-    prove every p in at..min(at + 64, line.size) { line[p].is_digit() or line[p].is_space() } by {
-      bits_of_masks(digits, spaces, past, p - at)
-    }
-  }
-}
-
-proof fn bit_of_starts(digits: u64, follows_digit: u64, k: Int) {
-  require 0 <= k < 64, follows_digit <= 1
-  claim has_bit(digits & ~((digits <<% 1) | follows_digit), k)
-    == (has_bit(digits, k)
-      and not if k == 0 { follows_digit == 1 } else { has_bit(digits, k - 1) }) by bits
-}
-
 proof fn starts_are_found(line: [u8], at: Int, digits: u64, follows_digit: u64) {
   require 0 <= at < line.size, is_clean(line, 0, at + 64), are_digits(line, at, digits)
   require follows_digit == u64(at > 0 and line[at - 1].is_digit())
@@ -79,11 +31,6 @@ proof fn starts_are_found(line: [u8], at: Int, digits: u64, follows_digit: u64) 
   starts = digits & ~((digits <<% 1) | follows_digit)
   claim are_starts(line, at, at, starts)
   claim at + 64 >= line.size or digits >> 63 == u64(line[at + 63].is_digit())
-
-  prove has_bit(digits, 63) == (digits >> 63 == 1) by bits
-  prove every k in 0..64 { has_bit(starts, k) == starts_word(line, at + k) } by {
-    bit_of_starts(digits, follows_digit, k)
-  }
 }
 
 proof fn next_start_is_taken(line: [u8], at: Int, done: Int, starts: u64) {
@@ -97,8 +44,6 @@ proof fn next_start_is_taken(line: [u8], at: Int, done: Int, starts: u64) {
 
   claim rest == 0 or line.word_end(next) < at + 64
 
-  unfold are_starts(line, at, done, starts)
-  lowest_bit_is_cleared(starts, 0)
   prove every k in 0..64 {
     has_bit(rest, k) == (at + k > next and starts_word(line, at + k))
   } by {
@@ -114,8 +59,6 @@ proof fn no_starts_are_left(line: [u8], at: Int, done: Int) {
   end = min(at + 64, line.size)
   claim numbers_before(line, end) == numbers_before(line, done)
 
-  unfold are_starts(line, at, done, 0)
-  prove every p in done..end { not starts_word(line, p) } by { prove not has_bit(0, p - at) }
   spelling.no_words_start(line, done, end)
 }
 
@@ -132,7 +75,6 @@ proof fn next_word_is_read(line: [u8], done: Int, start: Int, cards: [u32]) {
   }
 
   spelling.no_words_start(line, done, start)
-  spelling.first_word(line[start..], 0, line.word_end(start) - start)
   spelling.earlier_numbers_come_first(line, start + 1, line.size)
   spelling.words_are_found_by_their_starts(line, 0)
 }
@@ -223,10 +165,7 @@ proof fn digits_are_joined(
     ones_are_joined(ones, hundreds)
     hundreds_are_joined(hundreds, myriads)
     myriads_are_joined(myriads)
-    prove number == value_of_bytes(bytes, size) by {
-      unfold value_of_bytes(bytes, size) 8
-      cases size
-    }
+    prove number == value_of_bytes(bytes, size) by { unfold value_of_bytes(bytes, size) 8 }
   }
 }
 
@@ -254,11 +193,6 @@ proof fn short_word_is_read(text: [u8], size: Int, start: Int, end: Int, card: u
   length = line.word_end(start) - start
   loaded_word_has_bytes(text, start)
   if is_clean(line, start, start + min(length, 8)) {
-    prove has_digits(text.load_le64(start), length)
-    if length < 8 {
-      bytes_have_the_value(text, start, length)
-      prove byte_of(text.load_le64(start), length).is_space()
-      prove word_at(line, start) == text[start..start + length]
-    }
+    if length < 8 { bytes_have_the_value(text, start, length) }
   }
 }

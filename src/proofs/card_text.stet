@@ -40,8 +40,6 @@ proof fn decimal_size(number: Int) {
       + Int(number >= 10_000_000)
       + Int(number >= 100_000_000)
       + Int(number >= 1_000_000_000)
-
-  unfold decimal(number) 10
 }
 
 proof fn words_fit(card: Int, deck_size: DeckSize) {
@@ -66,17 +64,12 @@ proof fn short_words_are_right(card: Int) {
 
   word = short_words[card]
   claim word >> 56 == decimal(card).size + 1 <= 4
-  claim every k in 0..decimal(card).size + 1 { byte_of(word, k) == (decimal(card) + [' '])[k] } by {
-    cases k
-  }
+  claim every k in 0..decimal(card).size + 1 { byte_of(word, k) == (decimal(card) + [' '])[k] }
 
   decimal_size(card)
   four_digits_are_right(card)
   digits = four_digits[card]
   prove word == short_word(digits, decimal(card).size + 1)
-  prove byte_of(digits, 3) == '0' + card % 10 and byte_of(digits, 2) == '0' + card / 10 % 10
-  prove byte_of(digits, 1) == '0' + card / 100
-  unfold decimal(card) 3
 }
 
 proof fn eight_digits_are_right(card: u32, digits: u64) {
@@ -96,11 +89,6 @@ proof fn zeros_are_counted(digits: u64, zeros: Int) {
   claim (digits ^ (0x30 * each_byte)).trailing_zeros() / 8 == zeros by bits
 }
 
-proof fn shifting_drops_bytes(word: u64, dropped: Int, k: Int) {
-  require 0 <= dropped, 0 <= k, dropped + k < 8
-  claim byte_of(word >> (8 * dropped), k) == byte_of(word, dropped + k) by bits
-}
-
 proof fn leading_zeros_are_dropped(card: u32, digits: u64) {
   require 1 <= card < 100_000_000,
     every k in 0..8 { byte_of(digits, k) == '0' + digit_at(card, 7 - k) }
@@ -108,13 +96,10 @@ proof fn leading_zeros_are_dropped(card: u32, digits: u64) {
   zeros = 8 - decimal(card).size
   claim 0 <= zeros < 8 and (digits ^ (0x30 * each_byte)).trailing_zeros() / 8 == zeros
   claim every k in 0..8 - zeros { byte_of(digits >> (8 * zeros), k) == decimal(card)[k] } by {
-    shifting_drops_bytes(digits, zeros, k)
     decimal_has_digits(card, 7 - zeros - k)
   }
 
   decimal_size(card)
-  decimal_has_digits(card, 7 - zeros)
-  prove every k in 0..zeros { byte_of(digits, k) == '0' } by { decimal_has_digits(card, 7 - k) }
   zeros_are_counted(digits, zeros)
 }
 
@@ -136,6 +121,6 @@ proof fn high_digits_come_first(card: u32, digits: u64) {
 
   decimal_size(card)
   four_digits_are_right(high)
-  prove digit_at(card, 8) == high % 10 by { unfold digit_at(card, 8) 9 }
-  prove digit_at(card, 9) == high / 10 by { unfold digit_at(card, 9) 10 }
+  prove digit_at(card, 8) == high % 10
+  prove digit_at(card, 9) == high / 10
 }

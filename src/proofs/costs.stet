@@ -12,15 +12,12 @@ proof fn costs_multiply(
   require has_paid(a, b, first, p), has_paid(b, c, second, q)
   claim has_paid(a, c, first.times(second), p + q)
 
-  unfold has_paid(a, b, first, p)
-  unfold has_paid(b, c, second, q)
   (x1, y1) = (a.range * pow256(b.settled) * first.bottom, b.range * pow256(a.settled) * first.top)
   (x2, y2) = (b.range * pow256(c.settled) * second.bottom, c.range * pow256(b.settled) * second.top)
   x = a.range * pow256(c.settled) * (first.bottom * second.bottom)
   y = c.range * pow256(a.settled) * (first.top * second.top)
   shared = b.range * pow256(b.settled)
   rounding.nearness_multiplies(x1, y1, p, x2, y2, q)
-  prove x1 * x2 == x * shared and y1 * y2 == y * shared
   rounding.a_factor_cancels(x, y, shared, p + q)
 }
 
@@ -28,7 +25,6 @@ proof fn more_rounding_will_do(a: Interval, b: Interval, price: Price, parts: In
   require has_paid(a, b, price, parts), parts <= more
   claim has_paid(a, b, price, more)
 
-  unfold has_paid(a, b, price, parts)
   (x, y) = (a.range * pow256(b.settled) * price.bottom, b.range * pow256(a.settled) * price.top)
   rounding.more_parts_will_do(x, y, parts, more)
 }
@@ -54,7 +50,6 @@ proof fn narrowing_costs(before: Interval, offset: Int, width: Int, price: Price
 
   widening_is_free(before.part(offset, width))
   scale = pow256(after.settled)
-  rounding.near_by_difference(scale, scale, 0)
   rounding.nearness_multiplies(
     before.range * price.bottom,
     width * price.top,
@@ -63,8 +58,6 @@ proof fn narrowing_costs(before: Interval, offset: Int, width: Int, price: Price
     scale,
     0,
   )
-  prove before.range * price.bottom * scale == before.range * scale * price.bottom
-  prove width * price.top * scale == after.range * pow256(before.settled) * price.top
 }
 
 // Dividing loses less than `total`, out of at least 2^56.
@@ -73,8 +66,6 @@ proof fn division_is_near(range: Int, total: Int) {
   claim is_near(range, range / total * total, 2 * total)
 
   kept = range / total * total
-  prove 0 <= range - kept < total and 2 * kept >= min_range
-  rounding.products_are_in_order(range - kept, total, min_range, 2 * kept)
   rounding.near_by_difference(range, kept, 2 * total)
 }
 
@@ -84,8 +75,6 @@ proof fn a_choice_costs(before: Interval, value: Int, choices: Int, most: Int) {
   claim before.after_choice(value, choices).is_wide()
 
   step = before.range / choices
-  unfold before.after_choice(value, choices)
-  intervals.choice_fits(before.range, value, choices)
   intervals.a_choice_stays_wide(before, value, choices)
   division_is_near(before.range, choices)
   rounding.more_parts_will_do(before.range, step * choices, 2 * choices, 2 * most)
@@ -99,12 +88,9 @@ proof fn a_true_flag_costs(before: Interval, weight: Int, total: Int, most: Int)
   claim has_paid(before, before.after_flag(true, weight, total), price, 2 * most)
 
   (kept, share) = (before.range / total * total, before.range / total * weight)
-  unfold before.after_flag(true, weight, total)
-  intervals.flag_fits(before.range, weight, total)
   division_is_near(before.range, total)
   rounding.near_by_difference(weight, weight, 2 * (most - total))
   rounding.nearness_multiplies(before.range, kept, 2 * total, weight, weight, 2 * (most - total))
-  prove kept * weight == share * total
   narrowing_costs(before, 0, share, price, 2 * most)
 }
 
@@ -117,12 +103,7 @@ proof fn a_false_flag_costs(before: Interval, weight: Int, total: Int, most: Int
   claim has_paid(before, before.after_flag(false, weight, total), price, parts)
 
   share = range / total * weight
-  unfold before.after_flag(false, weight, total)
-  intervals.flag_fits(range, weight, total)
   gain = (range - share) * total - range * rest
-  prove gain == range % total * weight
-  rounding.products_are_in_order(range % total, most, weight, most)
-  prove 0 <= gain <= rest * parts
   rounding.products_are_in_order(gain, rest * parts, min_range, range)
   rounding.near_by_difference(range * rest, (range - share) * total, parts)
   narrowing_costs(before, share, range - share, price, parts)
@@ -142,7 +123,6 @@ proof fn a_size_costs(before: Interval, size: DeckSize, last_size: DeckSize?) {
     measured = flagged.after_choice(low_width(size), 32)
     intervals.a_flag_stays_wide(before, false, 255, 256)
     a_false_flag_costs(before, 255, 256, 256)
-    a_choice_costs(flagged, low_width(size), 32, 32)
     a_choice_costs(measured, size - top_bit, top_bit, size)
     costs_multiply(before, flagged, measured, Price { top: 256 }, Price { top: 32 }, 65_537, 64)
     costs_multiply(
@@ -179,7 +159,6 @@ proof fn a_move_costs(coding: Coding, move: Int, others: Int, size: DeckSize) {
     has_paid(coding.interval, after, price, size * size / rest + 1 + 2 * size)
   }
 
-  intervals.a_flag_stays_wide(coding.interval, move == 0, coding.weight, coding.total)
   if move == 0 {
     a_true_flag_costs(coding.interval, coding.weight, coding.total, size)
   } else {
@@ -201,9 +180,6 @@ proof fn prices_grow(repeats: Int, switches: Int, others: Int) {
     == price.times(Price { top: total * others, bottom: switches + 1 })
 
   prove factorial(total) == total * factorial(total - 1)
-  prove factorial(repeats + 1) == (repeats + 1) * factorial(repeats)
-  prove factorial(switches + 1) == (switches + 1) * factorial(switches)
-  prove others.power(switches + 1) == others * others.power(switches)
 }
 
 proof fn moves_cost(before: Interval, moves: [u32], others: Int, size: DeckSize) {
@@ -221,7 +197,6 @@ proof fn moves_cost(before: Interval, moves: [u32], others: Int, size: DeckSize)
     moves_cost(before, earlier, others, size)
     coding = start.after_moves(earlier, others)
     (had_repeats, had_switches) = (coding.weight - 1, coding.total - coding.weight - 1)
-    prove repeats == had_repeats + Int(last == 0) and switches == had_switches + Int(last != 0)
     a_move_costs(coding, last, others, size)
     prices_grow(had_repeats, had_switches, others)
     paid = moves_price(had_repeats, had_switches, others)
@@ -229,19 +204,15 @@ proof fn moves_cost(before: Interval, moves: [u32], others: Int, size: DeckSize)
     if last == 0 {
       step = Price { top: coding.total, bottom: coding.weight }
       costs_multiply(before, coding.interval, after.interval, paid, step, parts, 2 * size)
-      prove moves_rounding(size, moves.size, switches) == parts + 2 * size
     } else {
       (step, more) = (
         Price { top: coding.total * others, bottom: switches },
         size * size / switches + 1 + 2 * size,
       )
       costs_multiply(before, coding.interval, after.interval, paid, step, parts, more)
-      prove moves_rounding(size, moves.size, switches) == parts + more
     }
   } else {
     prove price == Price { top: 1 }
-    rounding.near_by_difference(before.range, before.range, 0)
-    narrowing_costs(before, 0, before.range, price, 0)
   }
 }
 
@@ -250,10 +221,7 @@ proof fn harmonic_grows(whole: Int, from: Int, to: Int) {
   decreases to
   claim 0 <= harmonic(whole, to) - harmonic(whole, from) <= (to - from) * (whole / (from + 1) + 1)
 
-  if from < to {
-    harmonic_grows(whole, from, to - 1)
-    prove 0 <= whole / to <= whole / (from + 1)
-  }
+  if from < to { harmonic_grows(whole, from, to - 1) }
 }
 
 proof fn labels_cost(before: Interval, weave: Weave) {
@@ -268,7 +236,6 @@ proof fn labels_cost(before: Interval, weave: Weave) {
 
   a_choice_costs(before, count - 1, size, size)
   if count == 1 {
-    harmonic_grows(size * size, 0, size - 1)
     more_rounding_will_do(before, after, price, 2 * size, most)
   } else {
     (first, switches) = (opened.after_choice(moves[0], count), size - 1 - repeats_in(moves))
@@ -303,14 +270,11 @@ proof fn harmonic_is_logarithmic(whole: Int, count: Int, bits: Int) {
     half = count / 2
     harmonic_is_logarithmic(whole, half, bits - 1)
     harmonic_grows(whole, half, count)
-    rounding.products_are_in_order(count - half, half + 1, whole / (half + 1), whole / (half + 1))
-    prove (count - half) * (whole / (half + 1) + 1) <= whole + count - half
   }
 }
 
 proof fn rounding_adds_up(size: DeckSize) {
   claim 70_000 + 6 * size + moves_rounding(size, size - 1, size - 1) <= most_rounding(size)
 
-  shift_is_power(low_width(size))
   harmonic_is_logarithmic(size * size, size - 1, low_width(size) + 1)
 }

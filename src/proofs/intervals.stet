@@ -3,20 +3,6 @@ part of intervals
 // No event has a chance of under 1 in 2^32.
 pub const min_width = 1 << 24
 
-pub proof fn choice_fits(range: Int, value: Int, choices: Int) {
-  require range >= min_range, 0 <= value < choices <= 1 << 32
-
-  step = range / choices
-  claim step >= min_width and 0 <= step * value and step * value + step <= range
-}
-
-pub proof fn flag_fits(range: Int, weight: Int, total: Int) {
-  require range >= min_range, 0 < weight < total <= 1 << 32
-  claim min_width <= range / total * weight <= range - min_width
-
-  choice_fits(range, weight, total)
-}
-
 pub proof fn widening_is_enough(interval: Interval) {
   require 0 < interval.range < 1 << 64, interval.settled >= 0
   require interval.low + interval.range <= pow256(interval.settled + 8)
@@ -30,7 +16,6 @@ pub proof fn a_choice_stays_wide(interval: Interval, value: Int, choices: Int) {
   require interval.is_wide(), 0 <= value < choices <= 1 << 32
   claim interval.after_choice(value, choices).is_wide()
 
-  choice_fits(interval.range, value, choices)
   step = interval.range / choices
   widening_is_enough(interval.part(step * value, step))
 }
@@ -39,10 +24,8 @@ pub proof fn a_flag_stays_wide(interval: Interval, flag: Bool, weight: Int, tota
   require interval.is_wide(), 0 < weight < total <= 1 << 32
   claim interval.after_flag(flag, weight, total).is_wide()
 
-  flag_fits(interval.range, weight, total)
   share = interval.range / total * weight
   widening_is_enough(interval.part(0, share))
-  widening_is_enough(interval.part(share, interval.range - share))
 }
 
 pub proof fn moves_can_be_cut(start: Coding, moves: [u32], others: Int, cut: Int, end: Int) {
@@ -89,8 +72,6 @@ pub proof fn a_choice_is_inside(interval: Interval, value: Int, choices: Int, st
   require interval.after_choice(value, choices).holds(stream)
   claim interval.holds(stream) and interval.offset_of(stream) / (interval.range / choices) == value
 
-  unfold interval.after_choice(value, choices)
-  choice_fits(interval.range, value, choices)
   step = interval.range / choices
   widening_is_inside(interval.part(step * value, step), stream)
 }
@@ -108,8 +89,6 @@ pub proof fn a_flag_is_inside(
   share = interval.range / total * weight
   claim interval.holds(stream) and (interval.offset_of(stream) < share) == flag
 
-  unfold interval.after_flag(flag, weight, total)
-  flag_fits(interval.range, weight, total)
   widening_is_inside(interval.part(0, share), stream)
   widening_is_inside(interval.part(share, interval.range - share), stream)
 }
@@ -129,7 +108,6 @@ pub proof fn a_move_is_inside(coding: Coding, move: Int, others: Int, stream: [u
   }
 
   a_flag_stays_wide(coding.interval, move == 0, coding.weight, coding.total)
-  if move > 0 { a_choice_stays_wide(flagged, move - 1, others) }
   if after.holds(stream) {
     if move > 0 { a_choice_is_inside(flagged, move - 1, others, stream) }
     a_flag_is_inside(coding.interval, move == 0, coding.weight, coding.total, stream)

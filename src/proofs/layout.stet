@@ -16,13 +16,11 @@ pub proof fn moves_extend_the_coding(weaves: [Weave], moves: [u32]) {
     }
 
   earlier = weaves[..weaves.size - 1]
-  prove extended(weaves, moves)[..earlier.size] == earlier
   if count > 1 and last.moves.size > 0 {
     opened = after_outline(coding_of(earlier).interval, last.outline, last_size_of(earlier))
     first = Coding { interval: opened.after_choice(last.moves[0], count), weight: 1, total: 2 }
     later = (last.moves + moves)[1..]
     intervals.moves_can_be_cut(first, later, count - 1, last.moves.size - 1, later.size)
-    prove later[..last.moves.size - 1] == last.moves[1..] and later[last.moves.size - 1..] == moves
   }
 }
 
@@ -39,11 +37,9 @@ pub proof fn size_is_inside(before: Interval, size: DeckSize, last_size: DeckSiz
   top_bit = 1 << low_width(size)
   intervals.a_flag_stays_wide(before, size == last_size, 255, 256)
   intervals.a_choice_stays_wide(flagged, low_width(size), 32)
-  intervals.a_choice_stays_wide(measured, size - top_bit, top_bit)
   if after_size(before, size, last_size).holds(stream) {
     if size != last_size {
       intervals.a_choice_is_inside(measured, size - top_bit, top_bit, stream)
-      intervals.a_choice_is_inside(flagged, low_width(size), 32, stream)
     }
 
     intervals.a_flag_is_inside(before, size == last_size, 255, 256, stream)
@@ -65,7 +61,6 @@ pub proof fn outline_is_inside(
   }
 
   size_is_inside(before, outline.size, last_size, stream)
-  intervals.a_choice_stays_wide(sized, outline.sequence_count - 1, outline.size)
   if after_outline(before, outline, last_size).holds(stream) {
     intervals.a_choice_is_inside(sized, outline.sequence_count - 1, outline.size, stream)
   }
@@ -86,11 +81,9 @@ pub proof fn labels_are_inside(
 
   if count > 1 and moves.size > 0 {
     first = Coding { interval: before.after_choice(moves[0], count), weight: 1, total: 2 }
-    intervals.a_choice_stays_wide(before, moves[0], count)
     intervals.moves_are_inside(first, moves[1..], count - 1, 0, stream)
     if done > 0 {
       intervals.moves_are_inside(first, moves[1..], count - 1, done - 1, stream)
-      prove moves[..done][1..] == moves[1..][..done - 1]
     }
 
     if first.interval.holds(stream) {
@@ -114,8 +107,6 @@ pub proof fn decks_are_inside(weaves: [Weave], count: Int, stream: [u8]) {
     outline_is_inside(coding_of(earlier).interval, last.outline, last_size_of(earlier), stream)
     opened = after_outline(coding_of(earlier).interval, last.outline, last_size_of(earlier))
     labels_are_inside(opened, last.moves, last.outline.sequence_count, 0, stream)
-  } else {
-    unfold pow256(8) 9
   }
 }
 
@@ -129,15 +120,11 @@ pub proof fn a_start_is_inside(start: [Weave], whole: [Weave], stream: [u8]) {
   decks_are_inside(whole, start.size, stream)
   if start.last() is some(last) {
     earlier = whole[..start.size - 1]
-    prove whole[..start.size][..earlier.size] == earlier
     decks_are_inside(earlier, 0, stream)
-    outline_is_inside(coding_of(earlier).interval, last.outline, last_size_of(earlier), stream)
     opened = after_outline(coding_of(earlier).interval, last.outline, last_size_of(earlier))
     count = last.outline.sequence_count
     labels_are_inside(opened, whole[earlier.size].moves, count, last.moves.size, stream)
     labels_are_inside(opened, last.moves, count, 0, stream)
-  } else {
-    decks_are_inside(start, 0, stream)
   }
 }
 
@@ -156,7 +143,6 @@ pub proof fn next_outline_is_inside(start: [Weave], whole: [Weave], stream: [u8]
       and card_count(start) + next.outline.size <= card_count(whole)
   }
 
-  prove start == whole[..start.size]
   a_start_is_inside(start, whole, stream)
   if whole.get(start.size) is some(next) {
     a_start_is_inside(start + [Weave { outline: next.outline, moves: [] }], whole, stream)
@@ -186,10 +172,7 @@ pub proof fn next_moves_are_inside(start: [Weave], whole: [Weave], count: Int, s
   claim before.is_wide() and coding_of(extended(start, next)).interval.holds(stream)
   claim if last.moves.is_empty() and sequence_count > 1 { first.is_wide() and first.holds(stream) }
 
-  prove is_start_of(extended(start, next), whole)
   a_start_is_inside(start, whole, stream)
   a_start_is_inside(extended(start, next), whole, stream)
-  moves_extend_the_coding(start, next)
-  intervals.a_choice_stays_wide(before, next[0], sequence_count)
   labels_are_inside(before, next, sequence_count, 1, stream)
 }

@@ -24,25 +24,6 @@ proof fn marks_can_grow(before: [Marks], after: [Marks], cards: [u32]) {
   }
 
   claim are_marks(after, cards)
-
-  unfold are_marks(before, cards)
-  prove every card in 0..64 * after.size { is_marked(after, cards, card) } by {
-    if card < 64 * before.size { prove is_marked(before, cards, card) }
-  }
-}
-
-proof fn place_after_push(cards: [u32], last: u32, card: Int) {
-  claim place(cards + [last], card)
-    == place(cards, card) + Int(not is_seen(cards, card) and card != last)
-
-  prove (cards + [last])[cards.size] == last
-  prove is_seen(cards, card) == false or (cards + [last])[place(cards, card)] == card
-}
-
-proof fn bit_is_set(word: u64, flag: u64, at: Int, other: Int) {
-  require flag <= 1, 0 <= at < 64, 0 <= other < 64
-  claim has_bit(word | (flag <<% at), other)
-    == (has_bit(word, other) or (other == at and flag == 1)) by bits
 }
 
 proof fn card_is_marked(before: [Marks], after: [Marks], cards: [u32], card: u32) {
@@ -58,15 +39,7 @@ proof fn card_is_marked(before: [Marks], after: [Marks], cards: [u32], card: u32
 
   claim are_marks(after, cards + [card])
 
-  unfold are_marks(before, cards)
   prove is_marked(before, cards, card - 1)
-  prove every other in 0..64 * after.size { is_marked(after, cards + [card], other) } by {
-    prove is_marked(before, cards, other)
-    place_after_push(cards, card, other)
-    place_after_push(cards, card, other - 1)
-    bit_is_set(word.seen, 1, card % 64, other % 64)
-    bit_is_set(word.starts, flag, card % 64, other % 64)
-  }
 }
 
 spec fn seen_below(cards: [u32], limit: Int) -> Int {
@@ -97,7 +70,7 @@ proof fn marks_are_counted(marks: [Marks], cards: [u32], index: Int, count: Int)
 
   if count > 0 {
     marks_are_counted(marks, cards, index, count - 1)
-    prove is_marked(marks, cards, 64 * index + count - 1) by { unfold are_marks(marks, cards) }
+    prove is_marked(marks, cards, 64 * index + count - 1)
   }
 }
 
@@ -141,12 +114,7 @@ proof fn whole_if_all_are_seen(cards: [u32], highest: u32, limit: Int) {
     is_whole(cards) == (seen_below(cards, limit) == cards.size)
   }
 
-  if is_whole(cards) {
-    sequences.card_has_a_place(cards, cards.size)
-    prove every card in 1..cards.size + 1 { is_seen(cards, card) } by {
-      sequences.card_has_a_place(cards, card)
-    }
-  }
+  if is_whole(cards) { sequences.card_has_a_place(cards, cards.size) }
 
   if 0 < cards.size and highest == cards.size and highest < limit {
     all_seen_if_counted(cards, limit)
@@ -168,7 +136,6 @@ proof fn starts_below_is_a_label(cards: [u32], limit: Int) {
     starts_below_is_a_label(cards, limit - 1)
   } else {
     sequences.card_has_a_place(cards, 1)
-    unfold starts_below(cards, 2) 3
   }
 }
 
@@ -196,5 +163,4 @@ proof fn starts_give_labels(marks: [Marks], starts: [Starts], cards: [u32]) {
   }
 
   sequences.card_has_a_place(cards, cards.size)
-  unfold are_marks(marks, cards)
 }

@@ -28,7 +28,6 @@ proof fn word_has_bits(bytes: [u8], at: Int, k: Int) {
   require 0 <= at, at + 8 <= bytes.size, 0 <= k < 64
   claim bit_at(bytes, 8 * at + k) == has_bit(bytes.load_le64(at), k)
 
-  loaded_word_has_bytes(bytes, at)
   byte_has_bits(bytes.load_le64(at), k / 8, k % 8)
 }
 
@@ -72,15 +71,6 @@ proof fn store_adds_field(
   claim is_unfinished(word >> ((start % 8 + width) & 56), after, start + width)
 
   joined_word(unfinished, start % 8, number, width)
-  loaded_word_has_bytes(after, start / 8)
-}
-
-proof fn fields_are_kept(before: [u8], after: [u8], width: Int, numbers: [u32], count: Int) {
-  require width >= 0, has_fields(before, width, numbers, count)
-  require every at in 0..count * width { bit_at(after, at) == bit_at(before, at) }
-  claim every i in 0..count { has_field(after, i * width, width, numbers[i]) } by {
-    prove i * width + width <= count * width
-  }
 }
 
 proof fn field_reads_back(bytes: [u8], start: Int, width: Int, number: u32) {
@@ -92,14 +82,6 @@ proof fn field_reads_back(bytes: [u8], start: Int, width: Int, number: u32) {
   prove every k in 0..width { has_bit(word, start % 8 + k) == has_bit(number, k) } by {
     word_has_bits(bytes, start / 8, start % 8 + k)
   }
-
-  same_field(word, start % 8, width, number)
-}
-
-proof fn same_field(word: u64, spare: Int, width: Int, number: u32) {
-  require 0 <= spare < 8, 0 <= width <= 32, u64(number) >> width == 0
-  require every k in 0..32 { k >= width or has_bit(word, spare + k) == has_bit(number, k) }
-  claim (word >> spare) & ((u64(1) << width) - 1) == number by bits
 }
 
 pub proof fn reversed_pieces_pop_in_order(pieces: [NarrowList]) {

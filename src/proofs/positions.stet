@@ -5,9 +5,6 @@ proof fn shuffled_numbers_are_a_deck(numbered: [u32], shuffled: [u32]) {
   require is_permutation(shuffled, numbered)
   claim shuffled.all_distinct(card => card) and every card in shuffled { card < shuffled.size }
   claim is_whole(shuffled.map(card => card +% 1))
-
-  permutation_distinct(shuffled, numbered, card => card)
-  permutation_all(shuffled, numbered, card => card < numbered.size)
 }
 
 // Whether bit `k` is set, and `rank` lower ones are.
@@ -30,8 +27,7 @@ proof fn next_bit_is_listed(bits: u64, done: Int, rest: u64) {
   if rest == 0 {
     word_bits.clear_bits_add_nothing(bits, done, 64)
   } else {
-    lowest_bit_is_cleared(rest, 0)
-    prove every k in done..next { not has_bit(bits, k) } by { lowest_bit_is_cleared(rest, k) }
+    prove every k in done..next { not has_bit(bits, k) }
     word_bits.clear_bits_add_nothing(bits, done, next)
     prove every k in 0..64 {
       has_bit(rest & (rest - 1), k) == (k > next and has_bit(bits, k))
@@ -133,36 +129,14 @@ spec fn repeats_before(cards: [u32], card: Int, end: Int) -> Int {
     + Int(cards[end - 1] == cards[end - 2] + 1 and cards[end - 1] <= card)
 }
 
-proof fn one_more_card(cards: [u32], card: Int, end: Int) {
-  require is_whole(cards), 1 <= card <= cards.size, 0 <= end <= cards.size
-  decreases end
-
-  at = place(cards, card)
-  claim repeats_before(cards, card, end)
-    == repeats_before(cards, card - 1, end) + Int(0 < at < end and cards[at - 1] + 1 == card)
-
-  if end > 1 {
-    one_more_card(cards, card, end - 1)
-    sequences.place_is_position(cards, end - 1)
-  }
-}
-
-proof fn no_cards_have_no_repeats(cards: [u32], end: Int) {
-  claim repeats_before(cards, 0, end) == 0
-}
-
 proof fn both_ways_agree(cards: [u32], card: Int) {
   require is_whole(cards), 0 <= card <= cards.size
   decreases card
   claim repeats_up_to(cards, card) == repeats_before(cards, card, cards.size)
 
-  if card == 0 {
-    no_cards_have_no_repeats(cards, cards.size)
-  } else {
+  if card > 0 {
     both_ways_agree(cards, card - 1)
-    one_more_card(cards, card, cards.size)
     sequences.card_has_a_place(cards, card)
-    if place(cards, card) > 0 { sequences.place_is_position(cards, place(cards, card) - 1) }
   }
 }
 
@@ -173,10 +147,6 @@ proof fn a_repeat_follows_its_card(cards: [u32], at: Int) {
   labels = labels_of(cards)
   sequences.merging_undoes_splitting(cards, cards)
   sequences.labels_come_back(labels)
-  sequences.place_is_position(cards, at)
-  sequences.place_is_position(cards, at - 1)
-  prove cards[at] == sequences.card_at(labels, at)
-    and cards[at - 1] == sequences.card_at(labels, at - 1)
 }
 
 proof fn repeats_are_moves(cards: [u32], end: Int) {

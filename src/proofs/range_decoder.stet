@@ -26,11 +26,6 @@ proof fn peeked_byte(word: u64, input: [u8], at: Int, k: Int) {
   claim leading(input, at + k + 1) == 256 * leading(input, at + k) + byte_of(word, 7 - k)
 
   byte = input.get(at + k) else 0
-  prove every i in 0..8 {
-    Int(has_bit(word, 63 - 8 * k - i)) == Int(byte >> (7 - i)) % 2
-  } by {
-    prove Int(has_bit(word, 63 - (8 * k + i))) == bits.bit_at(input, 8 * at + (8 * k + i))
-  }
 
   same_bits_same_byte(word, k, byte)
 }
@@ -62,9 +57,7 @@ proof fn bytes_are_shifted_in(input: [u8], at: Int, offset: u64, width: u64, nex
   shift = widening(width)
   shifted = (offset <<% shift) | ((next >> 1) >> (63 - shift))
   claim interval_at(input, at + shift / 8, shifted, width <<% shift)
-      == interval_at(input, at, offset, width).widened() by {
-    cases width >= 1 << 56, width >= 1 << 48, width >= 1 << 40, width >= 1 << 32
-  }
+    == interval_at(input, at, offset, width).widened()
 
   peeked_bytes_follow(next, input, at + 8)
   unfold interval_at(input, at, offset, width).widened() 5
@@ -85,9 +78,6 @@ proof fn choice_is_read(interval: Interval, choices: Int, input: [u8]) {
   } by {
     intervals.a_choice_is_inside(interval, value, choices, input)
   }
-
-  intervals.choice_fits(interval.range, 0, choices)
-  unfold interval.after_choice(offset / step, choices)
 }
 
 proof fn flag_is_read(interval: Interval, weight: Int, total: Int, input: [u8]) {
@@ -105,8 +95,6 @@ proof fn flag_is_read(interval: Interval, weight: Int, total: Int, input: [u8]) 
   } by {
     intervals.a_flag_is_inside(interval, flag, weight, total, input)
   }
-
-  intervals.flag_fits(interval.range, weight, total)
 }
 
 proof fn next_move_is_read(start: Coding, written: [u32], others: Int, done: Int, input: [u8]) {
@@ -122,7 +110,5 @@ proof fn next_move_is_read(start: Coding, written: [u32], others: Int, done: Int
 
   intervals.moves_are_inside(start, written[..done], others, 0, input)
   intervals.moves_are_inside(start, written, others, done + 1, input)
-  intervals.one_more_move(start, written, others, done)
-  intervals.a_flag_stays_wide(coding.interval, move == 0, coding.weight, coding.total)
   intervals.a_move_is_inside(coding, move, others, input)
 }

@@ -44,21 +44,9 @@ spec fn widened(width: Int) -> Int {
   if 0 < width < min_range { widened(256 * width) } else { width }
 }
 
-proof fn few_shifts(width: Int) {
-  require min_width <= width < 1 << 64
-  claim shifts(width) <= max_event_bytes and min_range <= widened(width) < 1 << 64
-
-  unfold shifts(width) 5
-  unfold widened(width) 5
-}
-
 proof fn shifts_are_counted(width: u64) {
   require width >= min_width
   claim widening(width) / 8 == shifts(width) and width <<% widening(width) == widened(width)
-
-  unfold shifts(width) 5
-  unfold widened(width) 5
-  cases width >= 1 << 56, width >= 1 << 48, width >= 1 << 40, width >= 1 << 32
 }
 
 proof fn later_sums_dont_matter(written: Int, a: [u64], b: [u64], at: Int, more: Int, less: Int) {
@@ -116,8 +104,6 @@ proof fn narrowing(output: [u8], sums: [u64], at: Int, range: Int, offset: Int, 
   claim interval_of(output, after, at + shifts(width), widened(width))
     == interval_of(output, sums, at, range).part(offset, width).widened()
 
-  unfold is_sound(output, sums, at, range)
-  few_shifts(width)
   offset_is_added(output, sums, at, range, offset, width)
   widening_keeps_room(output, after, at, width)
   intervals.widening_is_enough(interval_of(output, after, at, width))
@@ -144,7 +130,6 @@ proof fn flag_is_put(
   claim interval_of(output, after, at + shifts(width), widened(width))
     == interval_of(output, sums, at, range).after_flag(flag, weight, total)
 
-  intervals.flag_fits(range, weight, total)
   narrowing(output, sums, at, range, 0, share)
   narrowing(output, sums, at, range, share, range - share)
 }
@@ -160,7 +145,6 @@ proof fn choice_is_put(output: [u8], sums: [u64], at: Int, range: Int, value: In
   claim interval_of(output, after, at + shifts(step), widened(step))
     == interval_of(output, sums, at, range).after_choice(value, choices)
 
-  intervals.choice_fits(range, value, choices)
   narrowing(output, sums, at, range, step * value, step)
 }
 
@@ -192,16 +176,12 @@ proof fn last_word_is_split(bytes: [u8]) {
 
   first = bytes.size - 8
   claim big_endian(bytes) == big_endian(bytes[..first]) * (1 << 64) + bytes.load_be64(first)
-
-  unfold big_endian(bytes) 9
 }
 
 proof fn following_a_word(number: Int, bytes: [u8]) {
   require bytes.size >= 8
   claim followed_by(number, bytes)
     == followed_by(number * (1 << 64) + bytes.load_be64(0), bytes[8..])
-
-  unfold followed_by(number, bytes) 9
 }
 
 // Rounding up to a multiple of `min_range`, and dropping the zeros, stays inside the interval.
@@ -212,11 +192,4 @@ proof fn last_bytes_are_dropped(interval: Interval, bytes: [u8]) {
 
   stream = bytes[..bytes.size - 7]
   intervals.leading_bytes_are_a_number(stream, stream.size)
-  prove leading(stream, bytes.size) == big_endian(stream) * min_range by {
-    unfold leading(stream, bytes.size) 8
-  }
-
-  prove 0 <= big_endian(bytes) - big_endian(stream) * min_range < min_range by {
-    unfold big_endian(bytes) 8
-  }
 }

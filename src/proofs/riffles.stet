@@ -7,11 +7,7 @@ pub proof fn a_new_deck_is_one_sequence(cards: [u32], card: Int) {
   decreases card
   claim label_of(cards, card) == 0
 
-  if card > 1 {
-    a_new_deck_is_one_sequence(cards, card - 1)
-    sequences.place_is_position(cards, card - 1)
-    sequences.place_is_position(cards, card - 2)
-  }
+  if card > 1 { a_new_deck_is_one_sequence(cards, card - 1) }
 }
 
 pub proof fn both_hands_move_on(hands: [u64], from: Int, to: Int) {
@@ -35,8 +31,6 @@ pub proof fn each_hand_keeps_its_order(hands: [u64], size: Int, a: Int, b: Int) 
   claim if a < b and is_bottom(hands, a) == is_bottom(hands, b) {
     source(hands, size, a) < source(hands, size, b)
   }
-
-  if a < b { both_hands_move_on(hands, a + 1, b) }
 }
 
 pub proof fn a_card_comes_from_its_place(before: [u32], hands: [u64], after: [u32], card: Int) {
@@ -48,8 +42,6 @@ pub proof fn a_card_comes_from_its_place(before: [u32], hands: [u64], after: [u3
   claim source(hands, before.size, place(after, card)) == place(before, card)
 
   sequences.card_has_a_place(after, card)
-  each_hand_has_its_part(hands, before.size, place(after, card))
-  sequences.place_is_position(before, source(hands, before.size, place(after, card)))
 }
 
 // A sequence can only gain a break where it crosses from the top part to the bottom one.
@@ -65,7 +57,6 @@ proof fn a_cut_splits_each_sequence_once(before: [u32], hands: [u64], after: [u3
   if card > 1 {
     a_cut_splits_each_sequence_once(before, hands, after, card - 1)
     a_card_comes_from_its_place(before, hands, after, card)
-    a_card_comes_from_its_place(before, hands, after, card - 1)
     each_hand_has_its_part(hands, before.size, place(after, card))
     each_hand_has_its_part(hands, before.size, place(after, card - 1))
     each_hand_keeps_its_order(hands, before.size, place(after, card), place(after, card - 1))
@@ -88,23 +79,13 @@ proof fn words_are_counted(hands: [u64], count: Int) {
   if count > 0 {
     words_are_counted(hands, count - 1)
     a_word_is_counted(hands, count - 1, 64)
-    ones_are_counted(hands[count - 1], 64)
   }
-}
-
-proof fn masked_bits_are_clear(word: u64, past: Int, k: Int) {
-  require 0 <= past < 64, word & ~(u64.max_value() >> past) == 0, 64 - past <= k < 64
-  claim not has_bit(word, k) by bits
 }
 
 pub proof fn no_hands_are_past_the_deck(hands: [u64], size: Int, end: Int) {
   require are_hands(hands, size), size <= end
   decreases end
   claim bottoms(hands, end) == bottoms(hands, size) and not is_bottom(hands, end)
-
-  if end < 64 * hands.size {
-    masked_bits_are_clear(hands[end / 64], 64 * hands.size - size, end % 64)
-  }
 
   if size < end { no_hands_are_past_the_deck(hands, size, end - 1) }
 }
@@ -115,14 +96,6 @@ pub proof fn hands_are_counted(hands: [u64], size: Int) {
 
   words_are_counted(hands, hands.size)
   no_hands_are_past_the_deck(hands, size, 64 * hands.size)
-}
-
-pub proof fn a_new_deck_has_its_places(size: Int) {
-  require 1 <= size < 1 << 32
-  claim is_whole(in_order(size))
-  claim every at in 0..size { place(in_order(size), at + 1) == at } by {
-    sequences.place_is_position(in_order(size), at)
-  }
 }
 
 pub proof fn a_riffled_deck_is_whole(before: [u32], hands: [u64]) {
@@ -147,6 +120,4 @@ pub proof fn a_card_goes_where_it_is_sent(before: [u32], hands: [u64], card: Int
   claim place(riffled(before, hands), card) == to
 
   a_riffled_deck_is_whole(before, hands)
-  sequences.card_has_a_place(before, card)
-  sequences.place_is_position(riffled(before, hands), to)
 }

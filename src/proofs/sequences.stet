@@ -1,10 +1,5 @@
 part of sequences
 
-pub proof fn place_is_position(cards: [u32], at: Int) {
-  require is_whole(cards), 0 <= at < cards.size
-  claim place(cards, cards[at]) == at
-}
-
 pub proof fn card_has_a_place(cards: [u32], card: Int) {
   require is_whole(cards), 1 <= card <= cards.size
   claim place(cards, card) < cards.size and cards[place(cards, card)] == card
@@ -26,15 +21,6 @@ pub proof fn labels_come_back(labels: [u32]) {
   prove every at in 0..labels.size { label_at(moves_from(labels), at) == labels[at] }
 }
 
-pub proof fn counts_add_up(labels: [u32], label: Int) {
-  claim count_below(labels, label) + count_equal(labels, label) == count_below(labels, label + 1)
-}
-
-proof fn counts_rise(labels: [u32], low: Int, high: Int) {
-  require low <= high
-  claim count_below(labels, low) <= count_below(labels, high)
-}
-
 // A position counts itself, so a later one with the same label has counted more.
 proof fn later_counts_more(labels: [u32], at: Int, end: Int) {
   require 0 <= at < end <= labels.size
@@ -47,9 +33,6 @@ proof fn later_counts_more(labels: [u32], at: Int, end: Int) {
 pub proof fn card_is_in_deck(labels: [u32], at: Int) {
   require 0 <= at < labels.size
   claim 1 <= card_at(labels, at) <= count_below(labels, labels[at] + 1) <= labels.size
-
-  later_counts_more(labels, at, labels.size)
-  counts_add_up(labels, labels[at])
 }
 
 proof fn cards_are_in_order(labels: [u32], a: Int, b: Int) {
@@ -59,7 +42,6 @@ proof fn cards_are_in_order(labels: [u32], a: Int, b: Int) {
   }
 
   card_is_in_deck(labels, a)
-  if labels[a] < labels[b] { counts_rise(labels, labels[a] + 1, labels[b]) }
   if a < b { later_counts_more(labels, a, b) }
 }
 
@@ -78,7 +60,6 @@ proof fn rank_rises(cards: [u32], card: Int) {
   card_has_a_place(cards, card)
   card_is_in_deck(labels_of(cards), place(cards, card))
   if card > 1 {
-    card_has_a_place(cards, card - 1)
     cards_are_in_order(labels_of(cards), place(cards, card - 1), place(cards, card))
   }
 }
@@ -97,7 +78,6 @@ proof fn rank_is_at_most(cards: [u32], card: Int) {
   decreases cards.size - card
   claim rank(cards, card) <= card
 
-  rank_rises(cards, card)
   if card < cards.size {
     rank_rises(cards, card + 1)
     rank_is_at_most(cards, card + 1)
@@ -107,10 +87,4 @@ proof fn rank_is_at_most(cards: [u32], card: Int) {
 pub proof fn small_moves_give_small_labels(moves: [u32], count: Int) {
   require all_below(moves, count)
   claim all_below(labels_from(moves), count)
-
-  prove every at in 0..moves.size { label_at(moves, at) < count }
-}
-
-pub proof fn later_moves_keep_labels(moves: [u32], later: [u32]) {
-  claim every at in 0..moves.size { label_at(moves + later, at) == label_at(moves, at) }
 }

@@ -30,25 +30,16 @@ proof fn one_term_is_less(repeats: Int, switches: Int, others: Int) {
   if count > 0 {
     term = factorial(count - 1) * others.power(switches)
     whole = factorial(repeats) * factorial(switches) * (others + 1).power(count - 1)
-    if repeats > 0 {
-      one_term_is_less(repeats - 1, switches, others)
-      fewer = factorial(repeats - 1) * factorial(switches) * (others + 1).power(count - 1)
-      prove whole == repeats * fewer
-      prove repeats * term <= whole
-    }
+    if repeats > 0 { one_term_is_less(repeats - 1, switches, others) }
 
     if switches > 0 {
       one_term_is_less(repeats, switches - 1, others)
       less = factorial(count - 1) * others.power(switches - 1)
       fewer = factorial(repeats) * factorial(switches - 1) * (others + 1).power(count - 1)
-      prove term == others * less and whole == switches * fewer
       prove switches * others * less <= switches * others * fewer
     }
 
     prove repeats * term <= whole and switches * term <= others * whole
-    prove factorial(count) * others.power(switches) == repeats * term + switches * term
-    prove factorial(repeats) * factorial(switches) * (others + 1).power(count)
-      == whole + others * whole
   }
 }
 
@@ -70,7 +61,6 @@ proof fn moves_are_cheap(size: DeckSize, count: Int, repeats: Int, riffles: Size
   shift_is_power(width)
   one_term_is_less(repeats, switches, count - 1)
   power_grows_with_base(count, two_to(riffles), size - 1)
-  power_grows_with_base(1, count - 1, switches)
   power_of_power(2, riffles, size - 1)
   term = Price { top: factorial(size - 1) * (count - 1).power(switches), bottom: price.bottom }
   products_are_in_order(
@@ -90,9 +80,7 @@ proof fn a_deck_is_cheap(size: DeckSize, count: Int, repeats: Int, riffles: Size
   claim is_cheap(deck_price(size, count, repeats), riffles * size + 2 * width)
 
   shift_is_power(width)
-  if count == 1 {
-    cheap_prices_multiply(Price { top: size }, Price { top: 1 }, width, riffles * size + width)
-  } else {
+  if count > 1 {
     (moves, bits) =
       (moves_price(repeats, size - 1 - repeats, count - 1), width + riffles * (size - 1))
     moves_are_cheap(size, count, repeats, riffles)
@@ -123,12 +111,6 @@ proof fn a_cheap_price_takes_few_bits(
   power_grows_with_exponent(2, parts / (1 << 55) + 1, more)
   power_of_sum(2, bits, more)
   products_are_in_order(y, y, price.top, price.bottom * two_to(bits))
-  products_are_in_order(
-    y * price.top,
-    y * (price.bottom * two_to(bits)),
-    two_to(parts / (1 << 55) + 1),
-    two_to(more),
-  )
   prove x * price.bottom <= y * two_to(bits + more) * price.bottom
 }
 
@@ -137,22 +119,12 @@ proof fn bits_add_up(a: Interval, b: Interval, c: Interval, p: Int, q: Int) {
   claim takes_at_most(a, c, p + q)
 
   unfold takes_at_most(a, b, p)
-  unfold takes_at_most(b, c, q)
   power_of_sum(2, p, q)
   (x1, y1) = (a.range * pow256(b.settled), b.range * pow256(a.settled) * two_to(p))
   (x2, y2) = (b.range * pow256(c.settled), c.range * pow256(b.settled) * two_to(q))
   (x, y) = (a.range * pow256(c.settled), c.range * pow256(a.settled) * two_to(p + q))
   shared = b.range * pow256(b.settled)
-  products_are_in_order(x1, y1, x2, y2)
   prove x1 * x2 == x * shared and y1 * y2 == y * shared and shared > 0
-  prove x <= y
-}
-
-proof fn rounding_is_few_bits(size: DeckSize) {
-  claim most_rounding(size) / (1 << 55) <= size / (1 << 17)
-
-  products_are_in_order(size, 1 << 32, low_width(size) + 4, 35)
-  products_are_in_order(size, size, size * (low_width(size) + 4), 35 << 32)
 }
 
 // The first deck's size takes up to 43 bits more than a later one's.
@@ -169,18 +141,15 @@ proof fn decks_take_their_bits(weaves: [Weave], size: DeckSize, riffles: Size) {
     earlier = weaves[..weaves.size - 1]
     (before, after) = (coding_of(earlier).interval, coding_of(weaves).interval)
     decks_take_their_bits(earlier, size, riffles)
-    prove earlier + [last] == weaves
     costs.a_deck_costs_its_price(earlier, last)
 
     (sizing, size_bits) =
       (size_price(size, last_size_of(earlier)), if earlier.is_empty() { 44 } else { 1 })
-    prove is_cheap(sizing, size_bits) by { shift_is_power(44) }
     (count, repeats) = (last.outline.sequence_count, repeats_in(last.moves))
     (rest, rest_bits) =
       (deck_price(size, count, repeats), riffles * size + 2 * (low_width(size) + 1))
     a_deck_is_cheap(size, count, repeats, riffles)
     cheap_prices_multiply(sizing, rest, size_bits, rest_bits)
-    rounding_is_few_bits(size)
     a_cheap_price_takes_few_bits(
       before,
       after,
@@ -201,18 +170,13 @@ proof fn bytes_are_eight_bits(count: Int) {
   decreases count
   claim pow256(count) == two_to(8 * count)
 
-  if count > 0 {
-    bytes_are_eight_bits(count - 1)
-    power_of_sum(2, 8, 8 * (count - 1))
-  }
+  if count > 0 { bytes_are_eight_bits(count - 1) }
 }
 
 proof fn bits_limit_the_bytes(interval: Interval, bits: Int) {
   require interval.is_wide(), takes_at_most(Interval.whole(), interval, bits)
   claim 8 * interval.settled <= bits
 
-  unfold takes_at_most(Interval.whole(), interval, bits)
   bytes_are_eight_bits(interval.settled)
-  products_are_in_order(interval.range, Interval.whole().range, two_to(bits), two_to(bits))
   if 8 * interval.settled > bits { power_grows_with_exponent(2, bits + 1, 8 * interval.settled) }
 }

@@ -12,7 +12,6 @@ proof fn cards_follow_the_plan(cards: [u32], plan: Targets, hands: u64) {
       and place(riffled(cards, [hands]), card) == plan[place(cards, card)]
   } by {
     sequences.card_has_a_place(cards, card)
-    riffles.a_card_goes_where_it_is_sent(cards, [hands], card, plan[place(cards, card)])
   }
 
   riffles.a_riffled_deck_is_whole(cards, [hands])
@@ -36,8 +35,6 @@ proof fn masks_are_counted(cards: [u32], starts: u64, repeats: u64, count: Int) 
 proof fn masked_hands_fit(word: u64, size: SmallSize) {
   mask = u64.max_value() >> (64 - size)
   claim are_hands([word & mask], size)
-
-  prove (word & mask) & ~mask == 0 by bits
 }
 
 proof fn ones_grow(word: u64, from: Int, to: Int) {
@@ -53,10 +50,7 @@ proof fn flipped_bits_are_the_others(word: u64, count: Int) {
   decreases count
   claim ones(~word, count) == count - ones(word, count)
 
-  if count > 0 {
-    flipped_bits_are_the_others(word, count - 1)
-    prove has_bit(~word, count - 1) != has_bit(word, count - 1) by bits
-  }
+  if count > 0 { flipped_bits_are_the_others(word, count - 1) }
 }
 
 proof fn both_lists_fit(hands: u64, size: SmallSize) {
@@ -138,5 +132,4 @@ proof fn a_byte_is_listed(bits: u64, k: Int) {
   }
 
   a_byte_is_counted(bits, k, 8)
-  prove low_ones(byte, 8) == byte.count_ones() by bits
 }

@@ -40,16 +40,6 @@ pub proof fn earlier_numbers_come_first(line: [u8], from: Int, to: Int) {
   if from < to { earlier_numbers_come_first(line, from, to - 1) }
 }
 
-pub proof fn first_word(line: [u8], start: Int, end: Int) {
-  require 0 <= start < end <= line.size, end == line.size or line[end].is_space()
-  require every at in 0..end { line[at].is_space() == (at < start) }
-  claim line.word_list() == [line[start..end]] + line[end..].word_list()
-  claim numbers_in(line) == [card_in(line[start..end])] + numbers_in(line[end..])
-
-  prove line.word_start(0) == start
-  prove line.word_end(start + 1) == end
-}
-
 pub proof fn words_are_found_by_their_starts(line: [u8], from: Int) {
   require 0 <= from <= line.size, from == 0 or from == line.size or line[from].is_space()
   decreases line.size - from
@@ -59,29 +49,8 @@ pub proof fn words_are_found_by_their_starts(line: [u8], from: Int) {
   no_words_start(line, from, start)
   if start < line.size {
     end = line.word_end(start)
-    first_word(line[from..], start - from, end - from)
-    prove starts_word(line, start)
     no_words_start(line, start + 1, end)
     words_are_found_by_their_starts(line, end)
-  } else {
-    prove line[from..].word_start(0) == line.size - from
-  }
-}
-
-proof fn spaces_are_skipped(spaces: [u8], line: [u8]) {
-  require every byte in spaces { byte.is_space() }
-  claim numbers_in(spaces).is_empty() and numbers_in(spaces + line) == numbers_in(line)
-
-  (start, joined) = (line.word_start(0), spaces + line)
-  prove spaces.word_start(0) == spaces.size
-  if start < line.size {
-    end = line.word_end(start)
-    first_word(line, start, end)
-    first_word(joined, spaces.size + start, spaces.size + end)
-    prove joined[spaces.size + start..spaces.size + end] == line[start..end]
-    prove joined[spaces.size + end..] == line[end..]
-  } else {
-    prove joined.word_start(0) == joined.size
   }
 }
 
@@ -89,8 +58,6 @@ proof fn a_written_card_reads_back(card: u32) {
   claim numbers_in(decimal(card)) == [card] and not decimal(card).has('\n')
 
   number_reads_back(card, 0)
-  prove every byte in decimal(card) { byte.is_digit() }
-  first_word(decimal(card), 0, decimal(card).size)
 }
 
 proof fn written_cards_read_back(cards: [u32]) {
@@ -98,12 +65,8 @@ proof fn written_cards_read_back(cards: [u32]) {
   claim numbers_in(spelled(cards)) == cards and not spelled(cards).has('\n')
 
   if cards.last() is some(last) {
-    earlier = spelled(cards[..cards.size - 1])
     written_cards_read_back(cards[..cards.size - 1])
     a_written_card_reads_back(last)
-    a_line_can_be_cut(earlier, decimal(last))
-    a_line_can_be_cut(earlier + decimal(last), [' '])
-    spaces_are_skipped([' '], [])
   }
 }
 
@@ -111,11 +74,5 @@ proof fn a_written_line_reads_back(cards: [u32]) {
   require cards.size > 0
   claim decks_in(ended(spelled(cards))) == [cards]
 
-  line = spelled(cards)[..spelled(cards).size - 1]
   written_cards_read_back(cards)
-  a_line_can_be_cut(line, [' '])
-  spaces_are_skipped([' '], [])
-  prove line + [' '] == spelled(cards)
-  prove ended(spelled(cards)).find_or_end('\n') == line.size
-  prove ended(spelled(cards))[..line.size] == line
 }

@@ -64,7 +64,7 @@ pub simd fn read(text: [u8], size: Size, edit cards: List<u32>) -> Bool {
       if card != 0 {
         cards.push(card)
       } else {
-        word = text[at + start..size].words().first() else panic("a digit starts a word")
+        word = text[at + start..size].words().first() else never
         prove word == word_at(line, at + start)
         cards.push(parse_card(word) else return false)
       }

@@ -68,24 +68,56 @@ for each deck, and only packs a file if the coder's rounding could change its si
 ## The format
 The labels are range coded, so a deck of n cards in r sequences takes at most about
 n log2(r) + 2 log2(n) bits, and less if its cards fall in clumps. A file adds about 20 bytes,
-including its length and a CRC-32C. src/packing.stet and src/envelope.stet give the layout.
+including its length and a CRC-32C. src/layout.stet and src/envelope.stet give the layout.
 
 ## What's proved, and what's tested
-Proved:
-- The cards of a line of up to a megabyte are accepted as a deck exactly when they have each card
-  from 1 to the deck's size once. The check of a longer line, reading the cards from text, and
-  comparing the decks' sizes are only tested.
-- The check of a packed file's length and checksum accepts a file as it was written, and returns its
-  contents unchanged. It refuses one that's been cut short, added to or changed in any one byte.
-  Wider damage is left to the checksum, which misses about one in four billion.
-- No bytes can make that check, or the range decoder, overflow or read out of range.
-- The coder's quick division always gives the true quotient.
+The proofs are about the tuned code that the command runs. They hold for any input that fits in
+memory, and don't say how long it takes.
 
-Checked at run time: every deck that `deal` prints is whole.
+### Proved
+- **Every deck comes back in its exact order.** Reading a text, splitting its decks, coding them,
+  sealing the file, and then opening, decoding, merging and printing it gives the same decks and
+  nothing else. That holds for a long line that's read in parts, and for a deck that's unpacked in
+  pieces of any size. src/round_trip.stet proves this from end to end, by making the command's calls
+  on one core. Passing the work between cores, and reading and writing files, are only tested.
+- **A line of any length is accepted exactly when it's blank, or is a whole deck** whose size
+  `--cards` or the first deck allows. The input is cut into parts only between lines or words, with
+  no byte lost. Skipping a byte-order mark, and which mistake and line a refusal names, are only
+  tested.
+- **A file that's been cut short, added to or changed in any one byte is refused,** before any deck
+  is decoded. Wider damage is left to the checksum, which misses about one in four billion.
+- **Any file, even a forged one, merges only to whole decks.** No bytes can make decoding, merging
+  or turning cards into text overflow or read out of range. A forged file can still ask for more
+  memory than there is.
+- **Every label is below its deck's number of sequences,** and the encoder can't panic. Nor can
+  reading a line's cards or splitting a deck, short of 2^56 cards.
+- **k riffles leave at most 2^k rising sequences,** however the deck is cut and interleaved, and the
+  simulated dealers make such riffles. A file of such decks, each of n cards, takes at most k bits a
+  card, 2 log2(n) + 4 + n / 131,072 bits for each deck, and 32 bytes. For 52 cards, the bits for
+  each deck come to 14. This limit isn't proved for a file of mixed sizes.
+- **`simulate`'s riffles move the cards as `deal`'s do,** given the same choice of hands, and the
+  two counts that it takes from a riffled deck are those of the moves that `pack` codes. What the
+  coder spends on a deck follows from its size and those counts, to within the bound on rounding
+  that `simulate` uses. The rest of `simulate` is only tested, as is listed below.
 
-Only tested: that unpacking restores each deck's order (on every deck of up to five cards, generated
-ones, and ones of ten million), that even a forged file gives only whole decks, that encoding and
-rebuilding a deck can't crash, the limits on size, the dealers' odds, that `simulate` prints the
-sizes of real files, and that a failure, a kill or a power cut leaves the old output file or the new
-one. The tests compare the packed bytes, the unpacked decks and the refusals with those of a plain
-version, in src/plain.tests.
+### Checked at run time
+Each of these would stop the program, and only a bug could cause one.
+- Every deck that `deal` prints is whole.
+- A long deck's parts belong to that deck and add up to its size, when they reach another core, and
+  only text reaches the writer.
+
+### Only tested
+- That the command's stages, on several cores, give what the proved trip on one core gives. The
+  tests also compare the packed bytes, the unpacked decks and the refusals with those of a plain
+  version, in src/plain.tests, and run ten million cards through the built program.
+- That `simulate` draws the same random numbers as `deal`, and counts a random deck of up to 64
+  cards rightly. Its totals are compared exactly with those of `deal`'s decks, at each size up to
+  64.
+- `simulate`'s floating-point arithmetic, from the counts to a size in bytes. That's compared with
+  the coder's true cost in bits, and with the sizes of real files.
+- The dealers' odds, how `deal` breaks a long line into pieces to print it, and the speed.
+- That a failure, a kill or a power cut leaves the old output file or the new one.
+
+The claims are written in the terms of a few models, which are never run: src/sequences.stet for
+labels and moves, riffles.stet, spelling.stet for text, intervals.stet for the coder, layout.stet
+for the file, and costs.stet. Their lemmas are in src/proofs/.

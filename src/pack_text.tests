@@ -89,3 +89,14 @@ test "a wrong size is reported before a mistake on a later line" {
     mistake: Mistake.unlike_the_first(1, 2),
   }
 }
+
+// Each part is kept until the line ends, and takes about 60 bytes besides its cards.
+test "a long line that arrives a card at a time is kept in few parts" {
+  text = concat([in_order(200_000).map(card => "{card}").join(" ")])
+  var input = Input { source: Trickle { text, max_piece: 7 }, long_line: default_long_line }
+  expect input.next_lines((edit source) => source.next()) is none and input.is_in_long_line
+
+  var part_count = 0
+  while input.next_line_part((edit source) => source.next()) is not none { part_count += 1 }
+  expect part_count <= 100
+}

@@ -113,6 +113,10 @@ fn Input.next_lines<S, E>(edit self, next: fn(edit S) -> List<u8>? fails E) -> L
   }
 }
 
+// A long line's parts are all kept until it ends, so tiny ones would take more memory than their
+// cards do.
+fn Input.min_part_size<S>(self) -> Size { @long_line / 32 }
+
 // Returns some whole words of the long line, or none after its end.
 fn Input.next_line_part<S, E>(edit self, next: fn(edit S) -> List<u8>? fails E) -> List<u8>?
     fails E {
@@ -127,6 +131,11 @@ fn Input.next_line_part<S, E>(edit self, next: fn(edit S) -> List<u8>? fails E) 
     } else {
       @handed_out == old @handed_out and not old @is_in_long_line
     }
+  }
+
+  // However the text arrives, only a line's last part can be small.
+  claim if succeeds and result is some(part) {
+    part.size >= @min_part_size() or not @is_in_long_line
   }
 
   var searched = 0

@@ -149,7 +149,8 @@ fn Input.next_line_part<S, E>(edit self, next: fn(edit S) -> List<u8>? fails E) 
     }
 
     if fresh.find_last_where(byte => byte.is_space()) is some(at) {
-      return @take_front(searched + at + 1)
+      size = searched + at + 1
+      if size >= @min_part_size() { return @take_front(size) }
     }
 
     searched = @pending.size

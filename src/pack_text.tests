@@ -100,3 +100,9 @@ test "a long line that arrives a card at a time is kept in few parts" {
   while input.next_line_part((edit source) => source.next()) is not none { part_count += 1 }
   expect part_count <= 100
 }
+
+test "such a line packs as by the plain version" {
+  cards = in_order(2000).sorted_by(card => card % 7)
+  text = concat([cards.map(card => "{card}").join(" "), each("", " ", "\n1")])
+  check_limit(text, :mixed, max_piece: 7, long_line: 3200)
+}

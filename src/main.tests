@@ -111,6 +111,12 @@ test "the simulation prints the sizes of real files" with scenarios {
   })
 }
 
+test "more riffles than a table can have rows for are refused" with scenarios {
+  with_tool(() => {
+    expect run_command("simulate --riffles {(1 << 56) + each(0, 1)}").exit_code == 2
+  })
+}
+
 test "dealing" with scenarios {
   with_tool(() => {
     expect run_command("deal --riffles 0 --cards 3") == CommandResult { stdout: "1 2 3\n" }

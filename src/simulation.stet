@@ -12,6 +12,9 @@ import ./small_decks
 
 pub type DeckCount = Int where it >= 1
 
+// A table has a row for 0 riffles too, and its number of rows has to be a Size.
+pub type MaxRiffles = Size where it < 1 << 56
+
 // Each deck has its own stream of random numbers, so it doesn't matter in what order the work is
 // done: a deck that's riffled four times is the one that was riffled three times, and once more.
 pub data Batch { deck_size: DeckSize, deck_count: DeckCount, seed: Int }
@@ -79,7 +82,7 @@ fn Batch.packed_random_size(self) -> Size {
 
 // Returns the file's size after 0 riffles, 1 riffle and so on. Each deck is counted on its way to
 // the next riffle, since dealing afresh for each file would repeat the earlier ones.
-fn Batch.file_sizes(self, dealer: Dealer, max_riffles: Size) -> List<Size> {
+fn Batch.file_sizes(self, dealer: Dealer, max_riffles: MaxRiffles) -> List<Size> {
   sizes = @sizes_from_counts(max_riffles + 1, (prices, first, end, edit totals) => {
     if @deck_size <= small_decks.max_size {
       return small_decks.add_riffled(@deck_size, dealer, @seed, first, end, prices, edit totals)
@@ -119,7 +122,7 @@ fn Batch.pack_missing(self, dealer: Dealer, sizes: [Size?]) -> List<Size> {
 }
 
 // Returns a table with a row for each number of riffles, and a column for each dealer.
-pub fn Batch.report(self, max_riffles: Size) -> Text {
+pub fn Batch.report(self, max_riffles: MaxRiffles) -> Text {
   (columns, random_size) = parallel.both_complete(
     () => parallel.map(Dealer.all, dealer => @file_sizes(dealer, max_riffles)),
     () => @random_file_size(),

@@ -9,7 +9,7 @@ import ./envelope
 import ./pack_text
 import ./packing
 import ./range_coder
-import ./simulation { Batch, DeckCount, Shuffle }
+import ./simulation { Batch, DeckCount, MaxRiffles, Shuffle }
 import ./unpack_text
 
 // Compresses card orders by recording how their rising sequences interleave.
@@ -30,10 +30,10 @@ data UnpackOptions {
 }
 
 data SimulateOptions {
-  riffles: Size = 10,    // go up to N riffles
-  cards: DeckSize = 52,  // the cards in each deck
-  decks: DeckCount?,     // the decks in each file (default: enough for 52,000 cards)
-  seed: Int = 1,         // the same seed gives the same decks
+  riffles: MaxRiffles = 10,  // go up to N riffles
+  cards: DeckSize = 52,      // the cards in each deck
+  decks: DeckCount?,         // the decks in each file (default: enough for 52,000 cards)
+  seed: Int = 1,             // the same seed gives the same decks
 }
 
 data DealOptions {

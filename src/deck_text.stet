@@ -1,5 +1,7 @@
 // Decks as text: one on each line, as card numbers with spaces between them.
 
+must only panic explicitly
+
 import ./card_text { Page }
 import ./deck { Card, Deck, DeckSize, is_whole }
 import ./long_split { Gatherer, Piece, Splitter }
@@ -158,7 +160,7 @@ pub fn Checker.accept(edit self, lines: Lines) fails BadLine {
   }
 
   if lines.mistake is some(mistake) { fail @bad_line(lines.count, mistake) }
-  @line_count += lines.count
+  @line_count = Size.of(@line_count + lines.count) else panic("2^56 lines would take years to read")
 }
 
 pub fn Checker.accept_part(self, take part: LinePart, edit line: Gatherer) fails BadLine {

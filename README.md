@@ -8,6 +8,7 @@ Build it with `stet build -o riffle`.
 
 ## Packing and unpacking
 A file of decks has one on each line: the numbers from 1 to n in any order, with spaces between.
+Number the cards as they lay before the shuffle, since sequences are counted from that order.
 
     $ printf '1 4 2 5 3\n5 4 3 2 1\n' | ./riffle pack -o two.rif
     2 decks in 22 bytes, 17.60 bits a card
@@ -25,7 +26,7 @@ A deck that's lost its highest card looks like a smaller deck, so a file's decks
 size. `--cards 52` says which, and `--mixed` turns that check off.
 
 The exit code is 1 for a bad deck or a damaged file, and 2 for a wrong command line or a file that
-can't be read or written.
+can't be read or written. It's 102 if memory runs out, unless the system kills the program first.
 
 ## Comparing dealers
     $ ./riffle simulate --riffles 7
@@ -71,30 +72,33 @@ n log2(r) + 2 log2(n) bits, and less if its cards fall in clumps. A file adds ab
 including its length and a CRC-32C. src/layout.stet and src/envelope.stet give the layout.
 
 ## What's proved, and what's tested
-The proofs are about the tuned code that the command runs. They hold for any input that fits in
-memory, and don't say how long it takes.
+The proofs are about the steps that the command runs, such as reading, splitting and coding. The code
+that joins those steps is only tested: the options, the files, and the loops that pass decks from
+one step to the next. The proofs hold for any input that fits in memory, and don't say how much time
+or memory it takes.
 
 ### Proved
 - **Every deck comes back in its exact order.** Reading a text, splitting its decks, coding them,
   sealing the file, and then opening, decoding, merging and printing it gives the same decks and
   nothing else. That holds for a long line that's read in parts, and for a deck that's unpacked in
-  pieces of any size. src/round_trip.stet proves this from end to end, by making the command's calls
-  on one core. Passing the work between cores, and reading and writing files, are only tested.
+  pieces of any size. src/round_trip.stet proves this from end to end, with simple loops of its own
+  in place of the command's.
 - **A line of any length is accepted exactly when it's blank, or is a whole deck** whose size
   `--cards` or the first deck allows. The input is cut into parts only between lines or words, with
-  no byte lost. Skipping a byte-order mark, and which mistake and line a refusal names, are only
-  tested.
+  no byte lost, and only a long line's last part can be under 32 KB. Skipping a byte-order mark, and
+  which mistake and line a refusal names, are only tested.
 - **A file that's been cut short, added to or changed in any one byte is refused,** before any deck
   is decoded. Wider damage is left to the checksum, which misses about one in four billion.
 - **Any file, even a forged one, merges only to whole decks.** No bytes can make decoding, merging
   or turning cards into text overflow or read out of range. A forged file can still ask for more
   memory than there is.
 - **Every label is below its deck's number of sequences,** and the encoder can't panic. Nor can
-  reading a line's cards or splitting a deck, short of 2^56 cards.
-- **k riffles leave at most 2^k rising sequences,** however the deck is cut and interleaved, and the
-  simulated dealers make such riffles. A file of such decks, each of n cards, takes at most k bits a
-  card, 2 log2(n) + 4 + n / 131,072 bits for each deck, and 32 bytes. For 52 cards, the bits for
-  each deck come to 14. This limit isn't proved for a file of mixed sizes.
+  reading a line's cards or splitting a deck, short of 2^56 cards or lines.
+- **k riffles of a deck that was in order leave at most 2^k rising sequences,** however it's cut and
+  interleaved, and the simulated dealers make such riffles. A file of such decks, each of n cards,
+  takes at most k bits a card, 2 log2(n) + 4 + n / 131,072 bits for each deck, and 32 bytes. For 52
+  cards, the bits for each deck come to 14. A file of mixed sizes can go over this limit, since each
+  change of size takes about 13 + log2(n) bits more.
 - **`simulate`'s riffles move the cards as `deal`'s do,** given the same choice of hands, and the
   two counts that it takes from a riffled deck are those of the moves that `pack` codes. What the
   coder spends on a deck follows from its size and those counts, to within the bound on rounding
@@ -103,19 +107,21 @@ memory, and don't say how long it takes.
 ### Checked at run time
 Each of these would stop the program, and only a bug could cause one.
 - Every deck that `deal` prints is whole.
+- A deck that `pack` refuses has a flaw that it can name.
 - A long deck's parts belong to that deck and add up to its size, when they reach another core, and
   only text reaches the writer.
 
 ### Only tested
-- That the command's stages, on several cores, give what the proved trip on one core gives. The
-  tests also compare the packed bytes, the unpacked decks and the refusals with those of a plain
-  version, in src/plain.tests, and run ten million cards through the built program.
+- That the command's own loops, on several cores, give what the proved ones give. The tests also
+  compare the packed bytes, the unpacked decks and the refusals with those of a plain version, in
+  src/plain.tests, and run ten million cards through the built program.
 - That `simulate` draws the same random numbers as `deal`, and counts a random deck of up to 64
   cards rightly. Its totals are compared exactly with those of `deal`'s decks, at each size up to
   64.
 - `simulate`'s floating-point arithmetic, from the counts to a size in bytes. That's compared with
   the coder's true cost in bits, and with the sizes of real files.
-- The dealers' odds, how `deal` breaks a long line into pieces to print it, and the speed.
+- That sizes level off at a random deck's, the dealers' odds, how `deal` breaks a long line into
+  pieces to print it, and the speed.
 - That a failure, a kill or a power cut leaves the old output file or the new one.
 
 The claims are written in the terms of a few models, which are never run: src/sequences.stet for

@@ -4,7 +4,18 @@
 - **How can a deck be known to lack its highest card?** The cards 1 to 51 are either a whole deck or
   52 with one lost. So `pack` asks that all the decks of a file have one size, which is the first
   deck's unless `--cards` gives it. `--mixed` allows any sizes. Without `--cards`, a file in which
-  every deck lacks its highest card is taken for a file of smaller decks.
+  every deck lacks its highest card is taken for a file of smaller decks. That includes a
+  file of just one deck. Should `--cards` be required, or default to 52?
+- **Should `pack` refuse a text with no decks?** It packs it and succeeds. So if the command before
+  it in a pipe fails, `... | riffle pack -o kept.rif` replaces kept.rif with a file of 0 decks.
+- **Should there be a limit on a deck's size when unpacking?** A tiny file, honest or forged, can
+  stand for a huge deck: a forged one of 44 bytes takes 2 GB of memory and prints 2.6 GB. Only the
+  machine limits that, as it does `--cards` and `--riffles`. A limit would refuse some honest files.
+- **Should an output be refused if it's the file behind standard input?** `pack -o decks < decks`
+  replaces the text with its packed file, from which the decks can still be unpacked.
+- **Should Ctrl-C remove a half-written output?** The old output stays whole, but a hidden
+  `.NAME.*.saving~` is left beside it until that output is next written. Removing it means catching
+  signals, so the command would stop less promptly.
 
 ## Rules that must always hold
 1. Every deck comes back in exactly the order that I packed it in.

@@ -72,10 +72,10 @@ n log2(r) + 2 log2(n) bits, and less if its cards fall in clumps. A file adds ab
 including its length and a CRC-32C. src/layout.stet and src/envelope.stet give the layout.
 
 ## What's proved, and what's tested
-The proofs are about the steps that the command runs, such as reading, splitting and coding. The code
+The proofs are about the steps that the command runs, such as reading, splitting and coding. They
+hold for any input that fits in memory, and don't say how much time or memory it takes. The code
 that joins those steps is only tested: the options, the files, and the loops that pass decks from
-one step to the next. The proofs hold for any input that fits in memory, and don't say how much time
-or memory it takes.
+one step to the next.
 
 ### Proved
 - **Every deck comes back in its exact order.** Reading a text, splitting its decks, coding them,

@@ -34,10 +34,42 @@ test "unpacking restores the decks, from and to files or streams" with scenarios
   })
 }
 
-test "no decks, and decks of different sizes" with scenarios {
+test "a text with no decks is refused, and nothing is written" with scenarios {
   with_tool(() => {
-    expect run_command("pack -o out") == CommandResult { stderr: "0 decks in 18 bytes\n" }
-    expect run_command("unpack out") == CommandResult {}
+    no_decks = refusal(1, "the text has no decks")
+    expect run_command("pack -o out", input: "\n \n1 4 2 5 3\n\n5 4 3 2 1\n\n").exit_code == 0
+    expect run_command("pack -o out", input: "") == no_decks
+    expect run_command("pack --mixed -o out", input: "\u{feff} \n\t\r\n\n  ") == no_decks
+    expect read_file_bytes("out") == packed_bytes()
+    expect run_command("unpack out") == CommandResult { stdout: decks }
+
+    write_file("blank", "\n\n")
+    expect run_command("pack blank -o new") == no_decks
+    expect run_command("unpack new") == refusal(2, "\"new\": no such file or folder")
+    expect run_command("pack --cards 52 -o -", input: "\n") == no_decks
+  })
+}
+
+test "other mistakes are reported before a lack of decks" with scenarios {
+  with_tool(() => {
+    write_file("blank", "\n")
+    expect run_command("pack blank -o blank") == refusal(2, "the output would replace the input")
+    expect run_command("pack blank -o out --cards 5 --mixed").exit_code == 2
+    expect run_command("pack x -o out") == refusal(2, "\"x\": no such file or folder")
+    expect run_command("pack -o out", input: "\n \n2\n") == refusal(1, "line 3: card 1 is missing")
+    expect read_file("blank") == "\n" and read_file("out") == "old"
+  })
+}
+
+test "an earlier version's file of no decks unpacks to nothing" with scenarios {
+  with_tool(() => {
+    file = concat(["RIF", [1, 2, 0, 0, 0, 0, 0, 0, 0, 0, 0, 0xab, 0xe1, 0x43, 0xb9]])
+    expect run_command("unpack", input: file) == CommandResult {}
+  })
+}
+
+test "decks of different sizes" with scenarios {
+  with_tool(() => {
     expect run_command("pack --mixed -o out", input: "1\n2 3 1\n").exit_code == 0
     expect run_command("unpack out") == CommandResult { stdout: "1\n2 3 1\n" }
   })

@@ -73,6 +73,14 @@ fn check_apart(input: Path?, output: Path?) {
 
 // Nothing is written until every deck has been accepted.
 fn pack(input: Path?, output: Path?, rule: deck_text.SizeRule) {
+  // No output is made, replaced or printed unless there's a deck to put in it.
+  claim before io.save_or_print(_, _) {
+    last packing.Packer.finish(packer) returned _ and packer.deck_count > 0
+  }
+
+  claim never uses files except [files.read, io.save_or_print]
+  claim never uses Stdout except [io.save_or_print]
+
   check_apart(input, output)
   packer = pack_text.pack(io.reader_or_stdin(input), (edit reader) => reader.next(), rule)
   (decks, cards) = (packer.deck_count, packer.card_count)

@@ -50,6 +50,38 @@ test "a text with no decks is refused, and nothing is written" with scenarios {
   })
 }
 
+table Line | text: Str {
+  empty    | "\n"
+  spaces   | "  \n"
+  controls | "\t\u{c}\r\n"
+  deck     | " 2 3 1\n"
+}
+
+type FewLines = List<Line> where it.size <= 5
+
+test "a text is packed exactly when it has a deck" (lines: FewLines, form: u8) with scenarios {
+  mark = ["", "\u{feff}"][form % 2]
+  text = mark + lines.map(line => line.text).join("") + ["", " "][form / 2 % 2]
+  source = ["", "text"][form / 4 % 2]
+  rule = ["", "--mixed", "--cards 3"][form / 8 % 3]
+  deck_count = lines.count(line => line is :deck)
+  with_tool(() => {
+    write_file("text", text)
+    pack_to = "pack {source} {rule} -o"
+    input = if source == "" { text[..] } else { "" }
+    if deck_count > 0 {
+      expect run_command("{pack_to} out", input).exit_code == 0
+      expect read_file_bytes("out") == plain.pack(List.filled(deck_count, [2, 3, 1]))
+    } else {
+      for output in ["out", "new", "-"] {
+        expect run_command("{pack_to} {output}", input) == refusal(1, "the text has no decks")
+      }
+
+      expect read_file("out") == "old" and read_file_bytes("new") is none
+    }
+  })
+}
+
 test "other mistakes are reported before a lack of decks" with scenarios {
   with_tool(() => {
     write_file("blank", "\n")

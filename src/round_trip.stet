@@ -17,10 +17,12 @@ import ./spelling { decks_in, ended, numbers_in, spelled, text_of }
 import ./unpack_text { BatchSize }
 import ./sequences
 
-// A text is packed exactly when each line that isn't blank is a whole deck. Unpacking then gives
-// each of those decks, in exactly its order, and nothing else.
+// A text is packed exactly when it has a line that isn't blank, and each such line is a whole deck.
+// Unpacking then gives each of those decks, in exactly its order, and nothing else.
 pub fn text_comes_back(text: [u8], batch_size: BatchSize) -> List<u8>? {
-  claim succeeds and (result is not none) == every cards in decks_in(text) { is_whole(cards) }
+  claim succeeds
+    and (result is not none)
+      == (not decks_in(text).is_empty() and every cards in decks_in(text) { is_whole(cards) })
   claim if succeeds and result is some(printed) {
     printed == text_of(decks_in(text)) and decks_in(printed) == decks_in(text)
   }

@@ -6,8 +6,6 @@
   deck's unless `--cards` gives it. `--mixed` allows any sizes. Without `--cards`, a file in which
   every deck lacks its highest card is taken for a file of smaller decks. That includes a
   file of just one deck. Should `--cards` be required, or default to 52?
-- **Should `pack` refuse a text with no decks?** It packs it and succeeds. So if the command before
-  it in a pipe fails, `... | riffle pack -o kept.rif` replaces kept.rif with a file of 0 decks.
 - **Should there be a limit on a deck's size when unpacking?** A tiny file, honest or forged, can
   stand for a huge deck: a forged one of 44 bytes takes 2 GB of memory and prints 2.6 GB. Only the
   machine limits that, as it does `--cards` and `--riffles`. A limit would refuse some honest files.
@@ -24,13 +22,19 @@
 4. A deck that's been riffled k times costs at most about k bits a card.
 5. A run that fails leaves my files as they were.
 6. The work grows in step with the number of cards, and ten million take seconds.
+7. A text with no decks is refused, and a text of one or more whole decks of an allowed size is
+   accepted.
+8. Every file that packed before still unpacks to exactly its decks.
 
 ## Other rules
 - A card is written in digits alone. Leading zeros are accepted, and signs and commas aren't.
 - `pack` stops at the first bad line. If that deck has both a repeated card and a missing one, it
   names the repeated one, unless that number is higher than the deck's size.
+- A wrong command line, an input that can't be read and an output that's the named input are
+  reported before a bad line or a lack of decks. An output that can't be written is reported after.
 - An output that's the same file as the named input is refused. Any other output is replaced.
 - `deal` and `simulate` use the seed 1 unless they're given another, so their runs repeat.
 - The checksum catches accidents, not forgery. A file that's forged with a right checksum may print
   some whole decks before it's refused, or ask for a deck that's too large for memory.
-- A byte-order mark at the start of a text is ignored.
+- A byte-order mark at the start of a text is ignored. White space is spaces, tabs, form feeds and
+  line ends, so any other blank character, such as a no-break space, makes a bad line.

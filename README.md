@@ -22,11 +22,17 @@ Both read a named file or standard input, and write to `-o FILE`, where `-` is s
 Blank lines and extra spaces aren't kept. A deck can have up to 4,294,967,295 cards, if it fits in
 memory, at up to about 10 bytes a card.
 
+`pack` refuses a text with no decks, such as an empty or blank one, and writes nothing. So a command
+before it in a pipe that fails without printing can't cost you your packed file. One that fails
+after printing some whole decks looks as if it had finished, and those decks are packed. A file of
+0 decks from an earlier version unpacks to nothing, with exit code 0.
+
 A deck that's lost its highest card looks like a smaller deck, so a file's decks must all be one
 size. `--cards 52` says which, and `--mixed` turns that check off.
 
-The exit code is 1 for a bad deck or a damaged file, and 2 for a wrong command line or a file that
-can't be read or written. It's 102 if memory runs out, unless the system kills the program first.
+The exit code is 1 for a bad deck, a text with no decks or a damaged file, and 2 for a wrong command
+line or a file that can't be read or written. It's 102 if memory runs out, unless the system kills
+the program first.
 
 ## Comparing dealers
     $ ./riffle simulate --riffles 7
@@ -73,9 +79,9 @@ including its length and a CRC-32C. src/layout.stet and src/envelope.stet give t
 
 ## What's proved, and what's tested
 The proofs are about the steps that the command runs, such as reading, splitting and coding. They
-hold for any input that fits in memory, and don't say how much time or memory it takes. The code
-that joins those steps is only tested: the options, the files, and the loops that pass decks from
-one step to the next.
+hold for any input that fits in memory, and don't say how much time or memory it takes. Apart from
+the rule that `pack` writes nothing without a deck, the code that joins those steps is only tested:
+the options, the files, and the loops that pass decks from one step to the next.
 
 ### Proved
 - **Every deck comes back in its exact order.** Reading a text, splitting its decks, coding them,
@@ -83,6 +89,10 @@ one step to the next.
   nothing else. That holds for a long line that's read in parts, and for a deck that's unpacked in
   pieces of any size. src/round_trip.stet proves this from end to end, with simple loops of its own
   in place of the command's.
+- **`pack` makes, replaces or prints no output unless it has packed a deck.** That's proved of the
+  command's own code. That a text is accepted exactly when it has a deck and no bad line is proved
+  of round_trip's loops, with `--mixed`, and only tested of the command's. The refusal's message
+  and exit code are only tested.
 - **A line of any length is accepted exactly when it's blank, or is a whole deck** whose size
   `--cards` or the first deck allows. The input is cut into parts only between lines or words, with
   no byte lost, and only a long line's last part can be under 32 KB. Skipping a byte-order mark, and

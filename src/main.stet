@@ -87,12 +87,9 @@ fn pack(input: Path?, output: Path?, rule: deck_text.SizeRule) {
   file = packer.finish()
   io.save_or_print(output, add => add(file))
 
-  var summary = "{decks.with_noun("deck", "decks")} in {file.size.with_commas()} bytes"
-  if cards > 0 {
-    summary.add(", {packing.bits_per_card(file.size, cards).to_fixed(2)} bits a card")
-  }
-
-  io.print_error(summary)
+  size = file.size.with_commas()
+  bits = packing.bits_per_card(file.size, cards).to_fixed(2)
+  io.print_error("{decks.with_noun("deck", "decks")} in {size} bytes, {bits} bits a card")
 }
 
 fn unpack(input: Path?, output: Path?, sync_bytes: Size = default_sync_bytes) {
@@ -166,6 +163,7 @@ fn main() -> u8 {
   run(command) catch failure {
     return match failure {
       deck_text.BadLine(line) => io.report(1, "riffle: {line}")
+      pack_text.NoDecks(_) => io.report(1, "riffle: the text has no decks")
       envelope.Damage(damage) => io.report(1, "riffle: {damage.message}")
       range_coder.Invalid(_) => io.report(1, "riffle: the packed file's contents aren't decks")
       NoAnswer(_) => io.report(2, "riffle: the work was canceled")

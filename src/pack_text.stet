@@ -14,13 +14,15 @@ const default_long_line = 1 << 20
 
 const byte_order_mark = "\u{feff}"
 
+pub type NoDecks {}
+
 // `next` returns more of the text, or none at its end. It's never asked again after that.
 pub inline fn pack<S: Owned, E: Copy>(
   take source: S,
   next: concurrent fn(edit S) -> List<u8>? fails E | BadLine,
   rule: SizeRule,
   long_line: Size = default_long_line,
-) -> Packer fails E | BadLine {
+) -> Packer fails E | BadLine | NoDecks {
   var input = Input { source, long_line }
   var job = Job { checker: Checker.new(rule), packer: Packer.new() }
   input.drop_byte_order_mark(next)
@@ -37,7 +39,7 @@ pub inline fn pack<S: Owned, E: Copy>(
       },
     )
 
-    if not input.is_in_long_line { return job.packer }
+    if not input.is_in_long_line { break }
     var line = Gatherer.new()
     checker = job.checker
     (line, input) = cores.fold_stream(
@@ -51,6 +53,14 @@ pub inline fn pack<S: Owned, E: Copy>(
 
     if job.checker.accept_long(line) is some(splitter) { pack_long(splitter, edit job.packer) }
   }
+
+  check_has_decks(job.packer)
+  job.packer
+}
+
+// The format can hold no decks, but such a text is what a failed command leaves in a pipe.
+pub fn check_has_decks(packer: Packer) fails NoDecks {
+  if packer.deck_count == 0 { fail NoDecks {} }
 }
 
 type Job { checker: Checker, packer: Packer }

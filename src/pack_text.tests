@@ -32,7 +32,7 @@ fn check_text(text: [u8], rule: SizeRule, max_piece: Size) {
 
 fn check_limit(text: [u8], rule: SizeRule, max_piece: Size, long_line: Size) {
   decks = plain.parse(text, rule) catch expected {
-    _ = packed(text, rule, max_piece, long_line) catch bad_line {
+    _ = packed(text, rule, max_piece, long_line) catch BadLine(bad_line) {
       expect bad_line == expected
       return
     }
@@ -40,7 +40,11 @@ fn check_limit(text: [u8], rule: SizeRule, max_piece: Size, long_line: Size) {
     panic("a bad text was packed")
   }
 
-  expect packed(text, rule, max_piece, long_line) == plain.pack(decks)
+  if decks.is_empty() {
+    expect packed(text, rule, max_piece, long_line) fails NoDecks {}
+  } else {
+    expect packed(text, rule, max_piece, long_line) == plain.pack(decks)
+  }
 }
 
 // Mostly decks of one size, with now and then a mistake of each kind, and untidy spacing.
@@ -81,6 +85,13 @@ test "only a whole byte-order mark at the very start is dropped" {
   )
 
   check_text(text, :mixed, each(1, 100))
+}
+
+test "blank lines of any length are no decks, and don't hide one" {
+  blank = each("", "\n", " \t\r\n\n ", " ".repeat(300), " ".repeat(300) + "\n\n")
+  (text, max_piece) = (each("", byte_order_mark) + blank, each(1, 100))
+  expect packed(text, :like_the_first, max_piece, each(0, 100)) fails NoDecks {}
+  check_text("{text}\n2 1\n{blank}", :like_the_first, max_piece)
 }
 
 test "a wrong size is reported before a mistake on a later line" {

@@ -11,6 +11,7 @@ import ./deck_text { Checker, LinePart, Lines }
 import ./layout { is_packed }
 import ./long_merge { Tally }
 import ./long_split { Gatherer, Moves }
+import ./pack_text
 import ./packing { Packer, Unpacker }
 import ./rising { Outline, Weave, are_weaves_of }
 import ./spelling { decks_in, ended, numbers_in, spelled, text_of }
@@ -33,6 +34,7 @@ pub fn text_comes_back(text: [u8], batch_size: BatchSize) -> List<u8>? {
 
   var packer = Packer.new()
   packer.add_weaves(lines.weaves, lines.contents)
+  pack_text.check_has_decks(packer) catch _ { return none }
   proof spelling.written_decks_read_back(decks_in(text))
   unpacked(packer.finish(), batch_size, lines.contents, proof_only(decks_in(text)))
 }

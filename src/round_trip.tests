@@ -1,4 +1,3 @@
-import ./pack_text
 import ./samples { Recipe }
 import ./unpacking
 
@@ -16,7 +15,7 @@ fn words_of(recipe: Recipe) -> List<Text> { recipe.deck().cards.map(card => "{ca
 
 test "a text comes back tidied, or not at all" {
   expect text_comes_back("2  01 3\r\n\n1", each(1, 2, 100)) == copy "2 1 3\n1\n".bytes
-  expect text_comes_back(each("1 1", "1\n2", "1 x"), 100) is none
+  expect text_comes_back(each("1 1", "1\n2", "1 x", "", " \n"), 100) is none
   expect long_line_comes_back(["2 ", "  ", "01 3"], each(1, 2, 100)) == copy "2 1 3\n".bytes
   expect long_line_comes_back(["2 ", "2"], 100) is none
 }

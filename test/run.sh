@@ -34,6 +34,12 @@ expect_exit 1 "$PROGRAM" pack repeated -o never
 expect_text err 'card 2 is repeated'
 test ! -e never
 
+# A command that fails before pack in a pipe leaves it no decks.
+cp packed kept
+"$PROGRAM" deal --dealer lazzy --riffles 3 2> deal_err | expect_exit 1 "$PROGRAM" pack -o kept
+expect_text err 'riffle: the text has no decks'
+cmp packed kept
+
 ln -s decks link
 expect_exit 2 "$PROGRAM" pack decks -o link
 expect_text err 'would replace the input'

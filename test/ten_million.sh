@@ -59,3 +59,11 @@ code=0
 riffle pack --mixed repeated -o never 2> err || code=$?
 [ $code = 1 ] && [ ! -e never ] || { echo "a repeated card gave exit code $code"; exit 1; }
 grep -qx 'riffle: line 4: card 1 is repeated' err
+
+# As much text as ten million cards take, in blank lines or in one, is still no decks.
+for blank in '\n' ' '; do
+  code=0
+  head -c 80000000 /dev/zero | tr '\0' "$blank" | riffle pack -o never 2> err || code=$?
+  [ $code = 1 ] && [ ! -e never ] || { echo "a blank text gave exit code $code"; exit 1; }
+  grep -qx 'riffle: the text has no decks' err
+done

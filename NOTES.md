@@ -1,19 +1,7 @@
 # Notes
 
 ## Open questions about the spec
-- **How can a deck be known to lack its highest card?** The cards 1 to 51 are either a whole deck or
-  52 with one lost. So `pack` asks that all the decks of a file have one size, which is the first
-  deck's unless `--cards` gives it. `--mixed` allows any sizes. Without `--cards`, a file in which
-  every deck lacks its highest card is taken for a file of smaller decks. That includes a
-  file of just one deck. Should `--cards` be required, or default to 52?
-- **Should there be a limit on a deck's size when unpacking?** A tiny file, honest or forged, can
-  stand for a huge deck: a forged one of 44 bytes takes 2 GB of memory and prints 2.6 GB. Only the
-  machine limits that, as it does `--cards` and `--riffles`. A limit would refuse some honest files.
-- **Should an output be refused if it's the file behind standard input?** `pack -o decks < decks`
-  replaces the text with its packed file, from which the decks can still be unpacked.
-- **Should Ctrl-C remove a half-written output?** The old output stays whole, but a hidden
-  `.NAME.*.saving~` is left beside it until that output is next written. Removing it means catching
-  signals, so the command would stop less promptly.
+None.
 
 ## Rules that must always hold
 1. Every deck comes back in exactly the order that I packed it in.
@@ -25,14 +13,22 @@
 7. A text with no decks is refused, and a text of one or more whole decks of an allowed size is
    accepted.
 8. Every file that packed before still unpacks to exactly its decks.
+9. An honest file is never refused for being large. Unpacking, `--cards` and `--riffles` have no
+   limit beyond what the format and the machine can hold.
 
 ## Other rules
+- A file's decks have one size, which is the first deck's unless `--cards` gives it, and `--mixed`
+  allows any sizes. `--cards` isn't required and has no default.
 - A card is written in digits alone. Leading zeros are accepted, and signs and commas aren't.
 - `pack` stops at the first bad line. If that deck has both a repeated card and a missing one, it
   names the repeated one, unless that number is higher than the deck's size.
 - A wrong command line, an input that can't be read and an output that's the named input are
   reported before a bad line or a lack of decks. An output that can't be written is reported after.
-- An output that's the same file as the named input is refused. Any other output is replaced.
+- An output that's the same file as the named input is refused. Any other output is replaced, even
+  the file behind standard input, since no deck is lost.
+- No signal is caught. Ctrl-C leaves the old output whole, and may leave a hidden temporary file.
+- The format stays one coded stream, with no independent blocks for speed, since the file's size is
+  the program's result.
 - `deal` and `simulate` use the seed 1 unless they're given another, so their runs repeat.
 - The checksum catches accidents, not forgery. A file that's forged with a right checksum may print
   some whole decks before it's refused, or ask for a deck that's too large for memory.

@@ -20,7 +20,14 @@ Number the cards as they lay before the shuffle, since sequences are counted fro
 
 Both read a named file or standard input, and write to `-o FILE`, where `-` is standard output.
 Blank lines and extra spaces aren't kept. A deck can have up to 4,294,967,295 cards, if it fits in
-memory, at up to about 10 bytes a card.
+memory, at up to about 10 bytes a card. Nothing else limits what a file unpacks to, so a tiny one,
+honest or forged, can take gigabytes of memory and print gigabytes of text. A huge `--cards` or
+`--riffles` can likewise keep `deal` or `simulate` busy for a long time, or run it out of memory.
+
+An output that's the named input is refused. The file behind standard input isn't protected, so
+`pack -o decks < decks` replaces the text with its packed file. Ctrl-C leaves the old output whole,
+but may leave a hidden temporary file, `.NAME.*.saving~`, beside it until that output is next
+written.
 
 `pack` refuses a text with no decks, such as an empty or blank one, and writes nothing. So a command
 before it in a pipe that fails without printing can't cost you your packed file. One that fails
@@ -28,7 +35,9 @@ after printing some whole decks looks as if it had finished, and those decks are
 0 decks from an earlier version unpacks to nothing, with exit code 0.
 
 A deck that's lost its highest card looks like a smaller deck, so a file's decks must all be one
-size. `--cards 52` says which, and `--mixed` turns that check off.
+size. `--cards 52` says which, and `--mixed` turns that check off. Without `--cards`, the first deck
+sets the size, so a lone deck that lacks its highest card is taken for a smaller deck. So are
+several, if they all lack it.
 
 The exit code is 1 for a bad deck, a text with no decks or a damaged file, and 2 for a wrong command
 line or a file that can't be read or written. It's 102 if memory runs out, unless the system kills

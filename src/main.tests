@@ -107,6 +107,15 @@ test "decks of different sizes" with scenarios {
   })
 }
 
+test "a lone deck that lacks its highest card is a smaller deck, without --cards" with scenarios {
+  with_tool(() => {
+    expect run_command("pack --cards 5 -o out", input: "1 4 2 3\n")
+      == refusal(1, "line 1: the deck's size is 4, and should be 5")
+    expect run_command("pack -o out", input: "1 4 2 3\n").exit_code == 0
+    expect run_command("unpack out") == CommandResult { stdout: "1 4 2 3\n" }
+  })
+}
+
 test "a bad deck is refused, and nothing is written" with scenarios {
   with_tool(() => {
     expect run_command("pack -o out", input: "1 2\n1 1") == refusal(1, "line 2: card 1 is repeated")

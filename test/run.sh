@@ -44,6 +44,11 @@ ln -s decks link
 expect_exit 2 "$PROGRAM" pack decks -o link
 expect_text err 'would replace the input'
 
+# The file behind standard input may be the output.
+cp decks both
+expect_exit 0 "$PROGRAM" pack -o both < both
+cmp packed both
+
 # An output that isn't a plain file is written through, and not replaced.
 echo old > target
 ln -s target to_target

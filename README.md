@@ -99,9 +99,10 @@ the options, the files, and the loops that pass decks from one step to the next.
   pieces of any size. src/round_trip.stet proves this from end to end, with simple loops of its own
   in place of the command's.
 - **`pack` makes, replaces or prints no output unless it has packed a deck.** That's proved of the
-  command's own code. That a text is accepted exactly when it has a deck and no bad line is proved
-  of round_trip's loops, with `--mixed`, and only tested of the command's. The refusal's message
-  and exit code are only tested.
+  command's own function, `pack` in src/main.stet. That a text is accepted exactly when it has a
+  deck and no bad line is proved of round_trip's loops, with `--mixed`, and only tested of the
+  command's. That the bytes written are the packed ones is only tested, as is the code that calls
+  `pack` and gives the refusal its message and exit code.
 - **A line of any length is accepted exactly when it's blank, or is a whole deck** whose size
   `--cards` or the first deck allows. The input is cut into parts only between lines or words, with
   no byte lost, and only a long line's last part can be under 32 KB. Skipping a byte-order mark, and

@@ -4,10 +4,12 @@
 None.
 
 ## Rules that must always hold
-1. Every deck comes back in exactly the order that I packed it in.
+1. Every deck comes back in exactly the order that I packed it in, chained or not.
 2. A deck with a missing or repeated card is refused, and a whole deck is accepted.
 3. A packed file that's cut short or damaged is refused, and never gives me wrong decks or a crash.
-4. A deck that's been riffled k times costs at most about k bits a card.
+   Damage never makes a chained file pass for a plain one, or a plain one for a chained one.
+4. A deck that's been riffled k times from its starting order costs at most about k bits a card.
+   With `--chain`, that's k riffles on from the deck before, however mixed that one was.
 5. A run that fails leaves my files as they were.
 6. The work grows in step with the number of cards, and ten million take seconds.
 7. A text with no decks is refused, and a text of one or more whole decks of an allowed size is
@@ -15,6 +17,10 @@ None.
 8. Every file that packed before still unpacks to exactly its decks.
 9. An honest file is never refused for being large. Unpacking, `--cards` and `--riffles` have no
    limit beyond what the format and the machine can hold.
+10. `report` never credits a deck with more riffles than it was given from its starting order.
+11. `pack --chain` accepts and refuses the same texts as `pack`, in the same words, and its file is
+    the size of `pack`'s for the renumbered decks.
+12. A version from before `--chain` refuses a chained file, and prints no decks.
 
 ## Other rules
 - A file's decks have one size, which is the first deck's unless `--cards` gives it, and `--mixed`
@@ -32,5 +38,9 @@ None.
 - `deal` and `simulate` use the seed 1 unless they're given another, so their runs repeat.
 - The checksum catches accidents, not forgery. A file that's forged with a right checksum may print
   some whole decks before it's refused, or ask for a deck that's too large for memory.
+- `report` refuses the files that `unpack` does, and then prints nothing, even for a forged one. It
+  gives the sequences that the file states, which only a forged file can overstate.
+- `unpack` and `report` report an output that can't be opened before a damaged file.
+- A file that's packed with `--chain` is marked as chained, even if it has only one deck.
 - A byte-order mark at the start of a text is ignored. White space is spaces, tabs, form feeds and
   line ends, so any other blank character, such as a no-break space, makes a bad line.

@@ -1,6 +1,7 @@
 // Simulated dealers.
 
 import random { Rng }
+import ./chain { Restorer }
 import ./deck { Card, Deck, DeckSize }
 import ./riffles { are_hands, bottoms, is_riffled, source }
 import ./sequences { sequence_count }
@@ -40,6 +41,13 @@ pub fn Dealer.riffled_deck(self, size: DeckSize, riffle_count: Size, edit rng: R
   }
 
   deck
+}
+
+// Moves the last deck's cards just as a new deck's were moved to make `shuffled`.
+pub fn shuffle_on(shuffled: Deck, edit restorer: Restorer) -> Deck {
+  var items = shuffled.numbers()
+  restorer.restore(edit items)
+  as_deck(items.map(item => Card(item)))
 }
 
 // The hand that each position draws from is chosen first, and the cut follows from that.

@@ -40,6 +40,7 @@ data DealOptions {
   dealer: Dealer?,       // who riffles (default: careful)
   riffles: Size?,        // how many times each deck is riffled
   random: Bool,          // deal truly random decks instead
+  chain: Bool,           // shuffle each deck on from the one before
   cards: DeckSize = 52,  // the cards in each deck
   decks: DeckCount = 1,  // how many decks to deal
   seed: Int = 1,         // the same seed gives the same decks
@@ -146,7 +147,13 @@ fn deal(options: DealOptions) {
     none => :random
   }
 
-  io.with_stdout(add => batch.deal(shuffle, deck => deck_text.write(deck, add)))
+  io.with_stdout(add => {
+    if options.chain {
+      batch.deal_chained(shuffle, deck => deck_text.write(deck, add))
+    } else {
+      batch.deal(shuffle, deck => deck_text.write(deck, add))
+    }
+  })
 }
 
 fn run(command: Command) {

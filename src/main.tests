@@ -201,6 +201,24 @@ test "dealing" with scenarios {
   })
 }
 
+test "a dealer can go on from the deck before" with scenarios {
+  with_tool(() => {
+    stdout = "1 5 2 6 7 3 8 4\n1 5 2 6 7 3 8 4\n1 3 5 8 2 6 4 7\n2 6 1 3 5 4 7 8\n"
+    expect run_command("deal --chain --riffles 1 --cards 8 --decks 4 --seed 3")
+      == CommandResult { stdout }
+  })
+}
+
+test "renumbered, such decks are those that are dealt without --chain" with scenarios {
+  shuffle = each("--riffles 0", "--riffles 2", "--riffles 3 --dealer lazy", "--random")
+  options = "{shuffle} --cards {each(1, 70)} --decks 5 --seed 7"
+  with_tool(() => {
+    chained = plain.parse(run_command("deal --chain {options}").stdout, :like_the_first)
+    expect chained.size == 5
+    expect plain.renumber(chained) == plain.parse(run_command("deal {options}").stdout, :mixed)
+  })
+}
+
 table Writer | arguments: Str {
   pack       | "pack decks -o out"
   unpack     | "unpack packed -o out"

@@ -35,6 +35,20 @@ fn parse_line(line: [u8], rule: SizeRule, earlier: [List<Card>]) -> List<Card> f
   cards
 }
 
+// Replaces each card by its position in its deck's starting order. That's the deck just before, as
+// written, or 1 to n for the first deck and after a change of size.
+pub fn renumber(decks: [List<Card>]) -> List<List<Card>> {
+  List.filled_by(decks.size, i => {
+    start = starting_order(decks[..i], decks[i].size)
+    decks[i].map(card => Card((start.find(card) else panic("both decks are whole")) + 1))
+  })
+}
+
+fn starting_order(earlier: [List<Card>], size: Size) -> List<Card> {
+  if earlier.last() is some(last) and last.size == size { return last }
+  List.filled_by(size, i => Card(i + 1))
+}
+
 // Returns the number of rising sequences, and each position's label.
 pub fn split(cards: [Card]) -> (Int, List<Int>) {
   var position_of = List.filled(cards.size + 1, 0), label_of = List.filled(cards.size + 1, 0)

@@ -14,6 +14,24 @@ pub fn Recipe.deck(self) -> Deck {
   Deck.of(cards)
 }
 
+type FewResizes = List<Bool> where it.size <= 5
+
+// Enough to generate a few decks, each the size of the one before unless it's resized. There are
+// only two sizes, so an earlier one can come back.
+pub data Session { first: Recipe, other_extra_cards: u8, resizes: FewResizes }
+
+pub fn Session.decks(self) -> List<List<Card>> {
+  var recipe = @first, other = @other_extra_cards
+  var decks: List<List<Card>> = [recipe.deck().cards]
+  for is_resized in @resizes {
+    if is_resized { swap(edit recipe.extra_cards, edit other) }
+    recipe.seed = recipe.seed +% 1
+    decks.push(recipe.deck().cards)
+  }
+
+  decks
+}
+
 // Every order of the cards from 1 to `size`.
 pub fn all_decks(size: Size) -> List<Deck> {
   var orders: List<List<Card>> = [[]]

@@ -3,6 +3,7 @@
 import parallel
 import random
 import unicode
+import ./chain { Restorer }
 import ./dealers { Dealer }
 import ./deck { Deck, DeckSize }
 import ./file_size { BitTotal, Prices }
@@ -29,6 +30,12 @@ pub fn Batch.deal<E>(self, shuffle: Shuffle, visit: fn(Deck) fails E) {
       :riffled(dealer, riffles) => visit(dealer.riffled_deck(@deck_size, riffles, edit rng))
     }
   }
+}
+
+// Makes the same shuffles as `deal`, but each goes on from the deck before.
+pub fn Batch.deal_chained<E>(self, shuffle: Shuffle, visit: fn(Deck) fails E) {
+  var restorer = Restorer.new(:chained)
+  @deal(shuffle, deck => visit(dealers.shuffle_on(deck, edit restorer)))
 }
 
 // The decks are shared among the cores in this many parts.

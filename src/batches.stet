@@ -6,6 +6,7 @@
 must only panic explicitly
 
 import ./card_text { Page }
+import ./chain { Restorer }
 import ./deck { is_whole }
 import ./layout
 import ./long_merge { Merger, Tally }
@@ -84,6 +85,14 @@ pub fn MoveBatch.merge(take self, edit scratch: List<u32>) -> DeckBatch {
   DeckBatch { weaves: Weaves { outlines, items }, decks: proof_only(decks) }
 }
 
+pub fn DeckBatch.restore(edit self, edit restorer: Restorer) {
+  var at = 0
+  for outline in @weaves.outlines {
+    restorer.restore(edit @weaves.items[at..][..outline.size])
+    at += outline.size
+  }
+}
+
 pub fn DeckBatch.write(self, edit page: Page) {
   claim page.text() == old page.text() + text_of(@decks)
 
@@ -141,7 +150,7 @@ pub fn MovePart.add_to(take self, edit tally: Tally) -> List<u32> {
 pub type CardPart { outline: Outline, pub readonly cards: List<u32>, pub readonly is_last: Bool }
   claim @cards.size > 0 and every card in @cards { 1 <= card <= @outline.size }
 
-pub fn CardPart.next(edit merger: Merger) -> CardPart? {
+pub fn CardPart.next(edit merger: Merger, edit restorer: Restorer) -> CardPart? {
   claim merger.moves == old merger.moves and (result is none) == old merger.is_done()
   claim if result is some(part) {
     merger.dealt == old merger.dealt + part.cards and part.is_last == merger.is_done()
@@ -151,7 +160,8 @@ pub fn CardPart.next(edit merger: Merger) -> CardPart? {
       and is_whole(merger.dealt)
   }
 
-  cards = try merger.next()
+  var cards = try merger.next()
+  restorer.restore_part(edit cards, merger.outline.size)
   CardPart { outline: merger.outline, cards, is_last: merger.is_done() }
 }
 

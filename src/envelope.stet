@@ -1,18 +1,20 @@
 // The outside of a packed file, which shows whether it arrived whole.
 //
-//   4 bytes   "RIF" and the format's version, 1
+//   4 bytes   "RIF" and the format's version, which is 1 for plain decks and 2 for chained ones
 //   8 bytes   the size of the contents
 //   the contents
 //   4 bytes   the CRC-32C of all that comes before
 //
 // Numbers are little-endian. With the size, a file that's cut short is caught for certain, where a
-// checksum alone could match by chance.
+// checksum alone could match by chance. The checksum covers the version, so damage can't change a
+// file's kind, and programs from before there were chains refuse any version but 1.
 
 must not panic
 
 import crc
+import ./chain { Kind }
 
-const magic: [u8; 4] = ['R', 'I', 'F', 1]
+const magic_size = 4
 const header_size = 12
 const checksum_size = 4
 pub const overhead = header_size + checksum_size
@@ -24,10 +26,20 @@ pub table Damage | message: LogLine {
   bad_checksum   | "the packed file is damaged: its checksum is wrong"
 }
 
-pub fn seal(take contents: List<u8>) -> List<u8> {
-  claim is_sealed(result) and contents_of(result) == old contents
+table magic(kind: Kind) -> [u8; magic_size] {
+  :plain   => ['R', 'I', 'F', 1]
+  :chained => ['R', 'I', 'F', 2]
+}
 
-  var header = copy magic[..]
+// What a file says that it is. Only `open` shows whether to believe it.
+pub fn kind_of(file: [u8]) -> Kind {
+  if file.starts_with(magic(:chained)) { :chained } else { :plain }
+}
+
+pub fn seal(take contents: List<u8>, kind: Kind = :plain) -> List<u8> {
+  claim is_sealed(result) and contents_of(result) == old contents and kind_of(result) == kind
+
+  var header = copy magic(kind)[..]
   header.put_le64(u64(contents.size))
   contents.replace_range(0, 0, header)
   contents.put_le32(crc.crc32c(0, contents))
@@ -39,11 +51,11 @@ pub fn open(file: [u8]) -> [u8] fails Damage {
   claim succeeds == is_sealed(file)
   claim if succeeds { result == contents_of(file) }
 
-  if not magic.starts_with(file.first_items(magic.size)) { fail :not_packed }
+  if not magic(kind_of(file)).starts_with(file.first_items(magic_size)) { fail :not_packed }
   end = file.size - checksum_size
   if end < header_size { fail :cut_short }
 
-  stated_size = file.load_le64(magic.size)
+  stated_size = file.load_le64(magic_size)
   if stated_size > u64(end - header_size) { fail :cut_short }
   if stated_size < u64(end - header_size) { fail :too_long }
   if file.load_le32(end) != crc.crc32c(0, file[..end]) { fail :bad_checksum }
@@ -53,8 +65,8 @@ pub fn open(file: [u8]) -> [u8] fails Damage {
 pub spec fn is_sealed(file: [u8]) -> Bool {
   end = file.size - checksum_size
   end >= header_size
-    and file[..magic.size] == magic[..]
-    and file.load_le64(magic.size) == end - header_size
+    and file[..magic_size] == magic(kind_of(file))[..]
+    and file.load_le64(magic_size) == end - header_size
     and file.load_le32(end) == crc.crc32c_of(0, file[..end])
 }
 

@@ -15,6 +15,8 @@
 // The chance of a repeat is learned as the deck goes by, so a dealer who drops cards in clumps gets
 // a smaller file. Learning costs at most log2(n) bits in a deck of n cards, so the labels never
 // take more than n log2(r) + log2(n).
+//
+// A chained file holds its decks renumbered, as chain.stet describes, in just the same way.
 
 part proofs/layout
 

@@ -2,6 +2,7 @@
 // The program has to give the same answers, byte for byte. Don't share code between the two.
 import leb128
 import cursor/bits
+import ./chain { Kind }
 import ./deck { Card, Deck }
 import ./deck_text { BadLine, Mistake, SizeRule }
 import ./envelope
@@ -148,11 +149,12 @@ fn encode(decks: [List<Card>]) -> Encoder {
   encoder
 }
 
-pub fn pack(decks: [List<Card>]) -> List<u8> {
+pub fn pack(decks: [List<Card>], kind: Kind = :plain) -> List<u8> {
   var contents = List<u8>()
   leb128.put(edit contents, u64(decks.sum(cards => cards.size)))
-  contents.append(encode(decks).finish())
-  envelope.seal(contents)
+  encoder = if kind is :chained { encode(renumber(decks)) } else { encode(decks) }
+  contents.append(encoder.finish())
+  envelope.seal(contents, kind)
 }
 
 type Decoder { input: [u8], at: Size = 0, offset: u64, range: u64 = u64.max_value() }
@@ -220,7 +222,13 @@ pub fn unpack(file: [u8], edit decks: List<List<Card>>) {
 
     if size == 0 { fail Invalid {} }
     cards_left = cards_left.checked_sub(u64(size)) else fail Invalid {}
-    decks.push(merge(decoder.labels(size)))
+    var cards = merge(decoder.labels(size))
+    if file[3] == 2 {
+      start = starting_order(decks, size)
+      cards = cards.map(position => start[position - 1])
+    }
+
+    decks.push(cards)
   }
 
   if decoder.at + 1 != decoder.input.size or decoder.offset >= min_range { fail Invalid {} }

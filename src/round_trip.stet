@@ -6,8 +6,10 @@
 
 import ./batches { CardPart, MoveBatch, MovePart }
 import ./card_text { Page }
+import ./chain { Restorer }
 import ./deck { is_whole }
 import ./deck_text { Checker, LinePart, Lines }
+import ./envelope
 import ./layout { is_packed }
 import ./long_merge { Tally }
 import ./long_split { Gatherer, Moves }
@@ -89,6 +91,7 @@ fn unpacked(
   claim succeeds and result == text_of(decks)
 
   var unpacker = Unpacker.new(file, written), page = Page.new(), scratch = List<u32>()
+  var restorer = Restorer.new(envelope.kind_of(file))
   while unpacker.start() is some(outline) {
     invariant unpacker.is_on_course()
       and unpacker.written == written
@@ -103,14 +106,15 @@ fn unpacked(
     if outline.size <= batch_size {
       var batch = MoveBatch.new(List.filled(batch_size, 0))
       batch.read(edit unpacker, outline)
-      merged = batch.merge(edit scratch)
+      var merged = batch.merge(edit scratch)
       proof sequences.merging_undoes_splitting(decks[index], merged.decks[0])
+      merged.restore(edit restorer)
       prove text_of(merged.decks) == ended(spelled(decks[index]))
       merged.write(edit page)
     } else {
       tally = tallied(edit unpacker, outline, batch_size)
       prove tally.moves == written[index].moves
-      write_long(tally, edit page, proof_only(decks[index]))
+      write_long(tally, edit restorer, edit page, proof_only(decks[index]))
     }
   }
 
@@ -135,7 +139,12 @@ fn tallied(edit unpacker: Unpacker, outline: Outline, batch_size: BatchSize) -> 
   tally
 }
 
-fn write_long(take tally: Tally, edit page: Page, cards: ProofOnly<List<u32>>) {
+fn write_long(
+  take tally: Tally,
+  edit restorer: Restorer,
+  edit page: Page,
+  cards: ProofOnly<List<u32>>,
+) {
   proved require Weave { outline: tally.outline, moves: tally.moves }.is_of(cards)
   claim page.text() == old page.text() + ended(spelled(cards))
 
@@ -147,7 +156,7 @@ fn write_long(take tally: Tally, edit page: Page, cards: ProofOnly<List<u32>>) {
         + if merger.is_done() { ended(spelled(merger.dealt)) } else { spelled(merger.dealt) }
 
     spec dealt = merger.dealt
-    part = CardPart.next(edit merger) else break
+    part = CardPart.next(edit merger, edit restorer) else break
     proof spelling.spelling_joins(dealt, part.cards)
     part.write(edit page)
   }

@@ -9,6 +9,7 @@ import cores
 import queue { Queue, Request, Response }
 import ./batches { CardPart, DeckBatch, MoveBatch, MovePart }
 import ./card_text { Page }
+import ./chain { Kind, Restorer }
 import ./envelope { Damage }
 import ./long_merge { Tally }
 import ./packing { Unpacker }
@@ -85,7 +86,7 @@ pub inline fn unpack<E: Copy>(
   cores.each(4, core => match core {
     0 => write()
     1 => decode(file, batch_size)
-    2 => merge()
+    2 => merge(envelope.kind_of(file))
     else => format()
   })
 }
@@ -177,12 +178,17 @@ fn buffer(size: Size) -> List<u32> {
   items
 }
 
-fn merge() {
-  var scratch = List<u32>(), tally: Tally? = none
+// No deck gets here unless the decoder has opened the file, so its kind can be trusted.
+fn merge(kind: Kind) {
+  var scratch = List<u32>(), tally: Tally? = none, restorer = Restorer.new(kind)
   loop {
     is_wanted = match take receive(:merge) {
-      :moves(batch) => send(:format, :decks(batch.merge(edit scratch)))
-      :move_part(part) => merge_part(part, edit tally)
+      :moves(batch) => {
+        var decks = batch.merge(edit scratch)
+        decks.restore(edit restorer)
+        send(:format, :decks(decks))
+      }
+      :move_part(part) => merge_part(part, edit tally, edit restorer)
       other => send(:format, other)
     }
 
@@ -191,7 +197,7 @@ fn merge() {
 }
 
 // A long deck's cards are all sent on after its last part. Returns what `send` does.
-fn merge_part(take part: MovePart, edit so_far: Tally?) -> Bool {
+fn merge_part(take part: MovePart, edit so_far: Tally?, edit restorer: Restorer) -> Bool {
   var tally = so_far.take() else Tally.new(part.outline)
   Mail.keep_list(part.add_to(edit tally))
   if tally.size < tally.outline.size {
@@ -200,7 +206,7 @@ fn merge_part(take part: MovePart, edit so_far: Tally?) -> Bool {
   }
 
   var merger = tally.merge()
-  while CardPart.next(edit merger) is some(cards) {
+  while CardPart.next(edit merger, edit restorer) is some(cards) {
     if not send(:format, :card_part(cards)) { return false }
   }
 

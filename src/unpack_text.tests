@@ -1,6 +1,6 @@
 import ./deck { Card }
 import ./plain
-import ./samples { Recipe }
+import ./samples { Recipe, Session }
 import ./unpacking { Outcome }
 
 fn plain_outcome(file: [u8]) -> Outcome {
@@ -22,13 +22,23 @@ fn plain_outcome(file: [u8]) -> Outcome {
 type FewRecipes = List<Recipe> where it.size <= 4
 
 // With small batches, some of the decks count as long. The second file is forged.
-test "the text is the plain version's" (recipes: FewRecipes, batch_size: u8, at: u16, flip: u8) {
-  file = plain.pack(recipes.map(recipe => recipe.deck().cards))
+fn check_text(decks: [List<Card>], kind: Kind, batch_size: u8, at: u16, flip: u8) {
+  file = plain.pack(decks, kind)
   var contents = copy envelope.open(file)
   contents[contents.size - 1 - Int(at) % (contents.size - 1)] ^= flip
-  for tried in [file, envelope.seal(contents)] {
+  for tried in [file, envelope.seal(contents, kind)] {
     expect unpacking.run(tried, Int(batch_size) + 1) == plain_outcome(tried)
   }
+}
+
+test "the text is the plain version's" (recipes: FewRecipes, batch_size: u8, at: u16, flip: u8) {
+  check_text(recipes.map(recipe => recipe.deck().cards), :plain, batch_size, at, flip)
+}
+
+test "so is a chained file's" (session: Session, batch_size: u8, at: u16, flip: u8) {
+  check_text(session.decks(), :chained, batch_size, at, flip)
+  outcome = unpacking.run(plain.pack(session.decks(), :chained), Int(batch_size) + 1)
+  expect plain.parse(outcome.text, :mixed) == session.decks()
 }
 
 fn many_decks() -> List<u8> {

@@ -6,10 +6,29 @@
 
 must only panic explicitly
 
-import ./deck { DeckSize }
+import ./deck { DeckSize, is_whole }
 
 // Whether each deck starts from 1 to n, or from the deck before.
 pub type Kind = plain | chained
+
+// `positions` has where each card lay in the deck before, from card 1.
+pub type Renumberer { positions: List<u32> = [] }
+
+pub fn Renumberer.new() -> Renumberer { Renumberer {} }
+
+// Renumbers the next deck of a chain.
+pub fn Renumberer.renumber(edit self, edit items: [u32], edit scratch: List<u32>) {
+  proved require is_whole(items)
+
+  scratch.grow_to(items.size, 0)
+  scratch.truncate(items.size)
+  _ = deck.locate(items, edit scratch)
+  if @positions.size == items.size {
+    for edit item in items { item = @positions[item - 1] + 1 }
+  }
+
+  swap(edit @positions, edit scratch)
+}
 
 // `last` is the deck before, and `current` is this one so far. Plain decks leave both empty.
 pub type Restorer {

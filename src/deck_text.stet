@@ -3,6 +3,7 @@
 must only panic explicitly
 
 import ./card_text { Page }
+import ./chain { Kind }
 import ./deck { Card, Deck, DeckSize, is_whole }
 import ./long_split { Gatherer, Piece, Splitter }
 import ./rising { Weave, Weaves, all_moves, are_weaves_of }
@@ -44,8 +45,12 @@ BadLine is Shown {
 
 // What some of a file's lines hold, as far as the first that isn't a deck. This much needs nothing
 // from the lines before, so any core can work it out. Its lines are numbered from 1.
+//
+// A chained deck is checked like any other, but its moves depend on the deck before. So its cards
+// are kept in `chained_decks`, as they were written.
 pub type Lines {
   pub readonly weaves: Weaves = Weaves {},
+  pub readonly chained_decks: List<List<u32>> = [],
   deck_lines: List<Size> = [],
   count: Size = 0,
   pub readonly mistake: Mistake? = none,
@@ -54,7 +59,7 @@ pub type Lines {
   claim @weaves.holds(@contents) and @deck_lines.size == @contents.size
   claim @mistake is not none or @weaves.items == all_moves(@contents)
 
-pub fn Lines.read(take text: List<u8>) -> Lines {
+pub fn Lines.read(take text: List<u8>, kind: Kind) -> Lines {
   spec decks = decks_in(old text)
   claim (result.mistake is none) == every cards in decks { is_whole(cards) }
   claim if result.mistake is none { are_weaves_of(result.contents, decks) }
@@ -78,14 +83,14 @@ pub fn Lines.read(take text: List<u8>) -> Lines {
     spec cards = numbers_in(given[at..][..line_size])
     spec done = if cards.is_empty() { done } else { done + [cards] }
     lines.count += 1
-    lines.add(text[at..], line_size, edit scratch)
+    lines.add(text[at..], line_size, kind, edit scratch)
     at += line_size + 1
   }
 
   lines
 }
 
-inline fn Lines.add(edit self, text: [u8], size: Size, edit scratch: List<u32>) {
+inline fn Lines.add(edit self, text: [u8], size: Size, kind: Kind, edit scratch: List<u32>) {
   proved require @mistake is none and size + card_text.padding <= text.size and text[size] == '\n'
 
   spec cards = numbers_in(text[..size])
@@ -100,7 +105,11 @@ inline fn Lines.add(edit self, text: [u8], size: Size, edit scratch: List<u32>) 
   first = items.size
   if not card_text.read(text, size, edit items) {
     @mistake = :not_a_card(items.size - first + 1)
-  } else if rising.split(edit items[first..], edit scratch) is some(outline) {
+    return
+  }
+
+  if kind is :chained and items.size > first { @chained_decks.push(items[first..]) }
+  if rising.split(edit items[first..], edit scratch) is some(outline) {
     @contents = proof_only(@contents + [Weave { outline, moves: items[first..] }])
     @weaves.outlines.push(outline)
     @deck_lines.push(@count)

@@ -154,6 +154,15 @@ pub fn Gatherer.split(take self) -> Splitter {
   Splitter { outline, pieces, starts, cards: proof_only(cards) }
 }
 
+// Returns the cards that haven't been split, freeing each piece as it goes.
+pub fn Splitter.into_cards(take self) -> List<u32> {
+  var pieces = take @pieces, cards = List<u32>()
+  cards.reserve_exact(@outline.size)
+  while pieces.pop() is some(piece) { cards.extend(piece.numbers()) }
+
+  cards
+}
+
 // Some of a deck's moves. They carry their limit, since a proof can't follow them to another core.
 pub type Moves { pub readonly items: List<u32> = [], pub readonly sequence_count: Int = 1 }
   claim all_below(@items, @sequence_count)

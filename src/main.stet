@@ -2,6 +2,7 @@
 import cli
 import file_changes
 import io
+import ./chain { Kind }
 import ./dealers { Dealer }
 import ./deck { DeckSize }
 import ./deck_text
@@ -23,6 +24,7 @@ data PackOptions {
   out: cli.FileOrDash,  // where to write the packed file
   cards: DeckSize?,     // refuse any deck that doesn't have N cards
   mixed: Bool,          // allow decks of different sizes
+  chain: Bool,          // measure each deck from the one before
 } where cards is none or not mixed, "--cards and --mixed can't be used together"
 
 data UnpackOptions {
@@ -66,6 +68,10 @@ fn PackOptions.size_rule(self) -> deck_text.SizeRule {
   if @cards is some(size) { :exactly(size) } else if @mixed { :mixed } else { :like_the_first }
 }
 
+fn PackOptions.kind(self) -> Kind {
+  if @chain { :chained } else { :plain }
+}
+
 fn check_apart(input: Path?, output: Path?) {
   if input is some(from) and output is some(to) and io.is_same_file(from, to) {
     fail OutputIsInput {}
@@ -73,7 +79,7 @@ fn check_apart(input: Path?, output: Path?) {
 }
 
 // Nothing is written until every deck has been accepted.
-fn pack(input: Path?, output: Path?, rule: deck_text.SizeRule) {
+fn pack(input: Path?, output: Path?, rule: deck_text.SizeRule, kind: Kind) {
   // No output is made, replaced or printed unless there's a deck to put in it.
   claim before io.save_or_print(_, _) {
     last packing.Packer.finish(packer) returned _ and packer.deck_count > 0
@@ -83,7 +89,7 @@ fn pack(input: Path?, output: Path?, rule: deck_text.SizeRule) {
   claim never uses Stdout except [io.save_or_print]
 
   check_apart(input, output)
-  packer = pack_text.pack(io.reader_or_stdin(input), (edit reader) => reader.next(), rule)
+  packer = pack_text.pack(io.reader_or_stdin(input), (edit reader) => reader.next(), rule, kind)
   (decks, cards) = (packer.deck_count, packer.card_count)
   file = packer.finish()
   io.save_or_print(output, add => add(file))
@@ -158,7 +164,8 @@ fn deal(options: DealOptions) {
 
 fn run(command: Command) {
   match command {
-    :pack(file, options) => pack(file?.path(), options.out.path(), options.size_rule())
+    :pack(file, options) =>
+      pack(file?.path(), options.out.path(), options.size_rule(), options.kind())
     :unpack(file, options) => unpack(file?.path(), options.out?.path())
     :simulate(options) => simulate_dealers(options)
     :deal(options) => deal(options)

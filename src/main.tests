@@ -160,12 +160,37 @@ test "a wrong command line" with scenarios {
   })
 }
 
+const night = "1 4 2 5 3\n2 1 5 4 3\n\n2 1 5 4 3\n3 4 5 1 2\n1 2 3 4 5\n2 1 5 4 3\n"
+const tables = "3 2 1\n3 2 1\n2 4 1 3\n1 2 3 4\n3 2 1\n1\n1\n"
+
+test "chained decks come back as they were written, and a refusal names such a card"
+    with scenarios {
+  with_tool(() => {
+    expect run_command("pack --chain -o out", input: night)
+      == CommandResult { stderr: "6 decks in 26 bytes, 6.93 bits a card\n" }
+    expect run_command("pack --chain -o out", input: "1 4 2 5 3\n\n4 1 5 4 3\n")
+      == refusal(1, "line 3: card 4 is repeated")
+    expect run_command("pack --chain -o out", input: "\n") == refusal(1, "the text has no decks")
+    expect run_command("unpack out") == CommandResult { stdout: night.replace("\n\n", "\n") }
+
+    write_file("tables", tables)
+    expect run_command("pack --chain --mixed tables -o out")
+      == CommandResult { stderr: "7 decks in 28 bytes, 11.79 bits a card\n" }
+    expect run_command("unpack out") == CommandResult { stdout: tables }
+  })
+}
+
 // The cell that `simulate` should print, from really dealing and packing 20 decks of 10 cards.
+// It's the same whether they're chained or not.
 fn real_cell(shuffle: Str) -> Text {
   dealt = run_command("deal {shuffle} --cards 10 --decks 20 --seed 7").stdout
   expect dealt.lines().size == 20
   expect run_command("pack --cards 10 -o packed", input: dealt).exit_code == 0
   size = packed_bytes().size
+
+  chained = run_command("deal --chain {shuffle} --cards 10 --decks 20 --seed 7").stdout
+  expect run_command("pack --chain --cards 10 -o packed", input: chained).exit_code == 0
+  expect packed_bytes().size == size
   "{size} ({(F64(size) / 25.0).to_fixed(2)})"
 }
 

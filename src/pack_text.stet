@@ -1,10 +1,13 @@
 // Packs a text of decks as it arrives.
 //
 // Encoding can't be shared, since each move waits for the one before. So one core at a time does
-// only that, while the others read the text and split its decks.
+// only that, while the others read the text and split its decks. A chained deck waits for the one
+// before too, so the encoding core also renumbers it and splits the result.
 
 import cores
 import ./card_text
+import ./chain { Kind, Renumberer }
+import ./deck { is_whole }
 import ./deck_text { BadLine, Checker, LinePart, Lines, SizeRule }
 import ./long_split { Gatherer, Moves, Splitter }
 import ./packing { Packer }
@@ -21,10 +24,11 @@ pub inline fn pack<S: Owned, E: Copy>(
   take source: S,
   next: concurrent fn(edit S) -> List<u8>? fails E | BadLine,
   rule: SizeRule,
+  kind: Kind,
   long_line: Size = default_long_line,
 ) -> Packer fails E | BadLine | NoDecks {
   var input = Input { source, long_line }
-  var job = Job { checker: Checker.new(rule), packer: Packer.new() }
+  var job = Job.new(rule, kind)
   input.drop_byte_order_mark(next)
   loop {
     (job, input) = cores.fold_stream(
@@ -32,10 +36,10 @@ pub inline fn pack<S: Owned, E: Copy>(
       (edit rest) => rest.next_lines(next),
       :in_order,
       job,
-      (take text) => Lines.read(text),
+      (take text) => Lines.read(text, kind),
       (edit so_far, take lines) => {
         so_far.checker.accept(lines)
-        so_far.packer.add_weaves(lines.weaves, lines.contents)
+        so_far.add_lines(lines)
       },
     )
 
@@ -51,7 +55,7 @@ pub inline fn pack<S: Owned, E: Copy>(
       (edit so_far, take part) => checker.accept_part(part, edit so_far),
     )
 
-    if job.checker.accept_long(line) is some(splitter) { pack_long(splitter, edit job.packer) }
+    if job.checker.accept_long(line) is some(splitter) { job.add_long(splitter) }
   }
 
   check_has_decks(job.packer)
@@ -63,7 +67,38 @@ pub fn check_has_decks(packer: Packer) fails NoDecks {
   if packer.deck_count == 0 { fail NoDecks {} }
 }
 
-type Job { checker: Checker, packer: Packer }
+type Job { checker: Checker, renumberer: Renumberer, packer: Packer }
+
+fn Job.new(rule: SizeRule, kind: Kind) -> Job {
+  Job { checker: Checker.new(rule), renumberer: Renumberer.new(), packer: Packer.new(kind) }
+}
+
+fn Job.add_lines(edit self, lines: Lines) {
+  match @packer.kind {
+    :plain => @packer.add_weaves(lines.weaves, lines.contents)
+    :chained => {
+      var scratch = List<u32>()
+      for cards in lines.chained_decks { @add_chained(cards, edit scratch) }
+    }
+  }
+}
+
+fn Job.add_long(edit self, take splitter: Splitter) {
+  match @packer.kind {
+    :plain => pack_long(splitter, edit @packer)
+    :chained => {
+      var scratch = List<u32>()
+      @add_chained(splitter.into_cards(), edit scratch)
+    }
+  }
+}
+
+fn Job.add_chained(edit self, take cards: List<u32>, edit scratch: List<u32>) {
+  proved require is_whole(cards)
+
+  @renumberer.renumber(edit cards, edit scratch)
+  @packer.add_cards(edit cards, edit scratch)
+}
 
 fn pack_long(take splitter: Splitter, edit packer: Packer) {
   packer.start(splitter.outline)

@@ -1,7 +1,7 @@
 import random { Rng }
 import ./deck_text { Mistake }
 import ./plain
-import ./samples { in_order }
+import ./samples { Session, in_order }
 
 // A text that arrives in pieces of up to `max_piece` bytes.
 type Trickle {
@@ -21,18 +21,20 @@ fn Trickle.next(edit self) -> List<u8>? {
   piece
 }
 
-fn packed(text: [u8], rule: SizeRule, max_piece: Size, long_line: Size) -> List<u8> {
-  pack(Trickle { text, max_piece }, (edit source) => source.next(), rule, long_line).finish()
+fn packed(text: [u8], rule: SizeRule, max_piece: Size, long_line: Size, kind: Kind) -> List<u8> {
+  pack(Trickle { text, max_piece }, (edit source) => source.next(), rule, kind, long_line).finish()
 }
 
-// It's tried with every line counting as long, with none, and with some.
+// It's tried as each kind, with every line counting as long, with none, and with some.
 fn check_text(text: [u8], rule: SizeRule, max_piece: Size) {
-  for long_line in [0, 100, default_long_line] { check_limit(text, rule, max_piece, long_line) }
+  for long_line in [0, 100, default_long_line] {
+    for kind in Kind.all { check_limit(text, rule, max_piece, long_line, kind) }
+  }
 }
 
-fn check_limit(text: [u8], rule: SizeRule, max_piece: Size, long_line: Size) {
+fn check_limit(text: [u8], rule: SizeRule, max_piece: Size, long_line: Size, kind: Kind) {
   decks = plain.parse(text, rule) catch expected {
-    _ = packed(text, rule, max_piece, long_line) catch BadLine(bad_line) {
+    _ = packed(text, rule, max_piece, long_line, kind) catch BadLine(bad_line) {
       expect bad_line == expected
       return
     }
@@ -41,9 +43,9 @@ fn check_limit(text: [u8], rule: SizeRule, max_piece: Size, long_line: Size) {
   }
 
   if decks.is_empty() {
-    expect packed(text, rule, max_piece, long_line) fails NoDecks {}
+    expect packed(text, rule, max_piece, long_line, kind) fails NoDecks {}
   } else {
-    expect packed(text, rule, max_piece, long_line) == plain.pack(decks)
+    expect packed(text, rule, max_piece, long_line, kind) == plain.pack(decks, kind)
   }
 }
 
@@ -75,6 +77,19 @@ test "any text packs, or is refused, as by the plain version" (size: u8, piece: 
   check_text(any_text(deck_size, seed), rule, Int(piece) + 1)
 }
 
+test "a chain goes on across blank lines, and from short lines to long" (
+  session: Session,
+  pads: u8,
+) {
+  var text = ""
+  for i, cards in session.decks() {
+    padding = " ".repeat(1500 * Int((pads >> (i % 8)) & 1))
+    text.add(cards.map(card => "{card}").join(" ") + padding + "\n" + padding + "\n")
+  }
+
+  check_limit(text, :mixed, max_piece: 200, long_line: 1200, kind: :chained)
+}
+
 test "only a whole byte-order mark at the very start is dropped" {
   text: List<u8> = each(
     concat([byte_order_mark]),
@@ -90,15 +105,18 @@ test "only a whole byte-order mark at the very start is dropped" {
 test "blank lines of any length are no decks, and don't hide one" {
   blank = each("", "\n", " \t\r\n\n ", " ".repeat(300), " ".repeat(300) + "\n\n")
   (text, max_piece) = (each("", byte_order_mark) + blank, each(1, 100))
-  expect packed(text, :like_the_first, max_piece, each(0, 100)) fails NoDecks {}
+  expect packed(text, :like_the_first, max_piece, each(0, 100), each(Kind.all)) fails NoDecks {}
   check_text("{text}\n2 1\n{blank}", :like_the_first, max_piece)
 }
 
 test "a wrong size is reported before a mistake on a later line" {
-  expect packed("1 2\n\n1\nx\n", :like_the_first, each(1, 100), each(0, 100)) fails BadLine {
-    line_number: 3,
-    mistake: Mistake.unlike_the_first(1, 2),
-  }
+  expect packed(
+    "1 2\n\n1\nx\n",
+    :like_the_first,
+    each(1, 100),
+    each(0, 100),
+    each(Kind.all),
+  ) fails BadLine { line_number: 3, mistake: Mistake.unlike_the_first(1, 2) }
 }
 
 // Each part is kept until the line ends, and takes about 60 bytes besides its cards.
@@ -115,5 +133,5 @@ test "a long line that arrives a card at a time is kept in few parts" {
 test "such a line packs as by the plain version" {
   cards = in_order(2000).sorted_by(card => card % 7)
   text = concat([cards.map(card => "{card}").join(" "), each("", " ", "\n1")])
-  check_limit(text, :mixed, max_piece: 7, long_line: 3200)
+  check_limit(text, :mixed, max_piece: 7, long_line: 3200, kind: each(Kind.all))
 }

@@ -3,7 +3,8 @@
 must only panic explicitly
 
 import leb128
-import ./deck { Deck, DeckSize }
+import ./chain { Kind }
+import ./deck { Deck, DeckSize, is_whole }
 import ./envelope
 import ./layout { coding_of, extended, is_packed, is_start_of, last_size_of }
 import ./range_coder { Chance, Invalid, RepeatOdds, max_total }
@@ -37,8 +38,9 @@ spec fn Progress.follows(self, weaves: [Weave]) -> Bool {
     and every weave in weaves[..weaves.size - 1] { weave.is_valid() }
 }
 
-// `weaves` is all that has been added.
+// `weaves` is all that has been added. Chained decks are renumbered before they get here.
 pub type Packer {
+  pub readonly kind: Kind,
   encoder: Encoder = Encoder.new(),
   pub readonly progress: Progress = Progress {},
   last_size: DeckSize? = none,
@@ -51,10 +53,10 @@ pub type Packer {
   claim @last_size == last_size_of(@weaves)
   claim @deck_count == @weaves.size and @card_count == layout.card_count(@weaves)
 
-pub fn Packer.new() -> Packer {
-  claim result.weaves.is_empty() and result.progress.moves_left == 0
+pub fn Packer.new(kind: Kind = :plain) -> Packer {
+  claim result.weaves.is_empty() and result.progress.moves_left == 0 and result.kind == kind
 
-  Packer {}
+  Packer { kind }
 }
 
 pub fn Packer.add(edit self, deck: Deck) {
@@ -65,6 +67,18 @@ pub fn Packer.add(edit self, deck: Deck) {
     and @weaves == old @weaves + [added]
 
   var items = deck.numbers(), scratch = List<u32>()
+  @add_cards(edit items, edit scratch)
+}
+
+// Uses `items` as scratch space too.
+pub fn Packer.add_cards(edit self, edit items: [u32], edit scratch: List<u32>) {
+  require @progress.moves_left == 0
+  proved require is_whole(items)
+  claim @progress.moves_left == 0
+  claim @weaves.last() is some(added)
+    and added.is_of(old items)
+    and @weaves == old @weaves + [added]
+
   outline = rising.split(edit items, edit scratch) else never
   @start(outline)
   @add_moves(items)
@@ -124,12 +138,12 @@ pub inline fn Packer.add_moves(edit self, moves: [u32]) {
 // Returns the packed file.
 pub fn Packer.finish(take self) -> List<u8> {
   require @progress.moves_left == 0
-  claim is_packed(result, old @weaves)
+  claim is_packed(result, old @weaves) and envelope.kind_of(result) == old @kind
 
   var count = List<u8>(), contents = @encoder.finish()
   leb128.put(edit count, u64(@card_count))
   contents.replace_range(0, 0, count)
-  envelope.seal(contents)
+  envelope.seal(contents, @kind)
 }
 
 pub fn bits_per_card(file_size: Size, card_count: Size) -> F64 {

@@ -30,7 +30,7 @@ pub fn text_comes_back(text: [u8], batch_size: BatchSize) -> List<u8>? {
     printed == text_of(decks_in(text)) and decks_in(printed) == decks_in(text)
   }
 
-  lines = Lines.read(copy text)
+  lines = Lines.read(copy text, :plain)
   var checker = Checker.new(:mixed)
   checker.accept(lines) catch _ { return none }
 

@@ -4,7 +4,7 @@ import ./unpacking
 // What the command's own stages give, on several cores.
 fn on_cores(text: [u8], long_line: Size, batch_size: BatchSize) -> List<u8>? {
   source: List<u8>? = copy text
-  packer = pack_text.pack(source, (edit rest) => rest.take(), :mixed, long_line) catch _ {
+  packer = pack_text.pack(source, (edit rest) => rest.take(), :mixed, :plain, long_line) catch _ {
     return none
   }
 

@@ -10,6 +10,7 @@ import ./envelope
 import ./pack_text
 import ./packing
 import ./range_coder
+import ./report_text
 import ./simulation { Batch, DeckCount, MaxRiffles, Shuffle }
 import ./unpack_text
 
@@ -17,6 +18,7 @@ import ./unpack_text
 type Command =
   | pack(file: cli.FileOrDash?, PackOptions)  // pack a text file that has a deck on each line
   | unpack(file: cli.FileOrDash?, UnpackOptions)  // turn a packed file back into text
+  | report(file: cli.FileOrDash?, ReportOptions)  // list each packed deck's sequences and riffles
   | simulate(SimulateOptions)  // print dealers' file sizes beside that of random decks
   | deal(DealOptions)  // print one simulated dealer's decks
 
@@ -29,6 +31,10 @@ data PackOptions {
 
 data UnpackOptions {
   out: cli.FileOrDash?,  // where to write the decks, in place of standard output
+}
+
+data ReportOptions {
+  out: cli.FileOrDash?,  // where to write the report, in place of standard output
 }
 
 data SimulateOptions {
@@ -53,6 +59,7 @@ data DealOptions {
 Command is cli.Cli
 PackOptions is cli.Cli { out as "-o --out FILE", cards as "--cards N" }
 UnpackOptions is cli.Cli { out as "-o --out FILE" }
+ReportOptions is cli.Cli { out as "-o --out FILE" }
 SimulateOptions is cli.Cli
 DealOptions is cli.Cli { dealer as "--dealer" }
 
@@ -140,6 +147,12 @@ fn save_text(path: Path, sync_bytes: Size) {
   })
 }
 
+fn report(input: Path?, output: Path?) {
+  check_apart(input, output)
+  file = io.reader_or_stdin(input).read_all()
+  io.save_or_print(output, add => report_text.write(file, add))
+}
+
 fn simulate_dealers(options: SimulateOptions) {
   deck_count = options.decks else default_simulated_cards.ceil_div(options.cards)
   batch = Batch { deck_size: options.cards, deck_count, seed: options.seed }
@@ -167,6 +180,7 @@ fn run(command: Command) {
     :pack(file, options) =>
       pack(file?.path(), options.out.path(), options.size_rule(), options.kind())
     :unpack(file, options) => unpack(file?.path(), options.out?.path())
+    :report(file, options) => report(file?.path(), options.out?.path())
     :simulate(options) => simulate_dealers(options)
     :deal(options) => deal(options)
   }

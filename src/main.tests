@@ -22,6 +22,12 @@ fn refusal(exit_code: Int, message: Str) -> CommandResult {
   CommandResult { exit_code, stderr: "riffle: {message}\n" }
 }
 
+fn report_of(lines: [Text]) -> CommandResult {
+  CommandResult {
+    stdout: "deck cards sequences riffles\n" + lines.map(line => "{line}\n").join(""),
+  }
+}
+
 test "unpacking restores the decks, from and to files or streams" with scenarios {
   with_tool(() => {
     expect run_command("unpack packed") == CommandResult { stdout: decks }
@@ -97,6 +103,7 @@ test "an earlier version's file of no decks unpacks to nothing" with scenarios {
   with_tool(() => {
     file = concat(["RIF", [1, 2, 0, 0, 0, 0, 0, 0, 0, 0, 0, 0xab, 0xe1, 0x43, 0xb9]])
     expect run_command("unpack", input: file) == CommandResult {}
+    expect run_command("report", input: file) == report_of([])
   })
 }
 
@@ -180,6 +187,45 @@ test "chained decks come back as they were written, and a refusal names such a c
   })
 }
 
+test "a report has a line for each deck, from and to files or streams" with scenarios {
+  with_tool(() => {
+    expect run_command("pack --chain -o out", input: night).exit_code == 0
+    expect run_command("report out")
+      == report_of(["1 5 2 1", "2 5 2 1", "3 5 1 0", "4 5 5 3", "5 5 2 1", "6 5 4 2"])
+
+    expect run_command("pack --chain --mixed -o out", input: tables).exit_code == 0
+    expect run_command("report out -o -")
+      == report_of(["1 3 3 2", "2 3 1 0", "3 4 3 2", "4 4 2 1", "5 3 3 2", "6 1 1 0", "7 1 1 0"])
+
+    unchained = report_of(["1 5 2 1", "2 5 5 3"])
+    expect run_command("report", input: packed_bytes()) == unchained
+    expect run_command("report - -o out", input: packed_bytes()) == CommandResult {}
+    expect read_file("out") == unchained.stdout
+  })
+}
+
+test "report refuses what unpack does, in the same words, and prints nothing" with scenarios {
+  with_tool(() => {
+    expect run_command("pack {each("", "--chain")} -o packed", input: night).exit_code == 0
+    file = packed_bytes()
+    var other_kind = copy file
+    other_kind[3] ^= 3
+    write_file("other_kind", other_kind)
+    write_file("cut", file[..file.size - 1])
+    for input in ["decks", "cut", "other_kind", "missing"] {
+      for output in ["", "-o out", "-o {input}", "-o no/folder", "-o ."] {
+        refused = run_command("report {input} {output}")
+        expect refused.exit_code != 0 and refused.stdout == ""
+        expect refused == run_command("unpack {input} {output}")
+      }
+    }
+
+    expect run_command("report decks")
+      == refusal(1, "the input isn't a packed file, or its start is damaged")
+    expect read_file("out") == "old"
+  })
+}
+
 // The cell that `simulate` should print, from really dealing and packing 20 decks of 10 cards.
 // It's the same whether they're chained or not.
 fn real_cell(shuffle: Str) -> Text {
@@ -247,6 +293,7 @@ test "renumbered, such decks are those that are dealt without --chain" with scen
 table Writer | arguments: Str {
   pack       | "pack decks -o out"
   unpack     | "unpack packed -o out"
+  report     | "report packed -o out"
 }
 
 test "whatever fails, the output is the old one or the new one" with scenarios {

@@ -68,6 +68,18 @@ pub fn counts(cards: [Card]) -> Counts {
   Counts { sequence_count, repeats }
 }
 
+pub fn report(decks: [List<Card>]) -> Text {
+  var text = "deck cards sequences riffles\n"
+  for i, cards in decks {
+    (sequence_count, _) = split(cards)
+    var riffles = 0
+    while Int(2).pow(riffles) < sequence_count { riffles += 1 }
+    text.add("{i + 1} {cards.size} {sequence_count} {riffles}\n")
+  }
+
+  text
+}
+
 // The lowest cards go to the positions that are labeled 0, in order, the next to 1, and so on.
 pub fn merge(labels: [Int]) -> List<Card> {
   var cards = List.filled(labels.size, Card(1))

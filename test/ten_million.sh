@@ -40,6 +40,26 @@ riffle deal --random --decks 200000 > decks
 round_trip 6500000
 expect_sum packed 4143243463
 
+# Deals with these options, chained and not. The chain has to come back, and to have the same packed
+# size and report as the other decks.
+chained_trip() {
+  riffle deal "$@" | riffle pack -o packed 2> summary
+  riffle deal --chain "$@" > decks
+  riffle pack --chain decks -o chained 2> chained_summary
+  cmp summary chained_summary
+  riffle unpack chained | cmp - decks
+  riffle report chained -o report
+  riffle report packed | cmp - report
+}
+
+chained_trip --riffles 2 --decks 200000
+[ "$(grep -c '^[0-9]* 52 [1-4] [0-2]$' report)" = 200000 ]
+
+chained_trip --riffles 3 --cards 5000000 --decks 2
+printf 'deck cards sequences riffles\n1 5000000 8 3\n2 5000000 8 3\n' | cmp - report
+
+chained_trip --random --cards 5000000 --decks 2
+
 riffle simulate --cards 10000000 --riffles 2 > table
 grep -q '^ *2  *2,500,0[0-9][0-9] (2.00) .*(22.25)$' table
 
@@ -52,13 +72,17 @@ expect_sum table 3457194457
 } > decks
 riffle pack --mixed decks -o packed
 riffle unpack packed | cmp - decks
+riffle pack --chain --mixed decks -o chained
+riffle unpack chained | cmp - decks
 
 # A mistake at the far end of such a line.
 sed '4s/ [0-9]*$/ 1/' decks > repeated
-code=0
-riffle pack --mixed repeated -o never 2> err || code=$?
-[ $code = 1 ] && [ ! -e never ] || { echo "a repeated card gave exit code $code"; exit 1; }
-grep -qx 'riffle: line 4: card 1 is repeated' err
+for chain in '' --chain; do
+  code=0
+  riffle pack --mixed $chain repeated -o never 2> err || code=$?
+  [ $code = 1 ] && [ ! -e never ] || { echo "a repeated card gave exit code $code"; exit 1; }
+  grep -qx 'riffle: line 4: card 1 is repeated' err
+done
 
 # As much text as ten million cards take, in blank lines or in one, is still no decks.
 for blank in '\n' ' '; do

@@ -12,6 +12,7 @@ import ./layout
 import ./long_merge { Merger, Tally }
 import ./packing { Unpacker }
 import ./range_coder { Invalid }
+import ./renumbering { carried, restored }
 import ./rising { Outline, Weave, Weaves, all_moves }
 import ./sequences { all_below, merges_to }
 import ./spelling { ended, spelled, text_of }
@@ -86,11 +87,35 @@ pub fn MoveBatch.merge(take self, edit scratch: List<u32>) -> DeckBatch {
 }
 
 pub fn DeckBatch.restore(edit self, edit restorer: Restorer) {
+  proved require restorer.is_between_decks()
+  claim restorer.is_between_decks() and restorer.kind == old restorer.kind
+  claim @decks.size == old @decks.size
+  claim restorer.last == (old restorer).last_after(@decks)
+  claim every i, cards in old @decks {
+    @decks[i] == restored(cards, cards.size, (old restorer).last_after(@decks[..i]))
+  }
+
+  spec (given, items, start) = (@decks, @weaves.items, restorer)
+  spec var decks = List<List<u32>>()
   var at = 0
-  for outline in @weaves.outlines {
+  for i, outline in @weaves.outlines {
+    invariant at == all_cards(given[..i]).size and at <= @weaves.items.size and decks.size == i
+    invariant @weaves.items[..at] == all_cards(decks) and @weaves.items[at..] == items[at..]
+    invariant restorer.is_between_decks() and restorer.kind == start.kind
+    invariant restorer.last == start.last_after(decks)
+    invariant every k in 0..i {
+      is_whole(decks[k])
+        and decks[k] == restored(given[k], given[k].size, start.last_after(decks[..k]))
+    }
+
+    proof earlier_cards_come_first(given, i + 1)
+    prove @weaves.items[at..][..outline.size] == given[i]
     restorer.restore(edit @weaves.items[at..][..outline.size])
+    spec decks = decks + [@weaves.items[at..][..outline.size]]
     at += outline.size
   }
+
+  @decks = proof_only(decks)
 }
 
 pub fn DeckBatch.write(self, edit page: Page) {
@@ -150,18 +175,42 @@ pub fn MovePart.add_to(take self, edit tally: Tally) -> List<u32> {
 pub type CardPart { outline: Outline, pub readonly cards: List<u32>, pub readonly is_last: Bool }
   claim @cards.size > 0 and every card in @cards { 1 <= card <= @outline.size }
 
+// Whether the restorer has had all that the merger has dealt.
+pub spec fn is_in_step(restorer: Restorer, merger: Merger) -> Bool {
+  size = merger.outline.size
+  if merger.dealt.size == size {
+    restorer.is_between_decks()
+  } else {
+    restorer.has_had(merger.dealt, size)
+  }
+}
+
 pub fn CardPart.next(edit merger: Merger, edit restorer: Restorer) -> CardPart? {
+  proved require is_in_step(restorer, merger)
+
+  spec size = (old merger).outline.size
+  spec before = (old restorer).last
+  claim is_in_step(restorer, merger) and restorer.kind == old restorer.kind
   claim merger.moves == old merger.moves and (result is none) == old merger.is_done()
   claim if result is some(part) {
-    merger.dealt == old merger.dealt + part.cards and part.is_last == merger.is_done()
+    so_far = restored(merger.dealt, size, before)
+    so_far == restored(old merger.dealt, size, before) + part.cards
+      and part.is_last == merger.is_done()
+      and restorer.last == if part.is_last { carried([so_far], restorer.kind) } else { before }
   } else {
     merger.dealt == old merger.dealt
+      and restorer.last == before
       and merges_to(merger.moves, merger.dealt)
       and is_whole(merger.dealt)
   }
 
+  spec given = merger.dealt
   var cards = try merger.next()
-  restorer.restore_part(edit cards, merger.outline.size)
+  proof if merger.is_done() {
+    sequences.merging_gives_a_whole_deck(merger.moves, merger.dealt)
+  }
+
+  restorer.restore_part(edit cards, merger.outline.size, proof_only(given))
   CardPart { outline: merger.outline, cards, is_last: merger.is_done() }
 }
 

@@ -18,7 +18,8 @@ test "restoring undoes renumbering, in parts of any size" (session: Session, par
   for i, cards in plain.renumber(decks) {
     var items = numbers(cards)
     for first in 0..cards.size by part_size {
-      restorer.restore_part(edit items[first..min(first + part_size, cards.size)], cards.size)
+      end = min(first + part_size, cards.size)
+      restorer.restore_part(edit items[first..end], cards.size, proof_only(cards[..first]))
     }
 
     expect items == numbers(decks[i])

@@ -45,6 +45,9 @@ pub fn Dealer.riffled_deck(self, size: DeckSize, riffle_count: Size, edit rng: R
 
 // Moves the last deck's cards just as a new deck's were moved to make `shuffled`.
 pub fn shuffle_on(shuffled: Deck, edit restorer: Restorer) -> Deck {
+  proved require restorer.is_between_decks()
+  claim restorer.is_between_decks()
+
   var items = shuffled.numbers()
   restorer.restore(edit items)
   as_deck(items.map(item => Card(item)))

@@ -58,11 +58,13 @@ pub type Lines {
 }
   claim @weaves.holds(@contents) and @deck_lines.size == @contents.size
   claim @mistake is not none or @weaves.items == all_moves(@contents)
+  claim @mistake is not none or every cards in @chained_decks { is_whole(cards) }
 
 pub fn Lines.read(take text: List<u8>, kind: Kind) -> Lines {
   spec decks = decks_in(old text)
   claim (result.mistake is none) == every cards in decks { is_whole(cards) }
   claim if result.mistake is none { are_weaves_of(result.contents, decks) }
+  claim if result.mistake is none and kind is :chained { result.chained_decks == decks }
 
   spec given = text
   spec var done = List<List<u32>>()
@@ -74,7 +76,7 @@ pub fn Lines.read(take text: List<u8>, kind: Kind) -> Lines {
   while at < size and lines.mistake is none {
     invariant 0 <= at <= size + 1 and decks_in(given) == done + decks_in(given[min(at, size)..])
     invariant if lines.mistake is none {
-      are_weaves_of(lines.contents, done)
+      are_weaves_of(lines.contents, done) and (kind is :plain or lines.chained_decks == done)
     } else {
       done.last() is some(cards) and not is_whole(cards)
     }
@@ -99,6 +101,11 @@ inline fn Lines.add(edit self, text: [u8], size: Size, kind: Kind, edit scratch:
     @contents.last() is some(added) and added.is_of(cards) and @contents == old @contents + [added]
   } else {
     @contents == old @contents
+  }
+
+  claim if @mistake is none and kind is :chained {
+    @chained_decks
+      == if cards.is_empty() { old @chained_decks } else { old @chained_decks + [cards] }
   }
 
   edit items = @weaves.items

@@ -65,7 +65,7 @@ pub fn open(file: [u8]) -> [u8] fails Damage {
 pub spec fn is_sealed(file: [u8]) -> Bool {
   end = file.size - checksum_size
   end >= header_size
-    and file[..magic_size] == magic(kind_of(file))[..]
+    and (file[..magic_size] == magic(:plain)[..] or file[..magic_size] == magic(:chained)[..])
     and file.load_le64(magic_size) == end - header_size
     and file.load_le32(end) == crc.crc32c_of(0, file[..end])
 }

@@ -156,9 +156,16 @@ pub fn Gatherer.split(take self) -> Splitter {
 
 // Returns the cards that haven't been split, freeing each piece as it goes.
 pub fn Splitter.into_cards(take self) -> List<u32> {
+  claim result == (old @cards)[old @given.size..]
+
+  spec all = popped(@pieces)
   var pieces = take @pieces, cards = List<u32>()
   cards.reserve_exact(@outline.size)
-  while pieces.pop() is some(piece) { cards.extend(piece.numbers()) }
+  while pieces.pop() is some(piece) {
+    invariant cards + popped(pieces) == all
+
+    cards.extend(piece.numbers())
+  }
 
   cards
 }

@@ -11,6 +11,8 @@ import ./deck { is_whole }
 import ./deck_text { BadLine, Checker, LinePart, Lines, SizeRule }
 import ./long_split { Gatherer, Moves, Splitter }
 import ./packing { Packer }
+import ./renumbering { carried, measured }
+import ./rising { are_weaves_of }
 
 // A line of more bytes than this is shared among the cores, and its text is never all in memory.
 const default_long_line = 1 << 20
@@ -67,23 +69,46 @@ pub fn check_has_decks(packer: Packer) fails NoDecks {
   if packer.deck_count == 0 { fail NoDecks {} }
 }
 
-type Job { checker: Checker, renumberer: Renumberer, packer: Packer }
+pub data Job { checker: Checker, renumberer: Renumberer, packer: Packer }
 
-fn Job.new(rule: SizeRule, kind: Kind) -> Job {
+// Whether it has packed just these decks, as a chain.
+pub spec fn Job.has_chained(self, decks: [List<u32>]) -> Bool {
+  are_weaves_of(@packer.weaves, measured(decks, :chained))
+    and @renumberer.last == carried(decks, :chained)
+}
+
+pub fn Job.new(rule: SizeRule, kind: Kind) -> Job {
   Job { checker: Checker.new(rule), renumberer: Renumberer.new(), packer: Packer.new(kind) }
 }
 
-fn Job.add_lines(edit self, lines: Lines) {
+// `earlier` can be any list, since only the claims see it.
+pub fn Job.add_lines(edit self, lines: Lines, earlier: ProofOnly<List<List<u32>>> = no_decks()) {
+  require @packer.progress.moves_left == 0
+  proved require lines.mistake is none
+  claim @packer.kind == old @packer.kind and @packer.progress.moves_left == 0
+  claim if @packer.kind is :plain { @packer.weaves == old @packer.weaves + lines.contents }
+  claim if @packer.kind is :chained and old @has_chained(earlier) {
+    @has_chained(earlier + lines.chained_decks)
+  }
+
   match @packer.kind {
     :plain => @packer.add_weaves(lines.weaves, lines.contents)
     :chained => {
+      spec was_chained = @has_chained(earlier)
       var scratch = List<u32>()
-      for cards in lines.chained_decks { @add_chained(cards, edit scratch) }
+      for i, cards in lines.chained_decks {
+        invariant @packer.kind is :chained and @packer.progress.moves_left == 0
+        invariant if was_chained { @has_chained(earlier + lines.chained_decks[..i]) }
+
+        @add_chained(cards, edit scratch, proof_only(earlier + lines.chained_decks[..i]))
+      }
     }
   }
 }
 
 fn Job.add_long(edit self, take splitter: Splitter) {
+  proved require splitter.given.is_empty()
+
   match @packer.kind {
     :plain => pack_long(splitter, edit @packer)
     :chained => {
@@ -93,12 +118,21 @@ fn Job.add_long(edit self, take splitter: Splitter) {
   }
 }
 
-fn Job.add_chained(edit self, take cards: List<u32>, edit scratch: List<u32>) {
+pub fn Job.add_chained(
+  edit self,
+  take cards: List<u32>,
+  edit scratch: List<u32>,
+  earlier: ProofOnly<List<List<u32>>> = no_decks(),
+) {
   proved require is_whole(cards)
+  claim @packer.kind == old @packer.kind and @packer.progress.moves_left == 0
+  claim if old @has_chained(earlier) { @has_chained(earlier + [old cards]) }
 
   @renumberer.renumber(edit cards, edit scratch)
   @packer.add_cards(edit cards, edit scratch)
 }
+
+fn no_decks() -> ProofOnly<List<List<u32>>> { proof_only([]) }
 
 fn pack_long(take splitter: Splitter, edit packer: Packer) {
   packer.start(splitter.outline)

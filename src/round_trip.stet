@@ -6,23 +6,25 @@
 
 import ./batches { CardPart, MoveBatch, MovePart }
 import ./card_text { Page }
-import ./chain { Restorer }
+import ./chain { Kind, Restorer }
 import ./deck { is_whole }
-import ./deck_text { Checker, LinePart, Lines }
+import ./deck_text { LinePart, Lines }
 import ./envelope
 import ./layout { is_packed }
 import ./long_merge { Tally }
-import ./long_split { Gatherer, Moves }
-import ./pack_text
+import ./long_split { Gatherer, Moves, Splitter }
+import ./pack_text { Job }
 import ./packing { Packer, Unpacker }
+import ./renumbering { carried, measured, restored }
 import ./rising { Outline, Weave, are_weaves_of }
 import ./spelling { decks_in, ended, numbers_in, spelled, text_of }
 import ./unpack_text { BatchSize }
 import ./sequences
 
 // A text is packed exactly when it has a line that isn't blank, and each such line is a whole deck.
-// Unpacking then gives each of those decks, in exactly its order, and nothing else.
-pub fn text_comes_back(text: [u8], batch_size: BatchSize) -> List<u8>? {
+// Unpacking then gives each of those decks, in exactly its order, and nothing else. That's so
+// whether they're chained or not.
+pub fn text_comes_back(text: [u8], kind: Kind, batch_size: BatchSize) -> List<u8>? {
   claim succeeds
     and (result is not none)
       == (not decks_in(text).is_empty() and every cards in decks_in(text) { is_whole(cards) })
@@ -30,19 +32,19 @@ pub fn text_comes_back(text: [u8], batch_size: BatchSize) -> List<u8>? {
     printed == text_of(decks_in(text)) and decks_in(printed) == decks_in(text)
   }
 
-  lines = Lines.read(copy text, :plain)
-  var checker = Checker.new(:mixed)
-  checker.accept(lines) catch _ { return none }
+  lines = Lines.read(copy text, kind)
+  var job = Job.new(:mixed, kind)
+  job.checker.accept(lines) catch _ { return none }
+  job.add_lines(lines)
+  pack_text.check_has_decks(job.packer) catch _ { return none }
 
-  var packer = Packer.new()
-  packer.add_weaves(lines.weaves, lines.contents)
-  pack_text.check_has_decks(packer) catch _ { return none }
+  spec written = job.packer.weaves
   proof spelling.written_decks_read_back(decks_in(text))
-  unpacked(packer.finish(), batch_size, lines.contents, proof_only(decks_in(text)))
+  unpacked(job.packer.finish(), batch_size, proof_only(written), proof_only(decks_in(text)))
 }
 
 // So it is for one line that's read in parts, however it's cut after its spaces.
-pub fn long_line_comes_back(parts: [List<u8>], batch_size: BatchSize) -> List<u8>? {
+pub fn long_line_comes_back(parts: [List<u8>], kind: Kind, batch_size: BatchSize) -> List<u8>? {
   proved require every at in 1..parts.size {
     parts[at - 1].last() is some(last) and last.is_space()
   }
@@ -51,17 +53,37 @@ pub fn long_line_comes_back(parts: [List<u8>], batch_size: BatchSize) -> List<u8
   claim succeeds and (result is not none) == is_whole(cards)
   claim if succeeds and result is some(printed) { printed == text_of([cards]) }
 
-  var checker = Checker.new(:mixed), line = Gatherer.new()
+  var job = Job.new(:mixed, kind), line = Gatherer.new()
   for at, part in parts {
     invariant line.gathered() == numbers_in(line_of(parts[..at]))
 
     proof spelling.a_line_can_be_cut(line_of(parts[..at]), part)
     proof earlier_parts_come_first(parts, at + 1)
-    checker.accept_part(LinePart.read(copy part), edit line) catch _ { return none }
+    job.checker.accept_part(LinePart.read(copy part), edit line) catch _ { return none }
   }
 
-  var splitter = try (checker.accept_long(line) catch _ { return none })
-  var packer = Packer.new(), moves = Moves.new()
+  splitter = try (job.checker.accept_long(line) catch _ { return none })
+  var scratch = List<u32>()
+  match kind {
+    :plain => pack_long(splitter, edit job.packer)
+    :chained => job.add_chained(splitter.into_cards(), edit scratch)
+  }
+
+  spec written = job.packer.weaves
+  unpacked(
+    job.packer.finish(),
+    batch_size,
+    proof_only(written),
+    proof_only([numbers_in(line_of(parts))]),
+  )
+}
+
+fn pack_long(take splitter: Splitter, edit packer: Packer) {
+  proved require packer.weaves.is_empty() and splitter.given.is_empty()
+  claim are_weaves_of(packer.weaves, [old splitter.cards]) and packer.kind == old packer.kind
+
+  spec cards = splitter.cards
+  var moves = Moves.new()
   packer.start(splitter.outline)
   while splitter.next(edit moves) {
     invariant splitter.cards == cards
@@ -70,14 +92,6 @@ pub fn long_line_comes_back(parts: [List<u8>], batch_size: BatchSize) -> List<u8
 
     packer.add_moves(moves.items)
   }
-
-  spec written = packer.weaves
-  unpacked(
-    packer.finish(),
-    batch_size,
-    proof_only(written),
-    proof_only([numbers_in(line_of(parts))]),
-  )
 }
 
 // A deck that's longer than `batch_size` is unpacked in parts.
@@ -87,11 +101,13 @@ fn unpacked(
   written: ProofOnly<List<Weave>>,
   decks: ProofOnly<List<List<u32>>>,
 ) -> List<u8> {
-  proved require is_packed(file, written) and are_weaves_of(written, decks)
+  proved require is_packed(file, written) and every cards in decks { is_whole(cards) }
+  proved require are_weaves_of(written, measured(decks, envelope.kind_of(file)))
   claim succeeds and result == text_of(decks)
 
   var unpacker = Unpacker.new(file, written), page = Page.new(), scratch = List<u32>()
-  var restorer = Restorer.new(envelope.kind_of(file))
+  kind = envelope.kind_of(file)
+  var restorer = Restorer.new(kind)
   while unpacker.start() is some(outline) {
     invariant unpacker.is_on_course()
       and unpacker.written == written
@@ -101,20 +117,26 @@ fn unpacked(
     invariant unpacker.weaves.size <= decks.size
       and page.text() == text_of(decks[..unpacker.weaves.size])
 
+    invariant restorer.kind == kind and restorer.is_between_decks()
+    invariant restorer.last == carried(decks[..unpacker.weaves.size], kind)
+
     spec index = unpacker.weaves.size - 1
-    prove written[index].is_of(decks[index])
+    spec positions = measured(decks, kind)[index]
+    prove written[index].is_of(positions)
+    proof renumbering.restoring_undoes_renumbering(decks[index], restorer.last)
+    prove restored(positions, positions.size, restorer.last) == decks[index]
     if outline.size <= batch_size {
       var batch = MoveBatch.new(List.filled(batch_size, 0))
       batch.read(edit unpacker, outline)
       var merged = batch.merge(edit scratch)
-      proof sequences.merging_undoes_splitting(decks[index], merged.decks[0])
+      proof sequences.merging_undoes_splitting(positions, merged.decks[0])
       merged.restore(edit restorer)
       prove text_of(merged.decks) == ended(spelled(decks[index]))
       merged.write(edit page)
     } else {
       tally = tallied(edit unpacker, outline, batch_size)
       prove tally.moves == written[index].moves
-      write_long(tally, edit restorer, edit page, proof_only(decks[index]))
+      write_long(tally, edit restorer, edit page, proof_only(positions))
     }
   }
 
@@ -143,25 +165,34 @@ fn write_long(
   take tally: Tally,
   edit restorer: Restorer,
   edit page: Page,
-  cards: ProofOnly<List<u32>>,
+  positions: ProofOnly<List<u32>>,
 ) {
-  proved require Weave { outline: tally.outline, moves: tally.moves }.is_of(cards)
-  claim page.text() == old page.text() + ended(spelled(cards))
+  proved require Weave { outline: tally.outline, moves: tally.moves }.is_of(positions)
+  proved require restorer.is_between_decks()
 
-  spec earlier = page.text()
+  spec cards = restored(positions, positions.size, old restorer.last)
+  claim page.text() == old page.text() + ended(spelled(cards))
+  claim restorer.kind == old restorer.kind and restorer.is_between_decks()
+  claim restorer.last == carried([cards], restorer.kind)
+
+  spec (earlier, start) = (page.text(), restorer)
   var merger = tally.merge()
   loop {
-    invariant page.text()
-      == earlier
-        + if merger.is_done() { ended(spelled(merger.dealt)) } else { spelled(merger.dealt) }
+    spec so_far = restored(merger.dealt, positions.size, start.last)
 
-    spec dealt = merger.dealt
+    invariant merger.moves == sequences.moves_of(positions)
+    invariant restorer.kind == start.kind and batches.is_in_step(restorer, merger)
+    invariant restorer.last
+      == if merger.is_done() { carried([so_far], start.kind) } else { start.last }
+    invariant page.text()
+      == earlier + if merger.is_done() { ended(spelled(so_far)) } else { spelled(so_far) }
+
     part = CardPart.next(edit merger, edit restorer) else break
-    proof spelling.spelling_joins(dealt, part.cards)
+    proof spelling.spelling_joins(so_far, part.cards)
     part.write(edit page)
   }
 
-  proof sequences.merging_undoes_splitting(cards, merger.dealt)
+  proof sequences.merging_undoes_splitting(positions, merger.dealt)
 }
 
 spec fn line_of(parts: [List<u8>]) -> List<u8> {

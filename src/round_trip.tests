@@ -2,9 +2,9 @@ import ./samples { Recipe }
 import ./unpacking
 
 // What the command's own stages give, on several cores.
-fn on_cores(text: [u8], long_line: Size, batch_size: BatchSize) -> List<u8>? {
+fn on_cores(text: [u8], kind: Kind, long_line: Size, batch_size: BatchSize) -> List<u8>? {
   source: List<u8>? = copy text
-  packer = pack_text.pack(source, (edit rest) => rest.take(), :mixed, :plain, long_line) catch _ {
+  packer = pack_text.pack(source, (edit rest) => rest.take(), :mixed, kind, long_line) catch _ {
     return none
   }
 
@@ -14,19 +14,21 @@ fn on_cores(text: [u8], long_line: Size, batch_size: BatchSize) -> List<u8>? {
 fn words_of(recipe: Recipe) -> List<Text> { recipe.deck().cards.map(card => "{card} ") }
 
 test "a text comes back tidied, or not at all" {
-  expect text_comes_back("2  01 3\r\n\n1", each(1, 2, 100)) == copy "2 1 3\n1\n".bytes
-  expect text_comes_back(each("1 1", "1\n2", "1 x", "", " \n"), 100) is none
-  expect long_line_comes_back(["2 ", "  ", "01 3"], each(1, 2, 100)) == copy "2 1 3\n".bytes
-  expect long_line_comes_back(["2 ", "2"], 100) is none
+  kind = each(Kind.all)
+  expect text_comes_back("2  01 3\r\n\n1", kind, each(1, 2, 100)) == copy "2 1 3\n1\n".bytes
+  expect text_comes_back(each("1 1", "1\n2", "1 x", "", " \n"), kind, 100) is none
+  expect long_line_comes_back(["2 ", "  ", "01 3"], kind, each(1, 2, 100)) == copy "2 1 3\n".bytes
+  expect long_line_comes_back(["2 ", "2"], kind, 100) is none
 }
 
 test "the command's stages give the same" (first: Recipe, second: Recipe, batch: u8, extra: Bool) {
   batch_size = Int(batch) + 1
   words = words_of(first) + if extra { ["1"] } else { [] }
   line = words.join("")
-  text = line + "\n" + words_of(second).join("")
-  expect text_comes_back(text, batch_size) == on_cores(text, 1 << 20, batch_size)
-
+  text = line + "\n" + words_of(second).join("") + "\n" + words_of(second).reversed().join("")
   parts = words.chunks(7).map(some_words => copy some_words.join("").bytes)
-  expect long_line_comes_back(parts, batch_size) == on_cores(line, 0, batch_size)
+  for kind in Kind.all {
+    expect text_comes_back(text, kind, batch_size) == on_cores(text, kind, 1 << 20, batch_size)
+    expect long_line_comes_back(parts, kind, batch_size) == on_cores(line, kind, 0, batch_size)
+  }
 }

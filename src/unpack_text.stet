@@ -182,6 +182,8 @@ fn buffer(size: Size) -> List<u32> {
 fn merge(kind: Kind) {
   var scratch = List<u32>(), tally: Tally? = none, restorer = Restorer.new(kind)
   loop {
+    invariant restorer.is_between_decks()
+
     is_wanted = match take receive(:merge) {
       :moves(batch) => {
         var decks = batch.merge(edit scratch)
@@ -198,6 +200,9 @@ fn merge(kind: Kind) {
 
 // A long deck's cards are all sent on after its last part. Returns what `send` does.
 fn merge_part(take part: MovePart, edit so_far: Tally?, edit restorer: Restorer) -> Bool {
+  proved require restorer.is_between_decks()
+  claim if result { restorer.is_between_decks() }
+
   var tally = so_far.take() else Tally.new(part.outline)
   Mail.keep_list(part.add_to(edit tally))
   if tally.size < tally.outline.size {
@@ -207,6 +212,8 @@ fn merge_part(take part: MovePart, edit so_far: Tally?, edit restorer: Restorer)
 
   var merger = tally.merge()
   while CardPart.next(edit merger, edit restorer) is some(cards) {
+    invariant batches.is_in_step(restorer, merger)
+
     if not send(:format, :card_part(cards)) { return false }
   }
 

@@ -5,10 +5,15 @@
 // starting order of a deck of its own size.
 
 import ./chain { Kind }
-import ./deck { is_whole }
-import ./sequences { place }
+import ./deck { DeckSize, is_whole }
+import ./riffles { in_order, riffled_on }
+import ./sequences { place, sequence_count }
 
 pub spec fn is_whole_or_empty(cards: [u32]) -> Bool { cards.is_empty() or is_whole(cards) }
+
+pub spec fn starting_order(size: DeckSize, before: [u32]) -> List<u32> {
+  if before.size == size { before } else { in_order(size) }
+}
 
 // Each card's position in the starting order, counting from 1. Nothing wraps for whole decks.
 pub spec fn renumbered(cards: [u32], before: [u32]) -> List<u32> {
@@ -74,4 +79,33 @@ pub proof fn restoring_undoes_renumbering(cards: [u32], before: [u32]) {
 pub proof fn restoring_gives_a_whole_deck(positions: [u32], before: [u32]) {
   require is_whole(positions), is_whole_or_empty(before)
   claim is_whole(restored(positions, positions.size, before))
+}
+
+// k riffles on from the starting order leave at most 2^k sequences, however mixed that order was.
+pub proof fn riffles_count_from_the_start(size: DeckSize, before: [u32], shuffle: [List<u64>]) {
+  require is_whole_or_empty(before)
+  decreases shuffle.size
+
+  start = starting_order(size, before)
+  cards = riffled_on(start, shuffle)
+  claim is_whole(cards) and sequence_count(renumbered(cards, before)) <= Int(2).power(shuffle.size)
+
+  if shuffle.last() is some(hands) {
+    earlier = shuffle[..shuffle.size - 1]
+    last = riffled_on(start, earlier)
+    riffles_count_from_the_start(size, before, earlier)
+    riffles.a_riffled_deck_is_whole(last, hands)
+    restoring_undoes_renumbering(last, before)
+    restoring_undoes_renumbering(cards, before)
+
+    // Renumbering changes what the cards are called, and not where a riffle moves them.
+    riffles.a_riffle_at_most_doubles_the_sequences(
+      renumbered(last, before),
+      hands,
+      renumbered(cards, before),
+    )
+  } else {
+    restoring_undoes_renumbering(start, before)
+    riffles.a_new_deck_is_one_sequence(renumbered(start, before), size)
+  }
 }

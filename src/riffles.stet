@@ -57,6 +57,14 @@ pub spec fn riffled(before: [u32], hands: [u64]) -> List<u32> {
   range_list(0, before.size).map(at => before.get(source(hands, before.size, at)) else 0)
 }
 
+// `shuffle` has the hands of each riffle in turn.
+pub spec fn riffled_on(start: [u32], shuffle: [List<u64>]) -> List<u32> {
+  claim result.size == start.size
+
+  last = shuffle.last() else return start
+  riffled(riffled_on(start, shuffle[..shuffle.size - 1]), last)
+}
+
 // Whether the riffle takes the card at `from` to `to`.
 pub spec fn is_sent(hands: [u64], size: Int, from: Int, to: Int) -> Bool {
   0 <= to < size and source(hands, size, to) == from

@@ -8,11 +8,13 @@ import ./costs {
   Price, deck_price, factorial, has_paid, most_rounding, moves_price, repeats_in, size_price,
 }
 import ./dealers { Dealer }
-import ./deck { DeckSize }
+import ./deck { DeckSize, is_whole }
 import ./intervals { Interval }
 import ./layout { card_count, coding_of, is_packed, last_size_of, low_width }
 import ./packing { Packer }
-import ./rising { Weave }
+import ./renumbering { carried, measured }
+import ./riffles { in_order, riffled_on }
+import ./rising { Weave, are_weaves_of }
 import ./rounding { products_are_in_order }
 
 // A bit a card for each riffle, about 2 log2(n) bits for the deck, and a little for rounding.
@@ -40,6 +42,33 @@ pub proof fn few_sequences_make_a_small_file(
   decks_take_their_bits(weaves, size, riffles)
   bits_limit_the_bytes(coding_of(weaves).interval, bits)
   unfold leb128.encoding(card_count(weaves)) 9
+}
+
+// So it covers a chain, in which each deck has had at most k riffles since the one before.
+pub proof fn few_riffles_make_a_small_chained_file(
+  file: [u8],
+  weaves: [Weave],
+  decks: [List<u32>],
+  shuffles: [List<List<u64>>],
+  size: DeckSize,
+  riffles: Size,
+) {
+  require is_packed(file, weaves), are_weaves_of(weaves, measured(decks, :chained))
+  require shuffles.size == decks.size and every i, cards in decks {
+    start = if i == 0 { in_order(size) } else { decks[i - 1] }
+    is_whole(cards)
+      and cards.size == size
+      and shuffles[i].size <= riffles
+      and cards == riffled_on(start, shuffles[i])
+  }
+
+  claim 8 * file.size <= decks.size * most_deck_bits(size, riffles) + 256
+
+  prove every i in 0..decks.size { weaves[i].outline.sequence_count <= Int(2).power(riffles) } by {
+    renumbering.riffles_count_from_the_start(size, carried(decks[..i], :chained), shuffles[i])
+  }
+
+  few_sequences_make_a_small_file(file, weaves, size, riffles)
 }
 
 // The same, from the dealer's hands to the packed file. The command doesn't use this function.

@@ -1,8 +1,8 @@
 // The whole trip, from a text to a packed file and back, proved from end to end.
 //
-// These functions make the calls that pack_text and unpack_text make, but on one core, since a
-// proof can't follow the work from core to core. The command doesn't use them. Tests check that
-// it gives what they give.
+// These functions make the calls that pack_text, unpack_text and report_text make, but on one core,
+// since a proof can't follow the work from core to core. The command doesn't use them. Tests check
+// that it gives what they give.
 
 import ./batches { CardPart, MoveBatch, MovePart }
 import ./card_text { Page }
@@ -16,6 +16,7 @@ import ./long_split { Gatherer, Moves, Splitter }
 import ./pack_text { Job }
 import ./packing { Packer, Unpacker }
 import ./renumbering { carried, measured, restored }
+import ./report_text
 import ./rising { Outline, Weave, are_weaves_of }
 import ./spelling { decks_in, ended, numbers_in, spelled, text_of }
 import ./unpack_text { BatchSize }
@@ -32,15 +33,10 @@ pub fn text_comes_back(text: [u8], kind: Kind, batch_size: BatchSize) -> List<u8
     printed == text_of(decks_in(text)) and decks_in(printed) == decks_in(text)
   }
 
-  lines = Lines.read(copy text, kind)
-  var job = Job.new(:mixed, kind)
-  job.checker.accept(lines) catch _ { return none }
-  job.add_lines(lines)
-  pack_text.check_has_decks(job.packer) catch _ { return none }
-
-  spec written = job.packer.weaves
+  packer = try packed(text, kind)
+  spec written = packer.weaves
   proof spelling.written_decks_read_back(decks_in(text))
-  unpacked(job.packer.finish(), batch_size, proof_only(written), proof_only(decks_in(text)))
+  unpacked(packer.finish(), batch_size, proof_only(written), proof_only(decks_in(text)))
 }
 
 // So it is for one line that's read in parts, however it's cut after its spaces.
@@ -76,6 +72,52 @@ pub fn long_line_comes_back(parts: [List<u8>], kind: Kind, batch_size: BatchSize
     proof_only(written),
     proof_only([numbers_in(line_of(parts))]),
   )
+}
+
+// The report on a packed text has each deck's size and sequences, measured from its starting order.
+pub fn text_is_reported(text: [u8], kind: Kind) -> List<Outline>? {
+  spec decks = decks_in(text)
+  claim succeeds
+    and (result is not none) == (not decks.is_empty() and every cards in decks { is_whole(cards) })
+  claim if succeeds and result is some(outlines) {
+    outlines.size == decks.size
+      and every i, outline in outlines { outline.describes(measured(decks, kind)[i]) }
+  }
+
+  packer = try packed(text, kind)
+  spec written = packer.weaves
+  file = packer.finish()
+  var unpacker = Unpacker.new(file, proof_only(written))
+  var scratch: List<u32> = [0]
+  var outlines = List<Outline>()
+  while report_text.next_outline(edit unpacker, edit scratch) is some(outline) {
+    invariant unpacker.is_on_course()
+      and unpacker.written == written
+      and unpacker.progress.moves_left == 0
+    invariant outlines.size == unpacker.weaves.size
+      and every i, listed in outlines { listed == written[i].outline }
+
+    outlines.push(outline)
+  }
+
+  outlines
+}
+
+fn packed(text: [u8], kind: Kind) -> Packer? {
+  spec decks = decks_in(text)
+  claim (result is not none) == (not decks.is_empty() and every cards in decks { is_whole(cards) })
+  claim if result is some(packer) {
+    packer.kind == kind
+      and packer.progress.moves_left == 0
+      and are_weaves_of(packer.weaves, measured(decks, kind))
+  }
+
+  lines = Lines.read(copy text, kind)
+  var job = Job.new(:mixed, kind)
+  job.checker.accept(lines) catch _ { return none }
+  job.add_lines(lines)
+  pack_text.check_has_decks(job.packer) catch _ { return none }
+  job.packer
 }
 
 fn pack_long(take splitter: Splitter, edit packer: Packer) {

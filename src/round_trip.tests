@@ -1,4 +1,4 @@
-import ./samples { Recipe }
+import ./samples { Recipe, Session }
 import ./unpacking
 
 // What the command's own stages give, on several cores.
@@ -31,4 +31,18 @@ test "the command's stages give the same" (first: Recipe, second: Recipe, batch:
     expect text_comes_back(text, kind, batch_size) == on_cores(text, kind, 1 << 20, batch_size)
     expect long_line_comes_back(parts, kind, batch_size) == on_cores(line, kind, 0, batch_size)
   }
+}
+
+test "the command's report lists the same outlines" (session: Session, kind: Kind) {
+  text = session.decks().map(cards => cards.map(card => "{card}").join(" ")).join("\n")
+  var expected = "deck cards sequences riffles\n", printed = List<u8>()
+  for i, outline in text_is_reported(text, kind) else panic("its decks are whole") {
+    Outline { size, sequence_count } = outline
+    expected.add("{i + 1} {size} {sequence_count} {report_text.fewest_riffles(sequence_count)}\n")
+  }
+
+  source: List<u8>? = copy text.bytes
+  packer = pack_text.pack(source, (edit rest) => rest.take(), :mixed, kind)
+  report_text.write(packer.finish(), line => printed.extend(line))
+  expect printed == expected.bytes
 }

@@ -101,7 +101,8 @@ pub fn DeckBatch.restore(edit self, edit restorer: Restorer) {
   for i, outline in @weaves.outlines {
     invariant at == all_cards(given[..i]).size and at <= @weaves.items.size and decks.size == i
     invariant @weaves.items[..at] == all_cards(decks) and @weaves.items[at..] == items[at..]
-    invariant restorer.is_between_decks() and restorer.kind == start.kind
+
+    // Each deck so far was restored from the one before, as that was once it had been restored.
     invariant restorer.last == start.last_after(decks)
     invariant every k in 0..i {
       is_whole(decks[k])
@@ -109,7 +110,6 @@ pub fn DeckBatch.restore(edit self, edit restorer: Restorer) {
     }
 
     proof earlier_cards_come_first(given, i + 1)
-    prove @weaves.items[at..][..outline.size] == given[i]
     restorer.restore(edit @weaves.items[at..][..outline.size])
     spec decks = decks + [@weaves.items[at..][..outline.size]]
     at += outline.size

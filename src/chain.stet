@@ -33,7 +33,6 @@ pub fn Renumberer.renumber(edit self, edit items: [u32], edit scratch: List<u32>
   claim items == renumbered(old items, old @last) and is_whole(items) and @last == old items
 
   spec cards = items
-  proof renumbering.restoring_undoes_renumbering(cards, @last)
   scratch.grow_to(items.size, 0)
   scratch.truncate(items.size)
   _ = deck.locate(items, edit scratch)
@@ -45,7 +44,6 @@ pub fn Renumberer.renumber(edit self, edit items: [u32], edit scratch: List<u32>
     for edit item in items { item = @positions[item - 1] + 1 }
   }
 
-  prove items == renumbered(cards, @last)
   swap(edit @positions, edit scratch)
   @last = proof_only(cards)
 }
@@ -82,7 +80,6 @@ pub inline fn Restorer.restore(edit self, edit items: [u32]) {
   claim items == restored(old items, items.size, old @last) and is_whole(items)
   claim @kind == old @kind and @last == carried([items], @kind) and @is_between_decks()
 
-  proof renumbering.restoring_gives_a_whole_deck(items, @last)
   @restore_part(edit items, items.size, proof_only([]))
 }
 
@@ -114,7 +111,6 @@ pub inline fn Restorer.restore_part(
 
   @current.reserve_exact(size - @current.size)
   @current.extend(items)
-  prove @current == restored(positions, size, @last)
   if @current.size == size {
     proof renumbering.restoring_gives_a_whole_deck(positions, @last)
     swap(edit @last, edit @current)

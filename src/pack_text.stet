@@ -97,7 +97,6 @@ pub fn Job.add_lines(edit self, lines: Lines, earlier: ProofOnly<List<List<u32>>
       spec was_chained = @has_chained(earlier)
       var scratch = List<u32>()
       for i, cards in lines.chained_decks {
-        invariant @packer.kind is :chained and @packer.progress.moves_left == 0
         invariant if was_chained { @has_chained(earlier + lines.chained_decks[..i]) }
 
         @add_chained(cards, edit scratch, proof_only(earlier + lines.chained_decks[..i]))

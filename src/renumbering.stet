@@ -105,7 +105,6 @@ pub proof fn riffles_count_from_the_start(size: DeckSize, before: [u32], shuffle
       renumbered(cards, before),
     )
   } else {
-    restoring_undoes_renumbering(start, before)
     riffles.a_new_deck_is_one_sequence(renumbered(start, before), size)
   }
 }

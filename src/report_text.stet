@@ -45,6 +45,7 @@ fn each_outline<E>(file: [u8], visit: fn(Outline) fails E) {
 pub fn next_outline(edit unpacker: Unpacker, edit scratch: [u32]) -> Outline? fails Invalid {
   require unpacker.progress.moves_left == 0 and scratch.size > 0
   claim unpacker.written == old unpacker.written and scratch.size == old scratch.size
+  claim if succeeds { unpacker.progress.moves_left == 0 }
   claim if old unpacker.is_on_course() {
     succeeds
       and result == unpacker.written.get(old unpacker.weaves.size)?.outline

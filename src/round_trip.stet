@@ -91,9 +91,6 @@ pub fn text_is_reported(text: [u8], kind: Kind) -> List<Outline>? {
   var scratch: List<u32> = [0]
   var outlines = List<Outline>()
   while report_text.next_outline(edit unpacker, edit scratch) is some(outline) {
-    invariant unpacker.is_on_course()
-      and unpacker.written == written
-      and unpacker.progress.moves_left == 0
     invariant outlines.size == unpacker.weaves.size
       and every i, listed in outlines { listed == written[i].outline }
 
@@ -124,12 +121,9 @@ fn pack_long(take splitter: Splitter, edit packer: Packer) {
   proved require packer.weaves.is_empty() and splitter.given.is_empty()
   claim are_weaves_of(packer.weaves, [old splitter.cards]) and packer.kind == old packer.kind
 
-  spec cards = splitter.cards
   var moves = Moves.new()
   packer.start(splitter.outline)
   while splitter.next(edit moves) {
-    invariant splitter.cards == cards
-      and packer.progress.sequence_count == splitter.outline.sequence_count
     invariant packer.weaves == [Weave { outline: splitter.outline, moves: splitter.given }]
 
     packer.add_moves(moves.items)
@@ -222,8 +216,6 @@ fn write_long(
   loop {
     spec so_far = restored(merger.dealt, positions.size, start.last)
 
-    invariant merger.moves == sequences.moves_of(positions)
-    invariant restorer.kind == start.kind and batches.is_in_step(restorer, merger)
     invariant restorer.last
       == if merger.is_done() { carried([so_far], start.kind) } else { start.last }
     invariant page.text()

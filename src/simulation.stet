@@ -35,11 +35,7 @@ pub fn Batch.deal<E>(self, shuffle: Shuffle, visit: fn(Deck) fails E) {
 // Makes the same shuffles as `deal`, but each goes on from the deck before.
 pub fn Batch.deal_chained<E>(self, shuffle: Shuffle, visit: fn(Deck) fails E) {
   var restorer = Restorer.new(:chained)
-  @deal(shuffle, deck => {
-    invariant restorer.is_between_decks()
-
-    visit(dealers.shuffle_on(deck, edit restorer))
-  })
+  @deal(shuffle, deck => visit(dealers.shuffle_on(deck, edit restorer)))
 }
 
 // The decks are shared among the cores in this many parts.

@@ -212,8 +212,6 @@ fn merge_part(take part: MovePart, edit so_far: Tally?, edit restorer: Restorer)
 
   var merger = tally.merge()
   while CardPart.next(edit merger, edit restorer) is some(cards) {
-    invariant batches.is_in_step(restorer, merger)
-
     if not send(:format, :card_part(cards)) { return false }
   }
 

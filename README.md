@@ -8,7 +8,8 @@ Build it with `stet build -o riffle`.
 
 ## Packing and unpacking
 A file of decks has one on each line: the numbers from 1 to n in any order, with spaces between.
-Number the cards as they lay before the shuffle, since sequences are counted from that order.
+Number the cards as they lay before the shuffle, since sequences are counted from that order, or use
+`--chain` if each shuffle went on from the last.
 
     $ printf '1 4 2 5 3\n5 4 3 2 1\n' | ./riffle pack -o two.rif
     2 decks in 22 bytes, 17.60 bits a card
@@ -20,9 +21,10 @@ Number the cards as they lay before the shuffle, since sequences are counted fro
 
 Both read a named file or standard input, and write to `-o FILE`, where `-` is standard output.
 Blank lines and extra spaces aren't kept. A deck can have up to 4,294,967,295 cards, if it fits in
-memory, at up to about 10 bytes a card. Nothing else limits what a file unpacks to, so a tiny one,
-honest or forged, can take gigabytes of memory and print gigabytes of text. A huge `--cards` or
-`--riffles` can likewise keep `deal` or `simulate` busy for a long time, or run it out of memory.
+memory, at up to about 10 bytes a card, or 20 in a chain. Nothing else limits what a file unpacks
+to, so a tiny one, honest or forged, can take gigabytes of memory and print gigabytes of text. A
+huge `--cards` or `--riffles` can likewise keep `deal` or `simulate` busy for a long time, or run it
+out of memory.
 
 An output that's the named input is refused. The file behind standard input isn't protected, so
 `pack -o decks < decks` replaces the text with its packed file. Ctrl-C leaves the old output whole,
@@ -42,6 +44,39 @@ several, if they all lack it.
 The exit code is 1 for a bad deck, a text with no decks or a damaged file, and 2 for a wrong command
 line or a file that can't be read or written. It's 102 if memory runs out, unless the system kills
 the program first.
+
+## Following a dealer from one shuffle to the next
+A real dealer goes on from the last order, as `deal --chain` does, and soon every deck looks random.
+`pack --chain` measures each deck from the one before, so the size shows the shuffles again.
+
+    $ ./riffle deal --chain --riffles 2 --decks 1000 > night.txt
+    $ ./riffle pack night.txt -o night.rif
+    1,000 decks in 31,810 bytes, 4.89 bits a card
+    $ ./riffle pack --chain night.txt -o night.rif
+    1,000 decks in 13,996 bytes, 2.15 bits a card
+
+It renumbers each deck, by replacing each card with its position in the deck's *starting order*.
+That's the deck just before, or 1 to n for the first deck and after a change of size. A blank line
+doesn't restart the chain. The file is the size that plain `pack` gives for the renumbered decks, so
+it can be read against `simulate`'s table below. `unpack` needs no option, and gives back the decks
+as you wrote them. A version from before `--chain` refuses a chained file.
+
+`report` shows which shuffles were lazy. It reads a packed file of either kind, and takes standard
+input and `-o` as `unpack` does.
+
+    $ printf '1 4 2 5 3\n2 1 5 4 3\n2 1 5 4 3\n3 4 5 1 2\n' | ./riffle pack --chain -o four.rif
+    4 decks in 23 bytes, 9.20 bits a card
+    $ ./riffle report four.rif
+    deck cards sequences riffles
+    1 5 2 1
+    2 5 2 1
+    3 5 1 0
+    4 5 5 3
+
+The sequences are counted from the starting order that the deck was packed with, which is always 1
+to n without `--chain`. The last column is the fewest riffles that could leave that many. **It's
+only a lower bound, and stops rising once a deck is well mixed.** A deck of 52 nearly always shows
+5, whether a careful dealer riffled it 5 times or 20.
 
 ## Comparing dealers
     $ ./riffle simulate --riffles 7
@@ -66,6 +101,9 @@ A random deck takes 4.90 bits a card, against the 4.34 that's the least possible
     $ ./riffle deal --dealer lazy --riffles 3 --decks 1000 | ./riffle pack -o lazy.rif
     1,000 decks in 11,695 bytes, 1.80 bits a card
 
+With `--chain`, it makes the same shuffles, each on from the deck before, and `pack --chain` then
+gives the same size.
+
 ## Speed
 These are for ten million cards, on four cores, with the output saved to disk. The ranges run from
 one riffle to random decks.
@@ -78,13 +116,18 @@ one riffle to random decks.
 Most of that is the range coder, which takes one card after another on one core, while the other
 cores read, split, merge and write. More cores won't make it faster.
 
+With `--chain`, `pack` takes about twice as long, since that core also renumbers and splits each
+deck, and `unpack` takes about the same. Two chained decks of five million cards take up to 100 MB.
+`report` takes 170 to 280 ms, since it decodes the file once to check it and again to print.
+
 `simulate --decks 200000` takes about 50 ms and 3 MB. It works out each file's size from two counts
 for each deck, and only packs a file if the coder's rounding could change its size by a byte.
 
 ## The format
 The labels are range coded, so a deck of n cards in r sequences takes at most about
 n log2(r) + 2 log2(n) bits, and less if its cards fall in clumps. A file adds about 20 bytes,
-including its length and a CRC-32C. src/layout.stet and src/envelope.stet give the layout.
+including its length and a CRC-32C. A chained file differs only in its version, which is 2, and in
+holding its decks renumbered. src/layout.stet and src/envelope.stet give the layout.
 
 ## What's proved, and what's tested
 The proofs are about the steps that the command runs, such as reading, splitting and coding. They
@@ -95,9 +138,9 @@ the options, the files, and the loops that pass decks from one step to the next.
 ### Proved
 - **Every deck comes back in its exact order.** Reading a text, splitting its decks, coding them,
   sealing the file, and then opening, decoding, merging and printing it gives the same decks and
-  nothing else. That holds for a long line that's read in parts, and for a deck that's unpacked in
-  pieces of any size. src/round_trip.stet proves this from end to end, with simple loops of its own
-  in place of the command's.
+  nothing else, chained or not. That holds for a lone long line that's read in parts, and for a deck
+  that's unpacked in pieces of any size. src/round_trip.stet proves this from end to end, with
+  simple loops of its own in place of the command's.
 - **`pack` makes, replaces or prints no output unless it has packed a deck.** That's proved of the
   command's own function, `pack` in src/main.stet. That a text is accepted exactly when it has a
   deck and no bad line is proved of round_trip's loops, with `--mixed`, and only tested of the
@@ -108,7 +151,8 @@ the options, the files, and the loops that pass decks from one step to the next.
   no byte lost, and only a long line's last part can be under 32 KB. Skipping a byte-order mark, and
   which mistake and line a refusal names, are only tested.
 - **A file that's been cut short, added to or changed in any one byte is refused,** before any deck
-  is decoded. Wider damage is left to the checksum, which misses about one in four billion.
+  is decoded. That includes the byte that says whether it's chained. Wider damage is left to the
+  checksum, which misses about one in four billion.
 - **Any file, even a forged one, merges only to whole decks.** No bytes can make decoding, merging
   or turning cards into text overflow or read out of range. A forged file can still ask for more
   memory than there is.
@@ -119,6 +163,15 @@ the options, the files, and the loops that pass decks from one step to the next.
   takes at most k bits a card, 2 log2(n) + 4 + n / 131,072 bits for each deck, and 32 bytes. For 52
   cards, the bits for each deck come to 14. A file of mixed sizes can go over this limit, since each
   change of size takes about 13 + log2(n) bits more.
+- **k riffles on from the deck before leave at most 2^k sequences in a chain,** however mixed that
+  deck was. So a chained file keeps to the same limit if its decks are one size, and each is at most
+  k riffles on from its starting order. The size of a chain whose first deck is already mixed is
+  only tested.
+- **`report` never credits a deck with more riffles than it had from its starting order.** The sizes
+  and sequences that it reads from a packed text are those of the decks, measured from their
+  starting orders, and its riffles are the least k for which 2^k is at least the sequences. That's
+  proved with round_trip's loop. Printing the lines, and printing nothing for a refused file, are
+  only tested.
 - **`simulate`'s riffles move the cards as `deal`'s do,** given the same choice of hands, and the
   two counts that it takes from a riffled deck are those of the moves that `pack` codes. What the
   coder spends on a deck follows from its size and those counts, to within the bound on rounding
@@ -135,6 +188,8 @@ Each of these would stop the program, and only a bug could cause one.
 - That the command's own loops, on several cores, give what the proved ones give. The tests also
   compare the packed bytes, the unpacked decks and the refusals with those of a plain version, in
   src/plain.tests, and run ten million cards through the built program.
+- That `deal --chain`'s decks, renumbered, are `deal`'s, and that `pack --chain` refuses a text in
+  the same words as `pack`.
 - That `simulate` draws the same random numbers as `deal`, and counts a random deck of up to 64
   cards rightly. Its totals are compared exactly with those of `deal`'s decks, at each size up to
   64.
@@ -145,5 +200,5 @@ Each of these would stop the program, and only a bug could cause one.
 - That a failure, a kill or a power cut leaves the old output file or the new one.
 
 The claims are written in the terms of a few models, which are never run: src/sequences.stet for
-labels and moves, riffles.stet, spelling.stet for text, intervals.stet for the coder, layout.stet
-for the file, and costs.stet. Their lemmas are in src/proofs/.
+labels and moves, riffles.stet, renumbering.stet for chains, spelling.stet for text, intervals.stet
+for the coder, layout.stet for the file, and costs.stet. Most of their lemmas are in src/proofs/.

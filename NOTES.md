@@ -1,7 +1,10 @@
 # Notes
 
 ## Open questions about the spec
-None.
+- Does "no packed file there yet" cover an `-o` file that exists but isn't a packed file, such as a
+  text or an empty file? `--append` takes it to mean that there's no file at all. It refuses any
+  other with exit code 1 and leaves it alone, since it may be a packed file that's cut short or
+  damaged at its start (rule 3).
 
 ## Rules that must always hold
 1. Every deck comes back in exactly the order that I packed it in, chained or not.
@@ -21,6 +24,8 @@ None.
 11. `pack --chain` accepts and refuses the same texts as `pack`, in the same words, and its file is
     the size of `pack`'s for the renumbered decks.
 12. A version from before `--chain` refuses a chained file, and prints no decks.
+13. After an append, `unpack` gives the old decks and then the new ones, each in its exact order.
+14. A file that's built up over several nights is the same as one that's packed all at once.
 
 ## Other rules
 - A file's decks have one size, which is the first deck's unless `--cards` gives it, and `--mixed`
@@ -30,8 +35,14 @@ None.
   names the repeated one, unless that number is higher than the deck's size.
 - A wrong command line, an input that can't be read and an output that's the named input are
   reported before a bad line or a lack of decks. An output that can't be written is reported after.
-- An output that's the same file as the named input is refused. Any other output is replaced, even
-  the file behind standard input, since no deck is lost.
+- An output that's the same file as the named input is refused. Without `--append`, any other output
+  is replaced, even the file behind standard input, since no deck is lost.
+- `--append` refuses a text with no decks too, however many the file has.
+- `--append` checks the old file after opening the text, and before reading any of it: first for
+  damage, then that it's chained if `--chain` is given, and then each deck's size.
+- A file doesn't remember `--cards` or `--mixed`, so one of mixed sizes needs `--mixed` each night.
+- If another run changes the file during an append, the append adds nothing and exits with 2, so
+  neither run's decks are silently lost, and a chain never goes on from the wrong deck.
 - No signal is caught. Ctrl-C leaves the old output whole, and may leave a hidden temporary file.
 - The format stays one coded stream, with no independent blocks for speed, since the file's size is
   the program's result.

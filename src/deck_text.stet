@@ -27,20 +27,27 @@ pub type Mistake =
   | wrong_size(size: DeckSize, expected: DeckSize)
   | unlike_the_first(size: DeckSize, first: DeckSize)
 
+fn Mistake.reason(self) -> LogLine {
+  match self {
+    :not_a_card(position) => "item {position} isn't a card number from 1 to {deck.max_cards}"
+    :flawed(flaw) => "{flaw}"
+    :wrong_size(size, expected) => "the deck's size is {size}, and should be {expected}"
+    :unlike_the_first(size, first) =>
+      "the deck's size is {size}, but the first deck's is {first} (--mixed allows that)"
+  }
+}
+
 pub data BadLine { line_number: Int, mistake: Mistake }
 
 BadLine is Shown {
-  fn text(self) -> LogLine {
-    reason: LogLine = match @mistake {
-      :not_a_card(position) => "item {position} isn't a card number from 1 to {deck.max_cards}"
-      :flawed(flaw) => "{flaw}"
-      :wrong_size(size, expected) => "the deck's size is {size}, and should be {expected}"
-      :unlike_the_first(size, first) =>
-        "the deck's size is {size}, but the first deck's is {first} (--mixed allows that)"
-    }
+  fn text(self) -> LogLine { "line {@line_number}: {@mistake.reason()}" }
+}
 
-    "line {@line_number}: {reason}"
-  }
+// A deck in the file that's being added to, numbered from 1.
+pub data BadOldDeck { number: Int, mistake: Mistake }
+
+BadOldDeck is Shown {
+  fn text(self) -> LogLine { "deck {@number} of the packed file: {@mistake.reason()}" }
 }
 
 // What some of a file's lines hold, as far as the first that isn't a deck. This much needs nothing
@@ -157,6 +164,12 @@ pub type Checker {
   }
 
 pub fn Checker.new(rule: SizeRule) -> Checker { Checker { rule } }
+
+// A deck that's already packed comes before the text, and isn't one of its lines.
+pub fn Checker.accept_old(edit self, size: DeckSize, number: Int) fails BadOldDeck {
+  if @size_mistake(size) is some(mistake) { fail BadOldDeck { number, mistake } }
+  @first_size = @first_size else size
+}
 
 pub fn Checker.accept(edit self, lines: Lines) fails BadLine {
   spec outlines = lines.weaves.outlines

@@ -7,7 +7,7 @@ import ./dealers { Dealer }
 import ./deck { DeckSize }
 import ./deck_text
 import ./envelope
-import ./pack_text
+import ./pack_text { Job }
 import ./packing
 import ./range_coder
 import ./report_text
@@ -96,7 +96,8 @@ fn pack(input: Path?, output: Path?, rule: deck_text.SizeRule, kind: Kind) {
   claim never uses Stdout except [io.save_or_print]
 
   check_apart(input, output)
-  packer = pack_text.pack(io.reader_or_stdin(input), (edit reader) => reader.next(), rule, kind)
+  job = Job.new(rule, kind)
+  packer = pack_text.pack(io.reader_or_stdin(input), (edit reader) => reader.next(), job)
   (decks, cards) = (packer.deck_count, packer.card_count)
   file = packer.finish()
   io.save_or_print(output, add => add(file))

@@ -21,16 +21,17 @@ const byte_order_mark = "\u{feff}"
 
 pub type NoDecks {}
 
+// Adds the text's decks to any that the job already has.
+//
 // `next` returns more of the text, or none at its end. It's never asked again after that.
 pub inline fn pack<S: Owned, E: Copy>(
   take source: S,
   next: concurrent fn(edit S) -> List<u8>? fails E | BadLine,
-  rule: SizeRule,
-  kind: Kind,
+  take job: Job,
   long_line: Size = default_long_line,
 ) -> Packer fails E | BadLine | NoDecks {
   var input = Input { source, long_line }
-  var job = Job.new(rule, kind)
+  (kind, old_count) = (job.packer.kind, job.packer.deck_count)
   input.drop_byte_order_mark(next)
   loop {
     (job, input) = cores.fold_stream(
@@ -60,13 +61,13 @@ pub inline fn pack<S: Owned, E: Copy>(
     if job.checker.accept_long(line) is some(splitter) { job.add_long(splitter) }
   }
 
-  check_has_decks(job.packer)
+  check_has_decks(job.packer, old_count)
   job.packer
 }
 
 // The format can hold no decks, but such a text is what a failed command leaves in a pipe.
-pub fn check_has_decks(packer: Packer) fails NoDecks {
-  if packer.deck_count == 0 { fail NoDecks {} }
+pub fn check_has_decks(packer: Packer, old_count: Size) fails NoDecks {
+  if packer.deck_count <= old_count { fail NoDecks {} }
 }
 
 pub data Job { checker: Checker, renumberer: Renumberer, packer: Packer }

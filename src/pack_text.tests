@@ -22,7 +22,8 @@ fn Trickle.next(edit self) -> List<u8>? {
 }
 
 fn packed(text: [u8], rule: SizeRule, max_piece: Size, long_line: Size, kind: Kind) -> List<u8> {
-  pack(Trickle { text, max_piece }, (edit source) => source.next(), rule, kind, long_line).finish()
+  job = Job.new(rule, kind)
+  pack(Trickle { text, max_piece }, (edit source) => source.next(), job, long_line).finish()
 }
 
 // It's tried as each kind, with every line counting as long, with none, and with some.

@@ -113,7 +113,7 @@ fn packed(text: [u8], kind: Kind) -> Packer? {
   var job = Job.new(:mixed, kind)
   job.checker.accept(lines) catch _ { return none }
   job.add_lines(lines)
-  pack_text.check_has_decks(job.packer) catch _ { return none }
+  pack_text.check_has_decks(job.packer, 0) catch _ { return none }
   job.packer
 }
 

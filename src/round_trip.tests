@@ -4,7 +4,12 @@ import ./unpacking
 // What the command's own stages give, on several cores.
 fn on_cores(text: [u8], kind: Kind, long_line: Size, batch_size: BatchSize) -> List<u8>? {
   source: List<u8>? = copy text
-  packer = pack_text.pack(source, (edit rest) => rest.take(), :mixed, kind, long_line) catch _ {
+  packer = pack_text.pack(
+    source,
+    (edit rest) => rest.take(),
+    Job.new(:mixed, kind),
+    long_line,
+  ) catch _ {
     return none
   }
 
@@ -42,7 +47,7 @@ test "the command's report lists the same outlines" (session: Session, kind: Kin
   }
 
   source: List<u8>? = copy text.bytes
-  packer = pack_text.pack(source, (edit rest) => rest.take(), :mixed, kind)
+  packer = pack_text.pack(source, (edit rest) => rest.take(), Job.new(:mixed, kind))
   report_text.write(packer.finish(), line => printed.extend(line))
   expect printed == expected.bytes
 }

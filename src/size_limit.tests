@@ -23,5 +23,6 @@ test "a chain's later decks keep to the limit, even if it starts from a random o
 
 fn chained_size(text: [u8]) -> Size {
   source: List<u8>? = copy text
-  pack_text.pack(source, (edit rest) => rest.take(), :like_the_first, :chained).finish().size
+  job = pack_text.Job.new(:like_the_first, :chained)
+  pack_text.pack(source, (edit rest) => rest.take(), job).finish().size
 }

@@ -40,6 +40,7 @@
 - `--append` refuses a text with no decks too, however many the file has.
 - `--append` checks the old file after opening the text, and before reading any of it: first for
   damage, then that it's chained if `--chain` is given, and then each deck's size.
+- `--append` refuses a pipe or a device as its output, with exit code 2, as it does `-o -`.
 - A file doesn't remember `--cards` or `--mixed`, so one of mixed sizes needs `--mixed` each night.
 - If another run changes the file during an append, the append adds nothing and exits with 2, so
   neither run's decks are silently lost, and a chain never goes on from the wrong deck.

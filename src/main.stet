@@ -7,6 +7,7 @@ import ./dealers { Dealer }
 import ./deck { DeckSize }
 import ./deck_text
 import ./envelope
+import ./old_decks
 import ./pack_text { Job }
 import ./packing
 import ./range_coder
@@ -27,7 +28,10 @@ data PackOptions {
   cards: DeckSize?,     // refuse any deck that doesn't have N cards
   mixed: Bool,          // allow decks of different sizes
   chain: Bool,          // measure each deck from the one before
-} where cards is none or not mixed, "--cards and --mixed can't be used together"
+  append: Bool,         // add the decks after any that the packed file already has
+}
+  where cards is none or not mixed, "--cards and --mixed can't be used together",
+    not append or out.file() is not none, "--append and -o - can't be used together"
 
 data UnpackOptions {
   out: cli.FileOrDash?,  // where to write the decks, in place of standard output
@@ -101,9 +105,36 @@ fn pack(input: Path?, output: Path?, rule: deck_text.SizeRule, kind: Kind) {
   (decks, cards) = (packer.deck_count, packer.card_count)
   file = packer.finish()
   io.save_or_print(output, add => add(file))
+  print_summary(decks, cards, file.size)
+}
 
-  size = file.size.with_commas()
-  bits = packing.bits_per_card(file.size, cards).to_fixed(2)
+// The file is replaced whole, and only if no other run has changed it since it was read.
+fn append(input: Path?, output: Path, rule: deck_text.SizeRule, kind: Kind) {
+  check_apart(input, output)
+  text = io.reader_or_stdin(input)
+
+  // A pipe or a device holds no old decks, and reading one might never end.
+  if io.stat(output) is some(stat) and stat.kind is not :file | :folder {
+    fail io.error(output, :not_file)
+  }
+
+  seen = file_changes.snapshot(output)
+  job = if seen.bytes is some(bytes) {
+    old_decks.resume(bytes, rule, kind)
+  } else {
+    Job.new(rule, kind)
+  }
+
+  packer = pack_text.pack(text, (edit reader) => reader.next(), job)
+  (decks, cards) = (packer.deck_count, packer.card_count)
+  file = packer.finish()
+  seen.replace_if_unchanged(output, file)
+  print_summary(decks, cards, file.size)
+}
+
+fn print_summary(decks: Size, cards: Size, file_size: Size) {
+  size = file_size.with_commas()
+  bits = packing.bits_per_card(file_size, cards).to_fixed(2)
   io.print_error("{decks.with_noun("deck", "decks")} in {size} bytes, {bits} bits a card")
 }
 
@@ -178,6 +209,10 @@ fn deal(options: DealOptions) {
 
 fn run(command: Command) {
   match command {
+    :pack(file, options) if options.append => {
+      output = options.out.path() else panic("--append is refused with -o -")
+      append(file?.path(), output, options.size_rule(), options.kind())
+    }
     :pack(file, options) =>
       pack(file?.path(), options.out.path(), options.size_rule(), options.kind())
     :unpack(file, options) => unpack(file?.path(), options.out?.path())
@@ -192,11 +227,14 @@ fn main() -> u8 {
   run(command) catch failure {
     return match failure {
       deck_text.BadLine(line) => io.report(1, "riffle: {line}")
+      deck_text.BadOldDeck(old_deck) => io.report(1, "riffle: {old_deck}")
       pack_text.NoDecks(_) => io.report(1, "riffle: the text has no decks")
       envelope.Damage(damage) => io.report(1, "riffle: {damage.message}")
       range_coder.Invalid(_) => io.report(1, "riffle: the packed file's contents aren't decks")
       NoAnswer(_) => io.report(2, "riffle: the work was canceled")
       OutputIsInput(_) => io.report(2, "riffle: the output would replace the input")
+      old_decks.NotChained(_) =>
+        io.report(2, "riffle: the packed file isn't chained, so --chain can't be used to add to it")
       io.Error(reason) => io.report(2, "riffle: {reason}")
     }
   }

@@ -226,6 +226,114 @@ test "report refuses what unpack does, in the same words, and prints nothing" wi
   })
 }
 
+fn summary(line: Str) -> CommandResult { CommandResult { stderr: "{line} bits a card\n" } }
+
+test "a chained file grows night by night, with or without --chain" with scenarios {
+  with_tool(() => {
+    to_dealer = "pack --append -o dealer"
+    expect run_command("{to_dealer} --chain", input: "1 4 2 5 3\n2 1 5 4 3\n")
+      == summary("2 decks in 21 bytes, 16.80")
+    expect run_command(to_dealer, input: "2 1 5 4 3\n\n3 4 5 1 2\n")
+      == summary("4 decks in 23 bytes, 9.20")
+    expect run_command("{to_dealer} --chain", input: "\n2 4 1 3\n")
+      == refusal(1, "line 2: the deck's size is 4, but the first deck's is 5 (--mixed allows that)")
+    expect run_command("{to_dealer} --mixed", input: "3 5 4 1 2\n2 4 1 3\n2 4 1 3\n")
+      == summary("7 decks in 27 bytes, 6.55")
+
+    stdout = "1 4 2 5 3\n2 1 5 4 3\n2 1 5 4 3\n3 4 5 1 2\n3 5 4 1 2\n2 4 1 3\n2 4 1 3\n"
+    expect run_command("unpack dealer") == CommandResult { stdout }
+    expect run_command("report dealer")
+      == report_of(["1 5 2 1", "2 5 2 1", "3 5 1 0", "4 5 5 3", "5 5 2 1", "6 4 3 2", "7 4 1 0"])
+    expect read_file_bytes("dealer") == plain.pack(plain.parse(stdout, :mixed), :chained)
+  })
+}
+
+test "a plain file stays plain" with scenarios {
+  with_tool(() => {
+    expect run_command("pack --append decks -o new") == summary("2 decks in 22 bytes, 17.60")
+    expect run_command("pack --append --chain -o new", input: "1 2 3 4 5\n")
+      == refusal(2, "the packed file isn't chained, so --chain can't be used to add to it")
+    expect read_file_bytes("new") == packed_bytes()
+
+    expect run_command("pack --append --cards 5 -o new", input: "\u{feff}" + night)
+      == run_command("pack -o out", input: decks + night)
+    expect read_file_bytes("new") == read_file_bytes("out")
+  })
+}
+
+test "an old deck of the wrong size is named by its number in the file" with scenarios {
+  with_tool(() => {
+    expect run_command(
+      "pack --mixed {each("", "--chain")} -o packed",
+      input: "\n" + tables,
+    ).exit_code == 0
+    file = packed_bytes()
+    reason = "the deck's size is 4, but the first deck's is 3 (--mixed allows that)"
+    expect run_command("pack --append -o packed", input: each("1 2 3", "x", ""))
+      == refusal(1, "deck 3 of the packed file: {reason}")
+    expect run_command("pack --append --cards 5 decks -o packed")
+      == refusal(1, "deck 1 of the packed file: the deck's size is 3, and should be 5")
+    expect packed_bytes() == file
+  })
+}
+
+test "an append that's refused leaves the files as they were" with scenarios {
+  with_tool(() => {
+    file = packed_bytes()
+    for output in ["packed", "new"] {
+      expect run_command("pack --append -o {output}", input: "1 2 3 4 5\n\n1 2 2 4 5")
+        == refusal(1, "line 3: card 2 is repeated")
+      expect run_command("pack --append -o {output}", input: " \n")
+        == refusal(1, "the text has no decks")
+      expect run_command("pack --append x -o {output}")
+        == refusal(2, "\"x\": no such file or folder")
+    }
+
+    expect run_command("pack --append packed -o ./packed")
+      == refusal(2, "the output would replace the input")
+    to_stdout = run_command("pack --append decks -o -")
+    expect to_stdout.exit_code == 2 and to_stdout.stdout == ""
+    expect to_stdout.stderr.contains("--append and -o - can't be used together")
+    expect packed_bytes() == file and read_file_bytes("new") is none
+  })
+}
+
+test "a file that unpack refuses isn't added to, or replaced" with scenarios {
+  with_tool(() => {
+    file = packed_bytes()
+    flipped = file[..15] + [file[15] ^ 1] + file[16..]
+    for damaged in [[], copy file[..21], flipped, envelope.seal([1, 0]), copy decks.bytes] {
+      write_file("out", damaged)
+      refused = run_command("pack --append decks -o out")
+      expect refused.exit_code == 1 and refused == run_command("unpack out")
+      expect read_file_bytes("out") == damaged
+    }
+  })
+}
+
+test "an append gives way to a run that changed the file while it read its text" with scenarios {
+  with_tool(() => {
+    output = each("packed", "new")
+    slow = scenarios.start_command("pack --append -o {output}")
+    slow.type_text("1 2 3 4 5\n")
+    expect slow.wait_for_exit(1s) is none
+    expect run_command("pack --append decks -o {output}").exit_code == 0
+    file = read_file_bytes(output)
+
+    slow.close_input()
+    expect slow.wait_for_exit(1s) == 2
+    expect slow.stderr() == "riffle: \"{output}\": it has changed since it was read\n"
+    expect read_file_bytes(output) == file
+  })
+}
+
+test "two appends at once lose no decks" with scenarios {
+  to_file = "pack --append -o {each("packed", "new")}"
+  with_tool(
+    () => check_concurrent("{to_file} decks", to_file, busy: ["changed"], second_input: night)
+  )
+}
+
 // The cell that `simulate` should print, from really dealing and packing 20 decks of 10 cards.
 // It's the same whether they're chained or not.
 fn real_cell(shuffle: Str) -> Text {
@@ -292,6 +400,8 @@ test "renumbered, such decks are those that are dealt without --chain" with scen
 
 table Writer | arguments: Str {
   pack       | "pack decks -o out"
+  append     | "pack --append decks -o packed"
+  append_new | "pack --append decks -o new"
   unpack     | "unpack packed -o out"
   report     | "report packed -o out"
 }

@@ -62,6 +62,17 @@ expect_exit 0 "$PROGRAM" unpack packed -o pipe
 wait
 cmp decks piped
 
+# An append follows a link too, but has nothing to add to in a pipe or a device.
+cp packed target
+expect_exit 0 "$PROGRAM" pack --append decks -o to_target
+test -L to_target
+cat decks decks | "$PROGRAM" pack -o - | cmp - target
+
+for output in pipe /dev/null; do
+  expect_exit 2 timeout 30 "$PROGRAM" pack --append decks -o $output
+  expect_text err "a device that can't be used here"
+done
+
 expect_exit 0 "$PROGRAM" simulate
 expect_text out '1,000 decks of 52 cards'
 

@@ -60,6 +60,26 @@ printf 'deck cards sequences riffles\n1 5000000 8 3\n2 5000000 8 3\n' | cmp - re
 
 chained_trip --random --cards 5000000 --decks 2
 
+# Packs the first $1 lines of `decks`, with these options, and appends the rest. That has to give
+# the same file and summary as packing them all at once.
+two_nights() {
+  old_count=$1
+  shift
+  riffle pack "$@" decks -o at_once 2> summary
+  head -n "$old_count" decks | riffle pack "$@" -o nightly
+  tail -n "+$((old_count + 1))" decks | riffle pack --append "$@" -o nightly 2> nightly_summary
+  cmp at_once nightly
+  cmp summary nightly_summary
+}
+
+for deal in '--riffles 2 --decks 200000' '--random --cards 10000000'; do
+  riffle deal --chain $deal > decks
+  old_count=$(wc -l < decks)
+  riffle deal --chain --seed 2 $deal >> decks
+  two_nights "$old_count"
+  two_nights "$old_count" --chain
+done
+
 riffle simulate --cards 10000000 --riffles 2 > table
 grep -q '^ *2  *2,500,0[0-9][0-9] (2.00) .*(22.25)$' table
 

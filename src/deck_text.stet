@@ -167,6 +167,10 @@ pub fn Checker.new(rule: SizeRule) -> Checker { Checker { rule } }
 
 // A deck that's already packed comes before the text, and isn't one of its lines.
 pub fn Checker.accept_old(edit self, size: DeckSize, number: Int) fails BadOldDeck {
+  spec first = old @first_size else size
+  claim succeeds == @rule.allows(size, first)
+  claim if succeeds { @first_size == first }
+
   if @size_mistake(size) is some(mistake) { fail BadOldDeck { number, mistake } }
   @first_size = @first_size else size
 }

@@ -78,6 +78,14 @@ pub spec fn Job.has_chained(self, decks: [List<u32>]) -> Bool {
     and @renumberer.last == carried(decks, :chained)
 }
 
+// The same, for a job of either kind.
+pub spec fn Job.has_packed(self, decks: [List<u32>]) -> Bool {
+  match @packer.kind {
+    :plain => are_weaves_of(@packer.weaves, measured(decks, :plain))
+    :chained => @has_chained(decks)
+  }
+}
+
 pub fn Job.new(rule: SizeRule, kind: Kind) -> Job {
   Job { checker: Checker.new(rule), renumberer: Renumberer.new(), packer: Packer.new(kind) }
 }
@@ -132,7 +140,7 @@ pub fn Job.add_chained(
   @packer.add_cards(edit cards, edit scratch)
 }
 
-fn no_decks() -> ProofOnly<List<List<u32>>> { proof_only([]) }
+pub fn no_decks() -> ProofOnly<List<List<u32>>> { proof_only([]) }
 
 fn pack_long(take splitter: Splitter, edit packer: Packer) {
   packer.start(splitter.outline)

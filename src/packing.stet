@@ -185,7 +185,7 @@ pub spec fn Unpacker.is_on_course(self) -> Bool {
     and @cards_left == layout.card_count(@written) - layout.card_count(@weaves)
 }
 
-fn no_weaves() -> ProofOnly<List<Weave>> { proof_only([]) }
+pub fn no_weaves() -> ProofOnly<List<Weave>> { proof_only([]) }
 
 // The whole file's checksum is tested first, so a damaged file gives no decks at all. An Unpacker
 // fails with `Invalid` only if that's right and the contents aren't. `written` can be any list,

@@ -13,6 +13,7 @@ import ./envelope
 import ./layout { is_packed }
 import ./long_merge { Tally }
 import ./long_split { Gatherer, Moves, Splitter }
+import ./old_decks
 import ./pack_text { Job }
 import ./packing { Packer, Unpacker }
 import ./renumbering { carried, measured, restored }
@@ -100,6 +101,17 @@ pub fn text_is_reported(text: [u8], kind: Kind) -> List<Outline>? {
   outlines
 }
 
+// After any number of appends, unpacking gives each night's decks in turn, in exactly their order.
+pub fn nights_come_back(nights: [List<u8>], kind: Kind, batch_size: BatchSize) -> List<u8>? {
+  proved require nights.size > 0
+  claim succeeds and (result is not none) == every text in nights { is_packable(text) }
+  claim if succeeds and result is some(printed) { printed == text_of(decks_of(nights)) }
+
+  packer = try packed_nightly(nights, kind)
+  spec written = packer.weaves
+  unpacked(packer.finish(), batch_size, proof_only(written), proof_only(decks_of(nights)))
+}
+
 fn packed(text: [u8], kind: Kind) -> Packer? {
   spec decks = decks_in(text)
   claim (result is not none) == (not decks.is_empty() and every cards in decks { is_whole(cards) })
@@ -109,12 +121,59 @@ fn packed(text: [u8], kind: Kind) -> Packer? {
       and are_weaves_of(packer.weaves, measured(decks, kind))
   }
 
-  lines = Lines.read(copy text, kind)
-  var job = Job.new(:mixed, kind)
+  packed_after(Job.new(:mixed, kind), text, pack_text.no_decks())
+}
+
+fn packed_after(take job: Job, text: [u8], earlier: ProofOnly<List<List<u32>>>) -> Packer? {
+  proved require job.has_packed(earlier) and job.checker.rule is :mixed
+  proved require job.packer.progress.moves_left == 0
+
+  spec kind = old job.packer.kind
+  claim (result is not none) == is_packable(text)
+  claim if result is some(packer) {
+    packer.kind == kind
+      and packer.progress.moves_left == 0
+      and are_weaves_of(packer.weaves, measured(earlier + decks_in(text), kind))
+  }
+
+  old_count = job.packer.deck_count
+  lines = Lines.read(copy text, job.packer.kind)
   job.checker.accept(lines) catch _ { return none }
-  job.add_lines(lines)
-  pack_text.check_has_decks(job.packer, 0) catch _ { return none }
+  job.add_lines(lines, earlier)
+  pack_text.check_has_decks(job.packer, old_count) catch _ { return none }
   job.packer
+}
+
+// Packs the first night's text, and appends each of the others to the file from the night before.
+fn packed_nightly(nights: [List<u8>], kind: Kind) -> Packer? {
+  proved require nights.size > 0
+  claim succeeds and (result is not none) == every text in nights { is_packable(text) }
+  claim if succeeds and result is some(packer) {
+    packer.kind == kind
+      and packer.progress.moves_left == 0
+      and are_weaves_of(packer.weaves, measured(decks_of(nights), kind))
+      and every cards in decks_of(nights) { is_whole(cards) }
+  }
+
+  var packer = try packed(nights[0], kind)
+  for night in 1..nights.size {
+    invariant packer.kind == kind and packer.progress.moves_left == 0
+    invariant are_weaves_of(packer.weaves, measured(decks_of(nights[..night]), kind))
+    invariant every cards in decks_of(nights[..night]) { is_whole(cards) }
+    invariant every text in nights[..night] { is_packable(text) }
+
+    spec (written, earlier) = (packer.weaves, decks_of(nights[..night]))
+    job = old_decks.resume(
+      packer.finish(),
+      :mixed,
+      :plain,
+      proof_only(written),
+      proof_only(earlier),
+    )
+    packer = try packed_after(job, nights[night], proof_only(earlier))
+  }
+
+  packer
 }
 
 fn pack_long(take splitter: Splitter, edit packer: Packer) {
@@ -227,6 +286,15 @@ fn write_long(
   }
 
   proof sequences.merging_undoes_splitting(positions, merger.dealt)
+}
+
+spec fn is_packable(text: [u8]) -> Bool {
+  not decks_in(text).is_empty() and every cards in decks_in(text) { is_whole(cards) }
+}
+
+spec fn decks_of(nights: [List<u8>]) -> List<List<u32>> {
+  last = nights.last() else return []
+  decks_of(nights[..nights.size - 1]) + decks_in(last)
 }
 
 spec fn line_of(parts: [List<u8>]) -> List<u8> {

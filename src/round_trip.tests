@@ -51,3 +51,10 @@ test "the command's report lists the same outlines" (session: Session, kind: Kin
   report_text.write(packer.finish(), line => printed.extend(line))
   expect printed == expected.bytes
 }
+
+test "several nights' texts come back as one, or not at all" {
+  kind = each(Kind.all)
+  expect nights_come_back(["2 3 1", "2 3 1\n\n1", "2 1"], kind, each(1, 100))
+    == copy "2 3 1\n2 3 1\n1\n2 1\n".bytes
+  expect nights_come_back(["2 3 1", each("1 1", " \n"), "2 1"], kind, 100) is none
+}

@@ -101,3 +101,18 @@ pub spec fn is_start_of(weaves: [Weave], whole: [Weave]) -> Bool {
     and last.outline == whole[index].outline
     and last.moves.is_prefix_of(whole[index].moves)
 }
+
+// The decks and the kind settle every byte of a file, however it came to be packed.
+pub proof fn decks_have_one_file(file: [u8], other: [u8], weaves: [Weave]) {
+  require is_packed(file, weaves), is_packed(other, weaves)
+  require envelope.kind_of(file) == envelope.kind_of(other)
+  claim file == other
+
+  start = leb128.encoding(card_count(weaves)).size
+  intervals.only_one_stream_ends_it(
+    coding_of(weaves).interval,
+    envelope.contents_of(file)[start..],
+    envelope.contents_of(other)[start..],
+  )
+  envelope.contents_have_one_seal(file, other)
+}

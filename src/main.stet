@@ -110,6 +110,23 @@ fn pack(input: Path?, output: Path?, rule: deck_text.SizeRule, kind: Kind) {
 
 // The file is replaced whole, and only if no other run has changed it since it was read.
 fn append(input: Path?, output: Path, rule: deck_text.SizeRule, kind: Kind) {
+  // What's saved is the packer's file. It has more decks than the one that it replaces, which has
+  // to have been read without a fault.
+  claim before file_changes.Snapshot.replace_if_unchanged(replaced, _, saved) {
+    last packing.Packer.finish(packer) returned finished
+      and saved == finished
+      and if replaced.bytes is some(old_file) {
+        last old_decks.resume(file: resumed) returned job
+          and resumed == old_file
+          and packer.deck_count > job.packer.deck_count
+      } else {
+        packer.deck_count > 0
+      }
+  }
+
+  claim never uses files except [files.read, file_changes.Snapshot.replace_if_unchanged]
+  claim never uses Stdout
+
   check_apart(input, output)
   text = io.reader_or_stdin(input)
 

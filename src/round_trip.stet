@@ -112,6 +112,22 @@ pub fn nights_come_back(nights: [List<u8>], kind: Kind, batch_size: BatchSize) -
   unpacked(packer.finish(), batch_size, proof_only(written), proof_only(decks_of(nights)))
 }
 
+// Returns the file that's built up over these nights, and the file of one text that has all their
+// decks. They're the same, byte for byte.
+pub fn nightly_and_at_once(nights: [List<u8>], text: [u8], kind: Kind) -> (List<u8>, List<u8>)? {
+  proved require nights.size > 0 and decks_in(text) == decks_of(nights)
+  claim succeeds and (result is not none) == every night in nights { is_packable(night) }
+  claim if succeeds and result is some(files) { files.0 == files.1 }
+
+  nightly = try packed_nightly(nights, kind)
+  at_once = try packed(text, kind)
+  spec written = nightly.weaves
+  prove at_once.weaves == written
+  files = (nightly.finish(), at_once.finish())
+  proof layout.decks_have_one_file(files.0, files.1, written)
+  files
+}
+
 fn packed(text: [u8], kind: Kind) -> Packer? {
   spec decks = decks_in(text)
   claim (result is not none) == (not decks.is_empty() and every cards in decks { is_whole(cards) })

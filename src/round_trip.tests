@@ -58,3 +58,10 @@ test "several nights' texts come back as one, or not at all" {
     == copy "2 3 1\n2 3 1\n1\n2 1\n".bytes
   expect nights_come_back(["2 3 1", each("1 1", " \n"), "2 1"], kind, 100) is none
 }
+
+test "a file that's built up over several nights is the command's for all their decks" {
+  (text, kind) = ("2 3 1\n2 3 1\n1\n2 1", each(Kind.all))
+  source: List<u8>? = copy text.bytes
+  file = pack_text.pack(source, (edit rest) => rest.take(), Job.new(:mixed, kind)).finish()
+  expect nightly_and_at_once(["2 3 1", "2 3 1\n\n1", "2 1"], text, kind) == (file, file)
+}

@@ -42,6 +42,23 @@ pub proof fn leading_bytes_are_a_number(stream: [u8], count: Int) {
   claim leading(stream, count) == big_endian(stream[..count])
 }
 
+pub proof fn only_one_stream_ends_it(interval: Interval, stream: [u8], other: [u8]) {
+  require interval.is_ended_by(stream), interval.is_ended_by(other)
+  claim stream == other
+
+  prove leading(stream, stream.size + 7) == min_range * leading(stream, stream.size) by {
+    unfold leading(stream, stream.size + 7) 7
+  }
+
+  prove leading(other, other.size + 7) == min_range * leading(other, other.size) by {
+    unfold leading(other, other.size + 7) 7
+  }
+
+  leading_bytes_are_a_number(stream, stream.size)
+  leading_bytes_are_a_number(other, other.size)
+  big_endian_order(stream, other)
+}
+
 pub proof fn one_more_move(start: Coding, moves: [u32], others: Int, done: Int) {
   require 0 <= done < moves.size
   claim start.after_moves(moves[..done + 1], others)

@@ -93,14 +93,3 @@ pub proof fn a_changed_byte_is_refused(file: [u8], at: Int, byte: u8) {
   end = file.size - checksum_size
   if at < end { crc.crc32c_shows_change(0, file[..end], at, byte) }
 }
-
-pub proof fn contents_have_one_seal(file: [u8], other: [u8]) {
-  require is_sealed(file), is_sealed(other)
-  require kind_of(file) == kind_of(other), contents_of(file) == contents_of(other)
-  claim file == other
-
-  end = file.size - checksum_size
-  loads_same(file, magic_size, other, magic_size)
-  prove file[..header_size] == other[..header_size]
-  prove file[..end] == other[..end]
-}

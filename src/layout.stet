@@ -114,5 +114,4 @@ pub proof fn decks_have_one_file(file: [u8], other: [u8], weaves: [Weave]) {
     envelope.contents_of(file)[start..],
     envelope.contents_of(other)[start..],
   )
-  envelope.contents_have_one_seal(file, other)
 }

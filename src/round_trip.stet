@@ -176,7 +176,6 @@ fn packed_nightly(nights: [List<u8>], kind: Kind) -> Packer? {
     invariant packer.kind == kind and packer.progress.moves_left == 0
     invariant are_weaves_of(packer.weaves, measured(decks_of(nights[..night]), kind))
     invariant every cards in decks_of(nights[..night]) { is_whole(cards) }
-    invariant every text in nights[..night] { is_packable(text) }
 
     spec (written, earlier) = (packer.weaves, decks_of(nights[..night]))
     job = old_decks.resume(

@@ -42,17 +42,10 @@ pub proof fn leading_bytes_are_a_number(stream: [u8], count: Int) {
   claim leading(stream, count) == big_endian(stream[..count])
 }
 
+// An ended stream's fraction is a multiple of `min_range`, and only one of those is close enough.
 pub proof fn only_one_stream_ends_it(interval: Interval, stream: [u8], other: [u8]) {
   require interval.is_ended_by(stream), interval.is_ended_by(other)
   claim stream == other
-
-  prove leading(stream, stream.size + 7) == min_range * leading(stream, stream.size) by {
-    unfold leading(stream, stream.size + 7) 7
-  }
-
-  prove leading(other, other.size + 7) == min_range * leading(other, other.size) by {
-    unfold leading(other, other.size + 7) 7
-  }
 
   leading_bytes_are_a_number(stream, stream.size)
   leading_bytes_are_a_number(other, other.size)

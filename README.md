@@ -21,10 +21,10 @@ Number the cards as they lay before the shuffle, since sequences are counted fro
 
 Both read a named file or standard input, and write to `-o FILE`, where `-` is standard output.
 Blank lines and extra spaces aren't kept. A deck can have up to 4,294,967,295 cards, if it fits in
-memory, at up to about 10 bytes a card, or 20 in a chain. Nothing else limits what a file unpacks
-to, so a tiny one, honest or forged, can take gigabytes of memory and print gigabytes of text. A
-huge `--cards` or `--riffles` can likewise keep `deal` or `simulate` busy for a long time, or run it
-out of memory.
+memory, at up to about 10 bytes a card, or 20 in a chain, and up to 10 more to append to its file.
+Nothing else limits what a file unpacks to, so a tiny one, honest or forged, can take gigabytes of
+memory and print gigabytes of text. A huge `--cards` or `--riffles` can likewise keep `deal` or
+`simulate` busy for a long time, or run it out of memory.
 
 An output that's the named input is refused. The file behind standard input isn't protected, so
 `pack -o decks < decks` replaces the text with its packed file. Ctrl-C leaves the old output whole,
@@ -78,6 +78,28 @@ to n without `--chain`. The last column is the fewest riffles that could leave t
 only a lower bound, and stops rising once a deck is well mixed.** A deck of 52 nearly always shows
 5, whether a careful dealer riffled it 5 times or 20.
 
+## Adding tonight's decks
+`pack --append` puts a text's decks after those that are already in the `-o` file, or starts that
+file if there's none. The result is byte for byte what `pack` writes for all the decks at once, and
+the summary is for the whole file.
+
+    $ printf '1 4 2 5 3\n2 1 5 4 3\n' | ./riffle pack --append --chain -o dealer.rif
+    2 decks in 21 bytes, 16.80 bits a card
+    $ printf '2 1 5 4 3\n3 4 5 1 2\n' | ./riffle pack --append -o dealer.rif
+    4 decks in 23 bytes, 9.20 bits a card
+    $ cmp dealer.rif four.rif
+    $ echo 2 4 1 3 | ./riffle pack --append --cards 4 -o dealer.rif
+    riffle: deck 1 of the packed file: the deck's size is 5, and should be 4
+
+A chained file stays chained, with or without `--chain`, and goes on from its last deck. A plain
+file stays plain, so `--chain` on one is refused with exit code 2, as is `--append` with `-o -`. The
+rule on sizes covers the old decks too, and a bad line's number counts from the start of the text.
+
+A file that's damaged, or isn't a packed file, is refused with exit code 1 and left alone. If
+another run changes the file meanwhile, the append adds nothing and exits with 2, so run it again.
+The file is replaced whole, so a kill, a power cut or a failing disk leaves it with all of the new
+decks or none. After one of those, see which with `report`, or you may add the decks twice.
+
 ## Comparing dealers
     $ ./riffle simulate --riffles 7
     File sizes for 1,000 decks of 52 cards, in bytes (and bits a card)
@@ -120,6 +142,9 @@ With `--chain`, `pack` takes about twice as long, since that core also renumbers
 deck, and `unpack` takes about the same. Two chained decks of five million cards take up to 100 MB.
 `report` takes 170 to 280 ms, since it decodes the file once to check it and again to print.
 
+`--append` unpacks the old decks and packs them again, on one core. For a file of ten million cards
+that takes 0.25 to 1 s, and about 20 MB for decks of 52, or up to 215 MB for one chained deck.
+
 `simulate --decks 200000` takes about 50 ms and 3 MB. It works out each file's size from two counts
 for each deck, and only packs a file if the coder's rounding could change its size by a byte.
 
@@ -132,8 +157,8 @@ holding its decks renumbered. src/layout.stet and src/envelope.stet give the lay
 ## What's proved, and what's tested
 The proofs are about the steps that the command runs, such as reading, splitting and coding. They
 hold for any input that fits in memory, and don't say how much time or memory it takes. Apart from
-the rule that `pack` writes nothing without a deck, the code that joins those steps is only tested:
-the options, the files, and the loops that pass decks from one step to the next.
+the rules on when `pack` and `--append` write, the code that joins those steps is only tested: the
+options, the files, and the loops that pass decks from one step to the next.
 
 ### Proved
 - **Every deck comes back in its exact order.** Reading a text, splitting its decks, coding them,
@@ -146,6 +171,16 @@ the options, the files, and the loops that pass decks from one step to the next.
   deck and no bad line is proved of round_trip's loops, with `--mixed`, and only tested of the
   command's. That the bytes written are the packed ones is only tested, as is the code that calls
   `pack` and gives the refusal its message and exit code.
+- **After any number of appends, unpacking gives the old decks and then the new ones,** each in its
+  exact order, and **the file is byte for byte the one that's packed all at once,** chained or not.
+  That's proved with the command's own code for reading the old file, and round_trip's loops for the
+  texts, with `--mixed`. A new text's long line that's read in parts is only tested.
+- **A file that `pack` wrote can be added to exactly when** the rule on sizes allows all its decks,
+  and `--chain` isn't asked of a plain one. The new decks' sizes are then compared with its first
+  deck's. Which deck a refusal names, and its exit code, are only tested.
+- **An append only saves a file with more decks than the one that it replaces,** and never replaces
+  one that's cut short or has a wrong checksum. That's proved of `append` in src/main.stet. That the
+  command's loops keep the old decks and add the text's is only tested.
 - **A line of any length is accepted exactly when it's blank, or is a whole deck** whose size
   `--cards` or the first deck allows. The input is cut into parts only between lines or words, with
   no byte lost, and only a long line's last part can be under 32 KB. Skipping a byte-order mark, and
@@ -181,6 +216,7 @@ the options, the files, and the loops that pass decks from one step to the next.
 Each of these would stop the program, and only a bug could cause one.
 - Every deck that `deal` prints is whole.
 - A deck that `pack` refuses has a flaw that it can name.
+- `--append` has a file to add to, since the command line was refused if it had `-o -`.
 - A long deck's parts belong to that deck and add up to its size, when they reach another core, and
   only text reaches the writer.
 
@@ -197,7 +233,8 @@ Each of these would stop the program, and only a bug could cause one.
   the coder's true cost in bits, and with the sizes of real files.
 - That sizes level off at a random deck's, the dealers' odds, how `deal` breaks a long line into
   pieces to print it, and the speed.
-- That a failure, a kill or a power cut leaves the old output file or the new one.
+- That a failure, a kill or a power cut leaves the old output file or the new one, and that two
+  appends at once lose no decks.
 
 The claims are written in the terms of a few models, which are never run: src/sequences.stet for
 labels and moves, riffles.stet, renumbering.stet for chains, spelling.stet for text, intervals.stet

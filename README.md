@@ -175,9 +175,9 @@ options, the files, and the loops that pass decks from one step to the next.
   exact order, and **the file is byte for byte the one that's packed all at once,** chained or not.
   That's proved with the command's own code for reading the old file, and round_trip's loops for the
   texts, with `--mixed`. A new text's long line that's read in parts is only tested.
-- **A file that `pack` wrote can be added to exactly when** the rule on sizes allows all its decks,
-  and `--chain` isn't asked of a plain one. The new decks' sizes are then compared with its first
-  deck's. Which deck a refusal names, and its exit code, are only tested.
+- **The decks of a file that `pack` wrote are taken up for an append exactly when** the rule on
+  sizes allows them all, and `--chain` isn't asked of a plain file. Its first deck then counts as
+  the first. Which deck a refusal names, and its exit code, are only tested.
 - **An append only saves a file with more decks than the one that it replaces,** and never replaces
   one that's cut short or has a wrong checksum. That's proved of `append` in src/main.stet. That the
   command's loops keep the old decks and add the text's is only tested.

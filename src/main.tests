@@ -407,6 +407,7 @@ table Writer | arguments: Str {
 }
 
 test "whatever fails, the output is the old one or the new one" with scenarios {
+  set_time_limit(120s)
   with_tool(() => check_all_or_nothing(each(Writer.all).arguments))
 }
 

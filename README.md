@@ -155,62 +155,63 @@ including its length and a CRC-32C. A chained file differs only in its version, 
 holding its decks renumbered. src/layout.stet and src/envelope.stet give the layout.
 
 ## What's proved, and what's tested
-The proofs are about the steps that the command runs, such as reading, splitting and coding. They
-hold for any input that fits in memory, and don't say how much time or memory it takes. Apart from
-the rules on when `pack` and `--append` write, the code that joins those steps is only tested: the
-options, the files, and the loops that pass decks from one step to the next.
+The proofs cover the steps that the command runs: reading, splitting, coding, decoding, merging and
+printing decks. They hold for any input that fits in memory, and say nothing of time or memory.
+
+**The code that joins those steps is only tested,** except where a rule below says "of the command
+itself". That code reads the options, handles the files, passes decks from core to core, and gives
+each refusal its message and exit code. So the rules about a whole text or file are proved of a
+simple stand-in, src/round_trip.stet, which runs the same steps on one core, with `--mixed`. Tests
+check that the command gives the same answers.
+
+The command reads a line of over a megabyte in parts. Such a deck is proved to come back when it's
+the only one in its file. Among other decks, or in an append's text, that's only tested.
 
 ### Proved
-- **Every deck comes back in its exact order.** Reading a text, splitting its decks, coding them,
-  sealing the file, and then opening, decoding, merging and printing it gives the same decks and
-  nothing else, chained or not. That holds for a lone long line that's read in parts, and for a deck
-  that's unpacked in pieces of any size. src/round_trip.stet proves this from end to end, with
-  simple loops of its own in place of the command's.
+Packing and unpacking:
+- **Every deck comes back in its exact order,** chained or not, and nothing else comes with it.
+- **A line of any length is accepted exactly when it's blank, or is a whole deck** of a size that
+  `--cards`, `--mixed` or the first deck allows. The text is only ever divided between lines or
+  words, and no byte is lost. Skipping a byte-order mark is only tested.
+- **A text is packed exactly when it has a deck and no bad line.**
 - **`pack` makes, replaces or prints no output unless it has packed a deck.** That's proved of the
-  command's own function, `pack` in src/main.stet. That a text is accepted exactly when it has a
-  deck and no bad line is proved of round_trip's loops, with `--mixed`, and only tested of the
-  command's. That the bytes written are the packed ones is only tested, as is the code that calls
-  `pack` and gives the refusal its message and exit code.
+  command itself. That it then writes the bytes that it packed is only tested.
+
+Appending:
 - **After any number of appends, unpacking gives the old decks and then the new ones,** each in its
-  exact order, and **the file is byte for byte the one that's packed all at once,** chained or not.
-  That's proved with the command's own code for reading the old file, and round_trip's loops for the
-  texts, with `--mixed`. A new text's long line that's read in parts is only tested.
-- **The decks of a file that `pack` wrote are taken up for an append exactly when** the rule on
-  sizes allows them all, and `--chain` isn't asked of a plain file. Its first deck then counts as
-  the first. Which deck a refusal names, and its exit code, are only tested.
+  exact order.
+- **A file that's built up over several nights is byte for byte the one that's packed all at once,**
+  chained or not.
+- **A file that `pack` wrote can be added to,** unless one of its decks breaks the rule on sizes, or
+  it's plain and you give `--chain`. Then it's refused. The file's first deck counts as the first.
 - **An append only saves a file with more decks than the one that it replaces,** and never replaces
-  one that's cut short or has a wrong checksum. That's proved of `append` in src/main.stet. That the
-  command's loops keep the old decks and add the text's is only tested.
-- **A line of any length is accepted exactly when it's blank, or is a whole deck** whose size
-  `--cards` or the first deck allows. The input is cut into parts only between lines or words, with
-  no byte lost, and only a long line's last part can be under 32 KB. Skipping a byte-order mark, and
-  which mistake and line a refusal names, are only tested.
-- **A file that's been cut short, added to or changed in any one byte is refused,** before any deck
-  is decoded. That includes the byte that says whether it's chained. Wider damage is left to the
-  checksum, which misses about one in four billion.
-- **Any file, even a forged one, merges only to whole decks.** No bytes can make decoding, merging
-  or turning cards into text overflow or read out of range. A forged file can still ask for more
-  memory than there is.
-- **Every label is below its deck's number of sequences,** and the encoder can't panic. Nor can
-  reading a line's cards or splitting a deck, short of 2^56 cards or lines.
-- **k riffles of a deck that was in order leave at most 2^k rising sequences,** however it's cut and
-  interleaved, and the simulated dealers make such riffles. A file of such decks, each of n cards,
-  takes at most k bits a card, 2 log2(n) + 4 + n / 131,072 bits for each deck, and 32 bytes. For 52
-  cards, the bits for each deck come to 14. A file of mixed sizes can go over this limit, since each
-  change of size takes about 13 + log2(n) bits more.
-- **k riffles on from the deck before leave at most 2^k sequences in a chain,** however mixed that
-  deck was. So a chained file keeps to the same limit if its decks are one size, and each is at most
-  k riffles on from its starting order. The size of a chain whose first deck is already mixed is
-  only tested.
-- **`report` never credits a deck with more riffles than it had from its starting order.** The sizes
-  and sequences that it reads from a packed text are those of the decks, measured from their
-  starting orders, and its riffles are the least k for which 2^k is at least the sequences. That's
-  proved with round_trip's loop. Printing the lines, and printing nothing for a refused file, are
-  only tested.
-- **`simulate`'s riffles move the cards as `deal`'s do,** given the same choice of hands, and the
-  two counts that it takes from a riffled deck are those of the moves that `pack` codes. What the
-  coder spends on a deck follows from its size and those counts, to within the bound on rounding
-  that `simulate` uses. The rest of `simulate` is only tested, as is listed below.
+  one that's cut short or has a wrong checksum. That's proved of the command itself.
+
+Damage and crashes:
+- **A file that's been cut short, has extra bytes at its end or is changed in any one byte is
+  refused,** before any deck is decoded. That includes the byte that says whether it's chained.
+  Wider damage isn't covered: it's left to the checksum, which misses about one in four billion.
+- **Any file, even a forged one, gives only whole decks.** No bytes can make unpacking's steps
+  overflow or read out of range. A forged file can still ask for more memory than there is.
+- **Reading, splitting and coding a deck can't crash,** short of 2^56 cards or lines, and apart from
+  the checks at run time below. Each card's label names one of its deck's own sequences.
+
+Riffles and sizes:
+- **k riffles leave at most 2^k rising sequences,** however the deck is cut and interleaved. They're
+  counted from its starting order, which in a chain is the deck before, however mixed that was. The
+  simulated dealers make such riffles.
+- **k riffles cost at most about k bits a card,** chained or not. If every deck has n cards, and is
+  at most k riffles on from its starting order, the file takes at most k bits a card, plus
+  2 log2(n) + 4 + n / 131,072 bits a deck, plus 32 bytes. For 52 cards, that's 14 bits a deck. A
+  file of mixed sizes can take more, about 13 + log2(n) bits for each change of size. The size of a
+  chain whose first deck is already mixed is only tested.
+- **`report` never credits a deck with more riffles than it had from its starting order.** It finds
+  each deck's true size and sequences, and its riffles are the least k for which 2^k is at least the
+  sequences. Printing the lines, and printing nothing for a refused file, are only tested.
+- **`simulate` riffles as `deal` does, if each card falls from the same hand.** It works out a
+  deck's cost from two counts: its sequences, and how often a card follows the one just below it in
+  number. For a riffled deck those counts are right, and with its size they fix what `pack` spends
+  on it, to within the rounding that `simulate` allows for. The rest of `simulate` is only tested.
 
 ### Checked at run time
 Each of these would stop the program, and only a bug could cause one.
@@ -221,9 +222,10 @@ Each of these would stop the program, and only a bug could cause one.
   only text reaches the writer.
 
 ### Only tested
-- That the command's own loops, on several cores, give what the proved ones give. The tests also
-  compare the packed bytes, the unpacked decks and the refusals with those of a plain version, in
+- That the command, on several cores, gives what the stand-in gives. The tests also compare the
+  packed bytes, the unpacked decks and the refusals with those of a plain version, in
   src/plain.tests, and run ten million cards through the built program.
+- Which line, deck or mistake a refusal names.
 - That `deal --chain`'s decks, renumbered, are `deal`'s, and that `pack --chain` refuses a text in
   the same words as `pack`.
 - That `simulate` draws the same random numbers as `deal`, and counts a random deck of up to 64

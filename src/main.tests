@@ -226,6 +226,30 @@ test "report refuses what unpack does, in the same words, and prints nothing" wi
   })
 }
 
+fn packed_file_refusal() -> CommandResult { refusal(2, "the report would replace a packed file") }
+
+test "a report doesn't replace a packed file, even a damaged one" with scenarios {
+  with_tool(() => {
+    file = packed_bytes()
+    expect run_command("report -o packed", input: file) == packed_file_refusal()
+
+    write_file("notes", "RIFFLES seen tonight, and other notes\n")
+    write_file("cut", "RIF\u{2}\u{7}")
+    expect run_command("pack --chain -o monday", input: "1 4 2 5 3\n2 1 5 4 3\n")
+      == summary("2 decks in 21 bytes, 16.80")
+    for files in ["monday -o packed", "notes -o monday", "packed -o cut"] {
+      expect run_command("report {files}") == packed_file_refusal()
+    }
+
+    expect run_command("report packed -o packed")
+      == refusal(2, "the output would replace the input")
+    expect run_command("report x -o packed") == refusal(2, "\"x\": no such file or folder")
+    expect run_command("report packed -o notes") == CommandResult {}
+    expect read_file("notes") == report_of(["1 5 2 1", "2 5 5 3"]).stdout
+    expect packed_bytes() == file and read_file("cut") == "RIF\u{2}\u{7}"
+  })
+}
+
 fn summary(line: Str) -> CommandResult { CommandResult { stderr: "{line} bits a card\n" } }
 
 test "a chained file grows night by night, with or without --chain" with scenarios {

@@ -1,7 +1,8 @@
 // These tests run the real main on a simulated machine.
+import file_details
 import server/scenarios {
-  CommandResult, check_all_or_nothing, check_concurrent, read_file, read_file_bytes, run_command,
-  write_file,
+  CommandResult, check_all_or_nothing, check_concurrent, main_host, read_file, read_file_bytes,
+  run_command, write_file,
 }
 import ./plain
 
@@ -20,6 +21,12 @@ fn packed_bytes() -> List<u8> { read_file_bytes("packed") else panic("with_tool 
 
 fn refusal(exit_code: Int, message: Str) -> CommandResult {
   CommandResult { exit_code, stderr: "riffle: {message}\n" }
+}
+
+fn make_link(target: Path, at: Path) {
+  main_host().run_function(() => {
+    file_details.make_symlink(target, at) catch e { panic("{e}") }
+  })
 }
 
 fn report_of(lines: [Text]) -> CommandResult {
@@ -247,6 +254,52 @@ test "a report doesn't replace a packed file, even a damaged one" with scenarios
     expect run_command("report packed -o notes") == CommandResult {}
     expect read_file("notes") == report_of(["1 5 2 1", "2 5 5 3"]).stdout
     expect packed_bytes() == file and read_file("cut") == "RIF\u{2}\u{7}"
+  })
+}
+
+table Start | bytes: Str  | is_packed: Bool {
+  plain     | "RIF\u{1}"  | true
+  chained   | "RIF\u{2}"  | true
+  version_0 | "RIF\u{0}"  | false
+  version_3 | "RIF\u{3}"  | false
+  lowercase | "rif\u{1}"  | false
+  shifted   | " RIF\u{1}" | false
+}
+
+test "a report replaces any file but a packed one" (start: Start, rest: List<u8>, form: u8)
+    with scenarios {
+  // Half of the files are cut off in their first few bytes.
+  whole = concat([start.bytes, rest])
+  contents = if form % 2 == 0 { whole[..] } else { whole.first_items(rest.size % 5) }
+  output = ["out", "link"][form / 2 % 2]
+  source = ["packed", "-", "decks"][form / 4 % 3]
+  with_tool(() => {
+    write_file("out", contents)
+    make_link("out", "link")
+    input = if source == "-" { packed_bytes() } else { [] }
+    printed = run_command("report {source}", input)
+    saved = run_command("report {source} -o {output}", input)
+    if start.is_packed and contents.size >= 4 {
+      expect saved == packed_file_refusal() and read_file_bytes("out") == contents
+    } else {
+      expect saved == CommandResult { ..printed, stdout: "" }
+      expect read_file_bytes("out")
+        == if saved.exit_code == 0 { printed.stdout.bytes } else { contents }
+    }
+  })
+}
+
+test "nor does it replace one that's packed while it reads its input" with scenarios {
+  with_tool(() => {
+    output = each("out", "new")
+    slow = scenarios.start_command("report -o {output}")
+    slow.type_bytes(packed_bytes())
+    expect slow.wait_for_exit(1s) is none
+    expect run_command("pack decks -o {output}").exit_code == 0
+
+    slow.close_input()
+    expect slow.wait_for_exit(1s) == 2 and slow.stderr() == packed_file_refusal().stderr
+    expect read_file_bytes(output) == packed_bytes()
   })
 }
 

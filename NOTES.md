@@ -26,6 +26,7 @@
 12. A version from before `--chain` refuses a chained file, and prints no decks.
 13. After an append, `unpack` gives the old decks and then the new ones, each in its exact order.
 14. A file that's built up over several nights is the same as one that's packed all at once.
+15. `report` never replaces a packed file.
 
 ## Other rules
 - A file's decks have one size, which is the first deck's unless `--cards` gives it, and `--mixed`
@@ -35,8 +36,7 @@
   names the repeated one, unless that number is higher than the deck's size.
 - A wrong command line, an input that can't be read and an output that's the named input are
   reported before a bad line or a lack of decks. An output that can't be written is reported after.
-- An output that's the same file as the named input is refused. Without `--append`, any other output
-  is replaced, even the file behind standard input, since no deck is lost.
+- `report` refuses an `-o` file that it can't read, since that may be a packed one.
 - `--append` refuses a text with no decks too, however many the file has.
 - `--append` checks the old file after opening the text, and before reading any of it: first for
   damage, then that it's chained if `--chain` is given, and then each deck's size.

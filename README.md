@@ -26,10 +26,10 @@ Nothing else limits what a file unpacks to, so a tiny one, honest or forged, can
 memory and print gigabytes of text. A huge `--cards` or `--riffles` can likewise keep `deal` or
 `simulate` busy for a long time, or run it out of memory.
 
-An output that's the named input is refused. The file behind standard input isn't protected, so
-`pack -o decks < decks` replaces the text with its packed file. Ctrl-C leaves the old output whole,
-but may leave a hidden temporary file, `.NAME.*.saving~`, beside it until that output is next
-written.
+An output that's the named input is refused. For `pack` and `unpack`, `-o` may be the file behind
+standard input, so `pack -o decks < decks` replaces the text with its packed file. Ctrl-C leaves the
+old output whole, but may leave a hidden temporary file, `.NAME.*.saving~`, beside it until that
+output is next written.
 
 `pack` refuses a text with no decks, such as an empty or blank one, and writes nothing. So a command
 before it in a pipe that fails without printing can't cost you your packed file. One that fails
@@ -62,7 +62,8 @@ it can be read against `simulate`'s table below. `unpack` needs no option, and g
 as you wrote them. A version from before `--chain` refuses a chained file.
 
 `report` shows which shuffles were lazy. It reads a packed file of either kind, and takes standard
-input and `-o` as `unpack` does.
+input and `-o` as `unpack` does. But it refuses an `-o` file that starts with the four bytes of a
+packed file, even if that's damaged further on.
 
     $ printf '1 4 2 5 3\n2 1 5 4 3\n2 1 5 4 3\n3 4 5 1 2\n' | ./riffle pack --chain -o four.rif
     4 decks in 23 bytes, 9.20 bits a card

@@ -14,7 +14,7 @@ must not panic
 import crc
 import ./chain { Kind }
 
-const magic_size = 4
+pub const magic_size = 4
 const header_size = 12
 const checksum_size = 4
 pub const overhead = header_size + checksum_size
@@ -34,6 +34,15 @@ table magic(kind: Kind) -> [u8; magic_size] {
 // What a file says that it is. Only `open` shows whether to believe it.
 pub fn kind_of(file: [u8]) -> Kind {
   if file.starts_with(magic(:chained)) { :chained } else { :plain }
+}
+
+// Whether a file that starts with these bytes is a packed one, though it may be damaged further on.
+pub fn is_packed_start(start: [u8]) -> Bool {
+  claim every file: List<u8> {
+    if is_sealed(file) and start == file[..magic_size] { result }
+  }
+
+  start == magic(:plain)[..] or start == magic(:chained)[..]
 }
 
 pub fn seal(take contents: List<u8>, kind: Kind = :plain) -> List<u8> {

@@ -74,6 +74,7 @@ const default_simulated_cards = 52_000
 const default_sync_bytes = 4 << 20
 
 type OutputIsInput {}
+type OutputIsPacked {}
 
 fn PackOptions.size_rule(self) -> deck_text.SizeRule {
   if @cards is some(size) { :exactly(size) } else if @mixed { :mixed } else { :like_the_first }
@@ -87,6 +88,12 @@ fn check_apart(input: Path?, output: Path?) {
   if input is some(from) and output is some(to) and io.is_same_file(from, to) {
     fail OutputIsInput {}
   }
+}
+
+// Follows links. Explaining a path that's no good is left to the call that reads or writes it.
+fn regular_file(path: Path) -> io.Stat? {
+  stat = io.stat(path) catch io.Error { reason: :invalid | :denied, .. } { none }
+  if stat?.kind == :file { stat } else { none }
 }
 
 // Nothing is written until every deck has been accepted.
@@ -196,10 +203,26 @@ fn save_text(path: Path, sync_bytes: Size) {
   })
 }
 
+// A pipe hides where its bytes came from, so this goes by what the output holds.
+fn check_not_packed(output: Path?) {
+  some(path) = output else return
+  if regular_file(path) is some(stat)
+      and stat.size >= envelope.magic_size
+      and io.open(path).read_exact(0, envelope.magic_size) is some(start)
+      and envelope.is_packed_start(start) {
+    fail OutputIsPacked {}
+  }
+}
+
 fn report(input: Path?, output: Path?) {
   check_apart(input, output)
-  file = io.reader_or_stdin(input).read_all()
-  io.save_or_print(output, add => report_text.write(file, add))
+  reader = io.reader_or_stdin(input)
+  check_not_packed(output)
+  file = reader.read_all()
+  io.save_or_print(output, add => {
+    report_text.write(file, add)
+    check_not_packed(output)  // Another run may have packed it meanwhile.
+  })
 }
 
 fn simulate_dealers(options: SimulateOptions) {
@@ -250,6 +273,7 @@ fn main() -> u8 {
       range_coder.Invalid(_) => io.report(1, "riffle: the packed file's contents aren't decks")
       NoAnswer(_) => io.report(2, "riffle: the work was canceled")
       OutputIsInput(_) => io.report(2, "riffle: the output would replace the input")
+      OutputIsPacked(_) => io.report(2, "riffle: the report would replace a packed file")
       old_decks.NotChained(_) =>
         io.report(2, "riffle: the packed file isn't chained, so --chain can't be used to add to it")
       io.Error(reason) => io.report(2, "riffle: {reason}")

@@ -206,6 +206,7 @@ test "a report has a line for each deck, from and to files or streams" with scen
 
     unchained = report_of(["1 5 2 1", "2 5 5 3"])
     expect run_command("report", input: packed_bytes()) == unchained
+    write_file("out", "old")
     expect run_command("report - -o out", input: packed_bytes()) == CommandResult {}
     expect read_file("out") == unchained.stdout
   })

@@ -8,6 +8,9 @@ riffle() { timeout 30 "$PROGRAM" "$@"; }
 mkdir start
 printf '1 4 2 5 3\n5 4 3 2 1\n' > start/decks
 riffle pack start/decks -o start/packed 2> err
+printf x > start/byte
+: > start/empty
+ln -s /dev/stdout to_stdout
 
 # Runs a shell line on fresh copies of the files in start/, and expects this exit code.
 run() {
@@ -21,11 +24,49 @@ run() {
 expect_refusal() {
   run "$1" 2
   [ "$(cat err)" = "$2" ] || { echo "$1: expected '$2', but got: $(cat err)"; exit 1; }
-  for file in $(ls start); do
-    cmp "start/$file" "$file" || { echo "$1: changed $file"; exit 1; }
+  for name in $(ls start); do
+    cmp "start/$name" "$name" || { echo "$1: changed $name"; exit 1; }
   done
+}
+
+# The line has to succeed, and to leave in the file $2 what's in the file $3.
+expect_result() {
+  run "$1" 0
+  cmp "$2" "$3" || { echo "$1: left the wrong bytes in $2"; exit 1; }
 }
 
 not_empty="riffle: the output is a file that isn't empty: to add decks to one, use --append -o FILE"
 
-expect_refusal 'riffle pack decks -o - >> packed' "$not_empty"
+# However it's asked to print, pack does so only onto a file that's empty. If the stream leads to
+# the same file as a link does, then what's written to that link is printed too.
+for output in - /dev/stdout /dev/fd/1 /proc/self/fd/1 to_stdout link; do
+  for onto in '>>' '1<>'; do
+    for file in packed byte; do
+      ln -sf $file link
+      for pack in 'riffle pack decks' 'riffle pack --chain < decks' 'echo 1 1 | riffle pack' \
+        'riffle pack empty'; do
+        expect_refusal "$pack -o $output $onto $file" "$not_empty"
+        expect_refusal "$pack -o $output $onto $file 2>&1" ''
+      done
+    done
+
+    ln -sf empty link
+    expect_result "riffle pack decks -o $output $onto empty" empty start/packed
+  done
+
+  ln -sf byte link
+  expect_result "riffle pack decks -o $output > byte" byte start/packed
+done
+
+expect_refusal 'riffle pack decks -o /dev/stderr 2>> packed' ''
+expect_refusal 'riffle pack x -o - >> packed' 'riffle: "x": no such file or folder'
+
+# The file may fill while pack reads its text. That's more than a pipe holds, so pack has begun.
+run '{ yes 1 | head -n 1000000; cat packed >> empty; } | riffle pack -o - >> empty' 2
+cmp empty packed
+
+# A run that doesn't print isn't refused.
+ln -sf byte link
+expect_result 'riffle pack decks -o byte >> byte' byte start/packed
+expect_result 'riffle pack decks -o link >> packed' byte start/packed
+expect_result 'riffle pack --append decks -o new >> packed' new start/packed

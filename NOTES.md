@@ -27,6 +27,7 @@
 13. After an append, `unpack` gives the old decks and then the new ones, each in its exact order.
 14. A file that's built up over several nights is the same as one that's packed all at once.
 15. `report` never replaces a packed file.
+16. No command that succeeds has printed packed bytes onto a file that isn't empty.
 
 ## Other rules
 - A file's decks have one size, which is the first deck's unless `--cards` gives it, and `--mixed`
@@ -36,6 +37,7 @@
   names the repeated one, unless that number is higher than the deck's size.
 - A wrong command line, an input that can't be read and an output that's the named input are
   reported before a bad line or a lack of decks. An output that can't be written is reported after.
+- An `-o` that's a link to the file behind standard output or error counts as printing.
 - `report` refuses an `-o` file that it can't read, since that may be a packed one.
 - `--append` refuses a text with no decks too, however many the file has.
 - `--append` checks the old file after opening the text, and before reading any of it: first for

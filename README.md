@@ -96,6 +96,10 @@ A chained file stays chained, with or without `--chain`, and goes on from its la
 file stays plain, so `--chain` on one is refused with exit code 2, as is `--append` with `-o -`. The
 rule on sizes covers the old decks too, and a bad line's number counts from the start of the text.
 
+The shell's `>>` can't take the place of `--append`, since it would make the whole file unreadable.
+So `pack` refuses to print onto a file that isn't empty, by `-o -` or `-o /dev/stdout`, and exits
+with 2. If standard error is that file too, it leaves out the message, which would spoil it.
+
 A file that's damaged, or isn't a packed file, is refused with exit code 1 and left alone. If
 another run changes the file meanwhile, the append adds nothing and exits with 2, so run it again.
 The file is replaced whole, so a kill, a power cut or a failing disk leaves it with all of the new

@@ -73,8 +73,13 @@ const default_simulated_cards = 52_000
 // An unpacked file is synced each time that it has grown by this much.
 const default_sync_bytes = 4 << 20
 
-type OutputIsInput {}
-type OutputIsPacked {}
+table BadOutput | message: LogLine {
+  is_input      | "the output would replace the input"
+  is_packed     | "the report would replace a packed file"
+  not_empty     | "the output is a file that isn't empty: to add decks to one, use --append -o FILE"
+}
+
+type SilentRefusal {}
 
 fn PackOptions.size_rule(self) -> deck_text.SizeRule {
   if @cards is some(size) { :exactly(size) } else if @mixed { :mixed } else { :like_the_first }
@@ -86,7 +91,7 @@ fn PackOptions.kind(self) -> Kind {
 
 fn check_apart(input: Path?, output: Path?) {
   if input is some(from) and output is some(to) and io.is_same_file(from, to) {
-    fail OutputIsInput {}
+    fail BadOutput.is_input
   }
 }
 
@@ -94,6 +99,30 @@ fn check_apart(input: Path?, output: Path?) {
 fn regular_file(path: Path) -> io.Stat? {
   stat = io.stat(path) catch io.Error { reason: :invalid | :denied, .. } { none }
   if stat?.kind == :file { stat } else { none }
+}
+
+fn leads_to(path: Path, file: io.Stat) -> Bool {
+  regular_file(path) is some(found) and found.is_same_file(file)
+}
+
+// The regular file that `io.save_or_print` would print onto, if any. It prints for any link that
+// leads to the file behind standard output or error, as /dev/stdout does.
+fn printed_file(output: Path?) -> io.Stat? {
+  some(path) = output else return regular_file("/dev/stdout")
+  file = try regular_file(path)
+  is_stream = leads_to("/dev/stdout", file) or leads_to("/dev/stderr", file)
+  if is_stream and io.stat_no_follow(path)?.kind == :link { file } else { none }
+}
+
+// After `2>&1`, the message would spoil the very file that's being protected.
+fn refuse_to_print(file: io.Stat, reason: BadOutput) {
+  if leads_to("/dev/stderr", file) { fail SilentRefusal {} }
+  fail reason
+}
+
+// Packed bytes can only be unpacked from a file that holds nothing else.
+fn check_empty_if_printed(output: Path?) {
+  if printed_file(output) is some(file) and file.size > 0 { refuse_to_print(file, :not_empty) }
 }
 
 // Nothing is written until every deck has been accepted.
@@ -107,10 +136,12 @@ fn pack(input: Path?, output: Path?, rule: deck_text.SizeRule, kind: Kind) {
   claim never uses Stdout except [io.save_or_print]
 
   check_apart(input, output)
-  job = Job.new(rule, kind)
-  packer = pack_text.pack(io.reader_or_stdin(input), (edit reader) => reader.next(), job)
+  text = io.reader_or_stdin(input)
+  check_empty_if_printed(output)
+  packer = pack_text.pack(text, (edit reader) => reader.next(), Job.new(rule, kind))
   (decks, cards) = (packer.deck_count, packer.card_count)
   file = packer.finish()
+  check_empty_if_printed(output)  // Another run may have printed there meanwhile.
   io.save_or_print(output, add => add(file))
   print_summary(decks, cards, file.size)
 }
@@ -210,7 +241,7 @@ fn check_not_packed(output: Path?) {
       and stat.size >= envelope.magic_size
       and io.open(path).read_exact(0, envelope.magic_size) is some(start)
       and envelope.is_packed_start(start) {
-    fail OutputIsPacked {}
+    fail BadOutput.is_packed
   }
 }
 
@@ -272,8 +303,8 @@ fn main() -> u8 {
       envelope.Damage(damage) => io.report(1, "riffle: {damage.message}")
       range_coder.Invalid(_) => io.report(1, "riffle: the packed file's contents aren't decks")
       NoAnswer(_) => io.report(2, "riffle: the work was canceled")
-      OutputIsInput(_) => io.report(2, "riffle: the output would replace the input")
-      OutputIsPacked(_) => io.report(2, "riffle: the report would replace a packed file")
+      BadOutput(bad) => io.report(2, "riffle: {bad.message}")
+      SilentRefusal(_) => 2
       old_decks.NotChained(_) =>
         io.report(2, "riffle: the packed file isn't chained, so --chain can't be used to add to it")
       io.Error(reason) => io.report(2, "riffle: {reason}")

@@ -70,3 +70,7 @@ ln -sf byte link
 expect_result 'riffle pack decks -o byte >> byte' byte start/packed
 expect_result 'riffle pack decks -o link >> packed' byte start/packed
 expect_result 'riffle pack --append decks -o new >> packed' new start/packed
+
+is_input='riffle: the output would replace the input'
+
+expect_refusal 'riffle report packed >> packed' "$is_input"

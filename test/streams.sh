@@ -73,4 +73,41 @@ expect_result 'riffle pack --append decks -o new >> packed' new start/packed
 
 is_input='riffle: the output would replace the input'
 
-expect_refusal 'riffle report packed >> packed' "$is_input"
+# Expects the command $1 to be refused whenever it reads the file $2 and prints there too, by any of
+# the outputs that follow.
+expect_input_kept() {
+  command=$1 file=$2
+  shift 2
+  ln -sf $file link
+  ln -f $file hard_link
+  for input in $file link hard_link "< $file" "- <> $file" "/dev/stdin < $file"; do
+    for output in "$@" '-o -' '-o /dev/stdout' '-o link'; do
+      expect_refusal "riffle $command $input $output >> $file" "$is_input"
+      expect_refusal "riffle $command $input $output 1<> $file" "$is_input"
+      expect_refusal "riffle $command $input $output >> $file 2>&1" ''
+    done
+
+    expect_refusal "riffle $command $input -o /dev/stderr 2>> $file" ''
+  done
+}
+
+for command in unpack report; do
+  for file in packed byte; do expect_input_kept $command $file ''; done
+done
+
+for file in decks empty; do expect_input_kept pack $file; done
+
+# Standard input counts even if part of it has been read, and pack's summary counts as printing.
+expect_refusal '{ read -r line; riffle pack -o -; } < decks >> decks' "$is_input"
+for pack in 'pack decks' 'pack < decks' 'pack --append decks' 'pack --append < decks'; do
+  expect_refusal "riffle $pack -o packed 2>> decks" ''
+done
+
+# Any other file can be printed onto, and a device can be both the input and the output.
+cat start/decks start/decks > twice
+expect_result 'riffle unpack packed >> decks' decks twice
+expect_result 'riffle unpack < packed >> decks' decks twice
+expect_result 'riffle unpack packed < decks >> decks' decks twice
+expect_result 'riffle unpack -o packed < packed >> packed' packed start/decks
+expect_result 'riffle unpack packed -o byte >> packed 2>&1' packed start/packed
+run 'riffle unpack < /dev/null > /dev/null' 1

@@ -27,7 +27,8 @@
 13. After an append, `unpack` gives the old decks and then the new ones, each in its exact order.
 14. A file that's built up over several nights is the same as one that's packed all at once.
 15. `report` never replaces a packed file.
-16. No command that succeeds has printed packed bytes onto a file that isn't empty.
+16. No command that succeeds has printed onto its own input file, or packed bytes onto a file that
+    isn't empty.
 
 ## Other rules
 - A file's decks have one size, which is the first deck's unless `--cards` gives it, and `--mixed`
@@ -35,8 +36,9 @@
 - A card is written in digits alone. Leading zeros are accepted, and signs and commas aren't.
 - `pack` stops at the first bad line. If that deck has both a repeated card and a missing one, it
   names the repeated one, unless that number is higher than the deck's size.
-- A wrong command line, an input that can't be read and an output that's the named input are
-  reported before a bad line or a lack of decks. An output that can't be written is reported after.
+- A wrong command line is reported first. Then come an output that's the input, an input that can't
+  be opened, and the refusals of rules 15 and 16, and only then a bad line, a lack of decks or a
+  damaged input. `pack` reports an output that can't be written after those.
 - An `-o` that's a link to the file behind standard output or error counts as printing.
 - `report` refuses an `-o` file that it can't read, since that may be a packed one.
 - `--append` refuses a text with no decks too, however many the file has.

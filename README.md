@@ -26,10 +26,13 @@ Nothing else limits what a file unpacks to, so a tiny one, honest or forged, can
 memory and print gigabytes of text. A huge `--cards` or `--riffles` can likewise keep `deal` or
 `simulate` busy for a long time, or run it out of memory.
 
-An output that's the named input is refused. For `pack` and `unpack`, `-o` may be the file behind
-standard input, so `pack -o decks < decks` replaces the text with its packed file. Ctrl-C leaves the
-old output whole, but may leave a hidden temporary file, `.NAME.*.saving~`, beside it until that
-output is next written.
+An output that's the named input is refused. So is printing onto the file that's being read, by name
+or as standard input, as in `unpack < two.rif >> two.rif`. That covers `pack`'s summary too. If
+standard error is that file, the refusal exits with 2 and has no message, which would spoil it.
+
+For `pack` and `unpack`, `-o` may be the file behind standard input, so `pack -o decks < decks`
+replaces the text with its packed file. Ctrl-C leaves the old output whole, but may leave a hidden
+temporary file, `.NAME.*.saving~`, beside it until that output is next written.
 
 `pack` refuses a text with no decks, such as an empty or blank one, and writes nothing. So a command
 before it in a pipe that fails without printing can't cost you your packed file. One that fails

@@ -89,12 +89,6 @@ fn PackOptions.kind(self) -> Kind {
   if @chain { :chained } else { :plain }
 }
 
-fn check_apart(input: Path?, output: Path?) {
-  if input is some(from) and output is some(to) and io.is_same_file(from, to) {
-    fail BadOutput.is_input
-  }
-}
-
 // Follows links. Explaining a path that's no good is left to the call that reads or writes it.
 fn regular_file(path: Path) -> io.Stat? {
   stat = io.stat(path) catch io.Error { reason: :invalid | :denied, .. } { none }
@@ -120,6 +114,20 @@ fn refuse_to_print(file: io.Stat, reason: BadOutput) {
   fail reason
 }
 
+fn check_not_printed_on(input: Path?, output: Path?) {
+  if printed_file(output) is some(file) and leads_to(input else "/dev/stdin", file) {
+    refuse_to_print(file, :is_input)
+  }
+}
+
+// The file behind standard input may be replaced, since it's read whole first.
+fn check_apart(input: Path?, output: Path?) {
+  check_not_printed_on(input, output)
+  if input is some(from) and output is some(to) and io.is_same_file(from, to) {
+    fail BadOutput.is_input
+  }
+}
+
 // Packed bytes can only be unpacked from a file that holds nothing else.
 fn check_empty_if_printed(output: Path?) {
   if printed_file(output) is some(file) and file.size > 0 { refuse_to_print(file, :not_empty) }
@@ -135,6 +143,7 @@ fn pack(input: Path?, output: Path?, rule: deck_text.SizeRule, kind: Kind) {
   claim never uses files except [files.read, io.save_or_print]
   claim never uses Stdout except [io.save_or_print]
 
+  check_not_printed_on(input, summary_output)
   check_apart(input, output)
   text = io.reader_or_stdin(input)
   check_empty_if_printed(output)
@@ -165,6 +174,7 @@ fn append(input: Path?, output: Path, rule: deck_text.SizeRule, kind: Kind) {
   claim never uses files except [files.read, file_changes.Snapshot.replace_if_unchanged]
   claim never uses Stdout
 
+  check_not_printed_on(input, summary_output)
   check_apart(input, output)
   text = io.reader_or_stdin(input)
 
@@ -186,6 +196,8 @@ fn append(input: Path?, output: Path, rule: deck_text.SizeRule, kind: Kind) {
   seen.replace_if_unchanged(output, file)
   print_summary(decks, cards, file.size)
 }
+
+const summary_output: Path = "/dev/stderr"
 
 fn print_summary(decks: Size, cards: Size, file_size: Size) {
   size = file_size.with_commas()

@@ -405,6 +405,22 @@ test "an append gives way to a run that changed the file while it read its text"
   })
 }
 
+const warning = "the decks may have been added, so check with `riffle report` before trying again"
+
+test "an append whose last sync fails says that its decks may have been added" with scenarios {
+  with_tool(() => {
+    file = packed_bytes()
+    reason = "\"packed\": the system reported an error"
+    scenarios.set_disk_fault(:error)
+    expect run_command("pack --append decks -o packed") == refusal(2, reason)
+    expect packed_bytes() == file
+
+    scenarios.set_disk_fault(:error_after(1))
+    expect run_command("pack --append decks -o packed") == refusal(2, "{reason}; {warning}")
+    expect run_command("unpack packed") == CommandResult { stdout: decks + decks }
+  })
+}
+
 test "two appends at once lose no decks" with scenarios {
   to_file = "pack --append -o {each("packed", "new")}"
   with_tool(

@@ -171,6 +171,18 @@ fn append(input: Path?, output: Path, rule: deck_text.SizeRule, kind: Kind) {
       }
   }
 
+  // It doesn't fail once it has saved. A save that fails may still have replaced the file, so
+  // that's only passed on as a plain error if it gave way to another run, or the old file is seen
+  // after it.
+  claim if file_changes.Snapshot.replace_if_unchanged returned _ { succeeds }
+  claim after file_changes.Snapshot.replace_if_unchanged(replaced, path, _) failed problem {
+    not fails io.Error
+      or problem.reason is :changed
+      or any file_changes.snapshot(read, _) returned found {
+        read == path and found.bytes == replaced.bytes
+      }
+  }
+
   claim never uses files except [files.read, file_changes.Snapshot.replace_if_unchanged]
   claim never uses Stdout
 

@@ -421,6 +421,34 @@ test "an append whose last sync fails says that its decks may have been added" w
   })
 }
 
+// An append makes fewer calls to the disk than this.
+const max_disk_calls = 80
+
+test "whichever call fails, an append leaves the old file or says that it may not" with scenarios {
+  set_time_limit(120s)
+  (output, good_calls) = (each("packed", "new"), each(0..=max_disk_calls))
+  stays_broken = each(false, true)
+  with_tool(() => {
+    old_file = read_file_bytes(output)
+    new_file = plain.pack(plain.parse(decks.repeat(if old_file is none { 1 } else { 2 }), :mixed))
+    failing = [good_calls] + List.filled(if stays_broken { max_disk_calls } else { 0 }, 0)
+    main_host().edit_disk(disk => { disk.failing_calls = failing })
+    run = run_command("pack --append decks -o {output}")
+    unused = main_host().edit_disk(disk => replace(edit disk.failing_calls, []))
+    if good_calls == max_disk_calls { expect run.exit_code == 0 and unused.size == failing.size }
+
+    file = read_file_bytes(output)
+    is_warned = run.stderr.ends_with("; {warning}\n")
+    if run.exit_code == 0 {
+      expect file == new_file and not is_warned
+    } else {
+      expect run.exit_code == 2
+      expect (file == old_file and (stays_broken or not is_warned))
+        or (file == new_file and is_warned)
+    }
+  })
+}
+
 test "two appends at once lose no decks" with scenarios {
   to_file = "pack --append -o {each("packed", "new")}"
   with_tool(

@@ -13,7 +13,9 @@
    Damage never makes a chained file pass for a plain one, or a plain one for a chained one.
 4. A deck that's been riffled k times from its starting order costs at most about k bits a card.
    With `--chain`, that's k riffles on from the deck before, however mixed that one was.
-5. A run that fails leaves my files as they were.
+5. A run that fails leaves my files as they were, apart from what it has printed, unless the disk
+   fails as it saves or the run is killed. Then its `-o` file may be the whole new one. A failed
+   append has left my file as it was, or tells me that it may not have. A killed one can't tell me.
 6. The work grows in step with the number of cards, and ten million take seconds.
 7. A text with no decks is refused, and a text of one or more whole decks of an allowed size is
    accepted.
@@ -48,6 +50,8 @@
 - A file doesn't remember `--cards` or `--mixed`, so one of mixed sizes needs `--mixed` each night.
 - If another run changes the file during an append, the append adds nothing and exits with 2, so
   neither run's decks are silently lost, and a chain never goes on from the wrong deck.
+- An append that fails to save reads the file again. If it finds the old one, it gives only the
+  reason. If it finds any other, or can't read it, it also says that the decks may have been added.
 - No signal is caught. Ctrl-C leaves the old output whole, and may leave a hidden temporary file.
 - The format stays one coded stream, with no independent blocks for speed, since the file's size is
   the program's result.

@@ -106,7 +106,9 @@ with 2. If standard error is that file too, it leaves out the message, which wou
 A file that's damaged, or isn't a packed file, is refused with exit code 1 and left alone. If
 another run changes the file meanwhile, the append adds nothing and exits with 2, so run it again.
 The file is replaced whole, so a kill, a power cut or a failing disk leaves it with all of the new
-decks or none. After one of those, see which with `report`, or you may add the decks twice.
+decks or none. An append that fails, and has put its decks in or can't tell, exits with 2 and says
+`the decks may have been added`. After that, a kill or a power cut, see which with `report` before
+you try again, or you may add the decks twice.
 
 ## Comparing dealers
     $ ./riffle simulate --riffles 7

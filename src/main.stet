@@ -80,6 +80,10 @@ table BadOutput | message: LogLine {
 }
 
 type SilentRefusal {}
+type MaybeAdded { cause: io.Error }
+
+const maybe_added_advice: LogLine =
+  "the decks may have been added, so check with `riffle report` before trying again"
 
 fn PackOptions.size_rule(self) -> deck_text.SizeRule {
   if @cards is some(size) { :exactly(size) } else if @mixed { :mixed } else { :like_the_first }
@@ -205,8 +209,18 @@ fn append(input: Path?, output: Path, rule: deck_text.SizeRule, kind: Kind) {
   packer = pack_text.pack(text, (edit reader) => reader.next(), job)
   (decks, cards) = (packer.deck_count, packer.card_count)
   file = packer.finish()
-  seen.replace_if_unchanged(output, file)
+  seen.replace_if_unchanged(output, file) catch cause {
+    if cause.reason is :changed or is_seen_unchanged(output, seen) { fail cause }
+    fail MaybeAdded { cause }
+  }
+
   print_summary(decks, cards, file.size)
+}
+
+// A file that can't be read may have changed.
+fn is_seen_unchanged(path: Path, seen: file_changes.Snapshot) -> Bool {
+  found = file_changes.snapshot(path) catch _ { return false }
+  found.bytes == seen.bytes
 }
 
 const summary_output: Path = "/dev/stderr"
@@ -332,6 +346,7 @@ fn main() -> u8 {
       old_decks.NotChained(_) =>
         io.report(2, "riffle: the packed file isn't chained, so --chain can't be used to add to it")
       io.Error(reason) => io.report(2, "riffle: {reason}")
+      MaybeAdded(added) => io.report(2, "riffle: {added.cause}; {maybe_added_advice}")
     }
   }
 

@@ -1,10 +1,9 @@
 # Notes
 
 ## Open questions about the spec
-- Does "no packed file there yet" cover an `-o` file that exists but isn't a packed file, such as a
-  text or an empty file? `--append` takes it to mean that there's no file at all. It refuses any
-  other with exit code 1 and leaves it alone, since it may be a packed file that's cut short or
-  damaged at its start (rule 3).
+- Should a refusal to print have its message when standard error is the same file, as in
+  `report dealer.rif >> dealer.rif 2>&1`? The message would spoil the file, so it's left out, and
+  only the exit code of 2 shows the refusal (rule 5).
 
 ## Rules that must always hold
 1. Every deck comes back in exactly the order that I packed it in, chained or not.

@@ -30,14 +30,12 @@ An output that's the named input is refused. So is printing onto the file that's
 or as standard input, as in `unpack < two.rif >> two.rif`. That covers `pack`'s summary too. If
 standard error is that file, the refusal exits with 2 and has no message, which would spoil it.
 
-For `pack` and `unpack`, `-o` may be the file behind standard input, so `pack -o decks < decks`
-replaces the text with its packed file. Ctrl-C leaves the old output whole, but may leave a hidden
-temporary file, `.NAME.*.saving~`, beside it until that output is next written.
+Ctrl-C leaves the old output whole, but may leave a hidden temporary file, `.NAME.*.saving~`, beside
+it until that output is next written.
 
 `pack` refuses a text with no decks, such as an empty or blank one, and writes nothing. So a command
-before it in a pipe that fails without printing can't cost you your packed file. One that fails
-after printing some whole decks looks as if it had finished, and those decks are packed. A file of
-0 decks from an earlier version unpacks to nothing, with exit code 0.
+before it in a pipe that fails without printing can't cost you your packed file. A file of 0 decks
+from an earlier version unpacks to nothing, with exit code 0.
 
 A deck that's lost its highest card looks like a smaller deck, so a file's decks must all be one
 size. `--cards 52` says which, and `--mixed` turns that check off. Without `--cards`, the first deck
@@ -109,6 +107,22 @@ The file is replaced whole, so a kill, a power cut or a failing disk leaves it w
 decks or none. An append that fails, and has put its decks in or can't tell, exits with 2 and says
 `the decks may have been added`. After that, a kill or a power cut, see which with `report` before
 you try again, or you may add the decks twice.
+
+## What can still spoil a file
+- **Without `--append`, `pack` replaces its `-o` file, even a packed one, and so does `unpack`.**
+  For those two, `-o` may be the file behind standard input, so `pack -o decks < decks` replaces the
+  text with its packed file.
+- **The shell's `>` empties a file before the program starts,** so no refusal can save it.
+- **Printing text onto a packed file that isn't the input goes unnoticed,** as in
+  `report monday.rif >> dealer.rif`. So does `cat dealer.rif | riffle unpack >> dealer.rif`, since
+  the input there is a pipe.
+- **A short first deck sets the file's size,** and later nights' whole decks are then refused.
+  Giving `--cards` from the first night prevents that.
+- **If a pipe fails after some whole decks, they're packed or appended,** since it looks as if it
+  had finished. Running an append again repeats them.
+- **`--append` starts a file only where there's none at all.** It refuses an empty one as cut short.
+- **Another run can slip in after the last check.** `report` looks at its `-o` file once more just
+  before it saves, and `pack` at standard output just before it prints, but neither holds a lock.
 
 ## Comparing dealers
     $ ./riffle simulate --riffles 7
@@ -196,6 +210,9 @@ Appending:
   it's plain and you give `--chain`. Then it's refused. The file's first deck counts as the first.
 - **An append only saves a file with more decks than the one that it replaces,** and never replaces
   one that's cut short or has a wrong checksum. That's proved of the command itself.
+- **An append whose save fails gives a plain error only if it then finds the old file,** or the save
+  gave way to another run. One whose save succeeds doesn't fail. That's proved of the command
+  itself. The warning's words, and that a save that gives way has added nothing, are only tested.
 
 Damage and crashes:
 - **A file that's been cut short, has extra bytes at its end or is changed in any one byte is
@@ -236,6 +253,8 @@ Each of these would stop the program, and only a bug could cause one.
   packed bytes, the unpacked decks and the refusals with those of a plain version, in
   src/plain.tests, and run ten million cards through the built program.
 - Which line, deck or mistake a refusal names.
+- That `report` replaces no packed file, and that no command prints onto its own input, or packed
+  bytes onto a file that isn't empty. test/streams.sh tries the shell's redirections.
 - That `deal --chain`'s decks, renumbered, are `deal`'s, and that `pack --chain` refuses a text in
   the same words as `pack`.
 - That `simulate` draws the same random numbers as `deal`, and counts a random deck of up to 64

@@ -386,6 +386,10 @@ test "a file that unpack refuses isn't added to, or replaced" with scenarios {
       expect refused.exit_code == 1 and refused == run_command("unpack out")
       expect read_file_bytes("out") == damaged
     }
+
+    write_file("empty", "")
+    expect run_command("pack --append -o empty", input: decks)
+      == refusal(1, "the packed file is cut short, or its header is damaged")
   })
 }
 

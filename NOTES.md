@@ -1,7 +1,7 @@
 # Notes
 
 ## Open questions about the spec
-- Should a refusal to print have its message when standard error is the same file, as in
+- Should a refusal have its message when standard error is the very file that it protects, as in
   `report dealer.rif >> dealer.rif 2>&1`? The message would spoil the file, so it's left out, and
   only the exit code of 2 shows the refusal (rule 5).
 
@@ -41,7 +41,8 @@
   be opened, and the refusals of rules 15 and 16, and only then a bad line, a lack of decks or a
   damaged input. `pack` reports an output that can't be written after those.
 - An `-o` that's a link to the file behind standard output or error counts as printing.
-- `report` refuses an `-o` file that it can't read, since that may be a packed one.
+- `report` refuses an `-o` file that it can't read, since that may be a packed one. It also refuses
+  `-o /dev/stdout` when that leads to a packed file.
 - `--append` refuses a text with no decks too, however many the file has.
 - `--append` checks the old file after opening the text, and before reading any of it: first for
   damage, then that it's chained if `--chain` is given, and then each deck's size.

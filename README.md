@@ -28,7 +28,7 @@ memory and print gigabytes of text. A huge `--cards` or `--riffles` can likewise
 
 An output that's the named input is refused. So is printing onto the file that's being read, by name
 or as standard input, as in `unpack < two.rif >> two.rif`. That covers `pack`'s summary too. If
-standard error is that file, the refusal exits with 2 and has no message, which would spoil it.
+standard error is that file, a refusal to print exits with 2 and has no message to spoil it.
 
 Ctrl-C leaves the old output whole, but may leave a hidden temporary file, `.NAME.*.saving~`, beside
 it until that output is next written.
@@ -123,6 +123,8 @@ you try again, or you may add the decks twice.
 - **`--append` starts a file only where there's none at all.** It refuses an empty one as cut short.
 - **Another run can slip in after the last check.** `report` looks at its `-o` file once more just
   before it saves, and `pack` at standard output just before it prints, but neither holds a lock.
+- **The checks on printing look through /dev/stdin, /dev/stdout and /dev/stderr.** They miss a file
+  that those can't reach, such as one whose path is longer than the system allows.
 
 ## Comparing dealers
     $ ./riffle simulate --riffles 7

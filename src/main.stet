@@ -113,14 +113,14 @@ fn printed_file(output: Path?) -> io.Stat? {
 }
 
 // After `2>&1`, the message would spoil the very file that's being protected.
-fn refuse_to_print(file: io.Stat, reason: BadOutput) {
+fn refuse_output(file: io.Stat, reason: BadOutput) {
   if leads_to("/dev/stderr", file) { fail SilentRefusal {} }
   fail reason
 }
 
 fn check_not_printed_on(input: Path?, output: Path?) {
   if printed_file(output) is some(file) and leads_to(input else "/dev/stdin", file) {
-    refuse_to_print(file, :is_input)
+    refuse_output(file, :is_input)
   }
 }
 
@@ -134,7 +134,7 @@ fn check_apart(input: Path?, output: Path?) {
 
 // Packed bytes can only be unpacked from a file that holds nothing else.
 fn check_empty_if_printed(output: Path?) {
-  if printed_file(output) is some(file) and file.size > 0 { refuse_to_print(file, :not_empty) }
+  if printed_file(output) is some(file) and file.size > 0 { refuse_output(file, :not_empty) }
 }
 
 // Nothing is written until every deck has been accepted.
@@ -279,7 +279,7 @@ fn check_not_packed(output: Path?) {
       and stat.size >= envelope.magic_size
       and io.open(path).read_exact(0, envelope.magic_size) is some(start)
       and envelope.is_packed_start(start) {
-    fail BadOutput.is_packed
+    refuse_output(stat, :is_packed)
   }
 }
 
@@ -290,7 +290,9 @@ fn report(input: Path?, output: Path?) {
   file = reader.read_all()
   io.save_or_print(output, add => {
     report_text.write(file, add)
-    check_not_packed(output)  // Another run may have packed it meanwhile.
+
+    // Another run may have packed the file that's about to be replaced.
+    if printed_file(output) is none { check_not_packed(output) }
   })
 }
 

@@ -111,3 +111,10 @@ expect_result 'riffle unpack packed < decks >> decks' decks twice
 expect_result 'riffle unpack -o packed < packed >> packed' packed start/decks
 expect_result 'riffle unpack packed -o byte >> packed 2>&1' packed start/packed
 run 'riffle unpack < /dev/null > /dev/null' 1
+
+is_packed='riffle: the report would replace a packed file'
+
+expect_refusal 'riffle report -o packed < packed' "$is_packed"
+expect_refusal 'cat packed | riffle report -o packed' "$is_packed"
+expect_refusal 'riffle report start/packed -o /dev/stdout 1<> packed' "$is_packed"
+expect_refusal 'riffle report -o packed < packed >> packed 2>&1' ''

@@ -213,7 +213,7 @@ Appending:
 - **An append only saves a file with more decks than the one that it replaces,** and never replaces
   one that's cut short or has a wrong checksum. That's proved of the command itself.
 - **An append whose save fails gives a plain error only if it then finds the old file,** or the save
-  gave way to another run. One whose save succeeds doesn't fail. That's proved of the command
+  gave way to another run. It succeeds exactly when its save does. That's proved of the command
   itself. The warning's words, and that a save that gives way has added nothing, are only tested.
 
 Damage and crashes:

@@ -175,10 +175,10 @@ fn append(input: Path?, output: Path, rule: deck_text.SizeRule, kind: Kind) {
       }
   }
 
-  // It doesn't fail once it has saved. A save that fails may still have replaced the file, so
-  // that's only passed on as a plain error if it gave way to another run, or the old file is seen
-  // after it.
-  claim if file_changes.Snapshot.replace_if_unchanged returned _ { succeeds }
+  claim succeeds == (file_changes.Snapshot.replace_if_unchanged returned _)
+
+  // A save that fails may still have replaced the file. So it's only passed on as a plain error if
+  // it gave way to another run, or the old file is seen after it.
   claim after file_changes.Snapshot.replace_if_unchanged(replaced, path, _) failed problem {
     not fails io.Error
       or problem.reason is :changed

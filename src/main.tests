@@ -134,6 +134,10 @@ test "a bad deck is refused, and nothing is written" with scenarios {
   with_tool(() => {
     expect run_command("pack -o out", input: "1 2\n1 1") == refusal(1, "line 2: card 1 is repeated")
     expect run_command("pack -o -", input: "1 2\n1 3") == refusal(1, "line 2: card 2 is missing")
+    expect run_command("pack -o -", input: "3 1 2\n1 9 9\n")
+      == refusal(1, "line 2: card 2 is missing")
+    expect run_command("pack --cards 3 -o -", input: "1 +2 3\n")
+      == refusal(1, "line 1: item 2 isn't a card number from 1 to 4294967295")
     expect run_command("pack -o out", input: "1 K")
       == refusal(1, "line 1: item 2 isn't a card number from 1 to 4294967295")
     expect run_command("pack -o out", input: "1 2\n1")
@@ -369,10 +373,28 @@ test "an append that's refused leaves the files as they were" with scenarios {
 
     expect run_command("pack --append packed -o ./packed")
       == refusal(2, "the output would replace the input")
-    to_stdout = run_command("pack --append decks -o -")
-    expect to_stdout.exit_code == 2 and to_stdout.stdout == ""
-    expect to_stdout.stderr.contains("--append and -o - can't be used together")
+    for source in ["decks", ""] {
+      to_stdout = run_command("pack --append {source} -o -", input: "2 1\n")
+      expect to_stdout.exit_code == 2 and to_stdout.stdout == ""
+      expect to_stdout.stderr.contains("--append and -o - can't be used together")
+    }
+
     expect packed_bytes() == file and read_file_bytes("new") is none
+  })
+}
+
+test "a file of mixed sizes refuses an append without --mixed, or with no decks" with scenarios {
+  with_tool(() => {
+    expect run_command("pack --mixed -o tables", input: "\u{feff}02 1\r\n\n1\t3  2")
+      == summary("2 decks in 22 bytes, 35.20")
+    file = read_file_bytes("tables")
+    reason = "the deck's size is 3, but the first deck's is 2 (--mixed allows that)"
+    expect run_command("pack --append -o tables", input: "2 1\n")
+      == refusal(1, "deck 2 of the packed file: {reason}")
+    expect run_command("pack --append --mixed -o tables", input: " \n\n")
+      == refusal(1, "the text has no decks")
+    expect read_file_bytes("tables") == file
+    expect run_command("unpack tables") == CommandResult { stdout: "2 1\n1 3 2\n" }
   })
 }
 
@@ -486,6 +508,22 @@ test "the simulation prints the sizes of real files" with scenarios {
       cells = Dealer.all.map(dealer => real_cell("--dealer {dealer.name} --riffles {riffles}"))
       expect lines[3 + riffles] == "{riffles} {cells.join(" ")} {real_cell("--random")}"
     }
+  })
+}
+
+test "the simulation's table has its columns lined up" with scenarios {
+  stdout = """
+    File sizes for 20 decks of 10 cards, in bytes (and bits a card)
+
+    riffles    careful      hasty       lazy     random
+          0  29 (1.16)  29 (1.16)  29 (1.16)  95 (3.80)
+          1  55 (2.20)  46 (1.84)  37 (1.48)  95 (3.80)
+          2  69 (2.76)  61 (2.44)  46 (1.84)  95 (3.80)
+
+    """
+  with_tool(() => {
+    expect run_command("simulate --riffles 2 --cards 10 --decks 20 --seed 7")
+      == CommandResult { stdout }
   })
 }
 

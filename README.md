@@ -212,7 +212,7 @@ Appending:
   it's plain and you give `--chain`. Then it's refused. The file's first deck counts as the first.
 - **An append only saves a file with more decks than the one that it replaces,** and never replaces
   one that's cut short or has a wrong checksum. That's proved of the command itself.
-- **An append whose save fails gives a plain error only if it then finds the old file,** or the save
+- **An append whose save fails leaves out its warning only if it then finds the old file,** or the save
   gave way to another run. It succeeds exactly when its save does. That's proved of the command
   itself. The warning's words, and that a save that gives way has added nothing, are only tested.
 
@@ -252,8 +252,8 @@ Each of these would stop the program, and only a bug could cause one.
 
 ### Only tested
 - That the command, on several cores, gives what the stand-in gives. The tests also compare the
-  packed bytes, the unpacked decks and the refusals with those of a plain version, in
-  src/plain.tests, and run ten million cards through the built program.
+  packed bytes, the unpacked decks and the refusals with those of a reference version, in
+  src/reference.tests, and run ten million cards through the built program.
 - Which line, deck or mistake a refusal names.
 - That `report` replaces no packed file, and that no command prints onto its own input, or packed
   bytes onto a file that isn't empty. test/streams.sh tries the shell's redirections.

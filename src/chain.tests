@@ -1,21 +1,22 @@
 import ./deck { Card }
-import ./plain
+import ./reference
 import ./samples { Session }
 
 fn numbers(cards: [Card]) -> List<u32> { cards.map(card => u32(card)) }
 
 test "renumbering, worked by hand" {
-  expect plain.renumber([[1, 4, 2, 5, 3], [2, 1, 5, 4, 3]]) == [[1, 4, 2, 5, 3], [3, 1, 4, 2, 5]]
+  expect reference.renumber([[1, 4, 2, 5, 3], [2, 1, 5, 4, 3]])
+    == [[1, 4, 2, 5, 3], [3, 1, 4, 2, 5]]
 
   // A change of size starts again, even if an earlier deck had the new size.
-  expect plain.renumber([[2, 1], [2, 1], [1], [2, 1], [2, 1]])
+  expect reference.renumber([[2, 1], [2, 1], [1], [2, 1], [2, 1]])
     == [[2, 1], [1, 2], [1], [2, 1], [1, 2]]
 }
 
 test "restoring undoes renumbering, in parts of any size" (session: Session, part: u8) {
   (decks, part_size) = (session.decks(), Int(part) + 1)
   var restorer = Restorer.new(:chained)
-  for i, cards in plain.renumber(decks) {
+  for i, cards in reference.renumber(decks) {
     var items = numbers(cards)
     for first in 0..cards.size by part_size {
       end = min(first + part_size, cards.size)

@@ -1,14 +1,14 @@
-import ./plain
+import ./reference
 import ./samples { Recipe }
 
-fn plain_count(deck: Deck) -> Int { plain.counts(deck.cards).sequence_count }
+fn count_sequences(deck: Deck) -> Int { reference.counts(deck.cards).sequence_count }
 
 test "a riffle at most doubles the rising sequences" (recipe: Recipe, dealer: Dealer, seed: u32) {
   var rng = random.new(seed)
   deck = recipe.deck()
   riffled = dealer.riffle(deck, edit rng)
   expect riffled.cards.sorted() == deck.cards.sorted()
-  expect plain_count(riffled) <= 2 * plain_count(deck)
+  expect count_sequences(riffled) <= 2 * count_sequences(deck)
 }
 
 // Three cards can be cut and interleaved in 8 ways, of which 4 leave them in order.

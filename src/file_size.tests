@@ -1,11 +1,11 @@
 import ./deck { Card }
-import ./plain
+import ./reference
 import ./samples { Recipe, all_decks, in_order }
 
 fn size_from_counts(decks: [List<Card>]) -> Size? {
   prices = Prices.new(decks[0].size)
   var total = BitTotal.new()
-  for cards in decks { total.add(prices.bits(plain.counts(cards))) }
+  for cards in decks { total.add(prices.bits(reference.counts(cards))) }
   prices.file_size(total, decks.size)
 }
 
@@ -13,14 +13,14 @@ test "a size from counts is the real file's" (recipe: Recipe) {
   var decks = List<List<Card>>()
   for seed in 0..8 {
     decks.push(Recipe { ..recipe, seed: recipe.seed ^ u32(seed) }.deck().cards)
-    expect size_from_counts(decks) == plain.pack(decks).size
+    expect size_from_counts(decks) == reference.pack(decks).size
   }
 }
 
 test "so it is for decks that are too large to have their prices listed" {
   cards = in_order(max_listed + each(0, 1, 2000))
   for order in [cards.reversed(), cards[300..] + cards[..300], cards.sorted_by(card => card % 7)] {
-    expect size_from_counts([order, cards]) == plain.pack([order, cards]).size
+    expect size_from_counts([order, cards]) == reference.pack([order, cards]).size
   }
 }
 
@@ -28,8 +28,8 @@ test "so it is for decks that are too large to have their prices listed" {
 fn check_bits(decks: [List<Card>]) {
   prices = Prices.new(decks[0].size)
   var total = BitTotal.new()
-  for cards in decks { total.add(prices.bits(plain.counts(cards))) }
-  error = prices.stream_bits(total, decks.size) - plain.stream_bits(decks)
+  for cards in decks { total.add(prices.bits(reference.counts(cards))) }
+  error = prices.stream_bits(total, decks.size) - reference.stream_bits(decks)
   expect error.abs() <= F64(decks.size) * doubt_per_deck(decks[0].size)
 }
 

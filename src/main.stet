@@ -177,7 +177,7 @@ fn append(input: Path?, output: Path, rule: deck_text.SizeRule, kind: Kind) {
 
   claim succeeds == (file_changes.Snapshot.replace_if_unchanged returned _)
 
-  // A save that fails may still have replaced the file. So it's only passed on as a plain error if
+  // A save that fails may still have replaced the file. So its error only goes without a warning if
   // it gave way to another run, or the old file is seen after it.
   claim after file_changes.Snapshot.replace_if_unchanged(replaced, path, _) failed problem {
     not fails io.Error
@@ -241,14 +241,14 @@ fn unpack(input: Path?, output: Path?, sync_bytes: Size = default_sync_bytes) {
 
 // Links, pipes and devices are left to `save_or_print`, as is explaining a path that's no good.
 fn write_text(output: Path?, sync_bytes: Size) {
-  if output is some(path) and is_plain_file_or_new(path) {
+  if output is some(path) and is_regular_file_or_new(path) {
     save_text(path, sync_bytes)
   } else {
     io.save_or_print(output, add => unpack_text.write_text(add))
   }
 }
 
-fn is_plain_file_or_new(path: Path) -> Bool {
+fn is_regular_file_or_new(path: Path) -> Bool {
   stat = io.stat_no_follow(path) catch _ { return false }
   stat is none or stat?.kind == :file
 }

@@ -4,7 +4,7 @@ import server/scenarios {
   CommandResult, check_all_or_nothing, check_concurrent, main_host, read_file, read_file_bytes,
   run_command, write_file,
 }
-import ./plain
+import ./reference
 
 const decks = "1 4 2 5 3\n5 4 3 2 1\n"
 
@@ -84,7 +84,7 @@ test "a text is packed exactly when it has a deck" (lines: FewLines, form: u8) w
     input = if source == "" { text[..] } else { "" }
     if deck_count > 0 {
       expect run_command("{pack_to} out", input).exit_code == 0
-      expect read_file_bytes("out") == plain.pack(List.filled(deck_count, [2, 3, 1]))
+      expect read_file_bytes("out") == reference.pack(List.filled(deck_count, [2, 3, 1]))
     } else {
       for output in ["out", "new", "-"] {
         expect run_command("{pack_to} {output}", input) == refusal(1, "the text has no decks")
@@ -326,7 +326,7 @@ test "a chained file grows night by night, with or without --chain" with scenari
     expect run_command("unpack dealer") == CommandResult { stdout }
     expect run_command("report dealer")
       == report_of(["1 5 2 1", "2 5 2 1", "3 5 1 0", "4 5 5 3", "5 5 2 1", "6 4 3 2", "7 4 1 0"])
-    expect read_file_bytes("dealer") == plain.pack(plain.parse(stdout, :mixed), :chained)
+    expect read_file_bytes("dealer") == reference.pack(reference.parse(stdout, :mixed), :chained)
   })
 }
 
@@ -456,7 +456,8 @@ test "whichever call fails, an append leaves the old file or says that it may no
   stays_broken = each(false, true)
   with_tool(() => {
     old_file = read_file_bytes(output)
-    new_file = plain.pack(plain.parse(decks.repeat(if old_file is none { 1 } else { 2 }), :mixed))
+    new_file =
+      reference.pack(reference.parse(decks.repeat(if old_file is none { 1 } else { 2 }), :mixed))
     failing = [good_calls] + List.filled(if stays_broken { max_disk_calls } else { 0 }, 0)
     main_host().edit_disk(disk => { disk.failing_calls = failing })
     run = run_command("pack --append decks -o {output}")
@@ -556,9 +557,10 @@ test "renumbered, such decks are those that are dealt without --chain" with scen
   shuffle = each("--riffles 0", "--riffles 2", "--riffles 3 --dealer lazy", "--random")
   options = "{shuffle} --cards {each(1, 70)} --decks 5 --seed 7"
   with_tool(() => {
-    chained = plain.parse(run_command("deal --chain {options}").stdout, :like_the_first)
+    chained = reference.parse(run_command("deal --chain {options}").stdout, :like_the_first)
     expect chained.size == 5
-    expect plain.renumber(chained) == plain.parse(run_command("deal {options}").stdout, :mixed)
+    expect reference.renumber(chained)
+      == reference.parse(run_command("deal {options}").stdout, :mixed)
   })
 }
 
@@ -586,7 +588,7 @@ fn unpack_syncing_often() -> u8 {
 }
 
 test "that holds too for an output that's synced as it's written" with scenarios {
-  file = plain.pack(plain.parse(decks, :mixed))
+  file = reference.pack(reference.parse(decks, :mixed))
   scenarios.run(unpack_syncing_often, autostart: false, files: [("out", "old")], () => {
     write_file("packed", file)
     check_all_or_nothing("")

@@ -2,8 +2,8 @@ import ./deck { Card }
 import ./deck_text { BadLine, BadOldDeck }
 import ./envelope { Damage }
 import ./pack_text { NoDecks }
-import ./plain
 import ./range_coder { Invalid }
+import ./reference
 import ./samples { Session }
 
 fn packed_after(take job: Job, text: [u8], long_line: Size = 1 << 20) -> List<u8> {
@@ -26,31 +26,31 @@ test "however the decks are shared among nights, the file is the same" (
   are_lines_long: Bool,
 ) {
   decks = session.decks()
-  var file = plain.pack([], kind), done = 0
+  var file = reference.pack([], kind), done = 0
   for end in 1..=decks.size {
     if end < decks.size and (night_ends >> end) & 1 == 0 { continue }
 
     long_line = if are_lines_long { 0 } else { 1 << 20 }
     file = packed_after(resume(file, :mixed, :plain), text_of(decks[done..end]), long_line)
     done = end
-    expect file == plain.pack(decks[..done], kind)
+    expect file == reference.pack(decks[..done], kind)
   }
 }
 
 test "a file keeps its kind, and only a chained one can be asked to be chained" {
   (before, after): (List<List<Card>>, List<List<Card>>) = ([[2, 3, 1]], [[2, 3, 1], [3, 1, 2]])
-  expect appended(plain.pack(before), "3 1 2") == plain.pack(after)
-  expect appended(plain.pack(before, :chained), "3 1 2", asked: each(Kind.all))
-    == plain.pack(after, :chained)
-  expect appended(plain.pack(before), "3 1 2", asked: :chained) fails NotChained {}
+  expect appended(reference.pack(before), "3 1 2") == reference.pack(after)
+  expect appended(reference.pack(before, :chained), "3 1 2", asked: each(Kind.all))
+    == reference.pack(after, :chained)
+  expect appended(reference.pack(before), "3 1 2", asked: :chained) fails NotChained {}
 }
 
 test "the rule on sizes covers the old and new decks together" (session: Session, cut: u8) {
   (decks, kind) = (session.decks(), each(Kind.all))
   rule = each(SizeRule.like_the_first, :exactly(decks[decks.size - 1].size))
   old_count = Int(cut) % decks.size
-  (file, text) = (plain.pack(decks[..old_count], kind), text_of(decks[old_count..]))
-  _ = plain.parse(text_of(decks), rule) catch expected {
+  (file, text) = (reference.pack(decks[..old_count], kind), text_of(decks[old_count..]))
+  _ = reference.parse(text_of(decks), rule) catch expected {
     BadLine { line_number: number, mistake } = expected
     _ = appended(file, text, rule) catch failure {
       match failure {
@@ -65,11 +65,11 @@ test "the rule on sizes covers the old and new decks together" (session: Session
     panic("a deck of the wrong size was packed")
   }
 
-  expect appended(file, text, rule) == plain.pack(decks, kind)
+  expect appended(file, text, rule) == reference.pack(decks, kind)
 }
 
 test "old decks don't make up for a text with none" {
-  expect appended(plain.pack([[2, 1]], each(Kind.all)), each("", "\n \n")) fails NoDecks {}
+  expect appended(reference.pack([[2, 1]], each(Kind.all)), each("", "\n \n")) fails NoDecks {}
 }
 
 // Forged labels needn't be those of the deck's own rising sequences.
@@ -79,21 +79,21 @@ test "a forged file is refused, or goes on from the decks that it unpacks to" (
   at: u16,
   flip: u8,
 ) {
-  var contents = copy envelope.open(plain.pack(session.decks(), kind))
+  var contents = copy envelope.open(reference.pack(session.decks(), kind))
   contents[contents.size - 1 - Int(at) % (contents.size - 1)] ^= flip
   forged = envelope.seal(contents, kind)
 
   var decks = List<List<Card>>()
-  plain.unpack(forged, edit decks) catch Invalid(_) {
+  reference.unpack(forged, edit decks) catch Invalid(_) {
     expect appended(forged, "2 1") fails Invalid {}
     return
   }
 
-  expect appended(forged, "2 1") == plain.pack(decks + [[2, 1]], kind)
+  expect appended(forged, "2 1") == reference.pack(decks + [[2, 1]], kind)
 }
 
 test "damage is found before anything else is believed" {
-  file = plain.pack([[2, 1], [1]], each(Kind.all))
+  file = reference.pack([[2, 1], [1]], each(Kind.all))
   for at in 0..file.size {
     expect appended(file[..at], "1", :exactly(1), :chained) fails Damage(:cut_short)
     expect appended(

@@ -1,6 +1,6 @@
 import random { Rng }
 import ./deck_text { Mistake }
-import ./plain
+import ./reference
 import ./samples { Session, in_order }
 
 // A text that arrives in pieces of up to `max_piece` bytes.
@@ -34,7 +34,7 @@ fn check_text(text: [u8], rule: SizeRule, max_piece: Size) {
 }
 
 fn check_limit(text: [u8], rule: SizeRule, max_piece: Size, long_line: Size, kind: Kind) {
-  decks = plain.parse(text, rule) catch expected {
+  decks = reference.parse(text, rule) catch expected {
     _ = packed(text, rule, max_piece, long_line, kind) catch BadLine(bad_line) {
       expect bad_line == expected
       return
@@ -46,7 +46,7 @@ fn check_limit(text: [u8], rule: SizeRule, max_piece: Size, long_line: Size, kin
   if decks.is_empty() {
     expect packed(text, rule, max_piece, long_line, kind) fails NoDecks {}
   } else {
-    expect packed(text, rule, max_piece, long_line, kind) == plain.pack(decks, kind)
+    expect packed(text, rule, max_piece, long_line, kind) == reference.pack(decks, kind)
   }
 }
 
@@ -72,7 +72,7 @@ fn any_text(size: Size, seed: u32) -> List<u8> {
   text
 }
 
-test "any text packs, or is refused, as by the plain version" (size: u8, piece: u8, seed: u32) {
+test "any text packs, or is refused, as by the reference version" (size: u8, piece: u8, seed: u32) {
   deck_size = Int(size % 80) + 1
   rule = [SizeRule.like_the_first, :mixed, :exactly(deck_size)][seed % 3]
   check_text(any_text(deck_size, seed), rule, Int(piece) + 1)
@@ -131,7 +131,7 @@ test "a long line that arrives a card at a time is kept in few parts" {
   expect part_count <= 100
 }
 
-test "such a line packs as by the plain version" {
+test "such a line packs as by the reference version" {
   cards = in_order(2000).sorted_by(card => card % 7)
   text = concat([cards.map(card => "{card}").join(" "), each("", " ", "\n1")])
   check_limit(text, :mixed, max_piece: 7, long_line: 3200, kind: each(Kind.all))

@@ -1,5 +1,5 @@
 import ./deck { Card }
-import ./plain
+import ./reference
 import ./samples { Recipe, all_decks, in_order }
 import ./unpacking
 
@@ -13,7 +13,7 @@ fn pack(decks: [Deck]) -> List<u8> {
 // would.
 fn unpack(file: [u8], visit: fn(Deck)) {
   outcome = unpacking.run(file, 100)
-  for cards in plain.parse(outcome.text, :mixed) { visit(Deck.of(cards)) }
+  for cards in reference.parse(outcome.text, :mixed) { visit(Deck.of(cards)) }
   if outcome.damage is some(damage) { fail damage }
   if outcome.is_invalid { fail Invalid {} }
 }
@@ -26,7 +26,7 @@ fn unpacked(file: [u8]) -> List<List<Card>> {
 
 fn check_round_trip(decks: [Deck]) {
   (file, orders) = (pack(decks), decks.map(deck => deck.cards))
-  expect file == plain.pack(orders)
+  expect file == reference.pack(orders)
   expect unpacked(file) == orders
 }
 
@@ -67,7 +67,7 @@ test "the format hasn't changed" {
 test "a deck costs at most log2(r) bits a card, and 2 log2(n) besides" (recipe: Recipe) {
   deck = recipe.deck()
   size = F64(deck.size())
-  limit = size * F64(plain.counts(deck.cards).sequence_count).log2() + 2.0 * size.log2()
+  limit = size * F64(reference.counts(deck.cards).sequence_count).log2() + 2.0 * size.log2()
 
   // Eight more copies take as many bytes as one takes bits. The card count may grow by a byte.
   bits = pack(List.filled(9, deck)).size - pack([deck]).size
@@ -124,14 +124,18 @@ test "forged labels give whole decks or a refusal" (card_count: u8, size: u8, no
 }
 
 // A changed byte with a right checksum gives other labels, and usually a refusal further on.
-test "a forged file gives what the plain version gives" (recipes: FewRecipes, at: u16, flip: u8) {
+test "a forged file gives what the reference version gives" (
+  recipes: FewRecipes,
+  at: u16,
+  flip: u8,
+) {
   file = pack(recipes.map(recipe => recipe.deck()))
   var contents = copy envelope.open(file)
   contents[contents.size - 1 - Int(at) % (contents.size - 1)] ^= flip
   forged = envelope.seal(contents)
 
   var decks = List<List<Card>>(), expected = List<List<Card>>()
-  plain.unpack(forged, edit expected) catch Invalid(_) {
+  reference.unpack(forged, edit expected) catch Invalid(_) {
     expect unpack(forged, deck => decks.push(deck.cards)) fails Invalid {}
     expect decks == expected
     return

@@ -1,9 +1,9 @@
 import ./deck { Deck }
-import ./plain
+import ./reference
 
 fn check_agree(positions: Positions, deck: Deck) {
   for position, card in deck.cards { expect positions.of_card[card - 1] == position }
-  expect positions.counts() == plain.counts(deck.cards)
+  expect positions.counts() == reference.counts(deck.cards)
 }
 
 test "positions follow a dealer's cards" (extra_cards: u8, dealer: Dealer, seed: u32) {

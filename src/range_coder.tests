@@ -1,7 +1,7 @@
 import random
-import ./plain
 import ./range_decoder { Decoder }
 import ./range_encoder { Encoder }
+import ./reference
 
 type Event = choice(value: u32, choices: Choices) | flag(Bool, Chance)
 
@@ -119,7 +119,7 @@ fn MoveRecipe.moves(self) -> List<u32> {
 
 fn check_moves(recipe: MoveRecipe) {
   (moves, others) = (recipe.moves(), recipe.others)
-  var expected = plain.Encoder.new(), weight = recipe.odds().weight
+  var expected = reference.Encoder.new(), weight = recipe.odds().weight
   expected.put_choice(1, 3)
   for i, move in moves {
     expected.put_flag(move == 0, weight, recipe.odds().total + i)

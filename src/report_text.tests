@@ -3,7 +3,7 @@ import ./chain { Kind }
 import ./dealers { Dealer }
 import ./deck { Card }
 import ./envelope
-import ./plain
+import ./reference
 import ./samples { Recipe, Session, in_order }
 import ./unpacking
 
@@ -22,28 +22,28 @@ test "the fewest riffles rise just after each power of two" {
   }
 }
 
-test "the report is the plain version's" (session: Session) {
+test "the report is the reference version's" (session: Session) {
   decks = session.decks()
-  expect reported(plain.pack(decks)) == plain.report(decks)
-  expect reported(plain.pack(decks, :chained)) == plain.report(plain.renumber(decks))
+  expect reported(reference.pack(decks)) == reference.report(decks)
+  expect reported(reference.pack(decks, :chained)) == reference.report(reference.renumber(decks))
 }
 
 test "so it is for decks that are decoded in parts" {
   cards = in_order(part_size + each(-1, 0, 1, part_size))
   decks: List<List<Card>> = [cards.reversed(), cards, cards.sorted_by(card => card % 7), [2, 1]]
-  expect reported(plain.pack(decks)) == plain.report(decks)
+  expect reported(reference.pack(decks)) == reference.report(decks)
 }
 
 test "no deck is credited with more riffles than it had" (start: Recipe, dealer: Dealer, k: u8) {
   var deck = start.deck(), rng = random.new(start.seed)
   for _ in 0..k % 8 { deck = dealer.riffle(deck, edit rng) }
-  text = reported(plain.pack([start.deck().cards, deck.cards], :chained))
+  text = reported(reference.pack([start.deck().cards, deck.cards], :chained))
   expect text.words().last()?.to_int() is some(credited) and credited <= k % 8
 }
 
 test "a forged file is refused just when unpack refuses it" (session: Session, at: u16, flip: u8) {
   kind = Kind.all[at % 2]
-  var contents = copy envelope.open(plain.pack(session.decks(), kind)), line_count = 0
+  var contents = copy envelope.open(reference.pack(session.decks(), kind)), line_count = 0
   contents[contents.size - 1 - Int(at) % (contents.size - 1)] ^= flip
   forged = envelope.seal(contents, kind)
   outcome = unpacking.run(forged, 100)
@@ -51,6 +51,6 @@ test "a forged file is refused just when unpack refuses it" (session: Session, a
     expect write(forged, _ => panic("a line got out")) fails Invalid {}
   } else {
     write(forged, _ => line_count += 1)
-    expect line_count == 1 + plain.parse(outcome.text, :mixed).size
+    expect line_count == 1 + reference.parse(outcome.text, :mixed).size
   }
 }

@@ -5,7 +5,7 @@ data Labeling { sequence_count: Int, labels: List<u32> }
 
 // Goes through the deck again and again, picking out the next card each time that it's reached.
 // Each pass picks out one rising sequence.
-fn plain_split(cards: [Card]) -> Labeling {
+fn split_by_passes(cards: [Card]) -> Labeling {
   var labels = List.filled(cards.size, u32(0)), wanted = 1, passes = 0
   while wanted <= cards.size {
     for position, card in cards {
@@ -21,7 +21,7 @@ fn plain_split(cards: [Card]) -> Labeling {
   Labeling { sequence_count: passes, labels }
 }
 
-fn plain_moves(labeling: Labeling) -> List<u32> {
+fn moves_from_labels(labeling: Labeling) -> List<u32> {
   List.filled_by(labeling.labels.size, at => {
     if at == 0 { return labeling.labels[0] }
     (previous, label) = (labeling.labels[at - 1], labeling.labels[at])
@@ -30,9 +30,9 @@ fn plain_moves(labeling: Labeling) -> List<u32> {
 }
 
 test "sequences, worked by hand" {
-  expect plain_split([1, 4, 2, 5, 3]) == Labeling { sequence_count: 2, labels: [0, 1, 0, 1, 0] }
-  expect plain_split([1, 2, 3]) == Labeling { sequence_count: 1, labels: [0, 0, 0] }
-  expect plain_split([3, 2, 1]) == Labeling { sequence_count: 3, labels: [2, 1, 0] }
+  expect split_by_passes([1, 4, 2, 5, 3]) == Labeling { sequence_count: 2, labels: [0, 1, 0, 1, 0] }
+  expect split_by_passes([1, 2, 3]) == Labeling { sequence_count: 1, labels: [0, 0, 0] }
+  expect split_by_passes([3, 2, 1]) == Labeling { sequence_count: 3, labels: [2, 1, 0] }
 
   var items: List<u32> = [4, 2, 3, 1], scratch = List<u32>()
   expect split(edit items, edit scratch) == Outline { size: 4, sequence_count: 3 }
@@ -41,16 +41,16 @@ test "sequences, worked by hand" {
 
 // The scratch list starts with what an earlier deck might have left there.
 fn check_deck(deck: Deck) {
-  labeling = plain_split(deck.cards)
+  labeling = split_by_passes(deck.cards)
   outline = Outline { size: deck.size(), sequence_count: labeling.sequence_count }
   var items = deck.numbers(), scratch: List<u32> = [3, 1, 4]
   expect split(edit items, edit scratch) == outline
-  expect items == plain_moves(labeling)
+  expect items == moves_from_labels(labeling)
   merge(outline, edit items, edit scratch)
   expect items == deck.numbers()
 }
 
-test "every small deck splits as the plain version does, and merges back" {
+test "every small deck splits as it does by passes, and merges back" {
   for size in 1..=6 {
     for deck in all_decks(size) { check_deck(deck) }
   }
@@ -70,7 +70,7 @@ test "a deck that isn't whole is left alone" {
 }
 
 test "labels that no split would give still merge into a whole deck" {
-  var items = plain_moves(Labeling { sequence_count: 3, labels: [0, 2, 2, 0] })
+  var items = moves_from_labels(Labeling { sequence_count: 3, labels: [0, 2, 2, 0] })
   var scratch = List<u32>()
   merge(Outline { size: 4, sequence_count: 3 }, edit items, edit scratch)
   expect items == [1, 3, 4, 2]

@@ -1,4 +1,4 @@
-// What a deck's rising sequences are, in the plainest terms. The claims of the code that splits,
+// What a deck's rising sequences are, in the simplest terms. The claims of the code that splits,
 // merges and shuffles decks are written in these words, and none of this is ever run.
 
 part proofs/sequences

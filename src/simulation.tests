@@ -1,5 +1,5 @@
 import ./deck { Card }
-import ./plain
+import ./reference
 
 const batch = Batch { deck_size: 52, deck_count: 60, seed: 1 }
 
@@ -32,7 +32,7 @@ test "less care gives a smaller file" {
 fn Batch.real_size(self, shuffle: Shuffle) -> Size {
   var decks = List<List<Card>>()
   @deal(shuffle, deck => decks.push(deck.cards))
-  plain.pack(decks).size
+  reference.pack(decks).size
 }
 
 test "sizes are real at the edges of a vector, and over several plans of riffles" {

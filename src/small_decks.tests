@@ -1,5 +1,5 @@
 import ./dealers
-import ./plain
+import ./reference
 
 // The totals are compared exactly, so a single count that differs from `deal`'s would show.
 fn check_totals(size: SmallSize, dealer: Dealer, seed: Int) {
@@ -8,12 +8,12 @@ fn check_totals(size: SmallSize, dealer: Dealer, seed: Int) {
   for index in 5..7 {
     var rng = random.stream(seed, index), deck = dealers.new_deck(size)
     for edit total in expected {
-      total.add(prices.bits(plain.counts(deck.cards)))
+      total.add(prices.bits(reference.counts(deck.cards)))
       deck = dealer.riffle(deck, edit rng)
     }
 
     rng = random.stream(seed, index)
-    expected_random.add(prices.bits(plain.counts(dealers.random_deck(size, edit rng).cards)))
+    expected_random.add(prices.bits(reference.counts(dealers.random_deck(size, edit rng).cards)))
   }
 
   var totals = List.filled(expected.size, BitTotal.new()), random_total = BitTotal.new()

@@ -1,11 +1,11 @@
 import ./deck { Card }
-import ./plain
+import ./reference
 import ./samples { Recipe, Session }
 import ./unpacking { Outcome }
 
-fn plain_outcome(file: [u8]) -> Outcome {
+fn reference_outcome(file: [u8]) -> Outcome {
   var decks = List<List<Card>>(), outcome = Outcome {}
-  plain.unpack(file, edit decks) catch failure {
+  reference.unpack(file, edit decks) catch failure {
     match failure {
       Damage(damage) => outcome.damage = damage
       Invalid(_) => outcome.is_invalid = true
@@ -23,33 +23,38 @@ type FewRecipes = List<Recipe> where it.size <= 4
 
 // With small batches, some of the decks count as long. The second file is forged.
 fn check_text(decks: [List<Card>], kind: Kind, batch_size: u8, at: u16, flip: u8) {
-  file = plain.pack(decks, kind)
+  file = reference.pack(decks, kind)
   var contents = copy envelope.open(file)
   contents[contents.size - 1 - Int(at) % (contents.size - 1)] ^= flip
   for tried in [file, envelope.seal(contents, kind)] {
-    expect unpacking.run(tried, Int(batch_size) + 1) == plain_outcome(tried)
+    expect unpacking.run(tried, Int(batch_size) + 1) == reference_outcome(tried)
   }
 }
 
-test "the text is the plain version's" (recipes: FewRecipes, batch_size: u8, at: u16, flip: u8) {
+test "the text is the reference version's" (
+  recipes: FewRecipes,
+  batch_size: u8,
+  at: u16,
+  flip: u8,
+) {
   check_text(recipes.map(recipe => recipe.deck().cards), :plain, batch_size, at, flip)
 }
 
 test "so is a chained file's" (session: Session, batch_size: u8, at: u16, flip: u8) {
   check_text(session.decks(), :chained, batch_size, at, flip)
-  outcome = unpacking.run(plain.pack(session.decks(), :chained), Int(batch_size) + 1)
-  expect plain.parse(outcome.text, :mixed) == session.decks()
+  outcome = unpacking.run(reference.pack(session.decks(), :chained), Int(batch_size) + 1)
+  expect reference.parse(outcome.text, :mixed) == session.decks()
 }
 
 fn many_decks() -> List<u8> {
-  plain.pack(List.filled_by(30, i => {
+  reference.pack(List.filled_by(30, i => {
     Recipe { extra_cards: u8(i % 7), swaps: 3, is_reversed: false, seed: u32(i) }.deck().cards
   }))
 }
 
 test "it doesn't matter which stage runs ahead" {
   file = many_decks()
-  expected = plain_outcome(file)
+  expected = reference_outcome(file)
   simulate(only: [], () => expect unpacking.run(file, 4) == expected)
 }
 

@@ -49,7 +49,7 @@ cp decks both
 expect_exit 0 "$PROGRAM" pack -o both < both
 cmp packed both
 
-# An output that isn't a plain file is written through, and not replaced.
+# An output that isn't a regular file is written through, and not replaced.
 echo old > target
 ln -s target to_target
 expect_exit 0 "$PROGRAM" unpack packed -o to_target

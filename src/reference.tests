@@ -1,5 +1,6 @@
-// Packing and unpacking, written the plain way: one deck, one label and one division at a time.
-// The program has to give the same answers, byte for byte. Don't share code between the two.
+// The reference version of packing and unpacking, which is slow and simple: one deck, one label and
+// one division at a time. The program has to give the same answers, byte for byte. Don't share code
+// between the two.
 import leb128
 import cursor/bits
 import ./chain { Kind }

@@ -13,25 +13,25 @@ import ./long_merge { Merger, Tally }
 import ./packing { Unpacker }
 import ./range_coder { Invalid }
 import ./renumbering { carried, restored }
-import ./rising { Outline, Weave, Weaves, all_moves }
+import ./rising { FlatDecks, Outline, Weave, all_moves }
 import ./sequences { all_below, merges_to }
 import ./spelling { ended, spelled, text_of }
 
 // Several decks' moves, which fill the first `size` items of a buffer.
 pub type MoveBatch {
-  weaves: Weaves,
+  flat: FlatDecks,
   pub readonly size: Size = 0,
   pub readonly contents: ProofOnly<List<Weave>> = proof_only([]),
 }
-  claim @weaves.holds(@contents) and @size == all_moves(@contents).size
+  claim @flat.holds(@contents) and @size == all_moves(@contents).size
 
 pub fn MoveBatch.new(take buffer: List<u32>) -> MoveBatch {
   claim result.contents.is_empty() and result.room() == old buffer.size
 
-  MoveBatch { weaves: Weaves { items: buffer } }
+  MoveBatch { flat: FlatDecks { items: buffer } }
 }
 
-pub fn MoveBatch.room(self) -> Int { @weaves.items.size - @size }
+pub fn MoveBatch.room(self) -> Int { @flat.items.size - @size }
 
 // Adds the deck that the unpacker has just started.
 pub inline fn MoveBatch.read(edit self, edit unpacker: Unpacker, outline: Outline) fails Invalid {
@@ -47,25 +47,25 @@ pub inline fn MoveBatch.read(edit self, edit unpacker: Unpacker, outline: Outlin
       and @room() == old @room() - outline.size
   }
 
-  unpacker.read_moves(edit @weaves.items[@size..][..outline.size])
+  unpacker.read_moves(edit @flat.items[@size..][..outline.size])
   @contents =
-    proof_only(@contents + [Weave { outline, moves: @weaves.items[@size..][..outline.size] }])
-  @weaves.outlines.push(outline)
+    proof_only(@contents + [Weave { outline, moves: @flat.items[@size..][..outline.size] }])
+  @flat.outlines.push(outline)
   @size += outline.size
 }
 
 // Several whole decks, whose cards lie one after another.
-pub type DeckBatch { weaves: Weaves, pub readonly decks: ProofOnly<List<List<u32>>> }
-  claim @decks.size == @weaves.outlines.size and all_cards(@decks).is_prefix_of(@weaves.items)
-  claim every i, cards in @decks { is_whole(cards) and cards.size == @weaves.outlines[i].size }
+pub type DeckBatch { flat: FlatDecks, pub readonly decks: ProofOnly<List<List<u32>>> }
+  claim @decks.size == @flat.outlines.size and all_cards(@decks).is_prefix_of(@flat.items)
+  claim every i, cards in @decks { is_whole(cards) and cards.size == @flat.outlines[i].size }
 
 pub fn MoveBatch.merge(take self, edit scratch: List<u32>) -> DeckBatch {
   claim result.decks.size == old @contents.size
   claim every i, weave in old @contents { merges_to(weave.moves, result.decks[i]) }
 
-  spec (contents, moves) = (@contents, @weaves.items)
+  spec (contents, moves) = (@contents, @flat.items)
   spec var decks = List<List<u32>>()
-  Weaves { outlines, items: buffer } = take @weaves
+  FlatDecks { outlines, items: buffer } = take @flat
   var items = buffer, at = 0
   for i, outline in outlines {
     invariant at == all_moves(contents[..i]).size and at <= items.size and decks.size == i
@@ -83,7 +83,7 @@ pub fn MoveBatch.merge(take self, edit scratch: List<u32>) -> DeckBatch {
     at += outline.size
   }
 
-  DeckBatch { weaves: Weaves { outlines, items }, decks: proof_only(decks) }
+  DeckBatch { flat: FlatDecks { outlines, items }, decks: proof_only(decks) }
 }
 
 pub fn DeckBatch.restore(edit self, edit restorer: Restorer) {
@@ -95,12 +95,12 @@ pub fn DeckBatch.restore(edit self, edit restorer: Restorer) {
     @decks[i] == restored(cards, cards.size, (old restorer).last_after(@decks[..i]))
   }
 
-  spec (given, items, start) = (@decks, @weaves.items, restorer)
+  spec (given, items, start) = (@decks, @flat.items, restorer)
   spec var decks = List<List<u32>>()
   var at = 0
-  for i, outline in @weaves.outlines {
-    invariant at == all_cards(given[..i]).size and at <= @weaves.items.size and decks.size == i
-    invariant @weaves.items[..at] == all_cards(decks) and @weaves.items[at..] == items[at..]
+  for i, outline in @flat.outlines {
+    invariant at == all_cards(given[..i]).size and at <= @flat.items.size and decks.size == i
+    invariant @flat.items[..at] == all_cards(decks) and @flat.items[at..] == items[at..]
 
     // Each deck so far was restored from the one before, as that was once it had been restored.
     invariant restorer.last == start.last_after(decks)
@@ -110,8 +110,8 @@ pub fn DeckBatch.restore(edit self, edit restorer: Restorer) {
     }
 
     proof earlier_cards_come_first(given, i + 1)
-    restorer.restore(edit @weaves.items[at..][..outline.size])
-    spec decks = decks + [@weaves.items[at..][..outline.size]]
+    restorer.restore(edit @flat.items[at..][..outline.size])
+    spec decks = decks + [@flat.items[at..][..outline.size]]
     at += outline.size
   }
 
@@ -123,17 +123,17 @@ pub fn DeckBatch.write(self, edit page: Page) {
 
   spec earlier = page.text()
   var at = 0
-  for i, outline in @weaves.outlines {
+  for i, outline in @flat.outlines {
     invariant at == all_cards(@decks[..i]).size and page.text() == earlier + text_of(@decks[..i])
 
     proof earlier_cards_come_first(@decks, i + 1)
-    page.add(@weaves.items[at..][..outline.size], outline.size)
+    page.add(@flat.items[at..][..outline.size], outline.size)
     page.end_line()
     at += outline.size
   }
 }
 
-pub fn DeckBatch.into_buffer(take self) -> List<u32> { @weaves.items }
+pub fn DeckBatch.into_buffer(take self) -> List<u32> { @flat.items }
 
 // Some of a long deck's moves.
 pub type MovePart { pub readonly outline: Outline, pub readonly moves: List<u32> }

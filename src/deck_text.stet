@@ -6,7 +6,7 @@ import ./card_text { Page }
 import ./chain { Kind }
 import ./deck { Card, Deck, DeckSize, is_whole }
 import ./long_split { Gatherer, Piece, Splitter }
-import ./rising { Weave, Weaves, all_moves, are_weaves_of }
+import ./rising { FlatDecks, Weave, all_moves, are_weaves_of }
 import ./spelling { decks_in, is_read_from, numbers_in }
 
 // The sizes that a file's decks may have. Only this can show that a deck has lost its highest card,
@@ -56,15 +56,15 @@ BadOldDeck is Shown {
 // A chained deck is checked like any other, but its moves depend on the deck before. So its cards
 // are kept in `chained_decks`, as they were written.
 pub type Lines {
-  pub readonly weaves: Weaves = Weaves {},
+  pub readonly flat: FlatDecks = FlatDecks {},
   pub readonly chained_decks: List<List<u32>> = [],
   deck_lines: List<Size> = [],
   count: Size = 0,
   pub readonly mistake: Mistake? = none,
   pub readonly contents: ProofOnly<List<Weave>> = proof_only([]),
 }
-  claim @weaves.holds(@contents) and @deck_lines.size == @contents.size
-  claim @mistake is not none or @weaves.items == all_moves(@contents)
+  claim @flat.holds(@contents) and @deck_lines.size == @contents.size
+  claim @mistake is not none or @flat.items == all_moves(@contents)
   claim @mistake is not none or every cards in @chained_decks { is_whole(cards) }
 
 pub fn Lines.read(take text: List<u8>, kind: Kind) -> Lines {
@@ -79,7 +79,7 @@ pub fn Lines.read(take text: List<u8>, kind: Kind) -> Lines {
   text.grow_by(card_text.padding, '\n')
 
   var lines = Lines {}, scratch = List<u32>(), at = 0
-  lines.weaves.items.reserve_exact(size / 2 + 1)
+  lines.flat.items.reserve_exact(size / 2 + 1)
   while at < size and lines.mistake is none {
     invariant 0 <= at <= size + 1 and decks_in(given) == done + decks_in(given[min(at, size)..])
     invariant if lines.mistake is none {
@@ -115,7 +115,7 @@ inline fn Lines.add(edit self, text: [u8], size: Size, kind: Kind, edit scratch:
       == if cards.is_empty() { old @chained_decks } else { old @chained_decks + [cards] }
   }
 
-  edit items = @weaves.items
+  edit items = @flat.items
   first = items.size
   if not card_text.read(text, size, edit items) {
     @mistake = :not_a_card(items.size - first + 1)
@@ -125,7 +125,7 @@ inline fn Lines.add(edit self, text: [u8], size: Size, kind: Kind, edit scratch:
   if kind is :chained and items.size > first { @chained_decks.push(items[first..]) }
   if rising.split(edit items[first..], edit scratch) is some(outline) {
     @contents = proof_only(@contents + [Weave { outline, moves: items[first..] }])
-    @weaves.outlines.push(outline)
+    @flat.outlines.push(outline)
     @deck_lines.push(@count)
   } else if items.size > first {
     @mistake = :flawed(flaw_of(items[first..].map(item => Card(item))))
@@ -176,7 +176,7 @@ pub fn Checker.accept_old(edit self, size: DeckSize, number: Int) fails BadOldDe
 }
 
 pub fn Checker.accept(edit self, lines: Lines) fails BadLine {
-  spec outlines = lines.weaves.outlines
+  spec outlines = lines.flat.outlines
   spec first = old @first_size else outlines.first()?.size
   claim succeeds
     == (lines.mistake is none
@@ -185,7 +185,7 @@ pub fn Checker.accept(edit self, lines: Lines) fails BadLine {
 
   spec before = self
   spec first_size = @first_size else outlines.first()?.size
-  for i, outline in lines.weaves.outlines {
+  for i, outline in lines.flat.outlines {
     invariant @rule == before.rule
       and @first_size == if i == 0 { before.first_size } else { first_size }
 

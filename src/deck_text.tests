@@ -4,8 +4,8 @@ fn parse_all(text: Str, rule: SizeRule = :like_the_first) -> List<List<u32>> {
   var checker = Checker.new(rule), decks = List<List<u32>>(), scratch = List<u32>(), at = 0
   lines = Lines.read(copy text.bytes, :plain)
   checker.accept(lines)
-  for outline in lines.weaves.outlines {
-    var items = copy lines.weaves.items[at..][..outline.size]
+  for outline in lines.flat.outlines {
+    var items = copy lines.flat.items[at..][..outline.size]
     rising.merge(outline, edit items, edit scratch)
     decks.push(items)
     at += outline.size

@@ -12,7 +12,7 @@ import ./pack_text { Job }
 import ./packing
 import ./range_coder
 import ./report_text
-import ./simulation { Batch, DeckCount, MaxRiffles, Shuffle }
+import ./simulation { DeckCount, Experiment, MaxRiffles, Shuffle }
 import ./unpack_text
 
 // Compresses card orders by recording how their rising sequences interleave.
@@ -298,12 +298,17 @@ fn report(input: Path?, output: Path?) {
 
 fn simulate_dealers(options: SimulateOptions) {
   deck_count = options.decks else default_simulated_cards.ceil_div(options.cards)
-  batch = Batch { deck_size: options.cards, deck_count, seed: options.seed }
-  io.write_stdout(batch.report(options.riffles))
+  experiment = Experiment { deck_size: options.cards, deck_count, seed: options.seed }
+  io.write_stdout(experiment.size_table(options.riffles))
 }
 
 fn deal(options: DealOptions) {
-  batch = Batch { deck_size: options.cards, deck_count: options.decks, seed: options.seed }
+  experiment = Experiment {
+    deck_size: options.cards,
+    deck_count: options.decks,
+    seed: options.seed,
+  }
+
   shuffle: Shuffle = match options.riffles {
     some(riffles) => :riffled(options.dealer else :careful, riffles)
     none => :random
@@ -311,9 +316,9 @@ fn deal(options: DealOptions) {
 
   io.with_stdout(add => {
     if options.chain {
-      batch.deal_chained(shuffle, deck => deck_text.write(deck, add))
+      experiment.deal_chained(shuffle, deck => deck_text.write(deck, add))
     } else {
-      batch.deal(shuffle, deck => deck_text.write(deck, add))
+      experiment.deal(shuffle, deck => deck_text.write(deck, add))
     }
   })
 }

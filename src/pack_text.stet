@@ -101,7 +101,7 @@ pub fn Job.add_lines(edit self, lines: Lines, earlier: ProofOnly<List<List<u32>>
   }
 
   match @packer.kind {
-    :plain => @packer.add_weaves(lines.weaves, lines.contents)
+    :plain => @packer.add_flat(lines.flat, lines.contents)
     :chained => {
       spec was_chained = @has_chained(earlier)
       var scratch = List<u32>()

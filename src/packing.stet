@@ -10,7 +10,7 @@ import ./layout { coding_of, extended, is_packed, is_start_of, last_size_of }
 import ./range_coder { Chance, Invalid, RepeatOdds, max_total }
 import ./range_decoder { Decoder }
 import ./range_encoder { Encoder }
-import ./rising { Outline, Weave, Weaves, all_moves }
+import ./rising { FlatDecks, Outline, Weave, all_moves }
 import ./sequences { all_below }
 
 const same_size = Chance { weight: 255, total: 256 }
@@ -84,20 +84,20 @@ pub fn Packer.add_cards(edit self, edit items: [u32], edit scratch: List<u32>) {
   @add_moves(items)
 }
 
-pub fn Packer.add_weaves(edit self, weaves: Weaves, contents: ProofOnly<List<Weave>>) {
+pub fn Packer.add_flat(edit self, flat: FlatDecks, contents: ProofOnly<List<Weave>>) {
   require @progress.moves_left == 0
-  proved require weaves.holds(contents)
+  proved require flat.holds(contents)
   claim @progress.moves_left == 0 and @weaves == old @weaves + contents
 
   spec earlier = @weaves
   var at = 0
-  for i, outline in weaves.outlines {
+  for i, outline in flat.outlines {
     invariant at == all_moves(contents[..i]).size and @progress.moves_left == 0
     invariant @weaves == earlier + contents[..i]
 
     proof rising.earlier_moves_come_first(contents, i + 1)
     @start(outline)
-    @add_moves(weaves.items[at..][..outline.size])
+    @add_moves(flat.items[at..][..outline.size])
     at += outline.size
   }
 }

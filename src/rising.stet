@@ -35,9 +35,9 @@ pub spec fn are_weaves_of(weaves: [Weave], decks: [List<u32>]) -> Bool {
 }
 
 // Several decks, whose moves or cards lie one after another in `items`.
-pub data Weaves { outlines: List<Outline> = [], items: List<u32> = [] }
+pub data FlatDecks { outlines: List<Outline> = [], items: List<u32> = [] }
 
-pub spec fn Weaves.holds(self, weaves: [Weave]) -> Bool {
+pub spec fn FlatDecks.holds(self, weaves: [Weave]) -> Bool {
   weaves.size == @outlines.size
     and all_moves(weaves).is_prefix_of(@items)
     and every i, weave in weaves { weave.outline == @outlines[i] and weave.is_valid() }

@@ -18,11 +18,11 @@ pub type MaxRiffles = Size where it < 1 << 56
 
 // Each deck has its own stream of random numbers, so it doesn't matter in what order the work is
 // done: a deck that's riffled four times is the one that was riffled three times, and once more.
-pub data Batch { deck_size: DeckSize, deck_count: DeckCount, seed: Int }
+pub data Experiment { deck_size: DeckSize, deck_count: DeckCount, seed: Int }
 
 pub type Shuffle = riffled(dealer: Dealer, riffles: Size) | random
 
-pub fn Batch.deal<E>(self, shuffle: Shuffle, visit: fn(Deck) fails E) {
+pub fn Experiment.deal<E>(self, shuffle: Shuffle, visit: fn(Deck) fails E) {
   for index in 0..@deck_count {
     var rng = random.stream(@seed, index)
     match shuffle {
@@ -33,7 +33,7 @@ pub fn Batch.deal<E>(self, shuffle: Shuffle, visit: fn(Deck) fails E) {
 }
 
 // Makes the same shuffles as `deal`, but each goes on from the deck before.
-pub fn Batch.deal_chained<E>(self, shuffle: Shuffle, visit: fn(Deck) fails E) {
+pub fn Experiment.deal_chained<E>(self, shuffle: Shuffle, visit: fn(Deck) fails E) {
   var restorer = Restorer.new(:chained)
   @deal(shuffle, deck => visit(dealers.shuffle_on(deck, edit restorer)))
 }
@@ -43,7 +43,7 @@ const part_count = 64
 
 // Returns the sizes of `file_count` files. `add_decks` adds what some of the decks cost to each
 // file's total. A size is none if the counts leave it in doubt.
-inline fn Batch.sizes_from_counts(
+inline fn Experiment.sizes_from_counts(
   self,
   file_count: Size,
   add_decks: pure fn(Prices, Int, Int, edit [BitTotal]),
@@ -64,7 +64,7 @@ inline fn Batch.sizes_from_counts(
   totals.map(total => prices.file_size(total, @deck_count))
 }
 
-fn Batch.random_file_size(self) -> Size {
+fn Experiment.random_file_size(self) -> Size {
   sizes = @sizes_from_counts(1, (prices, first, end, edit totals) => {
     if @deck_size <= small_decks.max_size {
       return small_decks.add_random(@deck_size, @seed, first, end, prices, edit totals[0])
@@ -81,7 +81,7 @@ fn Batch.random_file_size(self) -> Size {
   sizes[0] else @packed_random_size()
 }
 
-fn Batch.packed_random_size(self) -> Size {
+fn Experiment.packed_random_size(self) -> Size {
   var packer = Packer.new()
   @deal(:random, deck => packer.add(deck))
   packer.finish().size
@@ -89,7 +89,7 @@ fn Batch.packed_random_size(self) -> Size {
 
 // Returns the file's size after 0 riffles, 1 riffle and so on. Each deck is counted on its way to
 // the next riffle, since dealing afresh for each file would repeat the earlier ones.
-fn Batch.file_sizes(self, dealer: Dealer, max_riffles: MaxRiffles) -> List<Size> {
+fn Experiment.file_sizes(self, dealer: Dealer, max_riffles: MaxRiffles) -> List<Size> {
   sizes = @sizes_from_counts(max_riffles + 1, (prices, first, end, edit totals) => {
     if @deck_size <= small_decks.max_size {
       return small_decks.add_riffled(@deck_size, dealer, @seed, first, end, prices, edit totals)
@@ -110,7 +110,7 @@ fn Batch.file_sizes(self, dealer: Dealer, max_riffles: MaxRiffles) -> List<Size>
 }
 
 // Fills in each size that's none, by really packing that file.
-fn Batch.pack_missing(self, dealer: Dealer, sizes: [Size?]) -> List<Size> {
+fn Experiment.pack_missing(self, dealer: Dealer, sizes: [Size?]) -> List<Size> {
   last = sizes.find_last_where(size => size is none) else return sizes.filter_map(size => size)
   var packers = Map<Int, Packer>()
   for index in 0..@deck_count {
@@ -129,7 +129,7 @@ fn Batch.pack_missing(self, dealer: Dealer, sizes: [Size?]) -> List<Size> {
 }
 
 // Returns a table with a row for each number of riffles, and a column for each dealer.
-pub fn Batch.report(self, max_riffles: MaxRiffles) -> Text {
+pub fn Experiment.size_table(self, max_riffles: MaxRiffles) -> Text {
   (columns, random_size) = parallel.both_complete(
     () => parallel.map(Dealer.all, dealer => @file_sizes(dealer, max_riffles)),
     () => @random_file_size(),
@@ -151,7 +151,7 @@ pub fn Batch.report(self, max_riffles: MaxRiffles) -> Text {
     + unicode.format_table(rows, header.map(_ => unicode.Align.right))
 }
 
-fn Batch.cell(self, file_size: Size) -> Text {
+fn Experiment.cell(self, file_size: Size) -> Text {
   bits = packing.bits_per_card(file_size, @deck_size * @deck_count)
   "{file_size.with_commas()} ({bits.to_fixed(2)})"
 }

@@ -1,4 +1,5 @@
 import random
+import ./samples { line_of }
 
 // Words of every length, and some that aren't cards, at every place in a block.
 fn any_text(seed: u32) -> List<u8> {
@@ -56,7 +57,7 @@ fn check_write(cards: [u32], deck_size: DeckSize) {
   page.add([1], 1)
   page.add(cards, deck_size)
   page.end_line()
-  expect page.text() == ("1" + cards.map(card => " {card}").join("") + "\n").bytes
+  expect page.text() == (line_of([1] + cards) + "\n").bytes
 }
 
 test "cards are written as numbers are" (cards: List<Card>) {

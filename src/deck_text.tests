@@ -1,4 +1,4 @@
-import ./samples { Recipe, in_order }
+import ./samples { Recipe, in_order, line_of }
 
 fn parse_all(text: Str, rule: SizeRule = :like_the_first) -> List<List<u32>> {
   var checker = Checker.new(rule), decks = List<List<u32>>(), scratch = List<u32>(), at = 0
@@ -48,5 +48,5 @@ test "what's written reads back" (recipe: Recipe) {
 
 test "a line of several pieces is written whole" {
   cards = in_order(15_000)
-  expect text_of(Deck.of(cards)) == (cards.map(card => "{card}").join(" ") + "\n").bytes
+  expect text_of(Deck.of(cards)) == (line_of(cards) + "\n").bytes
 }

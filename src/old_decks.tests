@@ -4,19 +4,11 @@ import ./envelope { Damage }
 import ./pack_text { NoDecks }
 import ./range_coder { Invalid }
 import ./reference
-import ./samples { Session }
-
-fn packed_after(take job: Job, text: [u8], long_line: Size = 1 << 20) -> List<u8> {
-  source: List<u8>? = copy text
-  pack_text.pack(source, (edit rest) => rest.take(), job, long_line).finish()
-}
+import ./samples { Session, forge, lines_of }
+import ./whole_text
 
 fn appended(file: [u8], text: [u8], rule: SizeRule = :mixed, asked: Kind = :plain) -> List<u8> {
-  packed_after(resume(file, rule, asked), text)
-}
-
-fn text_of(decks: [List<Card>]) -> Text {
-  decks.map(cards => cards.map(card => "{card}").join(" ")).join("\n")
+  whole_text.pack(text, resume(file, rule, asked))
 }
 
 test "however the decks are shared among nights, the file is the same" (
@@ -31,7 +23,7 @@ test "however the decks are shared among nights, the file is the same" (
     if end < decks.size and (night_ends >> end) & 1 == 0 { continue }
 
     long_line = if are_lines_long { 0 } else { 1 << 20 }
-    file = packed_after(resume(file, :mixed, :plain), text_of(decks[done..end]), long_line)
+    file = whole_text.pack(lines_of(decks[done..end]), resume(file, :mixed, :plain), long_line)
     done = end
     expect file == reference.pack(decks[..done], kind)
   }
@@ -49,8 +41,8 @@ test "the rule on sizes covers the old and new decks together" (session: Session
   (decks, kind) = (session.decks(), each(Kind.all))
   rule = each(SizeRule.like_the_first, :exactly(decks[decks.size - 1].size))
   old_count = Int(cut) % decks.size
-  (file, text) = (reference.pack(decks[..old_count], kind), text_of(decks[old_count..]))
-  _ = reference.parse(text_of(decks), rule) catch expected {
+  (file, text) = (reference.pack(decks[..old_count], kind), lines_of(decks[old_count..]))
+  _ = reference.parse(lines_of(decks), rule) catch expected {
     BadLine { line_number: number, mistake } = expected
     _ = appended(file, text, rule) catch failure {
       match failure {
@@ -79,10 +71,7 @@ test "a forged file is refused, or goes on from the decks that it unpacks to" (
   at: u16,
   flip: u8,
 ) {
-  var contents = copy envelope.open(reference.pack(session.decks(), kind))
-  contents[contents.size - 1 - Int(at) % (contents.size - 1)] ^= flip
-  forged = envelope.seal(contents, kind)
-
+  forged = forge(reference.pack(session.decks(), kind), at, flip)
   var decks = List<List<Card>>()
   reference.unpack(forged, edit decks) catch Invalid(_) {
     expect appended(forged, "2 1") fails Invalid {}

@@ -15,7 +15,7 @@ import ./renumbering { carried, measured }
 import ./rising { are_weaves_of }
 
 // A line of more bytes than this is shared among the cores, and its text is never all in memory.
-const default_long_line = 1 << 20
+pub const default_long_line = 1 << 20
 
 const byte_order_mark = "\u{feff}"
 

@@ -1,7 +1,7 @@
 import random { Rng }
 import ./deck_text { Mistake }
 import ./reference
-import ./samples { Session, in_order }
+import ./samples { Session, in_order, line_of }
 
 // A text that arrives in pieces of up to `max_piece` bytes.
 type Trickle {
@@ -85,7 +85,7 @@ test "a chain goes on across blank lines, and from short lines to long" (
   var text = ""
   for i, cards in session.decks() {
     padding = " ".repeat(1500 * Int((pads >> (i % 8)) & 1))
-    text.add(cards.map(card => "{card}").join(" ") + padding + "\n" + padding + "\n")
+    text.add(line_of(cards) + padding + "\n" + padding + "\n")
   }
 
   check_limit(text, :mixed, max_piece: 200, long_line: 1200, kind: :chained)
@@ -122,7 +122,7 @@ test "a wrong size is reported before a mistake on a later line" {
 
 // Each part is kept until the line ends, and takes about 60 bytes besides its cards.
 test "a long line that arrives a card at a time is kept in few parts" {
-  text = concat([in_order(200_000).map(card => "{card}").join(" ")])
+  text = concat([line_of(in_order(200_000))])
   var input = Input { source: Trickle { text, max_piece: 7 }, long_line: default_long_line }
   expect input.next_lines((edit source) => source.next()) is none and input.is_in_long_line
 
@@ -133,6 +133,6 @@ test "a long line that arrives a card at a time is kept in few parts" {
 
 test "such a line packs as by the reference version" {
   cards = in_order(2000).sorted_by(card => card % 7)
-  text = concat([cards.map(card => "{card}").join(" "), each("", " ", "\n1")])
+  text = concat([line_of(cards), each("", " ", "\n1")])
   check_limit(text, :mixed, max_piece: 7, long_line: 3200, kind: each(Kind.all))
 }

@@ -1,6 +1,6 @@
 import ./deck { Card }
 import ./reference
-import ./samples { Recipe, all_decks, in_order }
+import ./samples { FewRecipes, Recipe, all_decks, forge, in_order }
 import ./unpacking
 
 fn pack(decks: [Deck]) -> List<u8> {
@@ -41,8 +41,6 @@ test "every small deck comes back, alone and among the others" {
   for deck in decks { check_round_trip([deck]) }
   check_round_trip(decks)
 }
-
-type FewRecipes = List<Recipe> where it.size <= 4
 
 test "generated decks come back" (recipes: FewRecipes) {
   check_round_trip(recipes.map(recipe => recipe.deck()))
@@ -123,17 +121,12 @@ test "forged labels give whole decks or a refusal" (card_count: u8, size: u8, no
   expect cards_seen == card_count
 }
 
-// A changed byte with a right checksum gives other labels, and usually a refusal further on.
 test "a forged file gives what the reference version gives" (
   recipes: FewRecipes,
   at: u16,
   flip: u8,
 ) {
-  file = pack(recipes.map(recipe => recipe.deck()))
-  var contents = copy envelope.open(file)
-  contents[contents.size - 1 - Int(at) % (contents.size - 1)] ^= flip
-  forged = envelope.seal(contents)
-
+  forged = forge(pack(recipes.map(recipe => recipe.deck())), at, flip)
   var decks = List<List<Card>>(), expected = List<List<Card>>()
   reference.unpack(forged, edit expected) catch Invalid(_) {
     expect unpack(forged, deck => decks.push(deck.cards)) fails Invalid {}

@@ -2,9 +2,8 @@ import random
 import ./chain { Kind }
 import ./dealers { Dealer }
 import ./deck { Card }
-import ./envelope
 import ./reference
-import ./samples { Recipe, Session, in_order }
+import ./samples { Recipe, Session, forge, in_order }
 import ./unpacking
 
 fn reported(file: [u8]) -> Text {
@@ -43,13 +42,12 @@ test "no deck is credited with more riffles than it had" (start: Recipe, dealer:
 
 test "a forged file is refused just when unpack refuses it" (session: Session, at: u16, flip: u8) {
   kind = Kind.all[at % 2]
-  var contents = copy envelope.open(reference.pack(session.decks(), kind)), line_count = 0
-  contents[contents.size - 1 - Int(at) % (contents.size - 1)] ^= flip
-  forged = envelope.seal(contents, kind)
+  forged = forge(reference.pack(session.decks(), kind), at, flip)
   outcome = unpacking.run(forged, 100)
   if outcome.is_invalid {
     expect write(forged, _ => panic("a line got out")) fails Invalid {}
   } else {
+    var line_count = 0
     write(forged, _ => line_count += 1)
     expect line_count == 1 + reference.parse(outcome.text, :mixed).size
   }

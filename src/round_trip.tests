@@ -1,19 +1,11 @@
 import ./samples { Recipe, Session }
 import ./unpacking
+import ./whole_text
 
 // What the command's own stages give, on several cores.
 fn on_cores(text: [u8], kind: Kind, long_line: Size, batch_size: BatchSize) -> List<u8>? {
-  source: List<u8>? = copy text
-  packer = pack_text.pack(
-    source,
-    (edit rest) => rest.take(),
-    Job.new(:mixed, kind),
-    long_line,
-  ) catch _ {
-    return none
-  }
-
-  unpacking.run(packer.finish(), batch_size).text
+  file = whole_text.pack(text, Job.new(:mixed, kind), long_line) catch _ { return none }
+  unpacking.run(file, batch_size).text
 }
 
 fn words_of(recipe: Recipe) -> List<Text> { recipe.deck().cards.map(card => "{card} ") }
@@ -39,16 +31,14 @@ test "the command's stages give the same" (first: Recipe, second: Recipe, batch:
 }
 
 test "the command's report lists the same outlines" (session: Session, kind: Kind) {
-  text = session.decks().map(cards => cards.map(card => "{card}").join(" ")).join("\n")
+  text = samples.lines_of(session.decks())
   var expected = "deck cards sequences riffles\n", printed = List<u8>()
   for i, outline in text_is_reported(text, kind) else panic("its decks are whole") {
     Outline { size, sequence_count } = outline
     expected.add("{i + 1} {size} {sequence_count} {report_text.fewest_riffles(sequence_count)}\n")
   }
 
-  source: List<u8>? = copy text.bytes
-  packer = pack_text.pack(source, (edit rest) => rest.take(), Job.new(:mixed, kind))
-  report_text.write(packer.finish(), line => printed.extend(line))
+  report_text.write(whole_text.pack(text, Job.new(:mixed, kind)), line => printed.extend(line))
   expect printed == expected.bytes
 }
 
@@ -61,7 +51,6 @@ test "several nights' texts come back as one, or not at all" {
 
 test "a file that's built up over several nights is the command's for all their decks" {
   (text, kind) = ("2 3 1\n2 3 1\n1\n2 1", each(Kind.all))
-  source: List<u8>? = copy text.bytes
-  file = pack_text.pack(source, (edit rest) => rest.take(), Job.new(:mixed, kind)).finish()
+  file = whole_text.pack(text, Job.new(:mixed, kind))
   expect nightly_and_at_once(["2 3 1", "2 3 1\n\n1", "2 1"], text, kind) == (file, file)
 }

@@ -1,6 +1,7 @@
-// Decks for the tests of other modules.
+// Decks, texts and forged files for the tests of other modules.
 import random
 import ./deck { Card, Deck }
+import ./envelope
 
 pub fn in_order(size: Size) -> List<Card> { List.filled_by(size, i => Card(i + 1)) }
 
@@ -13,6 +14,8 @@ pub fn Recipe.deck(self) -> Deck {
   for _ in 0..@swaps { cards.swap(rng.below(cards.size), rng.below(cards.size)) }
   Deck.of(cards)
 }
+
+pub type FewRecipes = List<Recipe> where it.size <= 4
 
 type FewResizes = List<Bool> where it.size <= 5
 
@@ -42,4 +45,18 @@ pub fn all_decks(size: Size) -> List<Deck> {
   }
 
   orders.map(order => Deck.of(order))
+}
+
+// The cards as a line of text, without the line's end.
+pub fn line_of(cards: [u32]) -> Text { cards.map(card => "{card}").join(" ") }
+
+// A line for each deck, with no line end after the last.
+pub fn lines_of(decks: [List<Card>]) -> Text { decks.map(cards => line_of(cards)).join("\n") }
+
+// Flips bits in one byte of a packed file's contents, after the first, and gives the file a right
+// checksum. That gives other labels, and usually a refusal further on.
+pub fn forge(file: [u8], at: u16, flip: u8) -> List<u8> {
+  var contents = copy envelope.open(file)
+  contents[contents.size - 1 - Int(at) % (contents.size - 1)] ^= flip
+  envelope.seal(contents, envelope.kind_of(file))
 }

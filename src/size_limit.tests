@@ -1,5 +1,6 @@
 import ./deck_text
-import ./pack_text
+import ./pack_text { Job }
+import ./whole_text
 
 // README.md gives these figures: 14 bits for each deck of 52, and 32 bytes for the file.
 test "the limit is close to what a careful dealer's decks take" {
@@ -22,7 +23,5 @@ test "a chain's later decks keep to the limit, even if it starts from a random o
 }
 
 fn chained_size(text: [u8]) -> Size {
-  source: List<u8>? = copy text
-  job = pack_text.Job.new(:like_the_first, :chained)
-  pack_text.pack(source, (edit rest) => rest.take(), job).finish().size
+  whole_text.pack(text, Job.new(:like_the_first, :chained)).size
 }

@@ -1,6 +1,6 @@
 import ./deck { Card }
 import ./reference
-import ./samples { Recipe, Session }
+import ./samples { FewRecipes, Recipe, Session, forge, line_of }
 import ./unpacking { Outcome }
 
 fn reference_outcome(file: [u8]) -> Outcome {
@@ -12,21 +12,15 @@ fn reference_outcome(file: [u8]) -> Outcome {
     }
   }
 
-  for cards in decks {
-    outcome.text.extend(cards.map(card => "{card}").join(" ") + "\n")
-  }
+  for cards in decks { outcome.text.extend(line_of(cards) + "\n") }
 
   outcome
 }
 
-type FewRecipes = List<Recipe> where it.size <= 4
-
-// With small batches, some of the decks count as long. The second file is forged.
+// With small batches, some of the decks count as long.
 fn check_text(decks: [List<Card>], kind: Kind, batch_size: u8, at: u16, flip: u8) {
   file = reference.pack(decks, kind)
-  var contents = copy envelope.open(file)
-  contents[contents.size - 1 - Int(at) % (contents.size - 1)] ^= flip
-  for tried in [file, envelope.seal(contents, kind)] {
+  for tried in [file, forge(file, at, flip)] {
     expect unpacking.run(tried, Int(batch_size) + 1) == reference_outcome(tried)
   }
 }

@@ -2,8 +2,7 @@
 # Runs the built program, $PROGRAM, with its standard streams redirected to files, which a simulated
 # machine can't do. It runs in an empty folder.
 set -eu
-
-riffle() { timeout 30 "$PROGRAM" "$@"; }
+. "$(dirname "$0")/helpers.sh"
 
 mkdir start
 printf '1 4 2 5 3\n5 4 3 2 1\n' > start/decks
@@ -15,9 +14,7 @@ ln -s /dev/stdout to_stdout
 # Runs a shell line on fresh copies of the files in start/, and expects this exit code.
 run() {
   cp start/* .
-  code=0
-  (eval "$1") 2> err || code=$?
-  [ $code = "$2" ] || { echo "$1: expected exit code $2, but got $code: $(cat err)"; exit 1; }
+  expect_exit "$2" eval "$1"
 }
 
 # The line has to be refused with this message, and to leave every file as it was.

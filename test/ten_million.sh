@@ -2,8 +2,7 @@
 # Runs ten million cards through each command of the built program, $PROGRAM. Most take under a
 # second, so the time limit leaves room for a slow machine, but not for work that grows too fast.
 set -eu
-
-riffle() { timeout 30 "$PROGRAM" "$@"; }
+. "$(dirname "$0")/helpers.sh"
 
 # Checks that the file $1 has the cksum $2, which is what the program wrote before it was tuned.
 expect_sum() {
@@ -98,16 +97,14 @@ riffle unpack chained | cmp - decks
 # A mistake at the far end of such a line.
 sed '4s/ [0-9]*$/ 1/' decks > repeated
 for chain in '' --chain; do
-  code=0
-  riffle pack --mixed $chain repeated -o never 2> err || code=$?
-  [ $code = 1 ] && [ ! -e never ] || { echo "a repeated card gave exit code $code"; exit 1; }
+  expect_exit 1 riffle pack --mixed $chain repeated -o never
+  test ! -e never
   grep -qx 'riffle: line 4: card 1 is repeated' err
 done
 
 # As much text as ten million cards take, in blank lines or in one, is still no decks.
 for blank in '\n' ' '; do
-  code=0
-  head -c 80000000 /dev/zero | tr '\0' "$blank" | riffle pack -o never 2> err || code=$?
-  [ $code = 1 ] && [ ! -e never ] || { echo "a blank text gave exit code $code"; exit 1; }
+  head -c 80000000 /dev/zero | tr '\0' "$blank" | expect_exit 1 riffle pack -o never
+  test ! -e never
   grep -qx 'riffle: the text has no decks' err
 done

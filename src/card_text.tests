@@ -44,7 +44,7 @@ test "cards are read as they would be word by word" (seed: u32, after: u8) {
   check_read(any_text(seed), after)
 }
 
-test "so is every byte, on each side of a block's edge" {
+test "every byte is read rightly on each side of a block's edge" {
   for byte in 0..256 {
     for spaces in 60..=64 {
       check_read(concat([" ".repeat(spaces), "12", [u8(byte)], "3"]), '7')
@@ -64,7 +64,7 @@ test "cards are written as numbers are" (cards: List<Card>) {
   check_write(cards.map(card => u32(card)), deck.max_cards)
 }
 
-test "so they are around each power of ten" {
+test "cards are written rightly around each power of ten" {
   for power in 1..=9 {
     round = 10.pow(power)
     for highest in round - 1..=round + 1 {

@@ -10,12 +10,12 @@ fn check(value: u64, number: u64) {
   }
 }
 
-test "it gives the quotient" (value: u64, number: u64) {
+test "a divisor gives the quotient" (value: u64, number: u64) {
   check(max(value, 1), number)
   check(max(value, 1), ~number)
 }
 
-test "so it does for small values, and those around each power of two" {
+test "quotients are right for small values, and those around each power of two" {
   for value in 1..=2000 { check(u64(value), u64.max_value()) }
   for power in 2..64 {
     for step in 0..5 { check((u64(1) << power) - 2 + u64(step), u64.max_value()) }

@@ -1,4 +1,4 @@
-test "the layout" {
+test "a file is its header, its contents and its checksum" {
   file = seal("hi")
   expect file[..14] == ['R', 'I', 'F', 1, 2, 0, 0, 0, 0, 0, 0, 0, 'h', 'i']
   expect file[14..] == crc.crc32c(0, file[..14]).le_bytes()

@@ -17,7 +17,7 @@ test "a size from counts is the real file's" (recipe: Recipe) {
   }
 }
 
-test "so it is for decks that are too large to have their prices listed" {
+test "a size from counts is real for decks that are too large to have their prices listed" {
   cards = in_order(max_listed + each(0, 1, 2000))
   for order in [cards.reversed(), cards[300..] + cards[..300], cards.sorted_by(card => card % 7)] {
     expect size_from_counts([order, cards]) == reference.pack([order, cards]).size
@@ -39,12 +39,12 @@ test "the coder's true cost is within the doubt of the price" (recipe: Recipe) {
   check_bits([cards, cards.reversed(), cards.sorted()])
 }
 
-test "so it is for every small deck" {
+test "every small deck's true cost is within the doubt of its price" {
   for deck in all_decks(each(1..=5)) { check_bits([deck.cards]) }
 }
 
 // A switch that comes after many repeats gains the most from rounding.
-test "so it is for large decks, whose first switches come late" {
+test "a large deck's true cost is within the doubt, even if its first switch comes late" {
   cards = in_order(each(max_listed, max_listed + 1, 60_000))
   late = cards.size - each(1, 2, 40, cards.size / 2)
   check_bits([cards[..late - 1] + cards[late - 1..].reversed()])

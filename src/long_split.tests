@@ -19,7 +19,7 @@ test "a deck splits the same in pieces" (recipe: Recipe, piece_size: u8) {
   check_cards(recipe.deck().numbers(), Int(piece_size) + 1)
 }
 
-test "so does one that ends at the edge of a word of bits" {
+test "a deck that ends at the edge of a word of bits splits the same in pieces" {
   extra_cards = u8(each(62, 63, 64, 126, 127, 128))
   check_cards(
     Recipe { extra_cards, swaps: each(0, 200), is_reversed: true, seed: 1 }.deck().numbers(),

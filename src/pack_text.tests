@@ -131,7 +131,7 @@ test "a long line that arrives a card at a time is kept in few parts" {
   expect part_count <= 100
 }
 
-test "such a line packs as by the reference version" {
+test "a long line that arrives a card at a time packs as by the reference version" {
   cards = in_order(2000).sorted_by(card => card % 7)
   text = concat([line_of(cards), each("", " ", "\n1")])
   check_limit(text, :mixed, max_piece: 7, long_line: 3200, kind: each(Kind.all))

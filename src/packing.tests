@@ -34,7 +34,7 @@ fn sample_file() -> List<u8> {
   pack([Deck.of([1, 4, 2, 5, 3]), Deck.of([5, 4, 1, 2, 3]), Deck.of([1]), Deck.of([2, 3, 1])])
 }
 
-test "no decks at all" { check_round_trip([]) }
+test "a file of no decks comes back" { check_round_trip([]) }
 
 test "every small deck comes back, alone and among the others" {
   decks = [1, 2, 3, 4, 5].flat_map(size => all_decks(size))

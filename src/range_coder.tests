@@ -51,7 +51,7 @@ test "events read back, and cost at most a byte more than their information" (ev
   check_events(events)
 }
 
-test "so do long streams of very likely and very unlikely events" (seed: u32) {
+test "long streams of very likely and very unlikely events read back" (seed: u32) {
   var rng = random.new(seed)
   check_events(List.filled_by(500, _ => {
     total = rng.between(2, 1 << rng.between(1, 32))
@@ -85,7 +85,7 @@ test "bytes that no encoder writes are refused" {
   expect in_sliver.choice(4) fails Invalid {}
 }
 
-test "so are moves that run past the end, or fall in that sliver" {
+test "moves are refused if they run past the end, or fall in the sliver that no value owns" {
   var moves = List.filled(200, u32(0)), odds = RepeatOdds {}
   var too_short = Decoder.new([0x5a, 0x5a])
   expect too_short.choice(2) == 0
@@ -145,7 +145,7 @@ test "moves are coded as their flags and choices would be" (recipe: MoveRecipe) 
   check_moves(recipe)
 }
 
-test "so they are at the end of the listed divisors, and of the largest deck" {
+test "moves are coded rightly at the end of the listed divisors, and of the largest deck" {
   others = each(1, 2, 255, 257, 1024, 1025, 5_000_000, (1 << 32) - 2)
   for total in [0, 500, 1022, 70_000, (1 << 32) - 1001] {
     for seed in 0..4 {

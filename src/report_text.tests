@@ -27,7 +27,7 @@ test "the report is the reference version's" (session: Session) {
   expect reported(reference.pack(decks, :chained)) == reference.report(reference.renumber(decks))
 }
 
-test "so it is for decks that are decoded in parts" {
+test "the report is the reference version's for decks that are decoded in parts" {
   cards = in_order(part_size + each(-1, 0, 1, part_size))
   decks: List<List<Card>> = [cards.reversed(), cards, cards.sorted_by(card => card % 7), [2, 1]]
   expect reported(reference.pack(decks)) == reference.report(decks)

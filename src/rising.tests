@@ -56,9 +56,9 @@ test "every small deck splits as it does by passes, and merges back" {
   }
 }
 
-test "so does a generated deck" (recipe: Recipe) { check_deck(recipe.deck()) }
+test "a generated deck splits and merges back" (recipe: Recipe) { check_deck(recipe.deck()) }
 
-test "so does a deck that ends at the edge of a word of bits" {
+test "a deck that ends at the edge of a word of bits splits and merges back" {
   extra_cards = u8(each(62, 63, 64, 126, 127, 128))
   check_deck(Recipe { extra_cards, swaps: each(0, 200), is_reversed: true, seed: 1 }.deck())
 }

@@ -64,11 +64,11 @@ test "the sizes are those of real files" (cards: u8, decks: u8, dealer: Dealer, 
   )
 }
 
-test "so they are with several decks in each part" {
+test "sizes are real with several decks in each part" {
   check_sizes(Experiment { deck_size: 5, deck_count: 2 * part_count + 1, seed: 1 }, :hasty)
 }
 
-test "so they are for one tiny deck" {
+test "sizes are real for one tiny deck" {
   deck_size = each(1..=4)
   for seed in 0..20 {
     check_sizes(Experiment { deck_size, deck_count: 1, seed }, :careful)

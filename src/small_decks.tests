@@ -27,6 +27,6 @@ test "decks of every small size cost what `deal`'s decks do" {
   check_totals(size, Dealer.all[size % 3], size)
 }
 
-test "so they do for any dealer and seed" (size: SmallSize, dealer: Dealer, seed: Int) {
+test "any dealer and seed cost what `deal`'s do" (size: SmallSize, dealer: Dealer, seed: Int) {
   check_totals(size, dealer, seed)
 }

@@ -34,7 +34,12 @@ test "the text is the reference version's" (
   check_text(recipes.map(recipe => recipe.deck().cards), :plain, batch_size, at, flip)
 }
 
-test "so is a chained file's" (session: Session, batch_size: u8, at: u16, flip: u8) {
+test "a chained file's text is the reference version's" (
+  session: Session,
+  batch_size: u8,
+  at: u16,
+  flip: u8,
+) {
   check_text(session.decks(), :chained, batch_size, at, flip)
   outcome = unpacking.run(reference.pack(session.decks(), :chained), Int(batch_size) + 1)
   expect reference.parse(outcome.text, :mixed) == session.decks()

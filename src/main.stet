@@ -3,8 +3,7 @@ import cli
 import file_changes
 import io
 import ./chain { Kind }
-import ./dealers { Dealer }
-import ./deck { DeckSize }
+import ./command_line { Command, DealOptions, SimulateOptions }
 import ./deck_text
 import ./envelope
 import ./old_decks
@@ -12,60 +11,8 @@ import ./pack_text { Job }
 import ./packing
 import ./range_coder
 import ./report_text
-import ./simulation { DeckCount, Experiment, MaxRiffles, Shuffle }
+import ./simulation { Experiment, Shuffle }
 import ./unpack_text
-
-// Compresses card orders by recording how their rising sequences interleave.
-type Command =
-  | pack(file: cli.FileOrDash?, PackOptions)  // pack a text file that has a deck on each line
-  | unpack(file: cli.FileOrDash?, UnpackOptions)  // turn a packed file back into text
-  | report(file: cli.FileOrDash?, ReportOptions)  // list each packed deck's sequences and riffles
-  | simulate(SimulateOptions)  // print dealers' file sizes beside that of random decks
-  | deal(DealOptions)  // print one simulated dealer's decks
-
-data PackOptions {
-  out: cli.FileOrDash,  // where to write the packed file
-  cards: DeckSize?,     // refuse any deck that doesn't have N cards
-  mixed: Bool,          // allow decks of different sizes
-  chain: Bool,          // measure each deck from the one before
-  append: Bool,         // add the decks after any that the packed file already has
-}
-  where cards is none or not mixed, "--cards and --mixed can't be used together",
-    not append or out.file() is not none, "--append and -o - can't be used together"
-
-data UnpackOptions {
-  out: cli.FileOrDash?,  // where to write the decks, in place of standard output
-}
-
-data ReportOptions {
-  out: cli.FileOrDash?,  // where to write the report, in place of standard output
-}
-
-data SimulateOptions {
-  riffles: MaxRiffles = 10,  // go up to N riffles
-  cards: DeckSize = 52,      // the cards in each deck
-  decks: DeckCount?,         // the decks in each file (default: enough for 52,000 cards)
-  seed: Int = 1,             // the same seed gives the same decks
-}
-
-data DealOptions {
-  dealer: Dealer?,       // who riffles (default: careful)
-  riffles: Size?,        // how many times each deck is riffled
-  random: Bool,          // deal truly random decks instead
-  chain: Bool,           // shuffle each deck on from the one before
-  cards: DeckSize = 52,  // the cards in each deck
-  decks: DeckCount = 1,  // how many decks to deal
-  seed: Int = 1,         // the same seed gives the same decks
-}
-  where random == (riffles is none), "give either --riffles or --random",
-    dealer is none or not random, "--dealer and --random can't be used together"
-
-Command is cli.Cli
-PackOptions is cli.Cli { out as "-o --out FILE", cards as "--cards N" }
-UnpackOptions is cli.Cli { out as "-o --out FILE" }
-ReportOptions is cli.Cli { out as "-o --out FILE" }
-SimulateOptions is cli.Cli
-DealOptions is cli.Cli { dealer as "--dealer" }
 
 // This is enough for steady figures, and it keeps a simulation of huge decks from taking hours.
 const default_simulated_cards = 52_000
@@ -84,14 +31,6 @@ type MaybeAdded { cause: io.Error }
 
 const maybe_added_advice: LogLine =
   "the decks may have been added, so check with `riffle report` before trying again"
-
-fn PackOptions.size_rule(self) -> deck_text.SizeRule {
-  if @cards is some(size) { :exactly(size) } else if @mixed { :mixed } else { :like_the_first }
-}
-
-fn PackOptions.kind(self) -> Kind {
-  if @chain { :chained } else { :plain }
-}
 
 // Follows links. Explaining a path that's no good is left to the call that reads or writes it.
 fn regular_file(path: Path) -> io.Stat? {

@@ -6,6 +6,7 @@ import server/scenarios {
   CommandResult, check_all_or_nothing, check_concurrent, main_host, read_file, read_file_bytes,
   run_command, write_file,
 }
+import ./dealers { Dealer }
 import ./reference
 
 // ---- Shared helpers ----

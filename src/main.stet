@@ -1,6 +1,6 @@
 // The riffle command. Only this module and its parts touch files and streams.
 
-part synced_output
+part output_rules, synced_output
 
 import cli
 import file_changes
@@ -20,61 +20,12 @@ import ./unpack_text
 // This is enough for steady figures, and it keeps a simulation of huge decks from taking hours.
 const default_simulated_cards = 52_000
 
-table BadOutput | message: LogLine {
-  is_input      | "the output would replace the input"
-  is_packed     | "the report would replace a packed file"
-  not_empty     | "the output is a file that isn't empty: to add decks to one, use --append -o FILE"
-}
-
-type SilentRefusal {}
+// An append's save failed, and the old file wasn't found afterward. A save can fail after it has
+// replaced the file, so someone who simply tried again might add the decks twice.
 type MaybeAdded { cause: io.Error }
 
 const maybe_added_advice: LogLine =
   "the decks may have been added, so check with `riffle report` before trying again"
-
-// Follows links. Explaining a path that's no good is left to the call that reads or writes it.
-fn regular_file(path: Path) -> io.Stat? {
-  stat = io.stat(path) catch io.Error { reason: :invalid | :denied, .. } { none }
-  if stat?.kind == :file { stat } else { none }
-}
-
-fn leads_to(path: Path, file: io.Stat) -> Bool {
-  regular_file(path) is some(found) and found.is_same_file(file)
-}
-
-// The regular file that `io.save_or_print` would print onto, if any. It prints for any link that
-// leads to the file behind standard output or error, as /dev/stdout does.
-fn printed_file(output: Path?) -> io.Stat? {
-  some(path) = output else return regular_file("/dev/stdout")
-  file = try regular_file(path)
-  is_stream = leads_to("/dev/stdout", file) or leads_to("/dev/stderr", file)
-  if is_stream and io.stat_no_follow(path)?.kind == :link { file } else { none }
-}
-
-// After `2>&1`, the message would spoil the very file that's being protected.
-fn refuse_output(file: io.Stat, reason: BadOutput) {
-  if leads_to("/dev/stderr", file) { fail SilentRefusal {} }
-  fail reason
-}
-
-fn check_not_printed_on(input: Path?, output: Path?) {
-  if printed_file(output) is some(file) and leads_to(input else "/dev/stdin", file) {
-    refuse_output(file, :is_input)
-  }
-}
-
-// The file behind standard input may be replaced, since it's read whole first.
-fn check_apart(input: Path?, output: Path?) {
-  check_not_printed_on(input, output)
-  if input is some(from) and output is some(to) and io.is_same_file(from, to) {
-    fail BadOutput.is_input
-  }
-}
-
-// Packed bytes can only be unpacked from a file that holds nothing else.
-fn check_empty_if_printed(output: Path?) {
-  if printed_file(output) is some(file) and file.size > 0 { refuse_output(file, :not_empty) }
-}
 
 // Nothing is written until every deck has been accepted.
 fn pack(input: Path?, output: Path?, rule: deck_text.SizeRule, kind: Kind) {
@@ -86,14 +37,11 @@ fn pack(input: Path?, output: Path?, rule: deck_text.SizeRule, kind: Kind) {
   claim never uses files except [files.read, io.save_or_print]
   claim never uses Stdout except [io.save_or_print]
 
-  check_not_printed_on(input, summary_output)
-  check_apart(input, output)
-  text = io.reader_or_stdin(input)
-  check_empty_if_printed(output)
+  text = open_checked(:pack, input, output)
   packer = pack_text.pack(text, (edit reader) => reader.next(), Job.new(rule, kind))
   (decks, cards) = (packer.deck_count, packer.card_count)
   file = packer.finish()
-  check_empty_if_printed(output)  // Another run may have printed there meanwhile.
+  check_again(:pack, output)
   io.save_or_print(output, add => add(file))
   print_summary(decks, cards, file.size)
 }
@@ -129,15 +77,7 @@ fn append(input: Path?, output: Path, rule: deck_text.SizeRule, kind: Kind) {
   claim never uses files except [files.read, file_changes.Snapshot.replace_if_unchanged]
   claim never uses Stdout
 
-  check_not_printed_on(input, summary_output)
-  check_apart(input, output)
-  text = io.reader_or_stdin(input)
-
-  // A pipe or a device holds no old decks, and reading one might never end.
-  if io.stat(output) is some(stat) and stat.kind is not :file | :folder {
-    fail io.error(output, :not_file)
-  }
-
+  text = open_checked(:append, input, output)
   seen = file_changes.snapshot(output)
   job = if seen.bytes is some(bytes) {
     old_decks.resume(bytes, rule, kind)
@@ -162,8 +102,6 @@ fn is_seen_unchanged(path: Path, seen: file_changes.Snapshot) -> Bool {
   found.bytes == seen.bytes
 }
 
-const summary_output: Path = "/dev/stderr"
-
 fn print_summary(decks: Size, cards: Size, file_size: Size) {
   size = file_size.with_commas()
   bits = packing.bits_per_card(file_size, cards).to_fixed(2)
@@ -171,34 +109,17 @@ fn print_summary(decks: Size, cards: Size, file_size: Size) {
 }
 
 fn unpack(input: Path?, output: Path?, sync_bytes: Size = default_sync_bytes) {
-  check_apart(input, output)
-  file = io.reader_or_stdin(input).read_all()
+  file = open_checked(:unpack, input, output).read_all()
   with unpack_text.Mail = unpack_text.Inboxes.new() {
     unpack_text.unpack(file, () => write_text(output, sync_bytes))
   }
 }
 
-// A pipe hides where its bytes came from, so this goes by what the output holds.
-fn check_not_packed(output: Path?) {
-  some(path) = output else return
-  if regular_file(path) is some(stat)
-      and stat.size >= envelope.magic_size
-      and io.open(path).read_exact(0, envelope.magic_size) is some(start)
-      and envelope.is_packed_start(start) {
-    refuse_output(stat, :is_packed)
-  }
-}
-
 fn report(input: Path?, output: Path?) {
-  check_apart(input, output)
-  reader = io.reader_or_stdin(input)
-  check_not_packed(output)
-  file = reader.read_all()
+  file = open_checked(:report, input, output).read_all()
   io.save_or_print(output, add => {
     report_text.write(file, add)
-
-    // Another run may have packed the file that's about to be replaced.
-    if printed_file(output) is none { check_not_packed(output) }
+    check_again(:report, output)
   })
 }
 

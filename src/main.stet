@@ -10,7 +10,8 @@ import ./command_line { Command, DealOptions, SimulateOptions }
 import ./deck_text
 import ./envelope
 import ./old_decks
-import ./pack_text { Job }
+import ./pack_job { Job }
+import ./pack_text
 import ./packing
 import ./range_coder
 import ./report_text

@@ -10,7 +10,7 @@ import ./deck { is_whole }
 import ./deck_text { SizeRule }
 import ./envelope
 import ./layout { is_packed }
-import ./pack_text { Job, no_decks }
+import ./pack_job { Job, no_decks }
 import ./packing { Unpacker, no_weaves }
 import ./renumbering { carried, measured }
 import ./rising { Weave, are_weaves_of }

@@ -1,7 +1,9 @@
 import random { Rng }
-import ./deck_text { Mistake }
+import ./chain { Kind }
+import ./deck_text { Mistake, SizeRule }
 import ./reference
 import ./samples { Session, in_order, line_of }
+import ./text_input { byte_order_mark }
 
 // A text that arrives in pieces of up to `max_piece` bytes.
 type Trickle {
@@ -123,7 +125,7 @@ test "a wrong size is reported before a mistake on a later line" {
 // Each part is kept until the line ends, and takes about 60 bytes besides its cards.
 test "a long line that arrives a card at a time is kept in few parts" {
   text = concat([line_of(in_order(200_000))])
-  var input = Input { source: Trickle { text, max_piece: 7 }, long_line: default_long_line }
+  var input = Input.new(Trickle { text, max_piece: 7 }, default_long_line)
   expect input.next_lines((edit source) => source.next()) is none and input.is_in_long_line
 
   var part_count = 0

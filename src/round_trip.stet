@@ -14,7 +14,8 @@ import ./layout { is_packed }
 import ./long_merge { Tally }
 import ./long_split { Gatherer, Moves, Splitter }
 import ./old_decks
-import ./pack_text { Job }
+import ./pack_job { Job }
+import ./pack_text
 import ./packing { Packer, Unpacker }
 import ./renumbering { carried, measured, restored }
 import ./report_text
@@ -137,7 +138,7 @@ fn packed(text: [u8], kind: Kind) -> Packer? {
       and are_weaves_of(packer.weaves, measured(decks, kind))
   }
 
-  packed_after(Job.new(:mixed, kind), text, pack_text.no_decks())
+  packed_after(Job.new(:mixed, kind), text, pack_job.no_decks())
 }
 
 fn packed_after(take job: Job, text: [u8], earlier: ProofOnly<List<List<u32>>>) -> Packer? {

@@ -1,5 +1,5 @@
 import ./deck_text
-import ./pack_text { Job }
+import ./pack_job { Job }
 import ./whole_text
 
 // README.md gives these figures: 14 bits for each deck of 52, and 32 bytes for the file.

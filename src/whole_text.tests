@@ -1,5 +1,6 @@
 // Runs the stages of packing on a text that arrives all at once, for the tests of other modules.
-import ./pack_text { Job, default_long_line }
+import ./pack_job { Job }
+import ./pack_text { default_long_line }
 
 // Returns the packed file, with the text's decks after any that the job already has.
 pub fn pack(text: [u8], take job: Job, long_line: Size = default_long_line) -> List<u8> {

@@ -1,0 +1,98 @@
+// A packed file in the making: the rule on its decks' sizes, where its chain has got to, and the
+// decks that have been coded so far.
+
+import ./chain { Kind, Renumberer }
+import ./deck { is_whole }
+import ./deck_text { Checker, Lines, SizeRule }
+import ./long_split { Moves, Splitter }
+import ./packing { Packer }
+import ./renumbering { carried, measured }
+import ./rising { are_weaves_of }
+
+pub data Job { checker: Checker, renumberer: Renumberer, packer: Packer }
+
+// Whether it has packed just these decks, as a chain.
+pub spec fn Job.has_chained(self, decks: [List<u32>]) -> Bool {
+  are_weaves_of(@packer.weaves, measured(decks, :chained))
+    and @renumberer.last == carried(decks, :chained)
+}
+
+// The same, for a job of either kind.
+pub spec fn Job.has_packed(self, decks: [List<u32>]) -> Bool {
+  match @packer.kind {
+    :plain => are_weaves_of(@packer.weaves, measured(decks, :plain))
+    :chained => @has_chained(decks)
+  }
+}
+
+pub fn Job.new(rule: SizeRule, kind: Kind) -> Job {
+  Job { checker: Checker.new(rule), renumberer: Renumberer.new(), packer: Packer.new(kind) }
+}
+
+// `earlier` can be any list, since only the claims see it.
+pub fn Job.add_lines(edit self, lines: Lines, earlier: ProofOnly<List<List<u32>>> = no_decks()) {
+  require @packer.progress.moves_left == 0
+  proved require lines.mistake is none
+  claim @packer.kind == old @packer.kind and @packer.progress.moves_left == 0
+  claim if @packer.kind is :plain { @packer.weaves == old @packer.weaves + lines.contents }
+  claim if @packer.kind is :chained and old @has_chained(earlier) {
+    @has_chained(earlier + lines.chained_decks)
+  }
+
+  match @packer.kind {
+    :plain => @packer.add_flat(lines.flat, lines.contents)
+    :chained => {
+      spec was_chained = @has_chained(earlier)
+      var scratch = List<u32>()
+      for i, cards in lines.chained_decks {
+        invariant if was_chained { @has_chained(earlier + lines.chained_decks[..i]) }
+
+        @add_chained(cards, edit scratch, proof_only(earlier + lines.chained_decks[..i]))
+      }
+    }
+  }
+}
+
+pub fn Job.add_long(edit self, take splitter: Splitter) {
+  proved require splitter.given.is_empty()
+
+  match @packer.kind {
+    :plain => pack_long(splitter, edit @packer)
+    :chained => {
+      var scratch = List<u32>()
+      @add_chained(splitter.into_cards(), edit scratch)
+    }
+  }
+}
+
+pub fn Job.add_chained(
+  edit self,
+  take cards: List<u32>,
+  edit scratch: List<u32>,
+  earlier: ProofOnly<List<List<u32>>> = no_decks(),
+) {
+  proved require is_whole(cards)
+  claim @packer.kind == old @packer.kind and @packer.progress.moves_left == 0
+  claim if old @has_chained(earlier) { @has_chained(earlier + [old cards]) }
+
+  @renumberer.renumber(edit cards, edit scratch)
+  @packer.add_cards(edit cards, edit scratch)
+}
+
+pub fn no_decks() -> ProofOnly<List<List<u32>>> { proof_only([]) }
+
+fn pack_long(take splitter: Splitter, edit packer: Packer) {
+  packer.start(splitter.outline)
+  var buffers = List.filled(8, Moves.new())
+  _ = buffers.pipeline(
+    Int.max_value(),
+    (_, edit moves) => splitter.next(edit moves),
+    (_, edit moves) => {
+      if moves.sequence_count != packer.progress.sequence_count {
+        panic("they're this deck's moves")
+      }
+
+      packer.add_moves(moves.items)
+    },
+  )
+}

@@ -14,23 +14,29 @@ import ./sequences { place }
 pub type Kind = plain | chained
 
 // `positions` has where each card lay in the `last` deck, from card 1.
+// Plain decks leave both empty.
 pub type Renumberer {
+  pub readonly kind: Kind,
   positions: List<u32> = [],
   pub readonly last: ProofOnly<List<u32>> = proof_only([]),
 }
   claim is_whole_or_empty(@last) and @positions.size == @last.size
+  claim @kind is :chained or @last.is_empty()
   claim every n in 0..@last.size { @positions[n] == place(@last, n + 1) < @last.size }
 
-pub fn Renumberer.new() -> Renumberer {
-  claim result.last.is_empty()
+pub fn Renumberer.new(kind: Kind) -> Renumberer {
+  claim result.kind == kind and result.last.is_empty()
 
-  Renumberer {}
+  Renumberer { kind }
 }
 
-// Renumbers the next deck of a chain.
+// Renumbers the next deck.
 pub fn Renumberer.renumber(edit self, edit items: [u32], edit scratch: List<u32>) {
   proved require is_whole(items)
-  claim items == renumbered(old items, old @last) and is_whole(items) and @last == old items
+  claim items == renumbered(old items, old @last) and is_whole(items)
+  claim @kind == old @kind and @last == carried([old items], @kind)
+
+  if @kind is :plain { return }
 
   spec cards = items
   scratch.grow_to(items.size, 0)

@@ -28,9 +28,11 @@ test "restoring undoes renumbering, in parts of any size" (session: Session, par
 }
 
 test "plain decks are left as they are" (session: Session) {
-  var restorer = Restorer.new(:plain)
+  var renumberer = Renumberer.new(:plain), restorer = Restorer.new(:plain), scratch = List<u32>()
   for cards in session.decks() {
     var items = numbers(cards)
+    renumberer.renumber(edit items, edit scratch)
+    expect items == numbers(cards)
     restorer.restore(edit items)
     expect items == numbers(cards)
   }

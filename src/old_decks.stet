@@ -93,10 +93,7 @@ pub fn resume(
 
     restorer.restore(edit items)
     prove if is_honest { items == decks[index] }
-    match kind {
-      :plain => job.packer.add_cards(edit items, edit scratch)
-      :chained => job.add_chained(items, edit scratch, proof_only(decks.first_items(index)))
-    }
+    job.add_deck(items, edit scratch, proof_only(decks.first_items(index)))
   }
 
   job

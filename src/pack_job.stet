@@ -9,63 +9,21 @@ import ./packing { Packer }
 import ./renumbering { carried, measured }
 import ./rising { are_weaves_of }
 
-pub data Job { checker: Checker, renumberer: Renumberer, packer: Packer }
+pub type Job { pub checker: Checker, renumberer: Renumberer, pub packer: Packer }
 
-// Whether it has packed just these decks, as a chain.
-pub spec fn Job.has_chained(self, decks: [List<u32>]) -> Bool {
-  are_weaves_of(@packer.weaves, measured(decks, :chained))
-    and @renumberer.last == carried(decks, :chained)
-}
-
-// The same, for a job of either kind.
+// Whether it has packed just these decks, and is ready to go on from them.
 pub spec fn Job.has_packed(self, decks: [List<u32>]) -> Bool {
-  match @packer.kind {
-    :plain => are_weaves_of(@packer.weaves, measured(decks, :plain))
-    :chained => @has_chained(decks)
-  }
+  are_weaves_of(@packer.weaves, measured(decks, @packer.kind))
+    and @renumberer.kind == @packer.kind
+    and @renumberer.last == carried(decks, @packer.kind)
 }
 
 pub fn Job.new(rule: SizeRule, kind: Kind) -> Job {
-  Job { checker: Checker.new(rule), renumberer: Renumberer.new(), packer: Packer.new(kind) }
+  Job { checker: Checker.new(rule), renumberer: Renumberer.new(kind), packer: Packer.new(kind) }
 }
 
-// `earlier` can be any list, since only the claims see it.
-pub fn Job.add_lines(edit self, lines: Lines, earlier: ProofOnly<List<List<u32>>> = no_decks()) {
-  require @packer.progress.moves_left == 0
-  proved require lines.mistake is none
-  claim @packer.kind == old @packer.kind and @packer.progress.moves_left == 0
-  claim if @packer.kind is :plain { @packer.weaves == old @packer.weaves + lines.contents }
-  claim if @packer.kind is :chained and old @has_chained(earlier) {
-    @has_chained(earlier + lines.chained_decks)
-  }
-
-  match @packer.kind {
-    :plain => @packer.add_flat(lines.flat, lines.contents)
-    :chained => {
-      spec was_chained = @has_chained(earlier)
-      var scratch = List<u32>()
-      for i, cards in lines.chained_decks {
-        invariant if was_chained { @has_chained(earlier + lines.chained_decks[..i]) }
-
-        @add_chained(cards, edit scratch, proof_only(earlier + lines.chained_decks[..i]))
-      }
-    }
-  }
-}
-
-pub fn Job.add_long(edit self, take splitter: Splitter) {
-  proved require splitter.given.is_empty()
-
-  match @packer.kind {
-    :plain => pack_long(splitter, edit @packer)
-    :chained => {
-      var scratch = List<u32>()
-      @add_chained(splitter.into_cards(), edit scratch)
-    }
-  }
-}
-
-pub fn Job.add_chained(
+// Adds a deck to a job of either kind. `earlier` can be any list, since only the claims see it.
+pub fn Job.add_deck(
   edit self,
   take cards: List<u32>,
   edit scratch: List<u32>,
@@ -73,10 +31,43 @@ pub fn Job.add_chained(
 ) {
   proved require is_whole(cards)
   claim @packer.kind == old @packer.kind and @packer.progress.moves_left == 0
-  claim if old @has_chained(earlier) { @has_chained(earlier + [old cards]) }
+  claim if old @has_packed(earlier) { @has_packed(earlier + [old cards]) }
 
   @renumberer.renumber(edit cards, edit scratch)
   @packer.add_cards(edit cards, edit scratch)
+}
+
+// Whether a deck's moves depend on that deck alone. Then they can come ready from the other cores,
+// which takes less time and memory than `add_deck` does, and packs the same bytes.
+fn Job.takes_ready_moves(self) -> Bool { @packer.kind is :plain }
+
+pub fn Job.add_lines(edit self, lines: Lines, earlier: ProofOnly<List<List<u32>>> = no_decks()) {
+  require @packer.progress.moves_left == 0
+  proved require lines.mistake is none
+  claim @packer.kind == old @packer.kind and @packer.progress.moves_left == 0
+  claim if @packer.kind is :plain { @packer.weaves == old @packer.weaves + lines.contents }
+  claim if @packer.kind is :chained and old @has_packed(earlier) {
+    @has_packed(earlier + lines.chained_decks)
+  }
+
+  if @takes_ready_moves() { return @packer.add_flat(lines.flat, lines.contents) }
+
+  spec had_packed = @has_packed(earlier)
+  var scratch = List<u32>()
+  for i, cards in lines.chained_decks {
+    invariant if had_packed { @has_packed(earlier + lines.chained_decks[..i]) }
+
+    @add_deck(cards, edit scratch, proof_only(earlier + lines.chained_decks[..i]))
+  }
+}
+
+pub fn Job.add_long(edit self, take splitter: Splitter) {
+  proved require splitter.given.is_empty()
+
+  if @takes_ready_moves() { return pack_long(splitter, edit @packer) }
+
+  var scratch = List<u32>()
+  @add_deck(splitter.into_cards(), edit scratch)
 }
 
 pub fn no_decks() -> ProofOnly<List<List<u32>>> { proof_only([]) }

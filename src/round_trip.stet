@@ -64,7 +64,7 @@ pub fn long_line_comes_back(parts: [List<u8>], kind: Kind, batch_size: BatchSize
   var scratch = List<u32>()
   match kind {
     :plain => pack_long(splitter, edit job.packer)
-    :chained => job.add_chained(splitter.into_cards(), edit scratch)
+    :chained => job.add_deck(splitter.into_cards(), edit scratch)
   }
 
   spec written = job.packer.weaves

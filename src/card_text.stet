@@ -11,7 +11,8 @@ import ./spelling {
 }
 import ./word_bits { lowest_bit_is_cleared }
 
-// `read` looks this far past the end of what it's asked to read.
+// `read` may look this far past the end of what it's asked to read. It takes blocks of 64 bytes,
+// and loads 8 bytes from where each word starts, which can be at the very end of a block.
 pub const padding = 72
 
 const each_byte: u64 = 0x0101_0101_0101_0101

@@ -72,9 +72,14 @@ pub fn Job.add_long(edit self, take splitter: Splitter) {
 
 pub fn no_decks() -> ProofOnly<List<List<u32>>> { proof_only([]) }
 
+// One core splits a long deck's pieces into half of these buffers, while another encodes the other
+// half. They wait for each other at every swap, so with four pieces in each half they swap less
+// often, and uneven pieces even out. The exact number doesn't affect the file.
+const move_buffer_count = 8
+
 fn pack_long(take splitter: Splitter, edit packer: Packer) {
   packer.start(splitter.outline)
-  var buffers = List.filled(8, Moves.new())
+  var buffers = List.filled(move_buffer_count, Moves.new())
   _ = buffers.pipeline(
     Int.max_value(),
     (_, edit moves) => splitter.next(edit moves),

@@ -122,6 +122,8 @@ pub spec fn Decoder.has_read(
   all_below(moves, others + 1) and @coding(odds) == before.after_moves(moves, others)
 }
 
+// This and `read_listed_run` only pass the call on, but they aren't inline. As in the encoder, that
+// makes one copy of each loop for listed divisors, and not one for every caller of `read_moves`.
 fn Decoder.read_listed_flags(
   edit self,
   edit moves: [u32],

@@ -89,6 +89,9 @@ spec fn Encoder.can_put(self, moves: [u32], others: Int, odds: RepeatOdds) -> Bo
     and @at + 2 * moves.size * max_event_bytes < @sums.size
 }
 
+// This and `put_listed_run` only pass the call on, but they aren't inline. So each holds the one
+// copy of its loop in which `is_listed` is known to be true. Without them, every caller of the
+// inline `put_moves` would get copies of its own.
 fn Encoder.put_listed_flags(edit self, moves: [u32], edit odds: RepeatOdds) {
   require odds.total + moves.size <= divisor.listed_count
   proved require @can_put(moves, 1, odds)

@@ -192,6 +192,8 @@ inline fn list_bits(bits: u64, size: SmallSize, edit positions: Targets, from: I
     invariant at == from + ones(bits, 8 * k) and every i in 0..from { positions[i] == before[i] }
     invariant every i in from..at { is_listed(bits, positions[i], i - from) }
 
+    // A deck of up to 56 cards, such as the usual 52, has none in the word's last byte. A smaller
+    // deck could stop sooner, but a test at every byte makes the usual one slower.
     if k == 7 and size <= 56 { break }
     byte = u8.wrap(bits >> (8 * k))
     positions.store_le64(at, bit_positions[k][byte])

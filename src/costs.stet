@@ -6,7 +6,7 @@ part proofs/costs
 
 import ./deck { DeckSize }
 import ./intervals { Coding, Interval }
-import ./layout { after_labels, after_outline, after_size, coding_of, last_size_of, low_width }
+import ./layout { after_labels, after_size, coding_of, last_size_of, low_width }
 import ./range_coder { min_range }
 import ./rising { Weave }
 import ./rounding { is_near }

@@ -19,8 +19,7 @@ pub fn new_deck(size: DeckSize) -> Deck {
   claim result.cards.size == size and every at, card in result.cards { card == at + 1 }
   claim sequence_count(result.cards) == 1
 
-  deck = as_deck(List.filled_by(size, i => Card(i + 1)))
-  deck
+  as_deck(List.filled_by(size, i => Card(i + 1)))
 }
 
 // Every order is as likely as any other.

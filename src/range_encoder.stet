@@ -5,7 +5,7 @@ must not panic
 part proofs/range_encoder
 
 import ./divisor
-import ./intervals { Coding, Interval, leading, min_width }
+import ./intervals { Coding, Interval, min_width }
 import ./range_coder { Chance, Choices, Others, RepeatOdds, max_total, min_range, widening }
 import ./sequences { all_below }
 

@@ -4,7 +4,7 @@ part proofs/riffles
 
 import ./deck { is_whole }
 import ./sequences { label_of, place, sequence_count }
-import ./word_bits { ones, ones_are_counted }
+import ./word_bits { ones }
 
 // `hands` has a bit for each position, which is 1 if it draws from the bottom part of the cut.
 pub spec fn is_bottom(hands: [u64], at: Int) -> Bool {

@@ -13,8 +13,8 @@ must only panic explicitly
 
 import ./deck { DeckSize, is_whole, max_cards }
 import ./sequences {
-  all_below, card_at, count_below, count_equal, label_at, label_of, labels_from, labels_of,
-  merges_to, moves_of, next_label, place, sequence_count,
+  all_below, card_at, count_below, count_equal, label_of, labels_from, labels_of, merges_to,
+  moves_of, next_label, place, sequence_count,
 }
 
 pub data Outline { size: DeckSize, sequence_count: DeckSize } where sequence_count <= size

@@ -28,9 +28,7 @@ import ./sequences
 // Unpacking then gives each of those decks, in exactly its order, and nothing else. That's so
 // whether they're chained or not.
 pub fn text_comes_back(text: [u8], kind: Kind, batch_size: BatchSize) -> List<u8>? {
-  claim succeeds
-    and (result is not none)
-      == (not decks_in(text).is_empty() and every cards in decks_in(text) { is_whole(cards) })
+  claim succeeds and (result is not none) == is_packable(text)
   claim if succeeds and result is some(printed) {
     printed == text_of(decks_in(text)) and decks_in(printed) == decks_in(text)
   }
@@ -79,8 +77,7 @@ pub fn long_line_comes_back(parts: [List<u8>], kind: Kind, batch_size: BatchSize
 // The report on a packed text has each deck's size and sequences, measured from its starting order.
 pub fn text_is_reported(text: [u8], kind: Kind) -> List<Outline>? {
   spec decks = decks_in(text)
-  claim succeeds
-    and (result is not none) == (not decks.is_empty() and every cards in decks { is_whole(cards) })
+  claim succeeds and (result is not none) == is_packable(text)
   claim if succeeds and result is some(outlines) {
     outlines.size == decks.size
       and every i, outline in outlines { outline.describes(measured(decks, kind)[i]) }
@@ -130,12 +127,11 @@ pub fn nightly_and_at_once(nights: [List<u8>], text: [u8], kind: Kind) -> (List<
 }
 
 fn packed(text: [u8], kind: Kind) -> Packer? {
-  spec decks = decks_in(text)
-  claim (result is not none) == (not decks.is_empty() and every cards in decks { is_whole(cards) })
+  claim (result is not none) == is_packable(text)
   claim if result is some(packer) {
     packer.kind == kind
       and packer.progress.moves_left == 0
-      and are_weaves_of(packer.weaves, measured(decks, kind))
+      and are_weaves_of(packer.weaves, measured(decks_in(text), kind))
   }
 
   packed_after(Job.new(:mixed, kind), text, pack_job.no_decks())

@@ -8,7 +8,7 @@ import ./dealers { Dealer }
 import ./deck { is_whole }
 import ./file_size { BitTotal, Counts, Prices }
 import ./positions { is_listed, repeats_up_to }
-import ./riffles { are_hands, bottoms, cut_of, in_order, is_riffled, is_sent, riffled }
+import ./riffles { are_hands, cut_of, in_order, is_riffled, is_sent, riffled }
 import ./sequences { label_of, place }
 import ./word_bits { ones }
 

@@ -18,8 +18,8 @@
    fails as it saves or the run is killed. Then its `-o` file may be the whole new one. A failed
    append has left my file as it was, or tells me that it may not have. A killed one can't tell me.
 8. `report` never replaces a packed file, and no command that succeeds has printed onto its own
-   input file, or packed bytes onto a file that isn't empty. These refusals have no message when
-   that would spoil the file that they protect.
+   input file, or packed bytes onto a file that isn't empty. A refusal to print, or to replace a
+   packed file, has no message when that would spoil the file that it protects.
 9. The work grows in step with the number of cards, and ten million take seconds.
 10. An honest file is never refused for being large. Unpacking, `--cards` and `--riffles` have no
     limit beyond what the format and the machine can hold.

@@ -1,15 +1,56 @@
 # riffle
 
-Compresses card orders, so that a file's size shows how little its dealer shuffled. It splits each
-deck into its rising sequences, and records only which sequence each position draws from. A riffle
-at most doubles the sequences, so it adds at most about a bit a card.
+`riffle` is a command for anyone who studies card dealers. It compresses the orders of shuffled
+decks, so that a file's size shows how little its dealer shuffled.
 
-Build it with `stet build -o riffle`.
+Lazy shuffling leaves long runs of consecutive cards still in order, threaded through one another.
+These are called *rising sequences*, and the deck 1 4 2 5 3 has two: 1 2 3 and 4 5. The program
+records only which sequence each position draws from. A riffle at most doubles the sequences, so it
+adds at most about a bit a card.
 
-## Packing and unpacking
-A file of decks has one on each line: the numbers from 1 to n in any order, with spaces between.
-Number the cards as they lay before the shuffle, since sequences are counted from that order, or use
-`--chain` if each shuffle went on from the last.
+It's proved that every deck comes back in its exact order, and that a bad deck or a file that's cut
+short is refused. That covers the steps that read, code and print decks, and the code that joins
+them is only tested. The last section of this page says just what's proved.
+
+## Comparing a lazy dealer with a careful one
+Build the program with `stet build -o riffle`. Then have two simulated dealers riffle 1,000 decks
+three times each, and pack their decks.
+
+    $ ./riffle deal --dealer lazy --riffles 3 --decks 1000 > lazy.txt
+    $ ./riffle deal --dealer careful --riffles 3 --decks 1000 > careful.txt
+    $ ./riffle pack lazy.txt -o lazy.rif
+    1,000 decks in 11,695 bytes, 1.80 bits a card
+    $ ./riffle pack careful.txt -o careful.rif
+    1,000 decks in 20,480 bytes, 3.15 bits a card
+    $ ./riffle unpack lazy.rif | cmp - lazy.txt
+
+The lazy dealer's file is little more than half the size, since those decks are less mixed. The last
+command prints nothing, because unpacking gives back every deck in exactly its order.
+
+`simulate` makes that comparison for each dealer and each number of riffles, beside truly random
+decks. The two files above are in its row for 3 riffles. `deal` prints the decks behind any cell.
+
+    $ ./riffle simulate --riffles 7
+    File sizes for 1,000 decks of 52 cards, in bytes (and bits a card)
+
+    riffles        careful          hasty           lazy         random
+          0     735 (0.11)     735 (0.11)     735 (0.11)  31,821 (4.90)
+          1   7,467 (1.15)   6,301 (0.97)   4,684 (0.72)  31,821 (4.90)
+          2  13,996 (2.15)  11,929 (1.84)   8,360 (1.29)  31,821 (4.90)
+          3  20,480 (3.15)  17,183 (2.64)  11,695 (1.80)  31,821 (4.90)
+          4  25,933 (3.99)  21,331 (3.28)  14,619 (2.25)  31,821 (4.90)
+          5  29,030 (4.47)  24,315 (3.74)  17,165 (2.64)  31,821 (4.90)
+          6  30,510 (4.69)  26,488 (4.08)  19,388 (2.98)  31,821 (4.90)
+          7  31,209 (4.80)  28,012 (4.31)  21,314 (3.28)  31,821 (4.90)
+
+The careful dealer follows the Gilbert-Shannon-Reeds model, and drops 2 cards at a time on average.
+The hasty one drops 4, and the lazy one 8. A random deck takes 4.90 bits a card, against the 4.34
+that's the least possible for 52 cards. `--cards`, `--decks` and `--seed` change the experiment. The
+seed is 1 unless you give another, so `deal` and `simulate` repeat their results.
+
+## Packing your own decks
+A text of decks has one on each line: the numbers from 1 to n in any order, with spaces between.
+Number the cards as they lay before the shuffle, since sequences are counted from that order.
 
     $ printf '1 4 2 5 3\n5 4 3 2 1\n' | ./riffle pack -o two.rif
     2 decks in 22 bytes, 17.60 bits a card
@@ -19,36 +60,22 @@ Number the cards as they lay before the shuffle, since sequences are counted fro
     $ echo 1 2 2 | ./riffle pack -o bad.rif
     riffle: line 1: card 2 is repeated
 
-Both read a named file or standard input, and write to `-o FILE`, where `-` is standard output.
-Blank lines and extra spaces aren't kept. A deck can have up to 4,294,967,295 cards, if it fits in
-memory, at up to about 10 bytes a card, or 20 in a chain, and up to 10 more to append to its file.
-Nothing else limits what a file unpacks to, so a tiny one, honest or forged, can take gigabytes of
-memory and print gigabytes of text. A huge `--cards` or `--riffles` can likewise keep `deal` or
-`simulate` busy for a long time, or run it out of memory.
-
-An output that's the named input is refused. So is printing onto the file that's being read, by name
-or as standard input, as in `unpack < two.rif >> two.rif`. That covers `pack`'s summary too. If
-standard error is that file, a refusal to print exits with 2 and has no message to spoil it.
-
-Ctrl-C leaves the old output whole, but may leave a hidden temporary file, `.NAME.*.saving~`, beside
-it until that output is next written.
-
-`pack` refuses a text with no decks, such as an empty or blank one, and writes nothing. So a command
-before it in a pipe that fails without printing can't cost you your packed file. A file of 0 decks
-from an earlier version unpacks to nothing, with exit code 0.
+Both commands read a named file or standard input, and write to `-o FILE`, where `-` is standard
+output. Blank lines and extra spaces aren't kept. `pack` refuses a deck with a missing or repeated
+card, and `unpack` refuses a file that's cut short or damaged.
 
 A deck that's lost its highest card looks like a smaller deck, so a file's decks must all be one
-size. `--cards 52` says which, and `--mixed` turns that check off. Without `--cards`, the first deck
-sets the size, so a lone deck that lacks its highest card is taken for a smaller deck. So are
-several, if they all lack it.
+size. That's the first deck's size, unless an option such as `--cards 52` gives it. `--mixed` turns
+the check off.
 
 The exit code is 1 for a bad deck, a text with no decks or a damaged file, and 2 for a wrong command
-line or a file that can't be read or written. It's 102 if memory runs out, unless the system kills
-the program first.
+line, a refused output or a file that can't be read or written. It's 102 if memory runs out, unless
+the system kills the program first.
 
 ## Following a dealer from one shuffle to the next
 A real dealer goes on from the last order, as `deal --chain` does, and soon every deck looks random.
-`pack --chain` measures each deck from the one before, so the size shows the shuffles again.
+`pack --chain` measures each deck from the one before, so the size shows the shuffles again. Such a
+file is *chained*, and any other is *plain*.
 
     $ ./riffle deal --chain --riffles 2 --decks 1000 > night.txt
     $ ./riffle pack night.txt -o night.rif
@@ -58,13 +85,14 @@ A real dealer goes on from the last order, as `deal --chain` does, and soon ever
 
 It renumbers each deck, by replacing each card with its position in the deck's *starting order*.
 That's the deck just before, or 1 to n for the first deck and after a change of size. A blank line
-doesn't restart the chain. The file is the size that plain `pack` gives for the renumbered decks, so
-it can be read against `simulate`'s table below. `unpack` needs no option, and gives back the decks
-as you wrote them. A version from before `--chain` refuses a chained file.
+doesn't restart the chain. The file is the size of a plain one of the renumbered decks, so it can be
+read against `simulate`'s table. `deal` makes the same shuffles with or without `--chain`, which is
+why this size is the careful dealer's for 2 riffles. `unpack` needs no option, and gives back the
+decks as you wrote them.
 
-`report` shows which shuffles were lazy. It reads a packed file of either kind, and takes standard
-input and `-o` as `unpack` does. But it refuses an `-o` file that starts with the four bytes of a
-packed file, even if that's damaged further on.
+## Finding the lazy shuffles
+`report` has a line for each deck in a packed file of either kind. It takes standard input and `-o`
+as `unpack` does.
 
     $ printf '1 4 2 5 3\n2 1 5 4 3\n2 1 5 4 3\n3 4 5 1 2\n' | ./riffle pack --chain -o four.rif
     4 decks in 23 bytes, 9.20 bits a card
@@ -76,9 +104,9 @@ packed file, even if that's damaged further on.
     4 5 5 3
 
 The sequences are counted from the starting order that the deck was packed with, which is always 1
-to n without `--chain`. The last column is the fewest riffles that could leave that many. **It's
-only a lower bound, and stops rising once a deck is well mixed.** A deck of 52 nearly always shows
-5, whether a careful dealer riffled it 5 times or 20.
+to n in a plain file. The last column is the fewest riffles that could leave that many. **It's only
+a lower bound, and stops rising once a deck is well mixed.** A deck of 52 nearly always shows 5,
+whether a careful dealer riffled it 5 times or 20.
 
 ## Adding tonight's decks
 `pack --append` puts a text's decks after those that are already in the `-o` file, or starts that
@@ -94,21 +122,38 @@ the summary is for the whole file.
     riffle: deck 1 of the packed file: the deck's size is 5, and should be 4
 
 A chained file stays chained, with or without `--chain`, and goes on from its last deck. A plain
-file stays plain, so `--chain` on one is refused with exit code 2, as is `--append` with `-o -`. The
-rule on sizes covers the old decks too, and a bad line's number counts from the start of the text.
+file stays plain. The rule on sizes covers the old decks too, and a file doesn't remember `--cards`
+or `--mixed`, so one of mixed sizes needs `--mixed` each night. A bad line's number counts from the
+start of the text.
 
-The shell's `>>` can't take the place of `--append`, since it would make the whole file unreadable.
-So `pack` refuses to print onto a file that isn't empty, by `-o -` or `-o /dev/stdout`, and exits
-with 2. If standard error is that file too, it leaves out the message, which would spoil it.
+## The refusals that protect a file
+These exit with 1:
+- **`pack` refuses a text with no decks,** such as an empty or blank one, and writes nothing. So a
+  command before it in a pipe that fails without printing can't cost you your packed file. An append
+  refuses such a text too, however many decks its file has.
+- **An append leaves alone a file that's damaged, or isn't a packed file.** It starts a file only
+  where there's none at all, and refuses an empty one as cut short.
 
-A file that's damaged, or isn't a packed file, is refused with exit code 1 and left alone. If
-another run changes the file meanwhile, the append adds nothing and exits with 2, so run it again.
-The file is replaced whole, so a kill, a power cut or a failing disk leaves it with all of the new
-decks or none. An append that fails, and has put its decks in or can't tell, exits with 2 and says
-`the decks may have been added`. After that, a kill or a power cut, see which with `report` before
-you try again, or you may add the decks twice.
+These exit with 2:
+- **An output can't be the named input.**
+- **No command prints onto the file that it's reading,** by name or as standard input, as in
+  `unpack < two.rif >> two.rif`. That covers `pack`'s summary, so
+  `pack decks.txt -o x 2>> decks.txt` is refused too.
+- **`pack` prints no packed bytes onto a file that isn't empty.** The shell's `>>` can't take the
+  place of `--append`, since it would make the whole file unreadable.
+- **`report` doesn't replace a packed file.** It refuses an `-o` file that starts with the four
+  bytes of a packed file, even if it's damaged further on, or is reached through `/dev/stdout`. It
+  also refuses one that it can't read, since that may be a packed one.
+- **An append refuses `-o -`, a pipe or a device as its output, and `--chain` on a plain file.**
+- **An append adds nothing if another run changes the file meanwhile,** so run it again.
 
-## What can still spoil a file
+Printing includes `-o -`, and an `-o` that's a link to the file behind standard output or error, as
+`/dev/stdout` is. A refusal to print, or to replace a packed file, has no message if standard error
+is the file that it protects, since the message would spoil that file. So only the exit code shows
+that `report dealer.rif >> dealer.rif 2>&1` was refused.
+
+## Limits
+### What can still spoil a file
 - **Without `--append`, `pack` replaces its `-o` file, even a packed one, and so does `unpack`.**
   For those two, `-o` may be the file behind standard input, so `pack -o decks < decks` replaces the
   text with its packed file.
@@ -116,41 +161,38 @@ you try again, or you may add the decks twice.
 - **Printing text onto a packed file that isn't the input goes unnoticed,** as in
   `report monday.rif >> dealer.rif`. So does `cat dealer.rif | riffle unpack >> dealer.rif`, since
   the input there is a pipe.
-- **A short first deck sets the file's size,** and later nights' whole decks are then refused.
-  Giving `--cards` from the first night prevents that.
+- **Every other message is printed wherever standard error leads.** So
+  `report dealer.rif -o dealer.rif 2>> dealer.rif` is refused, but adds its message to the file.
+- **A short first deck sets the file's size.** Without `--cards`, a lone deck that lacks its highest
+  card is taken for a smaller deck, and so are several if they all lack it. Later nights' whole
+  decks are then refused. Giving `--cards` from the first night prevents that.
 - **If a pipe fails after some whole decks, they're packed or appended,** since it looks as if it
   had finished. Running an append again repeats them.
-- **`--append` starts a file only where there's none at all.** It refuses an empty one as cut short.
 - **Another run can slip in after the last check.** `report` looks at its `-o` file once more just
   before it saves, and `pack` at standard output just before it prints, but neither holds a lock.
 - **The checks on printing look through /dev/stdin, /dev/stdout and /dev/stderr.** They miss a file
   that those can't reach, such as one whose path is longer than the system allows.
 
-## Comparing dealers
-    $ ./riffle simulate --riffles 7
-    File sizes for 1,000 decks of 52 cards, in bytes (and bits a card)
+### A run that's stopped, or a disk that fails
+No signal is caught. Ctrl-C leaves the old output whole, but may leave a hidden temporary file,
+`.NAME.*.saving~`, beside it until that output is next written.
 
-    riffles        careful          hasty           lazy         random
-          0     735 (0.11)     735 (0.11)     735 (0.11)  31,821 (4.90)
-          1   7,467 (1.15)   6,301 (0.97)   4,684 (0.72)  31,821 (4.90)
-          2  13,996 (2.15)  11,929 (1.84)   8,360 (1.29)  31,821 (4.90)
-          3  20,480 (3.15)  17,183 (2.64)  11,695 (1.80)  31,821 (4.90)
-          4  25,933 (3.99)  21,331 (3.28)  14,619 (2.25)  31,821 (4.90)
-          5  29,030 (4.47)  24,315 (3.74)  17,165 (2.64)  31,821 (4.90)
-          6  30,510 (4.69)  26,488 (4.08)  19,388 (2.98)  31,821 (4.90)
-          7  31,209 (4.80)  28,012 (4.31)  21,314 (3.28)  31,821 (4.90)
+An append replaces its file whole, so a kill, a power cut or a failing disk leaves it with all of
+the new decks or none. An append that fails, and has put its decks in or can't tell, exits with 2
+and says `the decks may have been added`. After that, a kill or a power cut, see which with `report`
+before you try again, or you may add the decks twice.
 
-The careful dealer follows the Gilbert-Shannon-Reeds model, and drops 2 cards at a time on average.
-The hasty one drops 4, and the lazy one 8. `--cards`, `--decks` and `--seed` change the experiment.
-A random deck takes 4.90 bits a card, against the 4.34 that's the least possible for 52 cards.
+### Memory and time
+A deck can have up to 4,294,967,295 cards, if it fits in memory. It takes up to about 10 bytes a
+card, or 20 in a chain, and up to 10 more to append to its file. Nothing else limits what a file
+unpacks to, so a tiny one, honest or forged, can ask for more memory than there is and print
+gigabytes of text. A huge `--cards` or `--riffles` can likewise keep `deal` or `simulate` busy for a
+long time, or run it out of memory.
 
-`deal` prints the decks behind any cell of that table:
-
-    $ ./riffle deal --dealer lazy --riffles 3 --decks 1000 | ./riffle pack -o lazy.rif
-    1,000 decks in 11,695 bytes, 1.80 bits a card
-
-With `--chain`, it makes the same shuffles, each on from the deck before, and `pack --chain` then
-gives the same size.
+### Forged files
+The checksum catches accidents, and not forgery. A file that's forged with a right checksum may
+unpack to some whole decks before it's refused. `report` gives the sequences that a file states,
+which a forged one can overstate.
 
 ## Speed
 These are for ten million cards, on four cores, with the output saved to disk. The ranges run from
@@ -178,7 +220,11 @@ for each deck, and only packs a file if the coder's rounding could change its si
 The labels are range coded, so a deck of n cards in r sequences takes at most about
 n log2(r) + 2 log2(n) bits, and less if its cards fall in clumps. A file adds about 20 bytes,
 including its length and a CRC-32C. A chained file differs only in its version, which is 2, and in
-holding its decks renumbered. src/layout.stet and src/envelope.stet give the layout.
+holding its decks renumbered. src/layout.stet and src/envelope.stet give the layout. A file is one
+coded stream, with no independent blocks for speed, since its size is the program's result.
+
+A version from before `--chain` refuses a chained file. A file of 0 decks from an earlier version
+unpacks to nothing, with exit code 0.
 
 ## What's proved, and what's tested
 The proofs cover the steps that the command runs: reading, splitting, coding, decoding, merging and
@@ -212,8 +258,8 @@ Appending:
   it's plain and you give `--chain`. Then it's refused. The file's first deck counts as the first.
 - **An append only saves a file with more decks than the one that it replaces,** and never replaces
   one that's cut short or has a wrong checksum. That's proved of the command itself.
-- **An append whose save fails leaves out its warning only if it then finds the old file,** or the save
-  gave way to another run. It succeeds exactly when its save does. That's proved of the command
+- **An append whose save fails leaves out its warning only if it then finds the old file,** or the
+  save gave way to another run. It succeeds exactly when its save does. That's proved of the command
   itself. The warning's words, and that a save that gives way has added nothing, are only tested.
 
 Damage and crashes:
@@ -221,7 +267,7 @@ Damage and crashes:
   refused,** before any deck is decoded. That includes the byte that says whether it's chained.
   Wider damage isn't covered: it's left to the checksum, which misses about one in four billion.
 - **Any file, even a forged one, gives only whole decks.** No bytes can make unpacking's steps
-  overflow or read out of range. A forged file can still ask for more memory than there is.
+  overflow or read out of range.
 - **Reading, splitting and coding a deck can't crash,** short of 2^56 cards or lines, and apart from
   the checks at run time below. Each card's label names one of its deck's own sequences.
 
@@ -252,7 +298,7 @@ Each of these would stop the program, and only a bug could cause one.
 
 ### Only tested
 - That the command, on several cores, gives what the stand-in gives. The tests also compare the
-  packed bytes, the unpacked decks and the refusals with those of a reference version, in
+  packed bytes, the unpacked decks and the refusals with those of a slow and simple version, in
   src/reference.tests, and run ten million cards through the built program.
 - Which line, deck or mistake a refusal names.
 - That `report` replaces no packed file, and that no command prints onto its own input, or packed

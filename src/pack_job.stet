@@ -55,6 +55,7 @@ pub fn Job.add_lines(edit self, lines: Lines, earlier: ProofOnly<List<List<u32>>
   spec had_packed = @has_packed(earlier)
   var scratch = List<u32>()
   for i, cards in lines.chained_decks {
+    // The chain has gone on through the decks so far.
     invariant if had_packed { @has_packed(earlier + lines.chained_decks[..i]) }
 
     @add_deck(cards, edit scratch, proof_only(earlier + lines.chained_decks[..i]))
